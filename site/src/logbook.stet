@@ -1,0 +1,95 @@
+// What an outfitter records: its stretches of river, its guides and their trips.
+import json { Json }
+import time { Date }
+import ./levels { Amount, Level, Range, Unit }
+
+pub type Name = Text where not it.is_blank(), "Enter a name."
+
+pub table Grade | numeral: Str {
+  one           | "I"
+  two           | "II"
+  three         | "III"
+  four          | "IV"
+  five          | "V"
+  six           | "VI"
+}
+
+pub data Rapid { key id: Text, name: Name, grade: Grade }
+
+pub type Margin = Amount where 0 <= it <= 1_000_000, "Enter an amount from 0 to 1,000,000."
+pub type BandHeight = Amount where 0.1 <= it <= 100_000, "Enter an amount from 0.1 to 100,000."
+pub type Days = Int where 1 <= it <= 3650, "Enter from 1 to 3,650 days."
+pub type TripCount = Int where 1 <= it <= 100, "Enter from 1 to 100 trips."
+
+// The outfitter's own idea of similar water, of lately, and of enough. The two margins are
+// separate because a trip on higher water usually says more about today than one on lower water.
+pub data Policy { below: Margin, above: Margin, recent_days: Days, trips_needed: TripCount }
+
+// The rapids are in the order that a boat meets them.
+pub data Stretch {
+  key id: Text,
+  name: Name,
+  unit: Unit,
+  band_height: BandHeight,
+  policy: Policy,
+  rapids: List<Rapid>,
+}
+
+// The levels that the outfitter counts as similar to this one.
+pub fn Stretch.similar_to(self, level: Level) -> Range {
+  claim result.low.units == level.units - @policy.below.units
+  claim result.high.units == level.units + @policy.above.units
+
+  Range { low: level - @policy.below, high: level + @policy.above }
+}
+
+// A guide who has left stays in the log, since her trips still say something about the river.
+pub data Guide { key id: Text, name: Name, is_active: Bool = true }
+
+pub table Role | label: Str    | is_in_charge: Bool {
+  leader       | "Trip leader" | true
+  guide        | "Guide"       | true
+  trainee      | "Trainee"     | false
+}
+
+pub table Outcome | label: Str | meaning: Str                       | is_run: Bool | is_trouble: Bool {
+  clean           | "Clean"    | "On line"                          | true         | false
+  scrappy         | "Scrappy"  | "Off line, but everyone stayed in" | true         | false
+  swim            | "Swim"     | "Someone was in the water"         | true         | true
+  pin             | "Pin"      | "The boat was stuck or wrapped"    | true         | true
+  flip            | "Flip"     | "The boat turned over"             | true         | true
+  portaged        | "Portaged" | "The boat was carried or lined"    | false        | false
+  skipped         | "Skipped"  | "The trip didn't reach this rapid" | false        | false
+}
+
+// How one rapid went on one trip.
+pub data Passage { outcome: Outcome, note: Text = "" }
+
+// One guide's trip in one boat. The passages are keyed by the rapid's id, so a trip can't run a
+// rapid twice.
+pub data Trip {
+  key id: Text,
+  stretch_id: Text,
+  guide_id: Text,
+  date: Date,
+  level: Level,
+  role: Role,
+  passages: Map<Text, Passage>,
+  note: Text = "",
+}
+
+// A rapid that was added to the stretch after this trip has no passage, and so wasn't run.
+pub fn Trip.outcome_at(self, rapid_id: Str) -> Outcome {
+  @passages.get(rapid_id)?.outcome else :skipped
+}
+
+// Every figure about a level goes through this test.
+pub fn Trip.is_on(self, stretch: Stretch, range: Range) -> Bool {
+  claim result == (@stretch_id == stretch.id and range.low <= @level <= range.high)
+
+  @stretch_id == stretch.id and range.has(@level)
+}
+
+pub data Logbook { stretches: List<Stretch>, guides: List<Guide>, trips: List<Trip> }
+
+pub Logbook is Json

@@ -1,0 +1,75 @@
+import ./fixtures { gorge, today, trip }
+
+// Similar water is 4.5 to 6 ft, and a guide needs two trips in the last 30 days.
+const at_five = Conditions { stretch: gorge, level: 5, today }
+
+fn named(id: Str) -> Guide { Guide { id, name: id } }
+
+fn standing_after(second: Trip) -> Standing {
+  experience([trip(5), second], named("ana"), at_five).standing
+}
+
+test "a hundred trips at low water say nothing about a flood" {
+  record = experience(List.filled(100, trip(2)), named("ana"), at_five)
+  expect record.standing == :learning and record.qualifying == 0 and record.last_similar is none
+}
+
+test "both edges of the range count, and nothing beyond them" {
+  expect standing_after(trip(4.5)) == :current and standing_after(trip(4.49)) == :learning
+  expect standing_after(trip(6)) == :current and standing_after(trip(6.01)) == :learning
+}
+
+test "a trip counts from its own day until it's too old" {
+  expect standing_after(trip(5, days_ago: -1)) == :learning
+  expect standing_after(trip(5, days_ago: 0)) == :current
+  expect standing_after(trip(5, days_ago: 30)) == :current
+  expect standing_after(trip(5, days_ago: 31)) == :learning
+}
+
+test "a trip has to be her own, on this stretch, in charge and on the water" {
+  expect standing_after(trip(5, guide: "bea")) == :learning
+  expect standing_after(trip(5, stretch: "town")) == :learning
+  expect standing_after(trip(5, role: :trainee)) == :learning
+  expect standing_after(trip(5, maw: :skipped, gate: :portaged)) == :learning
+  expect standing_after(trip(5, maw: :flip, role: :leader)) == :current
+}
+
+test "each similar trip is counted under one heading" {
+  trips = [
+    trip(5, days_ago: 3),
+    trip(5, role: :trainee, days_ago: 2),
+    trip(5, role: :trainee, days_ago: 40),
+    trip(5, days_ago: 50),
+    trip(5, days_ago: -9),
+    trip(2),
+  ]
+  record = experience(trips, named("ana"), at_five)
+  expect (record.qualifying, record.as_trainee, record.too_old) == (1, 1, 2)
+  expect record.last_similar == today.plus_days(-2)
+}
+
+test "the learner who's nearest to current gets the most experienced mentor" {
+  guides = ["ana", "bea", "cy", "di", "ed", "flo"].map(id => named(id))
+  trips = List.filled(2, trip(5)) + List.filled(3, trip(5, guide: "bea")) + [
+    trip(2, guide: "cy"),
+    trip(5, guide: "di", role: :trainee),
+    trip(5, guide: "ed"),
+    trip(5, guide: "flo", stretch: "town"),
+  ]
+  crew = for_conditions(trips, guides, at_five)
+  expect crew.current.map(record => record.guide.id) == ["bea", "ana"]
+  pairs = crew.learners.map(pair => "{pair.learner.guide.id} with {pair.mentor?.id else "nobody"}")
+  expect pairs == ["ed with bea", "di with ana", "cy with nobody"]
+  expect crew.newcomers.map(record => record.guide.id) == ["flo"]
+}
+
+test "a guide who has left is on no list" {
+  gone = Guide { ..named("ana"), is_active: false }
+  crew = for_conditions([trip(5), trip(5)], [gone], at_five)
+  expect crew == Crew { current: [], learners: [], newcomers: [] }
+}
+
+test "a rapid that was walked on every trip that counts is pointed out" {
+  trips = [trip(5, maw: :portaged), trip(5, maw: :portaged), trip(2), trip(5, days_ago: 99)]
+  expect rapids_missed(trips, named("ana"), at_five) == ["Maw"]
+}

@@ -3,7 +3,8 @@ import time { Date }
 import ./levels { Level }
 import ./logbook { Outcome, Passage, Policy, Rapid, Role, Stretch, Trip }
 
-pub const today = Date { year: 2026, month: 6, day: 15 }
+// This is the day on which a page test's clock starts.
+pub const today = Date { year: 2027, month: 3, day: 1 }
 
 pub const gorge = Stretch {
   id: "gorge",

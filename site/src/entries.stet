@@ -1,0 +1,45 @@
+// How a logbook is saved. Each stretch, guide and trip is a record of its own, so that two tabs can
+// each log a trip without one overwriting the other's.
+import json { Json }
+import ./logbook { Guide, Logbook, Stretch, Trip }
+
+pub type Entry =
+  | stretch(Stretch)
+  | guide(Guide)
+  | trip(Trip)
+  | example  // This marks a log that began as the made-up one.
+
+pub Entry is Json
+
+pub fn Entry.key(self) -> Text {
+  match self {
+    :stretch(stretch) => "stretch-{stretch.id}"
+    :guide(guide) => "guide-{guide.id}"
+    :trip(trip) => "trip-{trip.id}"
+    :example => "example"
+  }
+}
+
+pub fn from_logbook(book: Logbook) -> List<Entry> {
+  book.stretches.map(it => Entry.stretch(it))
+    + book.guides.map(it => Entry.guide(it))
+    + book.trips.map(it => Entry.trip(it))
+}
+
+// Storage has no order of its own, so everything is put in one that's the same after a reload.
+pub fn to_logbook(saved: Map<Text, Entry>) -> Logbook {
+  var book = Logbook { stretches: [], guides: [], trips: [] }
+  for _, entry in saved {
+    match entry {
+      :stretch(stretch) => book.stretches.push(stretch)
+      :guide(guide) => book.guides.push(guide)
+      :trip(trip) => book.trips.push(trip)
+      :example => {}
+    }
+  }
+
+  book.stretches.sort_by(it => (it.name.lower_ascii(), it.id[..]))
+  book.guides.sort_by(it => (it.name.lower_ascii(), it.id[..]))
+  book.trips.sort_by(it => (-it.date.day_number(), it.id[..]))
+  book
+}

@@ -1,0 +1,28 @@
+// The logbook that's saved in this browser, and the stretch that's being looked at.
+import storage
+import ./day
+import ./entries { Entry }
+import ./example/example
+import ./logbook { Logbook, Stretch }
+
+live saved = storage.records<Entry>("log")
+live chosen = storage.slot("stretch", "")
+
+pub live is_loading = @saved.is_loading
+
+// Until something is saved, the example stands in for the log.
+live is_untouched = @saved.all.is_empty() and @saved.unreadable.is_empty()
+live shown = if @is_untouched { example_entries() } else { @saved.all }
+
+pub live is_example = @shown.has(Entry.example.key())
+pub live book: Logbook = entries.to_logbook(@shown)
+
+pub live stretch: Stretch? = @book.stretches.first_where(it => it.id == @chosen.value)
+  else @book.stretches.max_by(it => it.rapids.size)
+
+fn example_entries() -> Map<Text, Entry> {
+  all = entries.from_logbook(example.log(day.today)) + [Entry.example]
+  Map.of(all, entry => (entry.key(), entry))
+}
+
+pub fn choose_stretch(id: Str) { @chosen.set(id) }

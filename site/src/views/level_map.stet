@@ -1,0 +1,91 @@
+// The stretch's history as one picture. Water rises up the page, and the rapids run across it.
+import ../bands
+import ../clusters
+import ../evidence { Evidence }
+import ../levels { Range }
+import ../logbook { Stretch }
+import ../store
+import ./figures { GradeMark, Heat, heat }
+
+pub view LevelMap(stretch: Stretch) {
+  live cut = bands.cut(store.book.trips, stretch)
+
+  <div class="scroller">
+    <table
+      class="map"
+      aria-label="Trouble by level and rapid"
+      style.--rapids="{stretch.rapids.size}"
+    >
+      <thead>
+        <tr>
+          <th scope="col" class="level">"Level"</th>
+          for rapid in stretch.rapids {
+            <th scope="col">
+              <span class="name">{rapid.name}</span>" "<GradeMark grade={rapid.grade}/>
+            </th>
+          }
+        </tr>
+      </thead>
+      <tbody>
+        for band in @cut.reversed() key band.low {
+          <MapRow stretch={stretch} range={band} label={bands.label(band, stretch)}/>
+        }
+      </tbody>
+    </table>
+  </div>
+  <ul class="legend" aria-label="Key">
+    for shade in Heat.all {
+      <li><span class="swatch heat-{shade.name}"></span>{shade.label}</li>
+    }
+  </ul>
+}
+
+view MapRow(stretch: Stretch, range: Range, label: Str) {
+  live trips = evidence.count_trips(store.book.trips, stretch, range)
+
+  <tr>
+    <th scope="row" class="level">
+      {label}" "
+      if @trips > 0 { <small>{@trips.with_noun("trip", "trips")}</small> }
+    </th>
+    if @trips == 0 {
+      <td class="heat-unknown" colspan={stretch.rapids.size}>"Unknown: no trips on record"</td>
+    } else {
+      for rapid in stretch.rapids {
+        found = evidence.at_rapid(store.book.trips, stretch, rapid.id, range)
+        <Square found={found} place="{rapid.name}, {label}"/>
+      }
+    }
+  </tr>
+}
+
+view Square(found: Evidence, place: Str) {
+  <td class="heat-{heat(found).name}" data-tip="{place}: {found.text()}">
+    if found is :counted(tally) {
+      <span><b>"{tally.trouble}"</b>"/{tally.runs}"</span>
+    } else {
+      <small>{found.text()}</small>
+    }
+  </td>
+}
+
+pub view ClusterList(stretch: Stretch) {
+  live found = clusters.on_stretch(store.book.trips, stretch)
+
+  <h3>"Where trouble clusters"</h3>
+  if @found.is_empty() {
+    <p class="muted">
+      "Nowhere so far. It takes two mishaps, and trouble on at least a quarter of the runs."
+    </p>
+  }
+
+  <ul class="clusters">
+    for cluster in @found key (cluster.rapid.id, cluster.range.low) {
+      <li>
+        <b>{cluster.rapid.name}</b>" "
+        <span>{bands.label(cluster.range, stretch)}</span>" "
+        <small>"Trouble on {cluster.tally.text()}"</small>
+      </li>
+    }
+  </ul>
+}

@@ -1,0 +1,34 @@
+import test_tabs { css }
+import ./small_log { open_small_log }
+
+with test_tabs
+
+test "the map counts trouble out of runs, and shows unvisited levels as unknown" {
+  tab = open_small_log()
+  expect tab.texts(css(".map thead th")) == ["Level", "Gate class III", "Maw class IV"]
+  expect tab.texts(css(".map tbody tr")) == [
+    "7 ft and up Unknown: no trips on record",
+    "6–7 ft 1 trip 0/1 1/1",
+    "5–6 ft 6 trips 0/6 2/5",
+    "4–5 ft 2 trips 0/2 not run",
+    "3–4 ft Unknown: no trips on record",
+    "2–3 ft 3 trips 2/3 0/3",
+    "Under 2 ft Unknown: no trips on record",
+  ]
+}
+
+test "a square's color follows its count" {
+  tab = open_small_log()
+  expect tab.texts(css("tbody .heat-severe")) == ["1/1", "2/3"]
+  expect tab.texts(css("tbody .heat-rough")) == ["2/5"]
+  expect tab.texts(css("tbody .heat-calm")) == ["0/1", "0/6", "0/2", "0/3"]
+}
+
+test "clusters are listed with the most trouble first, for the chosen stretch alone" {
+  tab = open_small_log()
+  expect tab.texts(css(".clusters li"))
+    == ["Maw 5–7 ft Trouble on 3 of 6 runs", "Gate 2–3 ft Trouble on 2 of 3 runs"]
+  tab.type("Stretch", "Meadow")
+  expect tab.count(css(".clusters li")) == 0
+  expect tab.texts(css(".map tbody tr"))[1] == "5–6 ft 2 trips 1/2 0/2"
+}

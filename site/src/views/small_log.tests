@@ -1,0 +1,47 @@
+// A log that's small enough to work out by hand, for page tests. At a reading of 5 ft, similar
+// water is 4.5 to 6 ft, and a guide needs two trips on it in the last 30 days.
+import json
+import test_tabs { BrowserTab, open_tab }
+import ../entries
+import ../fixtures { gorge, trip }
+import ../logbook { Guide, Logbook, Stretch }
+
+pub fn small_log() -> Logbook {
+  var guides = List<Guide>()
+  for name in "Ana Bea Cy Dot Eve Flo Gus".words() {
+    guides.push(Guide { id: name.lower_ascii(), name, is_active: name != "Gus" })
+  }
+
+  Logbook {
+    stretches: [gorge, Stretch { ..gorge, id: "meadow", name: "Meadow" }],
+    guides,
+    trips: [
+      trip(5, maw: :flip, days_ago: 2, maw_note: "Go left."),
+      trip(6, maw: :swim, role: :leader, days_ago: 30),
+      trip(4.5, maw: :portaged, guide: "bea", days_ago: 3),
+      trip(5.5, maw: :portaged, gate: :scrappy, guide: "bea", days_ago: 4, note: "Cold and fast."),
+      trip(5.2, guide: "cy", role: :trainee, days_ago: 5),
+      trip(4.49, maw: :skipped, guide: "cy", days_ago: 6, note: "A little lower."),
+      trip(5, maw: :pin, guide: "dot", days_ago: 31),
+      trip(2, gate: :pin, guide: "eve", days_ago: 9),
+      trip(2.5, gate: :pin, guide: "eve", days_ago: 10),
+      trip(2.99, guide: "eve", days_ago: 11),
+      trip(5, gate: :flip, guide: "flo", days_ago: 1, stretch: "meadow", note: "Other water."),
+      trip(5, guide: "flo", days_ago: 2, stretch: "meadow"),
+      trip(5.8, guide: "gus", days_ago: 7),
+      trip(5.8, guide: "gus", days_ago: 8),
+    ],
+  }
+}
+
+pub fn open_log(book: Logbook, address: Str) -> BrowserTab {
+  tab = open_tab(address)
+  for entry in entries.from_logbook(book) {
+    tab.store_file("log/{entry.key()}", json.encode(entry).bytes)
+  }
+
+  tab.reload()
+  tab
+}
+
+pub fn open_small_log(address: Str = "/") -> BrowserTab { open_log(small_log(), address) }

@@ -16,7 +16,9 @@
 }
 
 main.flow {
-  max-width: 80rem;
+  --gap: 1rem;
+
+  padding-top: 1rem;
 }
 
 .grade {

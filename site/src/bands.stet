@@ -69,3 +69,8 @@ pub fn label(band: Range, stretch: Stretch) -> Text {
     (false, false) => "{number_text(band.low)}–{stretch.unit.show(top(band))}"
   }
 }
+
+// The band that a level falls in.
+pub fn around(level: Level, trips: [Trip], stretch: Stretch) -> Range {
+  cut(trips, stretch).first_where(band => band.has(level)) else panic("the bands cover every level")
+}

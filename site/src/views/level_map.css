@@ -17,6 +17,13 @@
   display: block;
 }
 
+.map tfoot {
+  margin-top: 0.5rem;
+  padding-top: 0.5rem;
+  border-top: 1px solid var(--border);
+  background: none;
+}
+
 .map tr {
   display: grid;
   grid-template-columns: var(--level-width) repeat(var(--rapids), minmax(0, 1fr));

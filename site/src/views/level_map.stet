@@ -2,12 +2,12 @@
 import ../bands
 import ../clusters
 import ../evidence { Evidence }
-import ../levels { Range }
+import ../levels { Level, Range }
 import ../logbook { Stretch }
 import ../store
 import ./figures { GradeMark, Heat, heat }
 
-pub view LevelMap(stretch: Stretch) {
+pub view LevelMap(stretch: Stretch, level: Level?) {
   live cut = bands.cut(store.book.trips, stretch)
 
   <div class="scroller">
@@ -31,6 +31,10 @@ pub view LevelMap(stretch: Stretch) {
           <MapRow stretch={stretch} range={band} label={bands.label(band, stretch)}/>
         }
       </tbody>
+      if level is some(shown) {
+        similar = stretch.similar_to(shown)
+        <tfoot><MapRow stretch={stretch} range={similar} label="Similar water"/></tfoot>
+      }
     </table>
   </div>
   <ul class="legend" aria-label="Key">

@@ -44,4 +44,9 @@ pub fn open_log(book: Logbook, address: Str) -> BrowserTab {
   tab
 }
 
+pub fn enter_reading(tab: BrowserTab, level: Str) {
+  tab.type("Today's reading", level)
+  tab.press("enter")
+}
+
 pub fn open_small_log(address: Str = "/") -> BrowserTab { open_log(small_log(), address) }

@@ -1,0 +1,77 @@
+// The top of the first screen, where today's reading is entered and summed up.
+import locale
+import ../bands
+import ../day
+import ../evidence
+import ../gauge
+import ../levels { Level }
+import ../logbook { Stretch }
+import ../store
+
+pub view Banner(stretch: Stretch, level: Level?) {
+  live warning = level.map(it => unknown_words(stretch, it)) else ""
+
+  <div class="banner dark">
+    <hgroup>
+      <p>{locale.date(day.today, :full)}</p>
+      <h1>{stretch.name}</h1>
+    </hgroup>
+    <div class="readout">
+      <label class="reading">
+        "Today's reading"
+        <span>
+          <input
+            aria-label="Today's reading"
+            inputmode="decimal"
+            autocomplete="off"
+            placeholder="?"
+            value={gauge.today}
+            on.change={gauge.record(value)}
+          />
+          {stretch.unit.symbol}
+        </span>
+      </label>
+      <p class="summary" role="status">
+        if level is some(shown) {
+          <Summary stretch={stretch} level={shown} warning={@warning}/>
+        } else {
+          <b>"What does the gauge read?"</b>" "
+          <LastReading stretch={stretch}/>
+        }
+      </p>
+    </div>
+  </div>
+}
+
+// These are empty if the level is known. Similar water may reach into the next band, but trips
+// there don't make this one known.
+fn unknown_words(stretch: Stretch, level: Level) -> Text {
+  similar = stretch.similar_to(level)
+  if evidence.count_trips(store.book.trips, stretch, similar) == 0 {
+    return "No trip is on record from {stretch.unit.show_range(similar)}."
+  }
+
+  band = bands.around(level, store.book.trips, stretch)
+  if evidence.count_trips(store.book.trips, stretch, band) > 0 { return "" }
+  "{bands.label(band, stretch)} has no trips on record. What's below is from nearby levels."
+}
+
+view Summary(stretch: Stretch, level: Level, warning: Str) {
+  similar = stretch.similar_to(level)
+
+  if warning.is_empty() {
+    trips = evidence.count_trips(store.book.trips, stretch, similar)
+    <b>"{trips.with_noun("trip", "trips")} on water like {stretch.unit.show(level)}."</b>
+    " Similar water is {stretch.unit.show_range(similar)}."
+  } else {
+    <b>"{stretch.unit.show(level)} is unknown water."</b>" {warning}"
+  }
+}
+
+view LastReading(stretch: Stretch) {
+  if gauge.latest is some(reading) and reading.level is some(level) {
+    "It read {stretch.unit.show(level)} on {locale.date(reading.date)}."
+  } else {
+    "Enter it to see who knows this water."
+  }
+}

@@ -1,0 +1,79 @@
+import test_tabs { css, wait }
+import ./small_log { enter_reading, open_small_log }
+
+with test_tabs
+
+test "a reading shows who is current, and who could train alongside" {
+  tab = open_small_log()
+  enter_reading(tab, "5")
+  expect tab.texts(css(".summary")) == ["8 trips on water like 5 ft. Similar water is 4.5 to 6 ft."]
+  expect tab.texts(css(".map tfoot tr")) == ["Similar water 8 trips 0/8 3/6"]
+  expect tab.is_visible("At least 2 trips in charge of a boat at 4.5 to 6 ft, in the last 30 days.")
+  expect tab.texts(css(".current .who")) == [
+    "Ana Last on this water 2 days ago",
+    "Bea Last on this water 3 days ago Didn't run Maw on those trips",
+  ]
+  expect tab.texts(css(".current .badge")) == ["2 trips", "2 trips"]
+  expect tab.texts(css(".learners .who"))
+    == ["Cy 1 trip as a trainee", "Dot 1 trip too long ago", "Eve Only at other levels"]
+  expect tab.texts(css(".learners .badge")) == ["with Ana", "with Bea"]
+  expect tab.is_visible("Yet to run this stretch at any level: Flo.")
+}
+
+test "a hundredth of a foot takes a trip out of range" {
+  tab = open_small_log()
+  enter_reading(tab, "5.01")
+  expect tab.texts(css(".current .who b")) == ["Ana"]
+  expect tab.texts(css(".learners .who"))[0] == "Bea 1 of 2 trips"
+}
+
+test "a flood is unknown, and nobody is current on it or offered as a mentor" {
+  tab = open_small_log()
+  enter_reading(tab, "9")
+  expect tab.texts(css(".summary"))
+    == ["9 ft is unknown water. No trip is on record from 8.5 to 10 ft."]
+  expect tab.texts(css(".map tfoot tr")) == ["Similar water Unknown: no trips on record"]
+  expect tab.is_visible("Nobody is current on this water.") and tab.is_visible("Not current")
+  expect tab.count(css(".learners .badge")) == 0
+}
+
+test "a level in a gap is unknown, even when similar water reaches past the gap" {
+  tab = open_small_log()
+  enter_reading(tab, "3.6")
+  expect tab.texts(css(".summary")) == [
+    "3.6 ft is unknown water. 3–4 ft has no trips on record. What's below is from nearby levels.",
+  ]
+  expect tab.texts(css(".map tfoot tr")) == ["Similar water 2 trips 0/2 not run"]
+}
+
+test "each stretch has its own reading and its own crew" {
+  tab = open_small_log()
+  enter_reading(tab, "5")
+  tab.type("Stretch", "Meadow")
+  expect tab.value("Today's reading") == "" and tab.count(css(".current")) == 0
+  enter_reading(tab, "5.2")
+  expect tab.texts(css(".current .who b")) == ["Flo"]
+  tab.reload()
+  tab.type("Stretch", "Gorge")
+  expect tab.texts(css("#current-title")) == ["Current at 5 ft"]
+}
+
+test "overnight, a reading stops being today's and old experience lapses" {
+  tab = open_small_log()
+  enter_reading(tab, "5")
+  wait(24h)
+  expect tab.texts(css(".summary")) == ["What does the gauge read? It read 5 ft on Mar 1, 2027."]
+  expect tab.count(css(".current")) == 0
+  enter_reading(tab, "5")
+  expect tab.texts(css(".current .who b")) == ["Bea"]
+  expect tab.texts(css(".learners .who"))[0] == "Ana 1 of 2 trips · 1 trip too long ago"
+}
+
+test "a reading that isn't a number changes nothing, and a blank one clears the crew" {
+  tab = open_small_log()
+  enter_reading(tab, "5")
+  enter_reading(tab, "high")
+  expect tab.texts(css("#current-title")) == ["Current at 5 ft"]
+  enter_reading(tab, "")
+  expect tab.is_visible("Today's crew appears here once there's a reading.")
+}

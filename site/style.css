@@ -76,3 +76,37 @@ main.flow {
   background: light-dark(#bd3526, #c53a2b);
   color: #fff;
 }
+
+blockquote {
+  margin: 0;
+  padding: 0;
+  border: 0;
+  color: var(--foreground);
+  font-family: var(--font-heading);
+  font-size: 1.05rem;
+  line-height: 1.4;
+  white-space: pre-line;
+  overflow-wrap: anywhere;
+}
+
+.tag {
+  display: inline-flex;
+  align-items: center;
+  gap: 0.3rem;
+  color: var(--muted-foreground);
+  font-size: 0.78rem;
+  font-weight: 400;
+  white-space: nowrap;
+}
+
+[class*="outcome-"] {
+  background: var(--outcome);
+}
+
+.outcome-clean { --outcome: light-dark(#5aa9a0, #3f948c); }
+.outcome-scrappy { --outcome: light-dark(#b9d6b0, #8fb585); }
+.outcome-swim { --outcome: #f2b13c; }
+.outcome-pin { --outcome: #e8772e; }
+.outcome-flip { --outcome: light-dark(#bd3526, #dc4636); }
+.outcome-portaged { --outcome: light-dark(#8d8a99, #85839a); }
+.outcome-skipped { --outcome: light-dark(#d8d4ca, #3a474a); }

@@ -93,3 +93,7 @@ pub fn Trip.is_on(self, stretch: Stretch, range: Range) -> Bool {
 pub data Logbook { stretches: List<Stretch>, guides: List<Guide>, trips: List<Trip> }
 
 pub Logbook is Json
+
+pub fn Logbook.guide_name(self, id: Str) -> Text {
+  @guides.first_where(guide => guide.id == id)?.name else "A guide who was removed"
+}

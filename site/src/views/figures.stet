@@ -1,6 +1,6 @@
 // Small figures that several screens share.
 import ../evidence { Evidence }
-import ../logbook { Grade }
+import ../logbook { Grade, Outcome }
 
 // The color only repeats what the count says, so it never appears without the count.
 pub table Heat | label: Str {
@@ -27,4 +27,8 @@ pub fn heat(found: Evidence) -> Heat {
 
 pub view GradeMark(grade: Grade) {
   <span class="grade"><span class="sr-only">"class "</span>{grade.numeral}</span>
+}
+
+pub view OutcomeTag(outcome: Outcome) {
+  <span class="tag"><span class="swatch outcome-{outcome.name}"></span>{outcome.label}</span>
 }

@@ -6,6 +6,7 @@ import ../logbook { Stretch }
 import ../store
 import ./banner { Banner }
 import ./crew_board { CrewBoard }
+import ./day_notes { DayNotes }
 import ./layout { Layout }
 import ./level_map { ClusterList, LevelMap }
 
@@ -35,4 +36,5 @@ view Briefing(stretch: Stretch) {
       }
     </div>
   </div>
+  if @level is some(level) { <DayNotes stretch={stretch} level={level}/> }
 }

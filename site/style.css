@@ -21,6 +21,18 @@ main.flow {
   padding-top: 1rem;
 }
 
+main.flow > section:not(.card) {
+  gap: 0.75rem;
+  margin-top: 1.75rem;
+  padding-top: 0;
+  border: 0;
+}
+
+main h2 {
+  font-family: var(--font-heading);
+  font-size: 1.25rem;
+}
+
 .grade {
   padding: 0 0.35em;
   border: 1px solid var(--border);

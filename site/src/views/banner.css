@@ -27,8 +27,10 @@ h1 {
 }
 
 .reading {
-  display: grid;
+  display: flex;
   flex: none;
+  flex-direction: column;
+  align-items: start;
   gap: 0.2rem;
   color: #c3dde0;
   font-size: 0.8rem;

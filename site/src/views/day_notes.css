@@ -1,9 +1,3 @@
-section {
-  margin-top: 1rem;
-  padding-top: 0;
-  border: 0;
-}
-
 .notes {
   display: grid;
   grid-template-columns: repeat(auto-fill, minmax(min(19rem, 100%), 1fr));
@@ -16,6 +10,10 @@ section {
   gap: 0.7rem;
 }
 
+.note > * {
+  margin: 0;
+}
+
 h3 {
   display: flex;
   align-items: center;
@@ -24,8 +22,11 @@ h3 {
   font-size: 0.85rem;
 }
 
-.byline {
+.note .byline {
   margin-top: auto;
+}
+
+.byline {
   color: var(--muted-foreground);
   font-size: 0.78rem;
 }

@@ -1,27 +1,35 @@
 .scroller {
-  overflow-x: auto;
+  margin-bottom: -0.75rem;
+  padding: 0 2px 0.9rem 0;
+  overflow: auto hidden;
 }
 
 /* Every band has the same height, which lets the gauge be laid over the rows. */
-.map {
-  --level-width: 7rem;
-  --row-height: 2.75rem;
+.frame {
+  --staff-width: 3.25rem;
+  --level-width: 9rem;
+  --row-height: 2.6rem;
 
+  position: relative;
+  min-width: calc(var(--level-width) + var(--rapids) * 3.2rem);
+}
+
+.map {
   display: grid;
-  min-width: calc(var(--level-width) + var(--rapids) * 2.4rem);
+  overflow: visible;
   border: 0;
   font-variant-numeric: tabular-nums;
 }
 
-.map :is(thead, tbody, tfoot) {
+.map :is(thead, tbody) {
   display: block;
 }
 
-.map tfoot {
-  margin-top: 0.5rem;
-  padding-top: 0.5rem;
-  border-top: 1px solid var(--border);
-  background: none;
+/* This row keeps its room while it's empty, so that the gauge doesn't jump at the first drag. */
+.map .similar {
+  height: calc(var(--row-height) + 0.4rem);
+  margin-bottom: 0.5rem;
+  border-bottom: 1px solid var(--border);
 }
 
 .map tr {
@@ -52,20 +60,29 @@
   overflow-wrap: anywhere;
 }
 
-.map .level,
-.map thead .level {
+.map .level {
   display: flex;
   flex-direction: column;
-  align-items: start;
+  justify-content: center;
+  height: var(--row-height);
   color: var(--foreground);
-  font-size: 0.8rem;
-  line-height: 1.15;
+  font-size: 0.78rem;
+  line-height: 1.1;
   text-align: start;
 }
 
-.map :is(tbody, tfoot) .level {
-  justify-content: center;
-  height: var(--row-height);
+.map .bands .level {
+  padding-left: var(--staff-width);
+}
+
+.map :is(.here, .similar) .level {
+  color: var(--water);
+  font-weight: 700;
+}
+
+.map .here td {
+  outline: 2px solid var(--water);
+  outline-offset: -1px;
 }
 
 .level small {
@@ -116,7 +133,7 @@
 
 .clusters {
   display: grid;
-  grid-template-columns: repeat(auto-fill, minmax(12.5rem, 1fr));
+  grid-template-columns: repeat(auto-fill, minmax(10.5rem, 1fr));
   gap: 0.5rem;
   padding: 0;
   list-style: none;
@@ -124,9 +141,8 @@
 
 .clusters li {
   margin: 0;
-  padding: 0.5rem 0.75rem;
-  border-radius: var(--radius);
-  background: var(--muted);
+  padding: 0.6rem 0.8rem;
+  font-size: 0.875rem;
 }
 
 .clusters small {
@@ -135,10 +151,11 @@
 }
 
 @media (width < 40rem) {
-  .map {
-    --level-width: 5.25rem;
+  .frame {
+    --staff-width: 2.5rem;
+    --level-width: 5.4rem;
 
-    min-width: calc(var(--level-width) + var(--rapids) * 1.95rem);
+    min-width: calc(var(--level-width) + var(--rapids) * 1.85rem);
   }
 
   .map thead .name {
@@ -150,7 +167,13 @@
 
   .map td {
     margin-inline: 1px;
-    font-size: 0.62rem;
+    font-size: 0.7rem;
+    line-height: 1.1;
+    text-align: center;
+  }
+
+  .map td b {
+    display: block;
   }
 
   .map .level {

@@ -4,38 +4,44 @@ import ../clusters
 import ../evidence { Evidence }
 import ../levels { Level, Range }
 import ../logbook { Stretch }
+import ../staff { Staff }
 import ../store
 import ./figures { GradeMark, Heat, heat }
+import ./staff_gauge { StaffGauge }
 
-pub view LevelMap(stretch: Stretch, level: Level?) {
+pub view LevelMap(stretch: Stretch, level: Level?, on.try_level: Level) {
   live cut = bands.cut(store.book.trips, stretch)
+  live staff = Staff { bands: @cut, band_height: stretch.band_height }
 
   <div class="scroller">
-    <table
-      class="map"
-      aria-label="Trouble by level and rapid"
-      style.--rapids="{stretch.rapids.size}"
-    >
-      <thead>
-        <tr>
-          <th scope="col" class="level">"Level"</th>
-          for rapid in stretch.rapids {
-            <th scope="col">
-              <span class="name">{rapid.name}</span>" "<GradeMark grade={rapid.grade}/>
-            </th>
+    <div class="frame" style.--rapids="{stretch.rapids.size}" style.--rows="{@cut.size}">
+      <table class="map" aria-label="Trouble by level and rapid">
+        <MapHeader stretch={stretch}/>
+        <tbody class="similar">
+          if level is some(shown) {
+            <MapRow stretch={stretch} range={stretch.similar_to(shown)} label="Similar water"/>
           }
-        </tr>
-      </thead>
-      <tbody>
-        for band in @cut.reversed() key band.low {
-          <MapRow stretch={stretch} range={band} label={bands.label(band, stretch)}/>
-        }
-      </tbody>
-      if level is some(shown) {
-        similar = stretch.similar_to(shown)
-        <tfoot><MapRow stretch={stretch} range={similar} label="Similar water"/></tfoot>
+        </tbody>
+        <tbody class="bands">
+          for band in @cut.reversed() key band.low {
+            <MapRow
+              stretch={stretch}
+              range={band}
+              label={bands.label(band, stretch)}
+              class.here={level is some(shown) and band.has(shown)}
+            />
+          }
+        </tbody>
+      </table>
+      if @cut.size > 1 {
+        <StaffGauge
+          staff={@staff}
+          stretch={stretch}
+          level={level}
+          on.try_level={on.try_level(value)}
+        />
       }
-    </table>
+    </div>
   </div>
   <ul class="legend" aria-label="Key">
     for shade in Heat.all {
@@ -44,10 +50,23 @@ pub view LevelMap(stretch: Stretch, level: Level?) {
   </ul>
 }
 
-view MapRow(stretch: Stretch, range: Range, label: Str) {
+view MapHeader(stretch: Stretch) {
+  <thead>
+    <tr>
+      <th scope="col"><span class="sr-only">"Level"</span></th>
+      for rapid in stretch.rapids {
+        <th scope="col">
+          <span class="name">{rapid.name}</span>" "<GradeMark grade={rapid.grade}/>
+        </th>
+      }
+    </tr>
+  </thead>
+}
+
+view MapRow(stretch: Stretch, range: Range, label: Str, ...tr) {
   live trips = evidence.count_trips(store.book.trips, stretch, range)
 
-  <tr>
+  <tr ...>
     <th scope="row" class="level">
       {label}" "
       if @trips > 0 { <small>{@trips.with_noun("trip", "trips")}</small> }
@@ -76,20 +95,22 @@ view Square(found: Evidence, place: Str) {
 pub view ClusterList(stretch: Stretch) {
   live found = clusters.on_stretch(store.book.trips, stretch)
 
-  <h3>"Where trouble clusters"</h3>
-  if @found.is_empty() {
-    <p class="muted">
-      "Nowhere so far. It takes two mishaps, and trouble on at least a quarter of the runs."
-    </p>
-  }
-
-  <ul class="clusters">
-    for cluster in @found key (cluster.rapid.id, cluster.range.low) {
-      <li>
-        <b>{cluster.rapid.name}</b>" "
-        <span>{bands.label(cluster.range, stretch)}</span>" "
-        <small>"Trouble on {cluster.tally.text()}"</small>
-      </li>
+  <section class="stack" aria-labelledby="clusters-title">
+    <h2 id="clusters-title">"Where trouble clusters"</h2>
+    if @found.is_empty() {
+      <p class="muted">
+        "Nowhere so far. It takes two mishaps, and trouble on at least a quarter of the runs."
+      </p>
     }
-  </ul>
+
+    <ul class="clusters">
+      for cluster in @found key (cluster.rapid.id, cluster.range.low) {
+        <li class="card">
+          <b>{cluster.rapid.name}</b>" "
+          <span>{bands.label(cluster.range, stretch)}</span>" "
+          <small>"Trouble on {cluster.tally.text()}"</small>
+        </li>
+      }
+    </ul>
+  </section>
 }

@@ -6,7 +6,7 @@ with test_tabs
 test "the map counts trouble out of runs, and shows unvisited levels as unknown" {
   tab = open_small_log()
   expect tab.texts(css(".map thead th")) == ["Level", "Gate class III", "Maw class IV"]
-  expect tab.texts(css(".map tbody tr")) == [
+  expect tab.texts(css(".bands tr")) == [
     "7 ft and up Unknown: no trips on record",
     "6–7 ft 1 trip 0/1 1/1",
     "5–6 ft 6 trips 0/6 2/5",
@@ -19,9 +19,9 @@ test "the map counts trouble out of runs, and shows unvisited levels as unknown"
 
 test "a square's color follows its count" {
   tab = open_small_log()
-  expect tab.texts(css("tbody .heat-severe")) == ["1/1", "2/3"]
-  expect tab.texts(css("tbody .heat-rough")) == ["2/5"]
-  expect tab.texts(css("tbody .heat-calm")) == ["0/1", "0/6", "0/2", "0/3"]
+  expect tab.texts(css(".bands .heat-severe")) == ["1/1", "2/3"]
+  expect tab.texts(css(".bands .heat-rough")) == ["2/5"]
+  expect tab.texts(css(".bands .heat-calm")) == ["0/1", "0/6", "0/2", "0/3"]
 }
 
 test "clusters are listed with the most trouble first, for the chosen stretch alone" {
@@ -30,5 +30,5 @@ test "clusters are listed with the most trouble first, for the chosen stretch al
     == ["Maw 5–7 ft Trouble on 3 of 6 runs", "Gate 2–3 ft Trouble on 2 of 3 runs"]
   tab.type("Stretch", "Meadow")
   expect tab.count(css(".clusters li")) == 0
-  expect tab.texts(css(".map tbody tr"))[1] == "5–6 ft 2 trips 1/2 0/2"
+  expect tab.texts(css(".bands tr"))[1] == "5–6 ft 2 trips 1/2 0/2"
 }

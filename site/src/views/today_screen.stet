@@ -2,6 +2,7 @@
 import ../crew { Conditions }
 import ../day
 import ../gauge
+import ../levels { Level }
 import ../logbook { Stretch }
 import ../store
 import ./banner { Banner }
@@ -16,17 +17,26 @@ view TodayScreen() at "/" in Layout {
 }
 
 view Briefing(stretch: Stretch) {
-  live level = gauge.today
+  // A level that's only being tried is forgotten on leaving, and whenever there's a new reading.
+  var tried: Level? = none
+  live level = if @tried is none { gauge.today } else { @tried }
+
+  task follow_reading {
+    restart on gauge.today
+
+    @tried = none
+  }
 
   <Banner stretch={stretch} level={@level}/>
   <div class="briefing">
     <section class="card stack" aria-labelledby="map-title">
       <hgroup>
         <h2 id="map-title">"The river, level by level"</h2>
-        <p>"Runs with a swim, a pin or a flip, out of runs made."</p>
+        <p>
+          "Runs with a swim, a pin or a flip, out of runs made. Drag the gauge to try another level."
+        </p>
       </hgroup>
-      <LevelMap stretch={stretch} level={@level}/>
-      <ClusterList stretch={stretch}/>
+      <LevelMap stretch={stretch} level={@level} on.try_level={@tried = value}/>
     </section>
     <div class="stack">
       if @level is some(level) {
@@ -36,5 +46,13 @@ view Briefing(stretch: Stretch) {
       }
     </div>
   </div>
+  <ClusterList stretch={stretch}/>
   if @level is some(level) { <DayNotes stretch={stretch} level={level}/> }
+  if @tried is some(tried) and @tried != gauge.today {
+    <div class="what-if dark" role="group" aria-label="Trying another level">
+      <b>"What if it read {stretch.unit.show(tried)}?"</b>
+      <button class="small" on.click={gauge.record(tried)}>"Make it today's reading"</button>
+      <button class="small primary" on.click={@tried = none}>"Back to today"</button>
+    </div>
+  }
 }

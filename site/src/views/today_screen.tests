@@ -7,7 +7,7 @@ test "a reading shows who is current, and who could train alongside" {
   tab = open_small_log()
   enter_reading(tab, "5")
   expect tab.texts(css(".summary")) == ["8 trips on water like 5 ft. Similar water is 4.5 to 6 ft."]
-  expect tab.texts(css(".map tfoot tr")) == ["Similar water 8 trips 0/8 3/6"]
+  expect tab.texts(css(".similar tr")) == ["Similar water 8 trips 0/8 3/6"]
   expect tab.is_visible("At least 2 trips in charge of a boat at 4.5 to 6 ft, in the last 30 days.")
   expect tab.texts(css(".current .who")) == [
     "Ana Last on this water 2 days ago",
@@ -32,7 +32,7 @@ test "a flood is unknown, and nobody is current on it or offered as a mentor" {
   enter_reading(tab, "9")
   expect tab.texts(css(".summary"))
     == ["9 ft is unknown water. No trip is on record from 8.5 to 10 ft."]
-  expect tab.texts(css(".map tfoot tr")) == ["Similar water Unknown: no trips on record"]
+  expect tab.texts(css(".similar tr")) == ["Similar water Unknown: no trips on record"]
   expect tab.is_visible("Nobody is current on this water.") and tab.is_visible("Not current")
   expect tab.count(css(".learners .badge")) == 0
 }
@@ -43,7 +43,7 @@ test "a level in a gap is unknown, even when similar water reaches past the gap"
   expect tab.texts(css(".summary")) == [
     "3.6 ft is unknown water. 3–4 ft has no trips on record. What's below is from nearby levels.",
   ]
-  expect tab.texts(css(".map tfoot tr")) == ["Similar water 2 trips 0/2 not run"]
+  expect tab.texts(css(".similar tr")) == ["Similar water 2 trips 0/2 not run"]
 }
 
 test "each stretch has its own reading and its own crew" {

@@ -6,12 +6,22 @@ import ../evidence
 import ../gauge
 import ../levels { Level }
 import ../logbook { Stretch }
+import ../staff { Staff }
 import ../store
+import ./canyon { Canyon }
 
 pub view Banner(stretch: Stretch, level: Level?) {
   live warning = level.map(it => unknown_words(stretch, it)) else ""
+  live staff = Staff {
+    bands: bands.cut(store.book.trips, stretch),
+    band_height: stretch.band_height,
+  }
 
   <div class="banner dark">
+    <Canyon
+      height={level.map(it => @staff.height_of(it)) else 0.4}
+      is_unknown={not @warning.is_empty()}
+    />
     <hgroup>
       <p>{locale.date(day.today, :full)}</p>
       <h1>{stretch.name}</h1>

@@ -35,6 +35,9 @@ test "a flood is unknown, and nobody is current on it or offered as a mentor" {
   expect tab.texts(css(".similar tr")) == ["Similar water Unknown: no trips on record"]
   expect tab.is_visible("Nobody is current on this water.") and tab.is_visible("Not current")
   expect tab.count(css(".learners .badge")) == 0
+  expect tab.count(css(".fogged")) == 1
+  enter_reading(tab, "5")
+  expect tab.count(css(".fogged")) == 0
 }
 
 test "a level in a gap is unknown, even when similar water reaches past the gap" {

@@ -122,3 +122,16 @@ blockquote {
 .outcome-flip { --outcome: light-dark(#bd3526, #dc4636); }
 .outcome-portaged { --outcome: light-dark(#8d8a99, #85839a); }
 .outcome-skipped { --outcome: light-dark(#d8d4ca, #3a474a); }
+
+dialog.wide-form {
+  width: 46rem;
+  max-width: calc(100vw - 1rem);
+}
+
+.form-end {
+  align-items: center;
+}
+
+.form-end p {
+  flex: 1 1 10rem;
+}

@@ -26,3 +26,14 @@ fn example_entries() -> Map<Text, Entry> {
 }
 
 pub fn choose_stretch(id: Str) { @chosen.set(id) }
+
+// The example is saved along with the first change to it, or that change would be the whole log.
+fn keep_example() {
+  if not @is_untouched { return }
+  for key, entry in example_entries() { @saved.set(key, entry) }
+}
+
+pub fn save(entry: Entry) {
+  keep_example()
+  @saved.set(entry.key(), entry)
+}

@@ -1,8 +1,12 @@
 // The frame around every screen.
 import icons { Icon }
 import router
+import widgets/dialog
+import widgets/toasts
 import widgets/tooltips
+import ../logbook { Stretch }
 import ../store
+import ./trip_form
 
 pub view Layout(children: view()) {
   live section = router.segments().first() else ""
@@ -17,7 +21,14 @@ pub view Layout(children: view()) {
           <Icon name={icons.gauge}/>"Today"
         </a>
       </nav>
-      if not store.is_loading { <div class="row"><StretchPicker/></div> }
+      if not store.is_loading and store.stretch is some(stretch) {
+        <div class="row tools">
+          <StretchPicker stretch={stretch}/>
+          <button class="primary" on.click={trip_form.log_new(stretch)}>
+            <Icon name={icons.plus}/>"Log a trip"
+          </button>
+        </div>
+      }
     </header>
     <main class="flow">
       if store.is_loading {
@@ -27,12 +38,13 @@ pub view Layout(children: view()) {
       }
     </main>
   </div>
+  <trip_form.TripDialog/>
+  <dialog.ConfirmDialog/>
+  <toasts.ToastList/>
   <tooltips.Tooltips/>
 }
 
-view StretchPicker() {
-  stretch = store.stretch else return
-
+view StretchPicker(stretch: Stretch) {
   <select aria-label="Stretch" value={stretch.id} on.change={store.choose_stretch(value)}>
     for choice in store.book.stretches {
       <option value={choice.id}>{choice.name}</option>

@@ -1,0 +1,154 @@
+// The form that a guide fills in after a trip.
+import icons { Icon }
+import page
+import widgets/toasts
+import ../day
+import ../gauge
+import ../logbook { Outcome, Role, Stretch }
+import ../store
+import ../trip_draft { Draft, Line }
+import ./figures { GradeMark }
+import ./form_dialog { FormDialog }
+
+var opened: Draft? = none
+
+// The id is chosen now, so that saving twice can only write the same trip twice.
+pub fn log_new(stretch: Stretch) {
+  @opened = trip_draft.blank(page.uuid(), stretch, day.today, gauge.today)
+}
+
+pub view TripDialog() {
+  if @opened is some(first) { <TripForm key={first.id} first={first}/> }
+}
+
+view TripForm(first: Draft) {
+  var draft = first
+  var was_refused = false
+  live problem = if @was_refused { problem_with(@draft) } else { "" }
+
+  fn save() {
+    @was_refused = true
+    trip = @draft.finish(store.book, day.today) catch _ { return }
+    store.save(:trip(trip))
+    toasts.show("Saved {store.book.guide_name(trip.guide_id)}'s trip.", kind: :success)
+    @opened = none
+  }
+
+  <FormDialog
+    title="Trip on {first.stretch.name}"
+    accept="Save trip"
+    problem={@problem}
+    is_changed={@draft != first}
+    is_wide={true}
+    on.submit={save()}
+    on.close={@opened = none}
+  >
+    <Particulars draft={edit @draft}/>
+    <div class="row">
+      <h3>"How did each rapid go?"</h3>
+      <button
+        type="button"
+        class="small end"
+        disabled={@draft.lines.all(line => line.outcome is not none)}
+        on.click={@draft.mark_rest_clean()}
+      >
+        "Mark the rest clean"
+      </button>
+    </div>
+    <div class="lines">
+      for i, line in @draft.lines key line.rapid.id {
+        <RapidLine line={edit @draft.lines[i]}/>
+      }
+    </div>
+    <label>
+      "Notes on the day"
+      <textarea
+        placeholder="What would you tell the next guide at this level?"
+        value={edit @draft.note}
+      ></textarea>
+    </label>
+  </FormDialog>
+}
+
+fn problem_with(draft: Draft) -> Text {
+  _ = draft.finish(store.book, day.today) catch e { return e.reason }
+  ""
+}
+
+view Particulars(edit draft: Draft) {
+  <div class="particulars">
+    <label>
+      "Guide's name"
+      <select value={edit @draft.guide_id}>
+        <option value="">"Choose…"</option>
+        for guide in store.book.guides if guide.is_active or guide.id == @draft.guide_id {
+          <option value={guide.id}>{guide.name}</option>
+        }
+      </select>
+    </label>
+    <label>
+      "Role"
+      <select value={edit @draft.role}>
+        <option value="">"Choose…"</option>
+        for role in Role.all {
+          <option value={role.name}>{role.label}</option>
+        }
+      </select>
+    </label>
+    <label>"Date" <input type="date" value={edit @draft.date}/></label>
+    <label>
+      "Gauge level ({@draft.stretch.unit.symbol})"
+      <input inputmode="decimal" autocomplete="off" value={edit @draft.level}/>
+    </label>
+  </div>
+  if @draft.is_repeat(store.book.trips) {
+    <p class="alert warning">
+      "{store.book.guide_name(@draft.guide_id)} already has a trip here on that day. "
+      "Save this one only if it was another run."
+    </p>
+  }
+}
+
+view RapidLine(edit line: Line) {
+  var wants_note = not @line.note.is_empty()
+  live name = @line.rapid.name
+
+  <div class="line" role="radiogroup" aria-label={@name}>
+    <span class="rapid">{@name}" "<GradeMark grade={@line.rapid.grade}/></span>
+    <div class="choices">
+      for outcome in Outcome.all {
+        <label class="choice outcome-{outcome.name}" data-tip={outcome.meaning}>
+          <input
+            type="radio"
+            name="outcome-{@line.rapid.id}"
+            aria-label="{@name}: {outcome.label}"
+            checked={@line.outcome == outcome}
+            on.change={
+              @line.outcome = outcome
+              @wants_note = @wants_note or outcome.is_trouble
+            }
+          />
+          {outcome.label}
+        </label>
+      }
+    </div>
+    <button
+      type="button"
+      class="ghost icon small"
+      aria-label="Write about {@name}"
+      data-tip="Add a note"
+      disabled={@wants_note}
+      on.click={@wants_note = true}
+    >
+      <Icon name={icons.message_square_plus}/>
+    </button>
+    if @wants_note {
+      <input
+        class="remark"
+        aria-label="Note on {@name}"
+        placeholder="What happened at {@name}?"
+        value={edit @line.note}
+      />
+    }
+  </div>
+}

@@ -1,0 +1,107 @@
+import test_tabs { BrowserTab, css, open_tab, role }
+import ./small_log { enter_reading, open_small_log }
+
+with test_tabs
+
+fn begin_trip(tab: BrowserTab, guide: Str, level: Str) {
+  tab.click("Log a trip")
+  tab.type("Guide's name", guide)
+  tab.type("Role", "Guide")
+  tab.type("Gauge level (ft)", level)
+}
+
+fn refusal(tab: BrowserTab) -> Text {
+  tab.click("Save trip")
+  tab.texts(css(".form-end p")).join("")
+}
+
+test "a logged trip goes into the map, the crew and the notes, and outlasts a reload" {
+  tab = open_small_log()
+  enter_reading(tab, "5")
+  begin_trip(tab, "Dot", "5.25")
+  tab.click("Maw: Swim")
+  tab.type("Note on Maw", "Lost a paddler.")
+  tab.click("Mark the rest clean")
+  tab.type("Notes on the day", "Windy.")
+  tab.click("Save trip")
+  tab.reload()
+  expect tab.texts(css(".bands tr"))[2] == "5–6 ft 7 trips 0/7 3/6"
+  expect tab.texts(css(".learners .who"))[0] == "Dot 1 of 2 trips · 1 trip too long ago"
+  expect tab.texts(css(".note"))[0]
+    == "Windy. Maw Swim Lost a paddler. 5.25 ft · Dot, guide · Mar 1, 2027"
+}
+
+test "a half-filled form says what's missing, and saves nothing" {
+  tab = open_small_log()
+  tab.click("Log a trip")
+  expect refusal(tab) == "Choose the guide."
+  tab.type("Guide's name", "Eve")
+  tab.type("Date", "2027-03-02")
+  expect refusal(tab) == "That date hasn't come yet."
+  tab.type("Date", "2027-03-01")
+  expect refusal(tab) == "Enter the gauge level."
+  tab.type("Gauge level (ft)", "9")
+  expect refusal(tab) == "Choose a role."
+  tab.type("Role", "Trainee")
+  tab.click("Gate: Skipped")
+  expect refusal(tab) == "Say how Maw went."
+  tab.click("Maw: Skipped")
+  expect refusal(tab) == "A trip has to reach at least one rapid."
+  tab.reload()
+  expect tab.texts(css(".bands tr"))[0] == "7 ft and up Unknown: no trips on record"
+}
+
+test "the form starts from today's reading, and not from a level that's being tried" {
+  tab = open_small_log()
+  enter_reading(tab, "5")
+  tab.type("Try another level", "15")
+  tab.click("Log a trip")
+  expect tab.value("Gauge level (ft)") == "5.00"
+  tab.press("escape")
+  expect tab.count(role(:dialog)) == 0
+}
+
+test "Escape asks before it throws a half-filled form away" {
+  tab = open_small_log()
+  begin_trip(tab, "Dot", "5.25")
+  tab.press("escape")
+  tab.click("Keep editing")
+  expect tab.value("Guide's name") == "dot"
+  tab.click("Cancel")
+  tab.click("Discard")
+  tab.click("Log a trip")
+  expect tab.value("Guide's name") == ""
+}
+
+test "a second trip on one day is pointed out" {
+  tab = open_small_log()
+  begin_trip(tab, "Ana", "5")
+  expect tab.count(css("dialog .alert")) == 0
+  tab.type("Date", "2027-02-27")
+  expect tab.has_text(css("dialog .alert"), "Ana already has a trip here on that day.")
+}
+
+test "two tabs each log a trip at once, and both are kept on the stretch they were begun on" {
+  first = open_small_log()
+  second = open_tab("/")
+  begin_trip(first, "Ana", "3.5")
+  begin_trip(second, "Bea", "3.6")
+  first.click("Mark the rest clean")
+  second.click("Mark the rest clean")
+  first.click("Save trip")
+  first.type("Stretch", "Meadow")
+  second.click("Save trip")
+  first.type("Stretch", "Gorge")
+  for tab in [first, second] {
+    expect tab.texts(css(".bands tr"))[4] == "3–4 ft 2 trips 0/2 0/2"
+  }
+}
+
+test "a trip that's added to the example joins it" {
+  tab = open_tab("/")
+  begin_trip(tab, "Walt Jessen", "8.5")
+  tab.click("Mark the rest clean")
+  tab.click("Save trip")
+  tab.reload()
+  expect tab.texts(css(".bands th"))[1] == "8–9 ft 5 trips"
+}

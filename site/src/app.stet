@@ -1,6 +1,7 @@
 import calls { CallError }
 import ./views/layout { Layout }
 import ./views/today_screen
+import ./views/trips_screen
 
 view NotFound(error: CallError) at else in Layout {
   <title>"Not found · Water Log"</title>

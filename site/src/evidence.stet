@@ -54,6 +54,22 @@ pub fn count_trips(trips: [Trip], stretch: Stretch, range: Range) -> Int {
   trips.count(trip => trip.is_on(stretch, range))
 }
 
+// One trip's trouble, out of the rapids that it ran. It's none if the boat ran none of them.
+pub fn on_trip(trip: Trip, stretch: Stretch) -> Tally? {
+  spec made = stretch.rapids.count(rapid => went_through(trip, rapid.id))
+  spec bad = stretch.rapids.count(rapid => had_trouble(trip, rapid.id))
+  claim if result is some(tally) { tally.runs == made and tally.trouble == bad } else { made == 0 }
+
+  var runs = 0, trouble = 0
+  for rapid in stretch.rapids {
+    outcome = trip.outcome_at(rapid.id)
+    if outcome.is_run { runs += 1 }
+    if outcome.is_trouble { trouble += 1 }
+  }
+
+  if runs == 0 { none } else { Tally { trouble, runs } }
+}
+
 pub fn Tally.text(self) -> Text { "{@trouble} of {@runs.with_noun("run", "runs")}" }
 
 pub fn Evidence.text(self) -> Text {

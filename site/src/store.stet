@@ -37,3 +37,8 @@ pub fn save(entry: Entry) {
   keep_example()
   @saved.set(entry.key(), entry)
 }
+
+pub fn remove(entry: Entry) {
+  keep_example()
+  @saved.remove(entry.key())
+}

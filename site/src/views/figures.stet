@@ -32,3 +32,11 @@ pub view GradeMark(grade: Grade) {
 pub view OutcomeTag(outcome: Outcome) {
   <span class="tag"><span class="swatch outcome-{outcome.name}"></span>{outcome.label}</span>
 }
+
+pub view OutcomeKey(outcomes: [Outcome]) {
+  <p class="row key">
+    for outcome in outcomes {
+      <span data-tip={outcome.meaning}><OutcomeTag outcome={outcome}/></span>
+    }
+  </p>
+}

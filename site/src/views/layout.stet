@@ -13,12 +13,15 @@ pub view Layout(children: view()) {
 
   <div class="shell">
     <header>
-      <a class="brand" href="/">
+      <a class="brand" href="/" aria-label="Water Log">
         <Icon name={icons.waves}/><span class="wide-only">"Water Log"</span>
       </a>
       <nav>
         <a href="/" aria-current={if @section == "" { "page" }}>
           <Icon name={icons.gauge}/>"Today"
+        </a>
+        <a href="/trips" aria-current={if @section == "trips" { "page" }}>
+          <Icon name={icons.notebook_text}/>"Trips"
         </a>
       </nav>
       if not store.is_loading and store.stretch is some(stretch) {

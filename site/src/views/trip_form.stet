@@ -4,7 +4,7 @@ import page
 import widgets/toasts
 import ../day
 import ../gauge
-import ../logbook { Outcome, Role, Stretch }
+import ../logbook { Outcome, Role, Stretch, Trip }
 import ../store
 import ../trip_draft { Draft, Line }
 import ./figures { GradeMark }
@@ -16,6 +16,8 @@ var opened: Draft? = none
 pub fn log_new(stretch: Stretch) {
   @opened = trip_draft.blank(page.uuid(), stretch, day.today, gauge.today)
 }
+
+pub fn correct(trip: Trip, stretch: Stretch) { @opened = trip_draft.from_trip(trip, stretch) }
 
 pub view TripDialog() {
   if @opened is some(first) { <TripForm key={first.id} first={first}/> }

@@ -1,0 +1,42 @@
+import test_tabs { css }
+import ./small_log { open_small_log }
+
+with test_tabs
+
+test "the stretch's trips are listed newest first, each with its trouble out of its runs" {
+  tab = open_small_log("/trips")
+  rows = tab.texts(css("tbody tr"))
+  expect rows.size == 12
+  expect rows[0] == "Feb 27, 2027 5 ft Ana Guide 1 of 2 runs Maw: Go left."
+  expect rows[1] == "Feb 26, 2027 4.5 ft Bea Guide 0 of 1 run"
+  expect tab.count(css("tbody .outcome-portaged")) == 2
+}
+
+test "a corrected trip takes the place of the old one" {
+  tab = open_small_log("/trips")
+  tab.click("Edit Ana's trip on Feb 27, 2027")
+  expect tab.is_checked("Maw: Flip") and tab.value("Note on Maw") == "Go left."
+  expect tab.count(css("dialog .alert")) == 0
+  tab.type("Gauge level (ft)", "6.5")
+  tab.click("Maw: Scrappy")
+  tab.click("Save trip")
+  tab.click("Today")
+  expect tab.texts(css(".bands tr"))[1..3] == ["6–7 ft 2 trips 0/2 1/2", "5–6 ft 5 trips 0/5 1/4"]
+}
+
+test "a former guide's trip can be corrected, and stays hers" {
+  tab = open_small_log("/trips")
+  tab.click("Edit Gus's trip on Feb 22, 2027")
+  tab.click("Gate: Pin")
+  tab.click("Save trip")
+  expect tab.texts(css("tbody tr")).has("Feb 22, 2027 5.8 ft Gus Guide 1 of 2 runs")
+}
+
+test "deleting a level's only trip makes it unknown again, until that's undone" {
+  tab = open_small_log("/trips")
+  tab.click("Delete Ana's trip on Jan 30, 2027")
+  tab.click("Today")
+  expect tab.texts(css(".bands tr"))[0] == "6 ft and up Unknown: no trips on record"
+  tab.click("Undo")
+  expect tab.texts(css(".bands tr"))[1] == "6–7 ft 1 trip 0/1 1/1"
+}

@@ -1,5 +1,7 @@
 import calls { CallError }
+import ./views/guides_screen
 import ./views/layout { Layout }
+import ./views/rapid_screens
 import ./views/today_screen
 import ./views/trips_screen
 

@@ -20,6 +20,12 @@ pub view Layout(children: view()) {
         <a href="/" aria-current={if @section == "" { "page" }}>
           <Icon name={icons.gauge}/>"Today"
         </a>
+        <a href="/rapids" aria-current={if @section == "rapids" { "page" }}>
+          <Icon name={icons.mountain}/>"Rapids"
+        </a>
+        <a href="/guides" aria-current={if @section == "guides" { "page" }}>
+          <Icon name={icons.users}/>"Guides"
+        </a>
         <a href="/trips" aria-current={if @section == "trips" { "page" }}>
           <Icon name={icons.notebook_text}/>"Trips"
         </a>

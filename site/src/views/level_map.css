@@ -60,6 +60,11 @@
   overflow-wrap: anywhere;
 }
 
+.map .name {
+  color: inherit;
+  text-decoration-color: var(--border);
+}
+
 .map .level {
   display: flex;
   flex-direction: column;

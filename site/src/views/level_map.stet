@@ -56,7 +56,8 @@ view MapHeader(stretch: Stretch) {
       <th scope="col"><span class="sr-only">"Level"</span></th>
       for rapid in stretch.rapids {
         <th scope="col">
-          <span class="name">{rapid.name}</span>" "<GradeMark grade={rapid.grade}/>
+          <a class="name" href="/rapids/{rapid.id}">{rapid.name}</a>" "
+          <GradeMark grade={rapid.grade}/>
         </th>
       }
     </tr>
@@ -106,7 +107,7 @@ pub view ClusterList(stretch: Stretch) {
     <ul class="clusters">
       for cluster in @found key (cluster.rapid.id, cluster.range.low) {
         <li class="card">
-          <b>{cluster.rapid.name}</b>" "
+          <a href="/rapids/{cluster.rapid.id}"><b>{cluster.rapid.name}</b></a>" "
           <span>{bands.label(cluster.range, stretch)}</span>" "
           <small>"Trouble on {cluster.tally.text()}"</small>
         </li>

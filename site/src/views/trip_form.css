@@ -1,12 +1,19 @@
 .particulars {
   display: grid;
-  grid-template-columns: repeat(auto-fit, minmax(8.5rem, 1fr));
+  grid-template-columns: 1.5fr 1fr 1.1fr 1fr;
   gap: 0.75rem;
 }
 
 .particulars :is(select, input) {
   width: 100%;
   min-width: 0;
+}
+
+.guide {
+  display: grid;
+  grid-template-columns: minmax(0, 1fr) auto;
+  gap: 0.25rem;
+  align-items: end;
 }
 
 .lines {
@@ -70,6 +77,10 @@
 }
 
 @media (width < 40rem) {
+  .particulars {
+    grid-template-columns: minmax(0, 1.4fr) minmax(0, 1fr);
+  }
+
   .line {
     grid-template-columns: minmax(0, 1fr) auto;
     gap: 0.15rem;

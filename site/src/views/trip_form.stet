@@ -9,6 +9,7 @@ import ../store
 import ../trip_draft { Draft, Line }
 import ./figures { GradeMark }
 import ./form_dialog { FormDialog }
+import ./guide_form { GuideForm }
 
 var opened: Draft? = none
 
@@ -26,6 +27,7 @@ pub view TripDialog() {
 view TripForm(first: Draft) {
   var draft = first
   var was_refused = false
+  var is_adding_guide = false
   live problem = if @was_refused { problem_with(@draft) } else { "" }
 
   fn save() {
@@ -45,7 +47,7 @@ view TripForm(first: Draft) {
     on.submit={save()}
     on.close={@opened = none}
   >
-    <Particulars draft={edit @draft}/>
+    <Particulars draft={edit @draft} on.add_guide={@is_adding_guide = true}/>
     <div class="row">
       <h3>"How did each rapid go?"</h3>
       <button
@@ -70,6 +72,17 @@ view TripForm(first: Draft) {
       ></textarea>
     </label>
   </FormDialog>
+  if @is_adding_guide {
+    <GuideForm
+      key="new"
+      first={none}
+      on.save={
+        @draft.guide_id = value.id
+        @is_adding_guide = false
+      }
+      on.close={@is_adding_guide = false}
+    />
+  }
 }
 
 fn problem_with(draft: Draft) -> Text {
@@ -77,17 +90,28 @@ fn problem_with(draft: Draft) -> Text {
   ""
 }
 
-view Particulars(edit draft: Draft) {
+view Particulars(edit draft: Draft, on.add_guide) {
   <div class="particulars">
-    <label>
-      "Guide's name"
-      <select value={edit @draft.guide_id}>
-        <option value="">"Choose…"</option>
-        for guide in store.book.guides if guide.is_active or guide.id == @draft.guide_id {
-          <option value={guide.id}>{guide.name}</option>
-        }
-      </select>
-    </label>
+    <div class="guide">
+      <label>
+        "Guide's name"
+        <select value={edit @draft.guide_id}>
+          <option value="">"Choose…"</option>
+          for guide in store.book.guides if guide.is_active or guide.id == @draft.guide_id {
+            <option value={guide.id}>{guide.name}</option>
+          }
+        </select>
+      </label>
+      <button
+        type="button"
+        class="icon"
+        aria-label="New guide"
+        data-tip="New guide"
+        on.click={on.add_guide()}
+      >
+        <Icon name={icons.user_plus}/>
+      </button>
+    </div>
     <label>
       "Role"
       <select value={edit @draft.role}>

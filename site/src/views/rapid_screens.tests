@@ -1,0 +1,39 @@
+import test_tabs { css }
+import ./small_log { enter_reading, open_small_log }
+
+with test_tabs
+
+test "a rapid's page gives each band's count, its outcomes and what was written" {
+  tab = open_small_log()
+  enter_reading(tab, "6")
+  tab.click(css(".map a", text: "Maw"))
+  expect tab.texts(css(".verdict")) == ["Trouble clusters at 5–7 ft (3 of 6 runs)."]
+  expect tab.texts(css(".tally"))
+    == ["unknown", "1 of 1 run", "2 of 5 runs", "not run", "unknown", "0 of 3 runs", "unknown"]
+  expect tab.texts(css(".shares")) == [
+    "Of 1 run: swim 1.",
+    "Of 5 runs: flip 1, pin 1, clean 3. 1 boat portaged.",
+    "1 boat portaged.",
+    "Of 3 runs: clean 3.",
+  ]
+  expect tab.texts(css("li:nth-child(4) .remark"))
+    == ["Go left. Flip 5 ft · Ana, guide · Feb 27, 2027"]
+  expect tab.texts(css(".today .band")) == ["6–7 ft (today)"]
+}
+
+test "a bar's length is its number of boats, out of the busiest band's" {
+  tab = open_small_log("/rapids/gate")
+  whole = tab.bounding_box(css("li:nth-child(7) .bar")).width
+  boats = tab.bounding_boxes(css(".bar > span")).map(box => (box.width * 6.0 / whole).round())
+  expect boats == [1.0, 1.0, 5.0, 2.0, 2.0, 1.0]
+}
+
+test "another stretch shows its own rapids" {
+  tab = open_small_log("/rapids")
+  expect tab.texts(css(".verdict"))
+    == ["Trouble clusters at 2–3 ft (2 of 3 runs).", "Trouble clusters at 5–7 ft (3 of 6 runs)."]
+  tab.type("Stretch", "Meadow")
+  expect tab.texts(css(".verdict")) == List.filled(2, "No cluster of trouble so far.")
+  tab.visit("/rapids/gone")
+  expect tab.texts(css("h1")) == ["Rapids"]
+}

@@ -2,6 +2,7 @@ import calls { CallError }
 import ./views/guides_screen
 import ./views/layout { Layout }
 import ./views/rapid_screens
+import ./views/setup_screen
 import ./views/today_screen
 import ./views/trips_screen
 

@@ -29,3 +29,7 @@ pub fn record(level: Level?) {
   reading = Reading { date: day.today, level }
   @saved.change(it => it.by_stretch[id] = copy reading)
 }
+
+pub fn forget(id: Str) {
+  @saved.change(it => it.by_stretch.retain((other, _) => other != id))
+}

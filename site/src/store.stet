@@ -42,3 +42,9 @@ pub fn remove(entry: Entry) {
   keep_example()
   @saved.remove(entry.key())
 }
+
+pub fn remove_stretch(stretch: Stretch) {
+  for trip in @book.trips.filter(it => it.stretch_id == stretch.id) { remove(:trip(trip)) }
+
+  remove(:stretch(stretch))
+}

@@ -9,27 +9,12 @@ import ../store
 import ./trip_form
 
 pub view Layout(children: view()) {
-  live section = router.segments().first() else ""
-
   <div class="shell">
     <header>
       <a class="brand" href="/" aria-label="Water Log">
         <Icon name={icons.waves}/><span class="wide-only">"Water Log"</span>
       </a>
-      <nav>
-        <a href="/" aria-current={if @section == "" { "page" }}>
-          <Icon name={icons.gauge}/>"Today"
-        </a>
-        <a href="/rapids" aria-current={if @section == "rapids" { "page" }}>
-          <Icon name={icons.mountain}/>"Rapids"
-        </a>
-        <a href="/guides" aria-current={if @section == "guides" { "page" }}>
-          <Icon name={icons.users}/>"Guides"
-        </a>
-        <a href="/trips" aria-current={if @section == "trips" { "page" }}>
-          <Icon name={icons.notebook_text}/>"Trips"
-        </a>
-      </nav>
+      <Sections/>
       if not store.is_loading and store.stretch is some(stretch) {
         <div class="row tools">
           <StretchPicker stretch={stretch}/>
@@ -51,6 +36,20 @@ pub view Layout(children: view()) {
   <dialog.ConfirmDialog/>
   <toasts.ToastList/>
   <tooltips.Tooltips/>
+}
+
+view Sections() {
+  fn mark(section: Str) -> Text? {
+    if (router.segments().first() else "") == section { "page" } else { none }
+  }
+
+  <nav>
+    <a href="/" aria-current={mark("")}><Icon name={icons.gauge}/>"Today"</a>
+    <a href="/rapids" aria-current={mark("rapids")}><Icon name={icons.mountain}/>"Rapids"</a>
+    <a href="/guides" aria-current={mark("guides")}><Icon name={icons.users}/>"Guides"</a>
+    <a href="/trips" aria-current={mark("trips")}><Icon name={icons.notebook_text}/>"Trips"</a>
+    <a href="/setup" aria-current={mark("setup")}><Icon name={icons.settings_2}/>"Setup"</a>
+  </nav>
 }
 
 view StretchPicker(stretch: Stretch) {

@@ -1,0 +1,130 @@
+// A stretch that's being set up or changed.
+import ./levels { Unit }
+import ./logbook { BandHeight, Days, Grade, Logbook, Margin, Policy, Rapid, Stretch, TripCount }
+import ./trip_draft { Unfinished }
+
+// A line that's left without a name isn't a rapid.
+pub data Line { key id: Text, name: Text = "", grade: Grade = :three }
+
+pub data Draft {
+  id: Text,
+  name: Text = "",
+  unit: Unit = :feet,
+  band_height: BandHeight? = none,
+  below: Margin? = none,
+  above: Margin? = none,
+  recent_days: Days? = 45,
+  trips_needed: TripCount? = 3,
+  lines: List<Line>,
+}
+
+pub fn blank(id: Str, first_rapid_id: Str) -> Draft {
+  var draft = Draft { id, lines: [Line { id: first_rapid_id }] }
+  draft.choose_unit(:feet)
+  draft
+}
+
+pub fn from_stretch(stretch: Stretch) -> Draft {
+  Draft {
+    id: stretch.id,
+    name: stretch.name,
+    unit: stretch.unit,
+    band_height: stretch.band_height,
+    below: stretch.policy.below,
+    above: stretch.policy.above,
+    recent_days: stretch.policy.recent_days,
+    trips_needed: stretch.policy.trips_needed,
+    lines: stretch.rapids.map(rapid => Line { id: rapid.id, name: rapid.name, grade: rapid.grade }),
+  }
+}
+
+// Half a foot is a sensible margin, and half a cubic foot isn't, so the amounts start over.
+pub fn Draft.choose_unit(edit self, unit: Unit) {
+  (band_height, below, above): (BandHeight, Margin, Margin) = match unit {
+    :feet => (1, 0.5, 1)
+    :meters => (0.25, 0.15, 0.3)
+    :cubic_feet => (500, 300, 600)
+    :cubic_meters => (10, 8, 15)
+  }
+
+  @unit = unit
+  @band_height = band_height
+  @below = below
+  @above = above
+}
+
+// Once a trip is logged, its level is in the stretch's unit for good.
+pub fn Draft.has_trips(self, book: Logbook) -> Bool {
+  book.trips.any(trip => trip.stretch_id == @id)
+}
+
+// A rapid that any boat has reached stays, or its trouble would drop out of the history.
+pub fn Draft.has_history(self, rapid_id: Str, book: Logbook) -> Bool {
+  book.trips.any(trip => trip.stretch_id == @id and trip.outcome_at(rapid_id) != :skipped)
+}
+
+pub fn Draft.finish(self, book: Logbook) -> Stretch fails Unfinished {
+  name = @name.trim()
+  if name.is_blank() { fail Unfinished { reason: "Name the stretch." } }
+  if book.stretches.any(it => it.id != @id and it.name.equals_no_case_ascii(name)) {
+    fail Unfinished { reason: "There's already a stretch of that name." }
+  }
+
+  band_height = @band_height else fail Unfinished { reason: "Enter the height of a band." }
+  stretch = Stretch {
+    id: @id,
+    name,
+    unit: @unit,
+    band_height,
+    policy: @policy(),
+    rapids: @rapids(),
+  }
+
+  if book.stretches.first_where(it => it.id == @id) is some(before) {
+    @check_history_is_kept(before, stretch, book)
+  }
+
+  stretch
+}
+
+fn Draft.policy(self) -> Policy fails Unfinished {
+  (some(below), some(above), some(recent_days), some(trips_needed)) = (
+    @below,
+    @above,
+    @recent_days,
+    @trips_needed,
+  ) else fail Unfinished { reason: "Fill in all four numbers for experience." }
+
+  Policy { below, above, recent_days, trips_needed }
+}
+
+fn Draft.rapids(self) -> List<Rapid> fails Unfinished {
+  var rapids = List<Rapid>()
+  for line in @lines {
+    name = line.name.trim()
+    if name.is_blank() { continue }
+    if rapids.any(it => it.name.equals_no_case_ascii(name)) {
+      fail Unfinished { reason: "Two rapids are called {name}." }
+    }
+
+    rapids.push(Rapid { id: line.id, name, grade: line.grade })
+  }
+
+  if rapids.is_empty() { fail Unfinished { reason: "Name at least one rapid." } }
+  rapids
+}
+
+fn Draft.check_history_is_kept(self, before: Stretch, after: Stretch, book: Logbook)
+    fails Unfinished {
+  if after.unit != before.unit and @has_trips(book) {
+    fail Unfinished {
+      reason: "Trips here were logged in {before.unit.symbol}, so that can't change.",
+    }
+  }
+
+  for rapid in before.rapids {
+    if @has_history(rapid.id, book) and not after.rapids.any(it => it.id == rapid.id) {
+      fail Unfinished { reason: "{rapid.name} has trips on record, so it has to stay." }
+    }
+  }
+}

@@ -1,0 +1,86 @@
+// The outfitter's stretches, each with its own rule for experience.
+import icons { Icon }
+import widgets/dialog
+import ../gauge
+import ../logbook { Stretch }
+import ../store
+import ../stretch_draft { Draft }
+import ./layout { Layout }
+import ./stretch_form { StretchForm, new_draft }
+
+view SetupScreen() at "/setup" in Layout {
+  var opened: Draft? = none
+
+  fn save(stretch: Stretch) {
+    // A reading in feet means nothing once the gauge is in meters.
+    if store.book.stretches.any(it => it.id == stretch.id and it.unit != stretch.unit) {
+      gauge.forget(stretch.id)
+    }
+
+    store.save(:stretch(stretch))
+    store.choose_stretch(stretch.id)
+    @opened = none
+  }
+
+  <title>"Setup · Water Log"</title>
+  <header>
+    <hgroup><h1>"Setup"</h1><p>"Experience on one stretch never counts on another."</p></hgroup>
+    <button on.click={@opened = new_draft()}><Icon name={icons.plus}/>"Add a stretch"</button>
+  </header>
+  <div class="columns">
+    for stretch in store.book.stretches {
+      <StretchCard stretch={stretch} on.pick={@opened = stretch_draft.from_stretch(stretch)}/>
+    }
+  </div>
+  if @opened is some(first) {
+    <StretchForm
+      key={first.id}
+      title={if first.name.is_empty() { "New stretch" } else { "Edit stretch" }}
+      first={first}
+      book={store.book}
+      on.save={save(value)}
+      on.close={@opened = none}
+    />
+  }
+}
+
+view StretchCard(stretch: Stretch, on.pick) {
+  policy = stretch.policy
+
+  <section class="card stack stretch">
+    <hgroup>
+      <h2>{stretch.name}</h2>
+      <p>{stretch.rapids.map(rapid => rapid.name).join(" → ")}</p>
+    </hgroup>
+    <p class="rule">
+      "A guide is current with {policy.trips_needed.with_noun("trip", "trips")} in the last "
+      "{policy.recent_days.with_noun("day", "days")}, on water from {stretch.unit.show(policy.below)} "
+      "below the reading to {stretch.unit.show(policy.above)} above it."
+    </p>
+    <div class="row">
+      <button aria-label="Edit {stretch.name}" on.click={on.pick()}>
+        <Icon name={icons.pencil}/>"Edit"
+      </button>
+      if store.book.stretches.size > 1 {
+        <button class="ghost" aria-label="Delete {stretch.name}" on.click={delete(stretch)}>
+          "Delete"
+        </button>
+      }
+    </div>
+  </section>
+}
+
+action delete(stretch: Stretch) {
+  skip if running
+
+  trips = store.book.trips.count(trip => trip.stretch_id == stretch.id)
+  detail = "Its {trips.with_noun("trip", "trips")} will go too, and this can't be undone."
+  if await dialog.confirm(
+    "Delete {stretch.name}?",
+    detail,
+    accept: "Delete stretch",
+    is_destructive: true,
+  ) {
+    store.remove_stretch(stretch)
+  }
+}

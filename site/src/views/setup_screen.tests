@@ -1,0 +1,84 @@
+import test_tabs { BrowserTab, css, role }
+import ./small_log { enter_reading, open_small_log }
+
+with test_tabs
+
+fn refusal(tab: BrowserTab) -> Text {
+  tab.click("Save stretch")
+  tab.texts(css(".form-end p")).join("")
+}
+
+test "the outfitter's range, days and count decide who is current" {
+  tab = open_small_log("/setup")
+  tab.click("Edit Gorge")
+  tab.type("Lower by up to (ft)", "0.51")
+  tab.type("Higher by up to (ft)", "0.1")
+  tab.type("Within (days)", "31")
+  tab.type("Trips needed", "1")
+  tab.type("Map's bands (ft each)", "4")
+  tab.click("Save stretch")
+  expect tab.texts(css(".rule"))[0]
+    == "A guide is current with 1 trip in the last 31 days, on water from 0.51 ft below the reading to 0.1 ft above it."
+  tab.click("Today")
+  enter_reading(tab, "5")
+  expect tab.texts(css(".current .who b")).sorted() == ["Ana", "Bea", "Cy", "Dot"]
+  expect tab.texts(css(".bands tr"))[1..3] == ["4–8 ft 9 trips 0/9 3/6", "0–4 ft 3 trips 2/3 0/3"]
+}
+
+test "a new stretch is unknown at every level, and nobody is current on it" {
+  tab = open_small_log("/setup")
+  tab.click("Add a stretch")
+  expect refusal(tab) == "Name the stretch."
+  tab.type("Name of the stretch", "gorge")
+  expect refusal(tab) == "There's already a stretch of that name."
+  tab.type("Name of the stretch", "Narrows")
+  expect refusal(tab) == "Name at least one rapid."
+  tab.type("The gauge reads in", "Meters")
+  tab.type("Name of rapid 1", "Chute")
+  tab.type("Trips needed", "")
+  expect refusal(tab) == "Fill in all four numbers for experience."
+  tab.type("Trips needed", "1")
+  tab.click("Save stretch")
+  tab.click("Today")
+  enter_reading(tab, "5")
+  expect tab.texts(css(".summary"))
+    == ["5 m is unknown water. No trip is on record from 4.85 to 5.3 m."]
+  expect tab.texts(css(".bands tr")) == ["Any level Unknown: no trips on record"]
+  expect tab.is_visible("Nobody is current on this water.")
+}
+
+test "a rapid keeps its history when it's renamed and moved, and a new one has none" {
+  tab = open_small_log("/setup")
+  tab.click("Edit Gorge")
+  tab.type("Name of rapid 2", "Jaws")
+  tab.click("Add a rapid")
+  expect tab.is_focused("Name of rapid 3")
+  tab.type("Name of rapid 3", "Slide")
+  tab.press_in("Move Jaws", "space")
+  tab.press("up")
+  tab.press("space")
+  tab.click("Save stretch")
+  tab.click("Today")
+  expect tab.texts(css(".map .name")) == ["Jaws", "Gate", "Slide"]
+  expect tab.texts(css(".bands tr"))[2] == "5–6 ft 6 trips 2/5 0/6 not run"
+}
+
+test "a unit or a rapid that trips depend on can't be taken away" {
+  tab = open_small_log("/setup")
+  tab.click("Edit Gorge")
+  expect tab.is_disabled("The gauge reads in") and tab.is_disabled("Remove rapid 2")
+  tab.type("Name of rapid 2", "")
+  expect refusal(tab) == "Maw has trips on record, so it has to stay."
+}
+
+test "deleting a stretch takes its own trips and no others" {
+  tab = open_small_log("/setup")
+  tab.click("Delete Gorge")
+  expect tab.has_text(role(:dialog), "Its 12 trips will go too")
+  tab.click("Delete stretch")
+  expect not tab.is_visible("Delete Meadow")
+  tab.visit("/trips")
+  expect tab.count(css("tbody tr")) == 2
+  expect tab.stored_file("log/trip-gorge-ana-2027-02-27-5.00") is none
+  expect tab.stored_file("log/trip-meadow-flo-2027-02-27-5.00") is not none
+}

@@ -9,6 +9,7 @@ live saved = storage.records<Entry>("log")
 live chosen = storage.slot("stretch", "")
 
 pub live is_loading = @saved.is_loading
+pub live unreadable = @saved.unreadable.size
 
 // Until something is saved, the example stands in for the log.
 live is_untouched = @saved.all.is_empty() and @saved.unreadable.is_empty()
@@ -47,4 +48,11 @@ pub fn remove_stretch(stretch: Stretch) {
   for trip in @book.trips.filter(it => it.stretch_id == stretch.id) { remove(:trip(trip)) }
 
   remove(:stretch(stretch))
+}
+
+// Nothing is awaited in here, so the browser stores all of the change or none of it.
+pub fn replace_with(book: Logbook) {
+  for key in @saved.all.keys() + @saved.unreadable { @saved.remove(key) }
+
+  for entry in entries.from_logbook(book) { @saved.set(entry.key(), entry) }
 }

@@ -6,6 +6,7 @@ import widgets/toasts
 import widgets/tooltips
 import ../logbook { Stretch }
 import ../store
+import ./notices { Notices }
 import ./trip_form
 
 pub view Layout(children: view()) {
@@ -28,6 +29,7 @@ pub view Layout(children: view()) {
       if store.is_loading {
         <p class="muted" role="status">"Opening the log…"</p>
       } else {
+        <Notices/>
         children()
       }
     </main>

@@ -1,0 +1,53 @@
+// What has to be known about the log as a whole, whichever screen is showing.
+import router
+import widgets/toasts
+import ../logbook { Logbook, Stretch }
+import ../store
+import ../stretch_draft { Draft }
+import ./stretch_form { StretchForm, new_draft }
+
+const empty_log = Logbook { stretches: [], guides: [], trips: [] }
+
+pub view Notices() {
+  if store.is_example { <ExampleNotice/> }
+  if store.unreadable > 0 {
+    <p class="alert warning">
+      "{store.unreadable.with_noun("saved record", "saved records")} couldn't be read, "
+      "so the counts here may be short."
+    </p>
+  }
+
+  if store.stretch is none {
+    <p class="alert">
+      <span>"This log has no stretch of river. " <a href="/setup">"Add one in Setup."</a></span>
+    </p>
+  }
+}
+
+// The form is inside the notice, so it closes if another tab starts a real log meanwhile.
+view ExampleNotice() {
+  var opened: Draft? = none
+
+  fn begin_with(stretch: Stretch) {
+    store.replace_with(Logbook { ..empty_log, stretches: [stretch] })
+    router.push("/")
+    toasts.show("Your log is ready for its first trip.", kind: :success)
+  }
+
+  <div class="example">
+    <span><b>"This is an example."</b>" Its river and its guides are made up."</span>
+    <button class="small" on.click={@opened = new_draft()}>"Start your own log"</button>
+  </div>
+  if @opened is some(first) {
+    <StretchForm
+      key={first.id}
+      title="Your first stretch"
+      first={first}
+      book={empty_log}
+      on.save={begin_with(value)}
+      on.close={@opened = none}
+    >
+      <p class="alert">"Saving this clears the example, and anything that you've added to it."</p>
+    </StretchForm>
+  }
+}

@@ -1,0 +1,57 @@
+import test_tabs { BrowserTab, css, open_tab, role }
+import ./small_log { enter_reading, open_small_log }
+
+with test_tabs
+
+fn start_own_log(tab: BrowserTab) {
+  tab.click("Start your own log")
+  tab.type("Name of the stretch", "Narrows")
+  tab.type("Name of rapid 1", "Chute")
+  tab.type("Trips needed", "1")
+  tab.click("Save stretch")
+}
+
+test "an outfitter goes from the example to a first current guide" {
+  tab = open_tab("/")
+  start_own_log(tab)
+  expect tab.texts(css("h1")) == ["Narrows"] and tab.value("Today's reading") == ""
+  enter_reading(tab, "3.2")
+  tab.click("Log a trip")
+  tab.click("New guide")
+  tab.type("Name", "Ida")
+  tab.click("Save guide")
+  tab.type("Role", "Trip leader")
+  tab.click("Chute: Swim")
+  tab.click("Save trip")
+  tab.reload()
+  expect tab.texts(css(".current .who")) == ["Ida Last on this water today"]
+  expect tab.texts(css(".bands tr"))[1] == "3–4 ft 1 trip 1/1"
+  expect not tab.is_visible("Start your own log")
+}
+
+test "an example that has been changed is still an example, and none of it is left behind" {
+  tab = open_tab("/trips")
+  tab.click("Delete June Park's trip on Feb 28, 2027")
+  start_own_log(tab)
+  tab.click("Undo")
+  expect tab.is_visible("That trip's guide or stretch is no longer in the log.")
+  tab.visit("/guides")
+  expect tab.is_visible("Add your first guide.")
+}
+
+test "a tab that's still on the example can't clear or add to the log that another has started" {
+  starting = open_tab("/")
+  logging = open_tab("/")
+  starting.click("Start your own log")
+  logging.click("Log a trip")
+  start_own_log(open_tab("/"))
+  expect starting.count(role(:dialog)) == 0
+  logging.click("Save trip")
+  expect logging.is_visible("This stretch is no longer in the log.")
+}
+
+test "a record that can't be read is owned up to" {
+  tab = open_small_log()
+  tab.store_file("log/trip-torn", "\{".bytes)
+  expect tab.has_text(css(".alert"), "1 saved record couldn't be read")
+}

@@ -5,6 +5,7 @@ import ../gauge
 import ../logbook { Stretch }
 import ../store
 import ../stretch_draft { Draft }
+import ./backup_card { BackupCard }
 import ./layout { Layout }
 import ./stretch_form { StretchForm, new_draft }
 
@@ -32,6 +33,7 @@ view SetupScreen() at "/setup" in Layout {
       <StretchCard stretch={stretch} on.pick={@opened = stretch_draft.from_stretch(stretch)}/>
     }
   </div>
+  <BackupCard/>
   if @opened is some(first) {
     <StretchForm
       key={first.id}

@@ -1,0 +1,30 @@
+// A whole logbook as a file. A file may have been edited by hand, so it's checked as it's read.
+import json
+import ./entries
+import ./logbook { Logbook }
+
+pub data Refused { reason: Text }
+
+pub fn write(book: Logbook) -> Text { json.encode(book) }
+
+pub fn parse(text: Str) -> Logbook fails Refused {
+  book = json.try_decode<Logbook>(text)
+    else fail Refused { reason: "That isn't a Water Log backup." }
+  if book.stretches.is_empty() or book.stretches.any(stretch => stretch.rapids.is_empty()) {
+    fail Refused { reason: "That backup has no stretch, or a stretch with no rapids." }
+  }
+
+  // Records that share an id would overwrite each other as they were saved.
+  if has_repeats(entries.from_logbook(book).map(entry => entry.key()))
+      or book.stretches.any(stretch => has_repeats(stretch.rapids.map(rapid => rapid.id))) {
+    fail Refused { reason: "That backup has two records with the same id." }
+  }
+
+  if not book.trips.all(trip => book.has_place_for(trip)) {
+    fail Refused { reason: "That backup has a trip whose guide or stretch is missing." }
+  }
+
+  book
+}
+
+fn has_repeats(ids: [Text]) -> Bool { Set.of(ids).size < ids.size }

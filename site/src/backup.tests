@@ -1,0 +1,29 @@
+import ./example/example
+import ./fixtures { gorge, today, trip }
+import ./logbook { Guide, Stretch }
+
+fn refusal(book: Logbook) -> Text {
+  _ = parse(write(book)) catch e { return e.reason }
+  ""
+}
+
+test "a backup reads back as the same log" {
+  book = example.log(today)
+  expect parse(write(book)) == book
+}
+
+test "a backup that doesn't hang together is refused" {
+  sound = Logbook {
+    stretches: [gorge],
+    guides: [Guide { id: "ana", name: "Ana" }],
+    trips: [trip(5)],
+  }
+
+  doubled = Stretch { ..gorge, rapids: gorge.rapids + gorge.rapids }
+  expect refusal(sound) == ""
+  expect refusal(Logbook { ..sound, stretches: [] }).contains("no stretch")
+  expect refusal(Logbook { ..sound, trips: [trip(5), trip(5)] }).contains("same id")
+  expect refusal(Logbook { ..sound, stretches: [doubled] }).contains("same id")
+  expect refusal(Logbook { ..sound, trips: [trip(5, guide: "bea")] }).contains("is missing")
+  expect refusal(Logbook { ..sound, trips: [trip(5, stretch: "flats")] }).contains("is missing")
+}

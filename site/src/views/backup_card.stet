@@ -1,0 +1,63 @@
+// Saves the log to a file, and brings it back from one.
+import browser
+import icons { Icon }
+import uploads
+import widgets/dialog
+import widgets/toasts
+import ../backup
+import ../day
+import ../gauge
+import ../store
+
+pub view BackupCard() {
+  <section class="card stack">
+    <hgroup>
+      <h2>"Backup"</h2>
+      <p>
+        "The log is kept in this browser and nowhere else. "
+        "Download a copy now and then, or to move it to another device."
+      </p>
+    </hgroup>
+    <div class="row">
+      <button on.click={download()}><Icon name={icons.download}/>"Download a backup"</button>
+      <uploads.FileButton
+        accept=".json"
+        multiple={false}
+        on.files={for file in value { restore(file) }}
+      >
+        <Icon name={icons.upload}/>"Restore a backup"
+      </uploads.FileButton>
+    </div>
+  </section>
+}
+
+fn download() {
+  Files.download(File([backup.write(store.book)], "water-log-{day.today}.json"))
+}
+
+action restore(file: File) {
+  skip if running
+
+  text = await Files.read_text(file) else ""
+  book = backup.parse(text) catch e {
+    toasts.show(e.reason, kind: :error)
+    return
+  }
+
+  coming = book.trips.size.with_noun("trip", "trips")
+  going = store.book.trips.size.with_noun("trip", "trips")
+  detail = "The backup has {coming}. The log here has {going}, and will be erased."
+  if not await dialog.confirm(
+    "Replace this log?",
+    detail,
+    accept: "Replace",
+    is_destructive: true,
+  ) {
+    return
+  }
+
+  store.replace_with(book)
+  for stretch in book.stretches { gauge.forget(stretch.id) }
+
+  toasts.show("Restored {coming}.", kind: :success)
+}

@@ -1,0 +1,36 @@
+import test_tabs { BrowserTab, css, open_tab, role }
+import ./small_log { open_small_log }
+
+with test_tabs
+
+fn choose_file(tab: BrowserTab, contents: [u8]) {
+  tab.add_file("log.json", "application/json", contents)
+  tab.click("Restore a backup")
+  tab.type(css("input[type=file]"), "log.json")
+}
+
+test "a backup carries the log to another browser" {
+  office = open_small_log("/setup")
+  office.click("Download a backup")
+  file = office.downloads()[0]
+  expect file.name == "water-log-2027-03-01.json"
+  phone = open_tab("/setup", browser: "phone")
+  choose_file(phone, file.body)
+  expect phone.has_text(role(:dialog), "The backup has 14 trips.")
+  phone.click("Replace")
+  phone.visit("/")
+  office.visit("/")
+  expect phone.screen() == office.screen()
+}
+
+test "the wrong file, or a change of mind, leaves the log alone" {
+  tab = open_small_log("/setup")
+  tab.click("Download a backup")
+  tab.click("Delete Meadow")
+  tab.click("Delete stretch")
+  choose_file(tab, "[1, 2]".bytes)
+  expect tab.is_visible("That isn't a Water Log backup.")
+  choose_file(tab, tab.downloads()[0].body)
+  tab.click("Cancel")
+  expect tab.texts(css(".stretch h2")) == ["Gorge"]
+}

@@ -7,7 +7,7 @@
   --background: light-dark(#f6f3ec, #0e1719);
   --card: light-dark(#fffefb, #162225);
   --muted: light-dark(#f0ece2, #1f2e32);
-  --secondary: light-dark(#e9e4d7, #25363a);
+  --secondary: light-dark(#ede9de, #223236);
   --border: light-dark(#e2ddd1, #283a3e);
   --water: light-dark(#0f7f9c, #5cc4de);
   --hatch: light-dark(#e2ddd1, #26363a);

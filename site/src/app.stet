@@ -6,7 +6,7 @@ import ./views/setup_screen
 import ./views/today_screen
 import ./views/trips_screen
 
-view NotFound(error: CallError) at else in Layout {
+view NotFound(_: CallError) at else in Layout {
   <title>"Not found · Water Log"</title>
   <div class="empty">
     <h1>"There's no such page"</h1>

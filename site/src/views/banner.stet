@@ -4,7 +4,7 @@ import ../bands
 import ../day
 import ../evidence
 import ../gauge
-import ../levels { Level }
+import ../levels { Level, Unit }
 import ../logbook { Stretch }
 import ../staff { Staff }
 import ../store
@@ -27,20 +27,7 @@ pub view Banner(stretch: Stretch, level: Level?) {
       <h1>{stretch.name}</h1>
     </hgroup>
     <div class="readout">
-      <label class="reading">
-        "Today's reading"
-        <span>
-          <input
-            aria-label="Today's reading"
-            inputmode="decimal"
-            autocomplete="off"
-            placeholder="?"
-            value={gauge.today}
-            on.change={gauge.record(value)}
-          />
-          {stretch.unit.symbol}
-        </span>
-      </label>
+      <ReadingField unit={stretch.unit}/>
       <p class="summary" role="status">
         if level is some(shown) {
           <Summary stretch={stretch} level={shown} warning={@warning}/>
@@ -51,6 +38,33 @@ pub view Banner(stretch: Stretch, level: Level?) {
       </p>
     </div>
   </div>
+}
+
+// Each key is recorded at once. Waiting until the field is left would move the page under the very
+// click that leaves it.
+view ReadingField(unit: Unit) {
+  var typed = gauge.today
+
+  task follow_reading {
+    restart on gauge.today
+
+    @typed = gauge.today
+  }
+
+  <label class="reading">
+    "Today's reading"
+    <span>
+      <input
+        aria-label="Today's reading"
+        inputmode="decimal"
+        autocomplete="off"
+        placeholder="?"
+        value={edit @typed}
+        on.input={gauge.record(@typed)}
+      />
+      {unit.symbol}
+    </span>
+  </label>
 }
 
 // These are empty if the level is known. Similar water may reach into the next band, but trips

@@ -76,9 +76,12 @@
   to { rotate: 4deg; }
 }
 
-@media (width < 56rem) {
+/* On a narrow screen the picture fades out above the summary, so the words stay easy to read. */
+@media (width < 64rem) {
   .canyon {
-    width: 100%;
-    mask-image: linear-gradient(to right, #0002 30%, #0007);
+    width: min(30rem, 100%);
+    height: 9.25rem;
+    mask-image: linear-gradient(to right, transparent 35%, #000 78%), linear-gradient(#000 72%, transparent);
+    mask-composite: intersect;
   }
 }

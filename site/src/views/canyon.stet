@@ -10,7 +10,7 @@ pub view Canyon(height: F64, is_unknown: Bool) {
     class.fogged={is_unknown}
     style.--height="{height.round_to(3)}"
     viewBox="0 0 640 180"
-    preserveAspectRatio="xMaxYMax slice"
+    preserveAspectRatio="xMinYMax slice"
     aria-hidden="true"
   >
     <circle class="sun" cx="372" cy="48" r="24"/>

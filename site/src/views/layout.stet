@@ -46,11 +46,19 @@ view Sections() {
   }
 
   <nav>
-    <a href="/" aria-current={mark("")}><Icon name={icons.gauge}/>"Today"</a>
-    <a href="/rapids" aria-current={mark("rapids")}><Icon name={icons.mountain}/>"Rapids"</a>
-    <a href="/guides" aria-current={mark("guides")}><Icon name={icons.users}/>"Guides"</a>
-    <a href="/trips" aria-current={mark("trips")}><Icon name={icons.notebook_text}/>"Trips"</a>
-    <a href="/setup" aria-current={mark("setup")}><Icon name={icons.settings_2}/>"Setup"</a>
+    <a href="/" aria-current={mark("")}><Icon class="glyph" name={icons.gauge}/>"Today"</a>
+    <a href="/rapids" aria-current={mark("rapids")}>
+      <Icon class="glyph" name={icons.mountain}/>"Rapids"
+    </a>
+    <a href="/guides" aria-current={mark("guides")}>
+      <Icon class="glyph" name={icons.users}/>"Guides"
+    </a>
+    <a href="/trips" aria-current={mark("trips")}>
+      <Icon class="glyph" name={icons.notebook_text}/>"Trips"
+    </a>
+    <a href="/setup" aria-current={mark("setup")}>
+      <Icon class="glyph" name={icons.settings_2}/>"Setup"
+    </a>
   </nav>
 }
 

@@ -14,6 +14,10 @@
   min-width: calc(var(--level-width) + var(--rapids) * 3.2rem);
 }
 
+.long-labels {
+  --level-width: 10.5rem;
+}
+
 .map {
   display: grid;
   overflow: visible;
@@ -25,7 +29,6 @@
   display: block;
 }
 
-/* This row keeps its room while it's empty, so that the gauge doesn't jump at the first drag. */
 .map .similar {
   height: calc(var(--row-height) + 0.4rem);
   margin-bottom: 0.5rem;
@@ -161,6 +164,14 @@
     --level-width: 5.4rem;
 
     min-width: calc(var(--level-width) + var(--rapids) * 1.85rem);
+  }
+
+  .long-labels {
+    --level-width: 8.25rem;
+  }
+
+  .map small {
+    font-size: 0.65rem;
   }
 
   .map thead .name {

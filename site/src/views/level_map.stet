@@ -14,12 +14,22 @@ pub view LevelMap(stretch: Stretch, level: Level?, on.try_level: Level) {
   live staff = Staff { bands: @cut, band_height: stretch.band_height }
 
   <div class="scroller">
-    <div class="frame" style.--rapids="{stretch.rapids.size}" style.--rows="{@cut.size}">
+    <div
+      class="frame"
+      class.long-labels={stretch.band_height >= 10}
+      style.--rapids="{stretch.rapids.size}"
+      style.--rows="{@cut.size}"
+    >
       <table class="map" aria-label="Trouble by level and rapid">
         <MapHeader stretch={stretch}/>
         <tbody class="similar">
           if level is some(shown) {
             <MapRow stretch={stretch} range={stretch.similar_to(shown)} label="Similar water"/>
+          } else {
+            <tr>
+              <th scope="row" class="level">"Similar water"</th>
+              <td class="muted" colspan={stretch.rapids.size}>"Waiting for today's reading"</td>
+            </tr>
           }
         </tbody>
         <tbody class="bands">

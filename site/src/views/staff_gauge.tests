@@ -39,7 +39,7 @@ test "a level that's tried isn't today's reading until it's made so" {
   expect tab.texts(css("#current-title")) == ["Current at 5 ft"]
   tab.type("Try another level", "15")
   tab.click("Make it today's reading")
-  expect tab.count(css(".what-if")) == 0
+  expect tab.count(css(".what-if")) == 0 and tab.value("Today's reading") == "2.50"
   tab.reload()
   expect tab.texts(css("#current-title")) == ["Current at 2.5 ft"]
 }

@@ -33,7 +33,12 @@ view Briefing(stretch: Stretch) {
       <hgroup>
         <h2 id="map-title">"The river, level by level"</h2>
         <p>
-          "Runs with a swim, a pin or a flip, out of runs made. Drag the gauge to try another level."
+          "Runs with a swim, a pin or a flip, out of runs made. "
+          if store.book.trips.any(trip => trip.stretch_id == stretch.id) {
+            "Drag the gauge to try another level."
+          } else {
+            "Log a trip to begin the picture."
+          }
         </p>
       </hgroup>
       <LevelMap stretch={stretch} level={@level} on.try_level={@tried = value}/>
@@ -42,7 +47,7 @@ view Briefing(stretch: Stretch) {
       if @level is some(level) {
         <CrewBoard conditions={Conditions { stretch, level, today: day.today }}/>
       } else {
-        <p class="empty">"Today's crew appears here once there's a reading."</p>
+        <p class="card empty">"Today's crew appears here once there's a reading."</p>
       }
     </div>
   </div>

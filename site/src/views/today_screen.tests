@@ -72,11 +72,22 @@ test "overnight, a reading stops being today's and old experience lapses" {
   expect tab.texts(css(".learners .who"))[0] == "Ana 1 of 2 trips · 1 trip too long ago"
 }
 
-test "a reading that isn't a number changes nothing, and a blank one clears the crew" {
+test "a reading that isn't a number, or is blank, shows no crew" {
   tab = open_small_log()
   enter_reading(tab, "5")
   enter_reading(tab, "high")
+  expect tab.count(css(".current")) == 0
+  enter_reading(tab, "5")
   expect tab.texts(css("#current-title")) == ["Current at 5 ft"]
   enter_reading(tab, "")
   expect tab.is_visible("Today's crew appears here once there's a reading.")
+}
+
+test "a reading takes effect key by key, since a phone's number pad has no Enter" {
+  tab = open_small_log()
+  tab.focus("Today's reading")
+  for key in ["5", ".", "0", "5"] { tab.press(key) }
+
+  expect tab.value("Today's reading") == "5.05"
+  expect tab.texts(css("#current-title")) == ["Current at 5.05 ft"]
 }

@@ -61,6 +61,7 @@ view TripForm(first: Draft) {
     </div>
     <div class="lines">
       for i, line in @draft.lines key line.rapid.id {
+        // allow(old-index): the lines are fixed when the form opens.
         <RapidLine line={edit @draft.lines[i]}/>
       }
     </div>

@@ -76,11 +76,7 @@ pub fn Draft.finish(self, book: Logbook, today: Date) -> Trip fails Unfinished {
     result.stretch_id == @stretch.id and result.guide_id == @guide_id
   }
 
-  // Another tab may have changed the log since the form was opened.
-  if not book.stretches.any(it => it.id == @stretch.id) {
-    fail Unfinished { reason: "This stretch is no longer in the log." }
-  }
-
+  @check_stretch(book)
   if not book.guides.any(guide => guide.id == @guide_id) {
     fail Unfinished { reason: "Choose the guide." }
   }
@@ -102,6 +98,16 @@ pub fn Draft.finish(self, book: Logbook, today: Date) -> Trip fails Unfinished {
     role,
     passages,
     note: @note.trim(),
+  }
+}
+
+// Another tab may have changed the log since the form was opened.
+fn Draft.check_stretch(self, book: Logbook) fails Unfinished {
+  now = book.stretches.first_where(it => it.id == @stretch.id)
+    else fail Unfinished { reason: "This stretch is no longer in the log." }
+  has_rapids = @lines.all(line => now.rapids.any(rapid => rapid.id == line.rapid.id))
+  if now.unit != @stretch.unit or not has_rapids {
+    fail Unfinished { reason: "This stretch has just been changed. Cancel, and begin again." }
   }
 }
 

@@ -1,5 +1,5 @@
 import test_tabs { BrowserTab, css, role }
-import ./small_log { enter_reading, open_small_log }
+import ./small_log { enter_reading, open_log, open_small_log, small_log }
 
 with test_tabs
 
@@ -81,4 +81,19 @@ test "deleting a stretch takes its own trips and no others" {
   expect tab.count(css("tbody tr")) == 2
   expect tab.stored_file("log/trip-gorge-ana-2027-02-27-5.00") is none
   expect tab.stored_file("log/trip-meadow-flo-2027-02-27-5.00") is not none
+}
+
+test "today's reading outlasts a change to its stretch, unless that's a change of unit" {
+  var book = small_log()
+  book.trips.clear()
+  tab = open_log(book, "/")
+  enter_reading(tab, "5")
+  for (unit, reading) in [("Feet", "5.00"), ("Meters", "")] {
+    tab.click("Setup")
+    tab.click("Edit Gorge")
+    tab.type("The gauge reads in", unit)
+    tab.click("Save stretch")
+    tab.click("Today")
+    expect tab.value("Today's reading") == reading
+  }
 }

@@ -1,0 +1,18 @@
+import ./fixtures { gorge, today, trip }
+import ./logbook { Guide }
+
+fn book_with(stretch: Stretch) -> Logbook {
+  Logbook { stretches: [stretch], guides: [Guide { id: "ana", name: "Ana" }], trips: [] }
+}
+
+test "a trip that's opened and saved again is unchanged" (level: Level, role: Role, maw: Outcome) {
+  before = trip(level, maw: maw, role: role, note: "Windy.", maw_note: "Go left.")
+  expect from_trip(before, gorge).finish(book_with(gorge), today) == before
+}
+
+test "a trip isn't saved if its unit or one of its rapids went while it was being filled in" {
+  draft = from_trip(trip(5, maw: :flip), gorge)
+  expect draft.finish(book_with(Stretch { ..gorge, name: "Canyon" }), today) succeeds
+  expect draft.finish(book_with(Stretch { ..gorge, unit: :meters }), today) fails _
+  expect draft.finish(book_with(Stretch { ..gorge, rapids: gorge.rapids[..1] }), today) fails _
+}

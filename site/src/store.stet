@@ -9,15 +9,18 @@ live saved = storage.records<Entry>("log")
 live chosen = storage.slot("stretch", "")
 
 pub live is_loading = @saved.is_loading
+pub live is_unavailable = @saved.is_unavailable
 pub live unreadable = @saved.unreadable.size
 
-// Until something is saved, the example stands in for the log.
-live is_untouched = @saved.all.is_empty() and @saved.unreadable.is_empty()
+// Until something is saved, the example stands in for the log. A log that can't be read isn't an
+// empty one, and mustn't have the example saved into it.
+live is_untouched = @saved.all.is_empty() and @unreadable == 0 and not @is_unavailable
 live shown = if @is_untouched { example_entries() } else { @saved.all }
 
 pub live is_example = @shown.has(Entry.example.key())
 pub live book: Logbook = entries.to_logbook(@shown)
 
+// Until a stretch is chosen, the one with the most to show is.
 pub live stretch: Stretch? = @book.stretches.first_where(it => it.id == @chosen.value)
   else @book.stretches.max_by(it => it.rapids.size)
 

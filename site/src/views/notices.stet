@@ -17,7 +17,9 @@ pub view Notices() {
     </p>
   }
 
-  if store.stretch is none {
+  if store.is_unavailable {
+    <p class="alert warning">"The browser wouldn't open the saved log. Try reloading the page."</p>
+  } else if store.stretch is none {
     <p class="alert">
       <span>"This log has no stretch of river. " <a href="/setup">"Add one in Setup."</a></span>
     </p>

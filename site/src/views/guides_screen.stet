@@ -30,7 +30,10 @@ view GuidesScreen() at "/guides" in Layout {
   <header>
     <hgroup>
       <h1>"Guides"</h1>
-      <p>"Each guide's trips on {stretch.name}, by level and in any role."</p>
+      <p>
+        "Each guide's trips on {stretch.name}, by level and in any role."
+        <span class="narrow-only">" Slide the table for higher water."</span>
+      </p>
     </hgroup>
     <button on.click={@is_adding = true}><Icon name={icons.user_plus}/>"Add a guide"</button>
   </header>

@@ -115,7 +115,7 @@ fn share_words(layer: Layer) -> Text {
   }
 
   if layer.shares.first_where(it => it.outcome == :portaged) is some(share) {
-    sentences.push("{share.count.with_noun("boat", "boats")} portaged.")
+    sentences.push("Portaged by {share.count.with_noun("boat", "boats")}.")
   }
 
   sentences.join(" ")

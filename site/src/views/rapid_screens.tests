@@ -12,8 +12,8 @@ test "a rapid's page gives each band's count, its outcomes and what was written"
     == ["unknown", "1 of 1 run", "2 of 5 runs", "not run", "unknown", "0 of 3 runs", "unknown"]
   expect tab.texts(css(".shares")) == [
     "Of 1 run: swim 1.",
-    "Of 5 runs: flip 1, pin 1, clean 3. 1 boat portaged.",
-    "1 boat portaged.",
+    "Of 5 runs: flip 1, pin 1, clean 3. Portaged by 1 boat.",
+    "Portaged by 1 boat.",
     "Of 3 runs: clean 3.",
   ]
   expect tab.texts(css("li:nth-child(4) .remark"))

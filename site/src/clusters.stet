@@ -46,6 +46,10 @@ pub fn at_rapid(trips: [Trip], stretch: Stretch, rapid: Rapid) -> List<Cluster> 
 
 // All the stretch's clusters, with the most trouble first.
 pub fn on_stretch(trips: [Trip], stretch: Stretch) -> List<Cluster> {
+  claim every cluster in result {
+    evidence.at_rapid(trips, stretch, cluster.rapid.id, cluster.range) == :counted(cluster.tally)
+  }
+
   stretch.rapids
     .flat_map(rapid => at_rapid(trips, stretch, rapid))
     .sorted_by(cluster => -cluster.tally.trouble)

@@ -126,7 +126,10 @@ pub data Pairing { learner: Experience, mentor: Guide? }
 pub data Crew { current: List<Experience>, learners: List<Pairing>, newcomers: List<Experience> }
 
 pub fn for_conditions(trips: [Trip], guides: [Guide], conditions: Conditions) -> Crew {
-  claim every listed in result.current { is_current(trips, listed.guide, conditions) }
+  claim every listed in result.current {
+    listed.guide.is_active and is_current(trips, listed.guide, conditions)
+  }
+
   claim every guide in guides {
     if guide.is_active and is_current(trips, guide, conditions) {
       result.current.any(listed => listed.guide == guide)

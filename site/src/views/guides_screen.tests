@@ -1,5 +1,6 @@
 import test_tabs { css, role }
-import ./small_log { enter_reading, open_small_log }
+import ../fixtures { trip }
+import ./small_log { enter_reading, open_log, open_small_log, small_log }
 
 with test_tabs
 
@@ -57,4 +58,19 @@ test "a guide can be added in the middle of logging her trip" {
   tab.click("Save trip")
   tab.click("Trips")
   expect tab.texts(css("tbody tr"))[0] == "Mar 1, 2027 3 ft Hal Trainee 1 of 2 runs"
+}
+
+test "one recent trip marks a band as recent, whatever older ones are beside it" {
+  var book = small_log()
+  book.trips = [
+    trip(4, days_ago: 30),
+    trip(4.5, days_ago: 31),
+    trip(5, days_ago: 31),
+    trip(5.5, days_ago: 32),
+    trip(5.9, days_ago: 33),
+  ]
+  tab = open_log(book, "/guides")
+  expect tab.texts(css("tbody .lately")) == ["2"]
+  expect tab.attribute(css("tbody .lately"), "aria-label") == "2 trips, 1 recent"
+  expect tab.attribute(css("tbody .trips", text: "3"), "aria-label") == "3 trips, 0 recent"
 }

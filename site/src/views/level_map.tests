@@ -32,3 +32,9 @@ test "clusters are listed with the most trouble first, for the chosen stretch al
   expect tab.count(css(".clusters li")) == 0
   expect tab.texts(css(".bands tr"))[1] == "5–6 ft 2 trips 1/2 0/2"
 }
+
+test "unknown water and a rapid that wasn't run each have their own shade" {
+  tab = open_small_log()
+  expect tab.texts(css(".bands .heat-unknown")) == List.filled(3, "Unknown: no trips on record")
+  expect tab.texts(css(".bands .heat-unrun")) == ["not run"]
+}

@@ -1,5 +1,6 @@
 import test_tabs { css }
-import ./small_log { enter_reading, open_small_log }
+import ../fixtures { trip }
+import ./small_log { enter_reading, open_log, open_small_log, small_log }
 
 with test_tabs
 
@@ -36,4 +37,22 @@ test "another stretch shows its own rapids" {
   expect tab.texts(css(".verdict")) == List.filled(2, "No cluster of trouble so far.")
   tab.visit("/rapids/gone")
   expect tab.texts(css("h1")) == ["Rapids"]
+}
+
+test "a band with no trips is hatched, and no other band is" {
+  tab = open_small_log("/rapids/maw")
+  unknown: List<Text> = ["7 ft and up", "3–4 ft", "Under 2 ft"]
+  expect tab.texts(css("li:has(.bar.heat-unknown) .band")) == unknown
+  expect tab.count(css(".bar[class*=heat-]")) == 3 and tab.count(css(".heat-unknown > *")) == 0
+  tab.visit("/rapids")
+  expect tab.texts(css("li:has(.bar.heat-unknown) .band")) == unknown + unknown
+}
+
+test "a rapid's page has only what was written on its own stretch" {
+  var book = small_log()
+  book.trips.push(trip(5.1, stretch: "meadow", maw_note: "Go right."))
+  tab = open_log(book, "/rapids/maw")
+  expect tab.texts(css(".remark blockquote")) == ["Go left."]
+  tab.type("Stretch", "Meadow")
+  expect tab.texts(css(".remark blockquote")) == ["Go right."]
 }

@@ -53,3 +53,18 @@ test "a new reading, or another stretch, ends the trial" {
   tab.type("Stretch", "Meadow")
   expect tab.count(css(".what-if")) == 0 and tab.count(css(".current")) == 0
 }
+
+test "the whole screen follows a level that's being tried, and comes back to today's" {
+  tab = open_small_log()
+  enter_reading(tab, "5")
+  before = tab.screen()
+  tab.type("Try another level", "30")
+  expect tab.texts(css(".summary")) == ["4 trips on water like 4 ft. Similar water is 3.5 to 5 ft."]
+  expect tab.texts(css(".similar tr")) == ["Similar water 4 trips 0/4 2/2"]
+  expect tab.texts(css(".here th")) == ["4–5 ft 2 trips"]
+  expect tab.texts(css("#current-title")) == ["Current at 4 ft"]
+  expect tab.texts(css(".note blockquote")) == ["Go left.", "A little lower."]
+  tab.click("Back to today")
+  expect tab.texts(css(".note blockquote")) == ["Go left.", "Cold and fast."]
+  expect tab.screen() == before
+}

@@ -1,7 +1,7 @@
 // Who has recent experience of a level, and who could train alongside them.
 import time { Date }
 import ./levels { Level }
-import ./logbook { Guide, Stretch, Trip }
+import ./logbook { Guide, Rapid, Stretch, Trip }
 
 // The water that a crew is wanted for.
 pub data Conditions { stretch: Stretch, level: Level, today: Date }
@@ -10,11 +10,15 @@ fn Conditions.age_of(self, trip: Trip) -> Int { @today.day_number() - trip.date.
 
 // A trip that's dated after today hasn't been made, so it isn't recent.
 pub fn Conditions.is_recent(self, trip: Trip) -> Bool {
+  claim result == (0 <= age(trip, self) <= @stretch.policy.recent_days)
+
   0 <= @age_of(trip) <= @stretch.policy.recent_days
 }
 
 // Whether a guide ran any of this stretch's rapids on this trip, at whatever level.
 pub fn Conditions.was_run_by(self, guide: Guide, trip: Trip) -> Bool {
+  claim result == is_own_run(trip, guide, self)
+
   trip.guide_id == guide.id
     and trip.stretch_id == @stretch.id
     and @age_of(trip) >= 0
@@ -31,19 +35,43 @@ pub fn Conditions.qualifies(self, guide: Guide, trip: Trip) -> Bool {
   @was_run_by(guide, trip) and @is_similar(trip) and @is_recent(trip) and trip.role.is_in_charge
 }
 
-// The rule in full, without the helpers that the code relies on.
-spec fn is_experience(trip: Trip, guide: Guide, conditions: Conditions) -> Bool {
-  policy = conditions.stretch.policy
-  rise = trip.level.units - conditions.level.units
-  age = conditions.today.day_number() - trip.date.day_number()
+// These give the rules in full, without the helpers that the code relies on.
+spec fn age(trip: Trip, conditions: Conditions) -> Int {
+  conditions.today.day_number() - trip.date.day_number()
+}
+
+spec fn went_through(trip: Trip, rapid: Rapid) -> Bool {
+  trip.passages.get(rapid.id)?.outcome is some(:clean | :scrappy | :swim | :pin | :flip)
+}
+
+spec fn is_own_run(trip: Trip, guide: Guide, conditions: Conditions) -> Bool {
   trip.guide_id == guide.id
     and trip.stretch_id == conditions.stretch.id
-    and -policy.below.units <= rise <= policy.above.units
-    and 0 <= age <= policy.recent_days
+    and age(trip, conditions) >= 0
+    and conditions.stretch.rapids.any(rapid => went_through(trip, rapid))
+}
+
+spec fn is_similar_run(trip: Trip, guide: Guide, conditions: Conditions) -> Bool {
+  policy = conditions.stretch.policy
+  rise = trip.level.units - conditions.level.units
+  is_own_run(trip, guide, conditions) and -policy.below.units <= rise <= policy.above.units
+}
+
+spec fn is_experience(trip: Trip, guide: Guide, conditions: Conditions) -> Bool {
+  is_similar_run(trip, guide, conditions)
+    and age(trip, conditions) <= conditions.stretch.policy.recent_days
     and trip.role != :trainee
-    and conditions.stretch.rapids.any(rapid => {
-      trip.passages.get(rapid.id)?.outcome is some(:clean | :scrappy | :swim | :pin | :flip)
-    })
+}
+
+spec fn is_training(trip: Trip, guide: Guide, conditions: Conditions) -> Bool {
+  is_similar_run(trip, guide, conditions)
+    and age(trip, conditions) <= conditions.stretch.policy.recent_days
+    and trip.role == :trainee
+}
+
+spec fn has_lapsed(trip: Trip, guide: Guide, conditions: Conditions) -> Bool {
+  is_similar_run(trip, guide, conditions)
+    and age(trip, conditions) > conditions.stretch.policy.recent_days
 }
 
 pub type Standing =
@@ -63,33 +91,70 @@ pub data Experience {
 
 pub fn experience(trips: [Trip], guide: Guide, conditions: Conditions) -> Experience {
   claim result.guide == guide
-  claim result.qualifying == trips.count(trip => is_experience(trip, guide, conditions))
-  claim (result.standing == :current) == is_current(trips, guide, conditions)
+  claim is_true_record(result, trips, conditions)
 
   qualifying = trips.count(trip => conditions.qualifies(guide, trip))
-  own = trips.filter(trip => conditions.was_run_by(guide, trip))
-  similar = own.filter(trip => conditions.is_similar(trip))
+  similar = trips.filter(trip => conditions.was_run_by(guide, trip) and conditions.is_similar(trip))
+  as_trainee = similar.count(trip => conditions.is_recent(trip) and not trip.role.is_in_charge)
+  too_old = similar.count(trip => not conditions.is_recent(trip))
+  prove identical(similar, trips.filter(trip => is_similar_run(trip, guide, conditions)))
+  prove every trip in similar { is_similar_run(trip, guide, conditions) }
+  prove as_trainee == similar.count(trip => is_training(trip, guide, conditions))
+  prove too_old == similar.count(trip => has_lapsed(trip, guide, conditions))
+  prove as_trainee == trips.count(trip => is_training(trip, guide, conditions))
+  prove too_old == trips.count(trip => has_lapsed(trip, guide, conditions))
   standing: Standing = if qualifying >= conditions.stretch.policy.trips_needed {
     :current
-  } else if own.is_empty() {
-    :newcomer
-  } else {
+  } else if trips.any(trip => conditions.was_run_by(guide, trip)) {
     :learning
+  } else {
+    :newcomer
   }
 
-  Experience {
-    guide,
-    standing,
-    qualifying,
-    as_trainee: similar.count(trip => conditions.is_recent(trip) and not trip.role.is_in_charge),
-    too_old: similar.count(trip => not conditions.is_recent(trip)),
-    last_similar: similar.map(trip => trip.date).max(),
-  }
+  last_similar = similar.map(trip => trip.date).max()
+  Experience { guide, standing, qualifying, as_trainee, too_old, last_similar }
 }
 
 spec fn is_current(trips: [Trip], guide: Guide, conditions: Conditions) -> Bool {
   trips.count(trip => is_experience(trip, guide, conditions))
     >= conditions.stretch.policy.trips_needed
+}
+
+spec fn standing_of(trips: [Trip], guide: Guide, conditions: Conditions) -> Standing {
+  if is_current(trips, guide, conditions) { return :current }
+  if trips.any(trip => is_own_run(trip, guide, conditions)) { :learning } else { :newcomer }
+}
+
+// Whether all that the record says of its guide is what the trips show.
+spec fn is_true_record(record: Experience, trips: [Trip], conditions: Conditions) -> Bool {
+  guide = record.guide
+  record.standing == standing_of(trips, guide, conditions)
+    and record.qualifying == trips.count(trip => is_experience(trip, guide, conditions))
+    and record.as_trainee == trips.count(trip => is_training(trip, guide, conditions))
+    and record.too_old == trips.count(trip => has_lapsed(trip, guide, conditions))
+    and record.last_similar
+      == trips.filter(trip => is_similar_run(trip, guide, conditions)).map(trip => trip.date).max()
+}
+
+spec fn rank(record: Experience) -> (Int, Int, Int) {
+  (record.qualifying, record.as_trainee, record.too_old)
+}
+
+// Whether the list has a true record of each active guide of this standing, once, and no others.
+// Those with the most experience of this water have to be first.
+spec fn is_roll_of(
+  standing: Standing,
+  listed: [Experience],
+  trips: [Trip],
+  guides: [Guide],
+  conditions: Conditions,
+) -> Bool {
+  due = guides.filter(
+    guide => guide.is_active and standing_of(trips, guide, conditions) == standing
+  )
+  is_permutation(listed.map(record => record.guide), due)
+    and listed.all(record => is_true_record(record, trips, conditions))
+    and every i in 1..listed.size { rank(listed[i - 1]) >= rank(listed[i]) }
 }
 
 // The active guides who have one standing. Those with the most experience of this water are first.
@@ -99,19 +164,17 @@ pub fn with_standing(
   guides: [Guide],
   conditions: Conditions,
 ) -> List<Experience> {
-  claim every listed in result { listed.guide.is_active and guides.has(listed.guide) }
-  claim every listed in result {
-    (standing == :current) == is_current(trips, listed.guide, conditions)
-  }
-
-  claim every guide in guides {
-    if standing == :current and guide.is_active and is_current(trips, guide, conditions) {
-      result.any(listed => listed.guide == guide)
-    }
-  }
+  claim is_roll_of(standing, result, trips, guides, conditions)
 
   var found = List<Experience>()
-  for guide in guides {
+  for at, guide in guides {
+    invariant identical(
+      found.map(record => record.guide),
+      guides[..at].filter(it => {
+        it.is_active and standing_of(trips, it, conditions) == standing
+      }),
+    )
+
     record = experience(trips, guide, conditions)
     if guide.is_active and record.standing == standing { found.push(record) }
   }
@@ -126,14 +189,28 @@ pub data Pairing { learner: Experience, mentor: Guide? }
 pub data Crew { current: List<Experience>, learners: List<Pairing>, newcomers: List<Experience> }
 
 pub fn for_conditions(trips: [Trip], guides: [Guide], conditions: Conditions) -> Crew {
+  claim is_roll_of(:current, result.current, trips, guides, conditions)
+  claim is_roll_of(:learning, result.learners.map(it => it.learner), trips, guides, conditions)
+  claim is_roll_of(:newcomer, result.newcomers, trips, guides, conditions)
+  claim every place, pairing in result.learners {
+    pairing.mentor == result.current.get(place)?.guide
+  }
+
+  // Nobody is shown as current who has left, who isn't in the log, or who is short of trips.
   claim every listed in result.current {
-    listed.guide.is_active and is_current(trips, listed.guide, conditions)
+    listed.guide.is_active
+      and guides.has(listed.guide)
+      and is_current(trips, listed.guide, conditions)
   }
 
   claim every guide in guides {
     if guide.is_active and is_current(trips, guide, conditions) {
       result.current.any(listed => listed.guide == guide)
     }
+  }
+
+  claim every pairing in result.learners {
+    pairing.learner.guide.is_active and not is_current(trips, pairing.learner.guide, conditions)
   }
 
   // Nobody is sent to learn from a guide who has left, or who doesn't know this water herself.
@@ -153,7 +230,18 @@ pub fn for_conditions(trips: [Trip], guides: [Guide], conditions: Conditions) ->
 // A guide can be current and still have walked round one rapid each time. These are the names of
 // the rapids that she didn't run on any trip that counts.
 pub fn rapids_missed(trips: [Trip], guide: Guide, conditions: Conditions) -> List<Text> {
+  spec missed = conditions.stretch.rapids.filter(rapid => {
+    not trips.any(trip => is_experience(trip, guide, conditions) and went_through(trip, rapid))
+  })
+
+  claim result == missed.map(rapid => rapid.name)
+
   counted = trips.filter(trip => conditions.qualifies(guide, trip))
+  prove every rapid in conditions.stretch.rapids {
+    counted.any(trip => trip.outcome_at(rapid.id).is_run)
+      == trips.any(trip => is_experience(trip, guide, conditions) and went_through(trip, rapid))
+  }
+
   conditions.stretch.rapids
     .filter(rapid => not counted.any(trip => trip.outcome_at(rapid.id).is_run))
     .map(rapid => rapid.name)

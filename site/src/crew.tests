@@ -73,3 +73,12 @@ test "a rapid that was walked on every trip that counts is pointed out" {
   trips = [trip(5, maw: :portaged), trip(5, maw: :portaged), trip(2), trip(5, days_ago: 99)]
   expect rapids_missed(trips, named("ana"), at_five) == ["Maw"]
 }
+
+test "running a rapid as a trainee, or on another stretch, doesn't lift the warning" {
+  walked = List.filled(2, trip(5, maw: :portaged))
+  for other in [trip(5, role: :trainee), trip(5, stretch: "town"), trip(5, guide: "bea")] {
+    expect rapids_missed(walked + [other], named("ana"), at_five) == ["Maw"]
+  }
+
+  expect rapids_missed(walked + [trip(5, maw: :flip)], named("ana"), at_five).is_empty()
+}

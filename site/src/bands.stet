@@ -6,6 +6,12 @@ import ./logbook { Stretch, Trip }
 const floor: Amount = -10_000_000
 const ceiling: Amount = 10_000_000
 
+// Whether a band is of the outfitter's height, and starts at a whole multiple of it.
+spec fn is_regular(band: Range, stretch: Stretch) -> Bool {
+  height = stretch.band_height.units
+  band.low.units.floor_mod(height) == 0 and band.high.units == band.low.units + height - 1
+}
+
 // Returns bands from the lowest to the highest, which cover every level once. Each band that has
 // trips is of the outfitter's height. Whatever lies between two of those is one empty band, so a
 // mistyped level adds two bands and not thousands.
@@ -13,6 +19,14 @@ pub fn cut(trips: [Trip], stretch: Stretch) -> List<Range> {
   claim result.size >= 1 and result[0].low == floor and result[result.size - 1].high == ceiling
   claim every band in result { band.low <= band.high }
   claim every i in 1..result.size { result[i].low.units == result[i - 1].high.units + 1 }
+  claim every level: Level { result.any(band => band.low <= level <= band.high) }
+  claim every later in 0..result.size {
+    every earlier in 0..later { result[earlier].high < result[later].low }
+  }
+
+  claim every band in result {
+    is_regular(band, stretch) or not trips.any(trip => trip.is_on(stretch, band))
+  }
 
   // A trip never makes the water look known further away than one band's height.
   claim every band in result {
@@ -25,8 +39,9 @@ pub fn cut(trips: [Trip], stretch: Stretch) -> List<Range> {
   logged = logged_levels(trips, stretch)
   for at, level in logged {
     invariant every done in logged[..at] { done < next }
+    invariant if bands.is_empty() { next == floor.units } else { next.floor_mod(height) == 0 }
     invariant every band in bands {
-      band.high.units - band.low.units < height
+      is_regular(band, stretch)
         or logged.all(other => other < band.low.units or other > band.high.units)
     }
 
@@ -72,5 +87,41 @@ pub fn label(band: Range, stretch: Stretch) -> Text {
 
 // The band that a level falls in.
 pub fn around(level: Level, trips: [Trip], stretch: Stretch) -> Range {
-  cut(trips, stretch).first_where(band => band.has(level)) else panic("the bands cover every level")
+  claim result.low <= level <= result.high
+  claim every trip in trips {
+    if trip.stretch_id == stretch.id {
+      trip.is_on(stretch, result) == (place(trip.level, stretch) == place(level, stretch))
+    }
+  }
+
+  all = cut(trips, stretch)
+  prove every band in all {
+    if is_regular(band, stretch) {
+      every other: Level {
+        band.has(other) == (place(other, stretch) == place(band.low, stretch))
+      }
+    }
+  } by {
+    has_one_place(band, stretch)
+  }
+
+  found = all.first_where(band => band.has(level)) else panic("the bands cover every level")
+  prove every band in all {
+    if band.has(level) { band == found }
+  }
+
+  prove every trip in trips { all.any(band => band.has(trip.level)) }
+  found
+}
+
+// How many whole bands up the gauge a level is.
+spec fn place(level: Amount, stretch: Stretch) -> Int {
+  level.units.floor_div(stretch.band_height.units)
+}
+
+proof fn has_one_place(band: Range, stretch: Stretch) {
+  require is_regular(band, stretch)
+  claim every level: Level {
+    band.has(level) == (place(level, stretch) == place(band.low, stretch))
+  }
 }

@@ -2,7 +2,7 @@
 import locale
 import ../bands
 import ../day
-import ../evidence
+import ../familiarity { Familiarity }
 import ../gauge
 import ../levels { Level, Unit }
 import ../logbook { Stretch }
@@ -11,7 +11,7 @@ import ../store
 import ./canyon { Canyon }
 
 pub view Banner(stretch: Stretch, level: Level?) {
-  live warning = level.map(it => unknown_words(stretch, it)) else ""
+  live found = level.map(it => familiarity.of_level(it, store.book.trips, stretch))
   live staff = Staff {
     bands: bands.cut(store.book.trips, stretch),
     band_height: stretch.band_height,
@@ -20,7 +20,7 @@ pub view Banner(stretch: Stretch, level: Level?) {
   <div class="banner dark">
     <Canyon
       height={level.map(it => @staff.height_of(it)) else 0.4}
-      is_unknown={not @warning.is_empty()}
+      is_unknown={@found is some(:no_similar_trips | :empty_band(_))}
     />
     <hgroup>
       <p>{locale.date(day.today, :full)}</p>
@@ -29,8 +29,8 @@ pub view Banner(stretch: Stretch, level: Level?) {
     <div class="readout">
       <ReadingField unit={stretch.unit}/>
       <p class="summary" role="status">
-        if level is some(shown) {
-          <Summary stretch={stretch} level={shown} warning={@warning}/>
+        if level is some(shown) and @found is some(found) {
+          <Summary stretch={stretch} level={shown} found={found}/>
         } else {
           <b>"What does the gauge read?"</b>" "
           <LastReading stretch={stretch}/>
@@ -67,28 +67,22 @@ view ReadingField(unit: Unit) {
   </label>
 }
 
-// These are empty if the level is known. Similar water may reach into the next band, but trips
-// there don't make this one known.
-fn unknown_words(stretch: Stretch, level: Level) -> Text {
-  similar = stretch.similar_to(level)
-  if evidence.count_trips(store.book.trips, stretch, similar) == 0 {
-    return "No trip is on record from {stretch.unit.show_range(similar)}."
-  }
+view Summary(stretch: Stretch, level: Level, found: Familiarity) {
+  reading = stretch.unit.show(level)
+  similar = stretch.unit.show_range(stretch.similar_to(level))
 
-  band = bands.around(level, store.book.trips, stretch)
-  if evidence.count_trips(store.book.trips, stretch, band) > 0 { return "" }
-  "{bands.label(band, stretch)} has no trips on record. What's below is from nearby levels."
-}
-
-view Summary(stretch: Stretch, level: Level, warning: Str) {
-  similar = stretch.similar_to(level)
-
-  if warning.is_empty() {
-    trips = evidence.count_trips(store.book.trips, stretch, similar)
-    <b>"{trips.with_noun("trip", "trips")} on water like {stretch.unit.show(level)}."</b>
-    " Similar water is {stretch.unit.show_range(similar)}."
-  } else {
-    <b>"{stretch.unit.show(level)} is unknown water."</b>" {warning}"
+  match found {
+    :known(trips) => {
+      <b>"{trips.with_noun("trip", "trips")} on water like {reading}."</b>
+      " Similar water is {similar}."
+    }
+    :no_similar_trips => {
+      <b>"{reading} is unknown water."</b>" No trip is on record from {similar}."
+    }
+    :empty_band(band) => {
+      <b>"{reading} is unknown water."</b>
+      " {bands.label(band, stretch)} has no trips on record. What's below is from nearby levels."
+    }
   }
 }
 

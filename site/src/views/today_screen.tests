@@ -47,6 +47,7 @@ test "a level in a gap is unknown, even when similar water reaches past the gap"
     "3.6 ft is unknown water. 3–4 ft has no trips on record. What's below is from nearby levels.",
   ]
   expect tab.texts(css(".similar tr")) == ["Similar water 2 trips 0/2 not run"]
+  expect tab.count(css(".fogged")) == 1
 }
 
 test "each stretch has its own reading and its own crew" {

@@ -87,7 +87,7 @@ pub fn label(band: Range, stretch: Stretch) -> Text {
 
 // The band that a level falls in.
 pub fn around(level: Level, trips: [Trip], stretch: Stretch) -> Range {
-  claim result.low <= level <= result.high
+  claim result.low <= level <= result.high and cut(trips, stretch).has(result)
   claim every trip in trips {
     if trip.stretch_id == stretch.id {
       trip.is_on(stretch, result) == (place(trip.level, stretch) == place(level, stretch))

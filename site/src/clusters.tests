@@ -26,3 +26,10 @@ test "portages don't water a cluster down" {
   trips = List.filled(2, trip(4, maw: :flip)) + List.filled(20, trip(4, maw: :portaged))
   expect described(trips) == ["Maw 4–5 ft 2 of 2 runs"]
 }
+
+test "a cluster stops at a band that was only portaged, or that went well" {
+  ends = List.filled(2, trip(2, maw: :pin)) + List.filled(3, trip(4, maw: :flip))
+  for middle in [trip(3, maw: :portaged), trip(3)] {
+    expect described(ends + [middle]) == ["Maw 4–5 ft 3 of 3 runs", "Maw 2–3 ft 2 of 2 runs"]
+  }
+}

@@ -20,6 +20,9 @@ pub data Draft {
 pub data Unfinished { reason: Text }
 
 pub fn blank(id: Str, stretch: Stretch, today: Date, reading: Level?) -> Draft {
+  claim result.lines.map(line => line.rapid) == stretch.rapids
+  claim result.role is none and result.lines.all(line => line.outcome is none)
+
   Draft {
     id,
     stretch,
@@ -30,6 +33,9 @@ pub fn blank(id: Str, stretch: Stretch, today: Date, reading: Level?) -> Draft {
 }
 
 pub fn from_trip(trip: Trip, stretch: Stretch) -> Draft {
+  claim result.lines.map(line => line.rapid) == stretch.rapids
+  claim every line in result.lines { line.outcome == trip.outcome_at(line.rapid.id) }
+
   lines = stretch.rapids.map(rapid => {
     Line {
       rapid,
@@ -51,6 +57,12 @@ pub fn from_trip(trip: Trip, stretch: Stretch) -> Draft {
 }
 
 pub fn Draft.mark_rest_clean(edit self) {
+  // A swim that has been entered is never painted over.
+  claim @lines.size == old @lines.size and identical(self, Draft { ..old self, lines: @lines })
+  claim every at, line in old @lines {
+    @lines[at] == Line { ..line, outcome: line.outcome else :clean }
+  }
+
   for edit line in @lines {
     if line.outcome is none { line.outcome = Outcome.clean }
   }
@@ -66,7 +78,41 @@ pub fn Draft.is_repeat(self, trips: [Trip]) -> Bool {
   })
 }
 
+// Whether the form's stretch is in the log, with the same unit and all of the form's rapids.
+spec fn Draft.fits(self, book: Logbook) -> Bool {
+  book.stretches.first_where(it => it.id == @stretch.id) is some(now)
+    and now.unit == @stretch.unit
+    and @lines.all(line => now.rapids.any(rapid => rapid.id == line.rapid.id))
+}
+
+// Whether each rapid has one answer, and the boat reached at least one of them.
+spec fn Draft.has_outcomes(self) -> Bool {
+  @lines.all(line => line.outcome is not none)
+    and @lines.any(line => line.outcome != :skipped)
+    and every later in 0..@lines.size {
+      every earlier in 0..later { @lines[earlier].rapid.id != @lines[later].rapid.id }
+    }
+}
+
+// Whether these are what was entered for each rapid, with nothing added.
+spec fn Draft.was_entered(self, passages: Map<Text, Passage>) -> Bool {
+  @lines.all(line => {
+    passages.get(line.rapid.id) is some(passage)
+      and line.outcome == passage.outcome
+      and passage.note == line.note.trim()
+  }) and every id, _ in passages { @lines.any(line => line.rapid.id == id) }
+}
+
 pub fn Draft.finish(self, book: Logbook, today: Date) -> Trip fails Unfinished {
+  claim succeeds
+    == (@fits(book)
+      and book.guides.any(guide => guide.id == @guide_id)
+      and @date is some(day)
+      and day.day_number() <= today.day_number()
+      and @level is not none
+      and @role is not none
+      and @has_outcomes())
+
   claim if succeeds { result.date.day_number() <= today.day_number() }
   claim if succeeds {
     @date == result.date and @level == result.level and @role == result.role
@@ -75,6 +121,9 @@ pub fn Draft.finish(self, book: Logbook, today: Date) -> Trip fails Unfinished {
   claim if succeeds {
     result.stretch_id == @stretch.id and result.guide_id == @guide_id
   }
+
+  claim if succeeds { result.id == @id and result.note == @note.trim() }
+  claim if succeeds { @was_entered(result.passages) }
 
   @check_stretch(book)
   if not book.guides.any(guide => guide.id == @guide_id) {
@@ -112,9 +161,18 @@ fn Draft.check_stretch(self, book: Logbook) fails Unfinished {
 }
 
 fn Draft.passages(self) -> Map<Text, Passage> fails Unfinished {
+  claim succeeds == @has_outcomes()
+  claim if succeeds { @was_entered(result) }
+
   var passages = Map<Text, Passage>()
   for line in @lines {
     outcome = line.outcome else fail Unfinished { reason: "Say how {line.rapid.name} went." }
+
+    // Only a damaged stretch has a rapid twice, but then one answer would hide the other.
+    if passages.has(line.rapid.id) {
+      fail Unfinished { reason: "This stretch lists {line.rapid.name} twice." }
+    }
+
     passages[line.rapid.id] = Passage { outcome, note: line.note.trim() }
   }
 

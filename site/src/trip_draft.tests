@@ -16,3 +16,12 @@ test "a trip isn't saved if its unit or one of its rapids went while it was bein
   expect draft.finish(book_with(Stretch { ..gorge, unit: :meters }), today) fails _
   expect draft.finish(book_with(Stretch { ..gorge, rapids: gorge.rapids[..1] }), today) fails _
 }
+
+test "a stretch that lists a rapid twice can't have a flip hidden by a clean run" {
+  doubled = Stretch { ..gorge, rapids: gorge.rapids + gorge.rapids[1..] }
+  var draft = from_trip(trip(5, maw: :flip), doubled)
+  draft.lines[2].outcome = Outcome.clean
+  expect draft.finish(book_with(doubled), today) fails Unfinished {
+    reason: "This stretch lists Maw twice.",
+  }
+}

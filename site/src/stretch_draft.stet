@@ -60,10 +60,88 @@ pub fn Draft.has_trips(self, book: Logbook) -> Bool {
 
 // A rapid that any boat has reached stays, or its trouble would drop out of the history.
 pub fn Draft.has_history(self, rapid_id: Str, book: Logbook) -> Bool {
+  claim result == was_reached(rapid_id, @id, book)
+
   book.trips.any(trip => trip.stretch_id == @id and trip.outcome_at(rapid_id) != :skipped)
 }
 
+// These say again what has to be kept, without the helpers that the code relies on.
+spec fn was_reached(rapid_id: Str, stretch_id: Str, book: Logbook) -> Bool {
+  book.trips.any(trip => {
+    trip.stretch_id == stretch_id
+      and trip.passages.get(rapid_id)?.outcome
+        is some(:clean | :scrappy | :swim | :pin | :flip | :portaged)
+  })
+}
+
+spec fn Draft.keeps_history(self, book: Logbook) -> Bool {
+  before = book.stretches.first_where(it => it.id == @id) else return true
+  (@unit == before.unit or not book.trips.any(trip => trip.stretch_id == @id))
+    and before.rapids.all(rapid => {
+      not was_reached(rapid.id, @id, book) or @named().any(line => line.id == rapid.id)
+    })
+}
+
+spec fn Draft.named(self) -> [Line] { @lines.filter(line => not line.name.trim().is_blank()) }
+
+spec fn are_namesakes(first: Line, second: Line) -> Bool {
+  not first.name.trim().is_blank()
+    and not second.name.trim().is_blank()
+    and first.name.trim().equals_no_case_ascii(second.name.trim())
+}
+
+spec fn Draft.has_distinct_rapids(self) -> Bool {
+  @lines.any(line => not line.name.trim().is_blank()) and every later in 0..@lines.size {
+    every earlier in 0..later { not are_namesakes(@lines[earlier], @lines[later]) }
+  }
+}
+
+spec fn Draft.was_entered(self, rapids: [Rapid]) -> Bool {
+  rapids.size == @named().size and every at, line in @named() {
+    rapids[at].id == line.id
+      and rapids[at].name == line.name.trim()
+      and rapids[at].grade == line.grade
+  }
+}
+
 pub fn Draft.finish(self, book: Logbook) -> Stretch fails Unfinished {
+  claim succeeds
+    == (not @name.trim().is_blank()
+      and not book.stretches.any(it => it.id != @id and it.name.equals_no_case_ascii(@name.trim()))
+      and @band_height is not none
+      and @below is not none
+      and @above is not none
+      and @recent_days is not none
+      and @trips_needed is not none
+      and @has_distinct_rapids()
+      and @keeps_history(book))
+
+  claim if succeeds {
+    result.id == @id
+      and result.name == @name.trim()
+      and result.unit == @unit
+      and @band_height == result.band_height
+      and @was_entered(result.rapids)
+  }
+
+  claim if succeeds {
+    @below == result.policy.below
+      and @above == result.policy.above
+      and @recent_days == result.policy.recent_days
+      and @trips_needed == result.policy.trips_needed
+  }
+
+  // No change to a stretch puts a trip's level in another unit, or hides how a rapid went on it.
+  claim if succeeds and book.stretches.first_where(it => it.id == @id) is some(saved) {
+    every trip in book.trips {
+      if trip.stretch_id == @id {
+        result.unit == saved.unit and every rapid in saved.rapids {
+          trip.outcome_at(rapid.id) == :skipped or result.rapids.any(it => it.id == rapid.id)
+        }
+      }
+    }
+  }
+
   name = @name.trim()
   if name.is_blank() { fail Unfinished { reason: "Name the stretch." } }
   if book.stretches.any(it => it.id != @id and it.name.equals_no_case_ascii(name)) {
@@ -99,8 +177,20 @@ fn Draft.policy(self) -> Policy fails Unfinished {
 }
 
 fn Draft.rapids(self) -> List<Rapid> fails Unfinished {
+  claim succeeds == @has_distinct_rapids()
+  claim if succeeds { @was_entered(result) }
+
   var rapids = List<Rapid>()
-  for line in @lines {
+  for at, line in @lines {
+    invariant rapids.is_empty() == @lines[..at].all(done => done.name.trim().is_blank())
+    invariant every done in @lines[..at] {
+      done.name.trim().is_blank() or rapids.any(rapid => rapid.name == done.name.trim())
+    }
+
+    invariant every later in 0..at {
+      every earlier in 0..later { not are_namesakes(@lines[earlier], @lines[later]) }
+    }
+
     name = line.name.trim()
     if name.is_blank() { continue }
     if rapids.any(it => it.name.equals_no_case_ascii(name)) {

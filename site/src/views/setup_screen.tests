@@ -1,4 +1,7 @@
+import json
 import test_tabs { BrowserTab, css, role }
+import ../entries { Entry }
+import ../fixtures { trip }
 import ./small_log { enter_reading, open_log, open_small_log, small_log }
 
 with test_tabs
@@ -69,6 +72,27 @@ test "a unit or a rapid that trips depend on can't be taken away" {
   expect tab.is_disabled("The gauge reads in") and tab.is_disabled("Remove rapid 2")
   tab.type("Name of rapid 2", "")
   expect refusal(tab) == "Maw has trips on record, so it has to stay."
+}
+
+test "a rapid that every boat portaged has to stay, and one that every boat skipped can go" {
+  var book = small_log()
+  book.trips = [trip(5, maw: :portaged, gate: :skipped), trip(5, stretch: "meadow")]
+  tab = open_log(book, "/setup")
+  tab.click("Edit Gorge")
+  expect tab.is_disabled("Remove rapid 2")
+  tab.click("Remove rapid 1")
+  tab.click("Save stretch")
+  expect tab.texts(css(".stretch hgroup p")) == ["Maw", "Gate → Maw"]
+}
+
+test "a stretch's form goes by the trips that another tab has logged since it was opened" {
+  var book = small_log()
+  book.trips.clear()
+  tab = open_log(book, "/setup")
+  tab.click("Edit Gorge")
+  tab.type("The gauge reads in", "Meters")
+  tab.store_file("log/trip-new", json.encode(Entry.trip(trip(5))).bytes)
+  expect refusal(tab) == "Trips here were logged in ft, so that can't change."
 }
 
 test "deleting a stretch takes its own trips and no others" {

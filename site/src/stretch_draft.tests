@@ -1,0 +1,33 @@
+import ./fixtures { gorge, trip }
+import ./logbook { Outcome, Trip }
+
+fn book_with(trips: List<Trip>) -> Logbook { Logbook { stretches: [gorge], guides: [], trips } }
+
+test "a stretch that's opened and saved again is unchanged" (
+  unit: Unit,
+  band_height: BandHeight,
+  policy: Policy,
+) {
+  stretch = Stretch { ..gorge, unit, band_height, policy }
+  book = Logbook { stretches: [stretch], guides: [], trips: [trip(5)] }
+  expect from_stretch(stretch).finish(book) == stretch
+}
+
+test "a rapid can be removed only if every boat skipped it" (maw: Outcome) {
+  var draft = from_stretch(gorge)
+  draft.lines.truncate(1)
+  book = book_with([trip(5, maw: maw), trip(5, stretch: "town")])
+  if maw == :skipped {
+    expect draft.finish(book).rapids == gorge.rapids[..1]
+  } else {
+    expect draft.finish(book) fails Unfinished {
+      reason: "Maw has trips on record, so it has to stay.",
+    }
+  }
+}
+
+test "two rapids can't share a name" {
+  var draft = from_stretch(gorge)
+  draft.lines[1].name = " gate "
+  expect draft.finish(book_with([])) fails Unfinished { reason: "Two rapids are called gate." }
+}

@@ -29,7 +29,7 @@ The brief left these open, and this is what was decided:
 - Any active guide who has run the stretch, but isn't current, could train. Each current guide is offered one of them, and those closest to being current go first. Guides who have never run the stretch are listed apart.
 - A cluster is one or more touching bands, each with trouble on at least a quarter of its runs, and with two mishaps or more in all. It never reaches across unknown water.
 - A reading is good only for the day it's entered. Notes never go stale.
-- A trip can't be logged ahead of time. A stretch's unit is fixed once it has trips, a rapid that a boat has reached can't be removed, and a guide who leaves keeps her trips.
+- A trip can't be logged ahead of time. A stretch's unit is fixed once it has trips, a rapid that a boat has reached can't be removed, and a guide who leaves keeps her trips. A deleted trip can't be brought back by Undo once the unit has changed, or a rapid that it reached has gone.
 
 ## What's proved
 

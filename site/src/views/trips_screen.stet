@@ -105,21 +105,26 @@ view TripButtons(trip: Trip, stretch: Stretch, name: Str) {
       class="ghost icon small"
       aria-label="Delete {name}"
       data-tip="Delete"
-      on.click={delete(trip, name)}
+      on.click={delete(trip, stretch, name)}
     >
       <Icon name={icons.trash_2}/>
     </button>
   </span>
 }
 
-action delete(trip: Trip, name: Text) {
+action delete(trip: Trip, stretch: Stretch, name: Text) {
   overlap if running
 
   store.remove(:trip(trip))
   if not await toasts.show_with_button("Deleted {name}.", "Undo") { return }
-  if store.book.has_place_for(trip) {
-    store.save(:trip(trip))
-  } else {
+  if not store.book.has_place_for(trip) {
     toasts.show("That trip's guide or stretch is no longer in the log.", kind: :error)
+  } else if not store.book.still_fits(trip, stretch) {
+    toasts.show(
+      "That trip no longer fits its stretch, whose unit or rapids have changed.",
+      kind: :error,
+    )
+  } else {
+    store.save(:trip(trip))
   }
 }

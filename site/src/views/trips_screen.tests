@@ -1,5 +1,7 @@
-import test_tabs { css }
-import ./small_log { open_small_log }
+import test_tabs { BrowserTab, css }
+import ../fixtures { trip }
+import ../logbook { Trip }
+import ./small_log { open_log, open_small_log, small_log }
 
 with test_tabs
 
@@ -39,4 +41,45 @@ test "deleting a level's only trip makes it unknown again, until that's undone" 
   expect tab.texts(css(".bands tr"))[0] == "6 ft and up Unknown: no trips on record"
   tab.click("Undo")
   expect tab.texts(css(".bands tr"))[1] == "6–7 ft 1 trip 0/1 1/1"
+}
+
+// Deletes a log's only trip, and opens its stretch's form while Undo is still on offer.
+fn delete_and_edit(only: Trip) -> BrowserTab {
+  var book = small_log()
+  book.trips = [only]
+  tab = open_log(book, "/trips")
+  tab.click("Delete Ana's trip on Feb 28, 2027")
+  tab.click("Setup")
+  tab.click("Edit Gorge")
+  tab
+}
+
+fn save_and_undo(tab: BrowserTab) {
+  tab.click("Save stretch")
+  tab.click("Undo")
+  tab.click("Today")
+}
+
+test "Undo doesn't turn a trip at 5 ft into one at 5 m" {
+  tab = delete_and_edit(trip(5))
+  tab.type("The gauge reads in", "Meters")
+  save_and_undo(tab)
+  expect tab.texts(css(".bands tr")) == ["Any level Unknown: no trips on record"]
+  expect tab.is_visible("That trip no longer fits its stretch, whose unit or rapids have changed.")
+}
+
+test "Undo doesn't bring a trip back without its flip" {
+  tab = delete_and_edit(trip(5, maw: :flip))
+  tab.click("Remove rapid 2")
+  save_and_undo(tab)
+  expect tab.texts(css(".bands tr")) == ["Any level Unknown: no trips on record"]
+  expect tab.is_visible("That trip no longer fits its stretch, whose unit or rapids have changed.")
+}
+
+test "Undo outlasts a change to the stretch that the trip doesn't depend on" {
+  tab = delete_and_edit(trip(5, maw: :skipped, gate: :swim))
+  tab.type("Name of the stretch", "Canyon")
+  tab.click("Remove rapid 2")
+  save_and_undo(tab)
+  expect tab.texts(css(".bands tr"))[1] == "5–6 ft 1 trip 1/1"
 }

@@ -1,10 +1,34 @@
 import calls { CallError }
+import widgets/dialog
+import ./backup
+import ./logbook
+import ./store
+import ./trip_draft
 import ./views/guides_screen
 import ./views/layout { Layout }
 import ./views/rapid_screens
 import ./views/setup_screen
 import ./views/today_screen
 import ./views/trips_screen
+
+// These cover every handler, action and task, including those that are added later.
+
+// A trip is saved only as the form accepted it, or by an Undo that found that it still fits.
+claim before store.save(entry) {
+  if entry is :trip(trip) {
+    (any trip_draft.Draft.finish(_, _, _) returned accepted { accepted == trip })
+      or (any logbook.Logbook.still_fits(_, checked, _) returned fits { fits and checked == trip })
+  }
+}
+
+// A trip has Undo. Nothing else is deleted without a yes.
+claim before store.remove(entry) { entry is :trip(_) or dialog.confirm returned true }
+claim before store.remove_stretch(_) { dialog.confirm returned true }
+
+// An outfitter's log is replaced only after a yes, and by a backup that was checked.
+claim before store.restore(book) {
+  dialog.confirm returned true and any backup.parse(_) returned parsed { parsed == book }
+}
 
 view NotFound(_: CallError) at else in Layout {
   <title>"Not found · Water Log"</title>

@@ -105,15 +105,14 @@ pub fn Logbook.has_place_for(self, trip: Trip) -> Bool {
 // Whether a trip that was deleted from a stretch would mean the same if it were put back. While it
 // was gone, it didn't stop the unit from being changed or a rapid from being removed.
 pub fn Logbook.still_fits(self, trip: Trip, before: Stretch) -> Bool {
-  claim result == (
-    @stretches.first_where(it => it.id == trip.stretch_id) is some(stretch)
+  claim result
+    == (@stretches.first_where(it => it.id == trip.stretch_id) is some(stretch)
       and stretch.unit == before.unit
       and every rapid in before.rapids {
         if trip.passages.get(rapid.id) is some(passage) and passage.outcome != :skipped {
           stretch.rapids.any(it => it.id == rapid.id)
         }
-      }
-  )
+      })
 
   now = @stretches.first_where(it => it.id == trip.stretch_id) else return false
   now.unit == before.unit and before.rapids.all(rapid => {

@@ -54,8 +54,16 @@ pub fn remove_stretch(stretch: Stretch) {
 }
 
 // Nothing is awaited in here, so the browser stores all of the change or none of it.
-pub fn replace_with(book: Logbook) {
+fn replace_with(book: Logbook) {
   for key in @saved.all.keys() + @saved.unreadable { @saved.remove(key) }
 
   for entry in entries.from_logbook(book) { @saved.set(entry.key(), entry) }
+}
+
+pub fn restore(backup: Logbook) { replace_with(backup) }
+
+// Clears the example, and begins the outfitter's own log with one stretch.
+pub fn leave_example(first: Stretch) {
+  if not @is_example { panic("only the example can be cleared without asking") }
+  replace_with(Logbook { stretches: [first], guides: [], trips: [] })
 }

@@ -56,7 +56,7 @@ action restore(file: File) {
     return
   }
 
-  store.replace_with(book)
+  store.restore(book)
   for stretch in book.stretches { gauge.forget(stretch.id) }
 
   toasts.show("Restored {coming}.", kind: :success)

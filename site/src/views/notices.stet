@@ -31,7 +31,7 @@ view ExampleNotice() {
   var opened: Draft? = none
 
   fn begin_with(stretch: Stretch) {
-    store.replace_with(Logbook { ..empty_log, stretches: [stretch] })
+    store.leave_example(stretch)
     router.push("/")
     toasts.show("Your log is ready for its first trip.", kind: :success)
   }

@@ -8,6 +8,20 @@ pub data Refused { reason: Text }
 pub fn write(book: Logbook) -> Text { json.encode(book) }
 
 pub fn parse(text: Str) -> Logbook fails Refused {
+  claim if succeeds { json.try_decode<Logbook>(text) == result }
+  claim if succeeds {
+    every trip in result.trips {
+      result.stretches.any(it => it.id == trip.stretch_id)
+        and result.guides.any(it => it.id == trip.guide_id)
+    }
+  }
+
+  claim if succeeds {
+    every later in 0..result.trips.size {
+      every earlier in 0..later { result.trips[earlier].id != result.trips[later].id }
+    }
+  }
+
   book = json.try_decode<Logbook>(text)
     else fail Refused { reason: "That isn't a Water Log backup." }
   if book.stretches.is_empty() or book.stretches.any(stretch => stretch.rapids.is_empty()) {

@@ -20,6 +20,21 @@ pub fn Entry.key(self) -> Text {
   }
 }
 
+// Saving one record can't overwrite another, and a corrected one takes the place of the old one.
+pub proof fn keys_go_by_kind_and_id(first: Entry, second: Entry) {
+  claim (first.key() == second.key()) == match (first, second) {
+    (:stretch(a), :stretch(b)) => a.id == b.id
+    (:guide(a), :guide(b)) => a.id == b.id
+    (:trip(a), :trip(b)) => a.id == b.id
+    (:example, :example) => true
+    else => false
+  }
+}
+
+spec fn trips_in(entries: [Entry]) -> [Trip] {
+  entries.flat_map(entry => if entry is :trip(trip) { [trip] } else { [] })
+}
+
 pub fn from_logbook(book: Logbook) -> List<Entry> {
   book.stretches.map(it => Entry.stretch(it))
     + book.guides.map(it => Entry.guide(it))
@@ -28,6 +43,9 @@ pub fn from_logbook(book: Logbook) -> List<Entry> {
 
 // Storage has no order of its own, so everything is put in one that's the same after a reload.
 pub fn to_logbook(saved: Map<Text, Entry>) -> Logbook {
+  // Every saved trip is counted, and none is counted twice.
+  claim is_permutation(result.trips, trips_in(saved.values()))
+
   var book = Logbook { stretches: [], guides: [], trips: [] }
   for _, entry in saved {
     match entry {

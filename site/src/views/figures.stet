@@ -14,6 +14,10 @@ pub table Heat | label: Str {
 }
 
 pub fn heat(found: Evidence) -> Heat {
+  // Water that nobody has run is never given the shade of a clean record.
+  claim (result == :unknown) == (found is :unknown)
+  claim (result == :calm) == (found is :counted(clean) and clean.trouble == 0)
+
   match found {
     :unknown => :unknown
     :not_run => :unrun

@@ -74,3 +74,13 @@ test "one recent trip marks a band as recent, whatever older ones are beside it"
   expect tab.attribute(css("tbody .lately"), "aria-label") == "2 trips, 1 recent"
   expect tab.attribute(css("tbody .trips", text: "3"), "aria-label") == "3 trips, 0 recent"
 }
+
+test "nobody has a standing without a reading, and only a current guide's is green" {
+  tab = open_small_log("/guides")
+  expect tab.texts(css("tbody .badge")) == List<Text>.filled(6, "No reading") + ["Has left"]
+  expect tab.count(css("tbody .success")) == 0
+  tab.click(role(:link, "Today"))
+  enter_reading(tab, "5")
+  tab.click("Guides")
+  expect tab.texts(css("tbody .success")) == ["Current", "Current"]
+}

@@ -38,3 +38,18 @@ test "unknown water and a rapid that wasn't run each have their own shade" {
   expect tab.texts(css(".bands .heat-unknown")) == List.filled(3, "Unknown: no trips on record")
   expect tab.texts(css(".bands .heat-unrun")) == ["not run"]
 }
+
+test "a square's tip gives its count out of the runs, and the key shows each shade" {
+  tab = open_small_log()
+  expect tab.attribute(css(".bands td", text: "2/5"), "data-tip")
+    == "Maw, 5–6 ft: trouble on 2 of 5 runs"
+  expect tab.attribute(css(".bands .heat-unrun"), "data-tip") == "Maw, 4–5 ft: not run"
+  expect tab.texts(css(".legend li:has(.heat-unknown)")) == ["Unknown"]
+  expect tab.texts(css(".legend li:has(.heat-calm)")) == ["No trouble"]
+}
+
+test "a cluster leads to its rapid" {
+  tab = open_small_log()
+  tab.click(css(".clusters a", text: "Maw"))
+  expect tab.texts(css("h1")) == ["Maw class IV"]
+}

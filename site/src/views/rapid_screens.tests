@@ -1,5 +1,6 @@
 import test_tabs { css }
 import ../fixtures { trip }
+import ../logbook { Outcome }
 import ./small_log { enter_reading, open_log, open_small_log, small_log }
 
 with test_tabs
@@ -55,4 +56,36 @@ test "a rapid's page has only what was written on its own stretch" {
   expect tab.texts(css(".remark blockquote")) == ["Go left."]
   tab.type("Stretch", "Meadow")
   expect tab.texts(css(".remark blockquote")) == ["Go right."]
+}
+
+test "side by side, each rapid has its own counts" {
+  tab = open_small_log("/rapids")
+  expect tab.texts(css("section:first-child li:not(:has(.heat-unknown)) .tally"))
+    == ["0 of 1 run", "0 of 6 runs", "0 of 2 runs", "2 of 3 runs"]
+  expect tab.texts(css("section:last-child li:not(:has(.heat-unknown)) .tally"))
+    == ["1 of 1 run", "2 of 5 runs", "not run", "0 of 3 runs"]
+}
+
+test "a bar has a part for each outcome in its band" {
+  tab = open_small_log("/rapids/maw")
+  bands_with = [:swim, :flip, :pin, :portaged, :clean, Outcome.scrappy].map(outcome => {
+    tab.texts(css("li:has(.bar .outcome-{outcome.name}) .band")).join(", ")
+  })
+
+  expect bands_with == ["6–7 ft", "5–6 ft", "5–6 ft", "5–6 ft, 4–5 ft", "5–6 ft, 2–3 ft", ""]
+}
+
+test "a rapid's page names every cluster, and each remark has its own outcome" {
+  var book = small_log()
+  book.trips = [
+    trip(2, maw: :pin, maw_note: "Bony."),
+    trip(2.5, maw: :pin),
+    trip(5, maw: :swim),
+    trip(5.5, maw: :flip),
+    trip(5.6, maw: :portaged, maw_note: "Too big."),
+  ]
+  tab = open_log(book, "/rapids/maw")
+  expect tab.texts(css(".verdict"))
+    == ["Trouble clusters at 2–3 ft (2 of 2 runs) and 5–6 ft (2 of 2 runs)."]
+  expect tab.texts(css(".remark .tag")) == ["Portaged", "Pin"]
 }

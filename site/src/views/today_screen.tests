@@ -1,5 +1,7 @@
 import test_tabs { css, wait }
-import ./small_log { enter_reading, open_small_log }
+import ../fixtures { trip }
+import ../logbook { Rapid }
+import ./small_log { enter_reading, open_log, open_small_log, small_log }
 
 with test_tabs
 
@@ -91,4 +93,32 @@ test "a reading takes effect key by key, since a phone's number pad has no Enter
 
   expect tab.value("Today's reading") == "5.05"
   expect tab.texts(css("#current-title")) == ["Current at 5.05 ft"]
+}
+
+test "a guide's trips as a trainee, and her old ones, are counted apart from those that qualify" {
+  var book = small_log()
+  book.trips.clear()
+  for (guide, in_charge) in [("ana", 2), ("bea", 1)] {
+    book.trips += List.filled_by(in_charge, i => trip(5, guide: guide, days_ago: i))
+    book.trips += List.filled_by(2, i => trip(5, guide: guide, role: :trainee, days_ago: 10 + i))
+    book.trips += List.filled_by(3, i => trip(5, guide: guide, days_ago: 40 + i))
+  }
+
+  tab = open_log(book, "/")
+  enter_reading(tab, "5")
+  expect tab.texts(css(".current .badge")) == ["2 trips"]
+  expect tab.texts(css(".learners .who"))
+    == ["Bea 1 of 2 trips · 2 trips as a trainee · 3 trips too long ago"]
+  expect tab.is_visible("Yet to run this stretch at any level: Cy, Dot, Eve, and Flo.")
+}
+
+test "every rapid that a current guide missed is named, and newcomers show with no learners" {
+  var book = small_log()
+  book.stretches[0].rapids.push(Rapid { id: "slide", name: "Slide", grade: :two })
+  book.guides.truncate(2)
+  book.trips = [trip(5, maw: :portaged), trip(5.5, maw: :portaged), trip(5.2, role: :trainee)]
+  tab = open_log(book, "/")
+  enter_reading(tab, "5")
+  expect tab.texts(css(".caution")) == ["Didn't run Maw or Slide on those trips"]
+  expect tab.is_visible("Yet to run this stretch at any level: Bea.")
 }

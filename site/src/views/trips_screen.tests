@@ -83,3 +83,9 @@ test "Undo outlasts a change to the stretch that the trip doesn't depend on" {
   save_and_undo(tab)
   expect tab.texts(css(".bands tr"))[1] == "5–6 ft 1 trip 1/1"
 }
+
+test "a trip that ran no rapid isn't given a clean record" {
+  var book = small_log()
+  book.trips = [trip(5, maw: :portaged, gate: :skipped)]
+  expect open_log(book, "/trips").texts(css("tbody .count")) == ["No runs"]
+}

@@ -22,6 +22,8 @@ test "a backup that doesn't hang together is refused" {
   doubled = Stretch { ..gorge, rapids: gorge.rapids + gorge.rapids }
   expect refusal(sound) == ""
   expect refusal(Logbook { ..sound, stretches: [] }).contains("no stretch")
+  expect refusal(Logbook { ..sound, stretches: [Stretch { ..gorge, rapids: [] }] })
+    .contains("no rapids")
   expect refusal(Logbook { ..sound, trips: [trip(5), trip(5)] }).contains("same id")
   expect refusal(Logbook { ..sound, stretches: [doubled] }).contains("same id")
   expect refusal(Logbook { ..sound, trips: [trip(5, guide: "bea")] }).contains("is missing")

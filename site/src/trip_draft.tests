@@ -25,3 +25,14 @@ test "a stretch that lists a rapid twice can't have a flip hidden by a clean run
     reason: "This stretch lists Maw twice.",
   }
 }
+
+test "only the same guide, stretch and day make a trip a repeat" {
+  draft = from_trip(trip(5), gorge)
+  expect draft.is_repeat([trip(6)])
+  expect not draft.is_repeat([
+    trip(5),
+    trip(6, guide: "bea"),
+    trip(6, days_ago: 2),
+    trip(6, stretch: "town"),
+  ])
+}

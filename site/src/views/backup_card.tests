@@ -1,5 +1,5 @@
 import test_tabs { BrowserTab, css, open_tab, role }
-import ./small_log { open_small_log }
+import ./small_log { enter_reading, open_small_log, small_log }
 
 with test_tabs
 
@@ -33,4 +33,18 @@ test "the wrong file, or a change of mind, leaves the log alone" {
   choose_file(tab, tab.downloads()[0].body)
   tab.click("Cancel")
   expect tab.texts(css(".stretch h2")) == ["Gorge"]
+}
+
+test "a restored log keeps no reading and no torn record from the one that it replaced" {
+  tab = open_small_log()
+  enter_reading(tab, "5")
+  tab.store_file("log/trip-torn", "\{".bytes)
+  var book = small_log()
+  book.stretches[0].unit = :meters
+  tab.click("Setup")
+  choose_file(tab, backup.write(book).bytes)
+  expect tab.count(css(".alert")) == 1
+  tab.click("Replace")
+  tab.visit("/")
+  expect tab.value("Today's reading") == "" and tab.count(css(".alert")) == 0
 }

@@ -84,3 +84,11 @@ test "nobody has a standing without a reading, and only a current guide's is gre
   tab.click("Guides")
   expect tab.texts(css("tbody .success")) == ["Current", "Current"]
 }
+
+test "correcting the name of a guide who has left doesn't put her back in the crew" {
+  tab = open_small_log("/guides")
+  tab.click("Edit Gus")
+  tab.type("Name", "Gustav")
+  tab.click("Save guide")
+  expect tab.texts(css("tbody tr"))[6].starts_with("G Gustav Has left")
+}

@@ -55,3 +55,20 @@ test "a record that can't be read is owned up to" {
   tab.store_file("log/trip-torn", "\{".bytes)
   expect tab.has_text(css(".alert"), "1 saved record couldn't be read")
 }
+
+test "a log that can't be read at all isn't passed off as the example" {
+  tab = open_tab("/")
+  expect tab.is_visible("Start your own log")
+  tab.store_file("log/trip-torn", "\{".bytes)
+  tab.reload()
+  expect tab.has_text(css(".alert.warning"), "1 saved record couldn't be read")
+  expect not tab.is_visible("Start your own log")
+}
+
+test "a trip that's deleted from the example stays deleted" {
+  tab = open_tab("/trips")
+  tab.click("Delete June Park's trip on Feb 28, 2027")
+  tab.reload()
+  expect tab.is_visible("Start your own log")
+  expect not tab.is_visible("Delete June Park's trip on Feb 28, 2027")
+}

@@ -121,3 +121,27 @@ test "today's reading outlasts a change to its stretch, unless that's a change o
     expect tab.value("Today's reading") == reading
   }
 }
+
+test "a rapid's class is its own" {
+  tab = open_small_log("/setup")
+  tab.click("Edit Gorge")
+  tab.type("Class of rapid 2", "Class V")
+  tab.click("Save stretch")
+  tab.click("Today")
+  expect tab.texts(css(".map thead th")) == ["Level", "Gate class III", "Maw class V"]
+}
+
+test "a change of unit on one stretch leaves another's reading alone" {
+  var book = small_log()
+  book.trips.clear()
+  tab = open_log(book, "/")
+  enter_reading(tab, "5")
+  tab.click("Setup")
+  tab.click("Edit Meadow")
+  tab.type("The gauge reads in", "Cubic feet a second")
+  tab.click("Save stretch")
+  expect tab.texts(css(".rule"))[1].contains("from 300 cfs below the reading to 600 cfs above")
+  tab.click("Today")
+  tab.type("Stretch", "Gorge")
+  expect tab.value("Today's reading") == "5.00"
+}

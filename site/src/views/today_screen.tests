@@ -1,4 +1,4 @@
-import test_tabs { css, wait }
+import test_tabs { BrowserTab, css, open_blank_tab, wait }
 import ../fixtures { trip }
 import ../logbook { Rapid }
 import ./small_log { enter_reading, open_log, open_small_log, small_log }
@@ -121,4 +121,28 @@ test "every rapid that a current guide missed is named, and newcomers show with 
   enter_reading(tab, "5")
   expect tab.texts(css(".caution")) == ["Didn't run Maw or Slide on those trips"]
   expect tab.is_visible("Yet to run this stretch at any level: Bea.")
+}
+
+// The clock starts just after 09:00 UTC, which is 23:00 the night before in Honolulu.
+fn open_in_honolulu() -> BrowserTab {
+  tab = open_blank_tab()
+  tab.set_time_zone("Pacific/Honolulu")
+  tab.visit("/")
+  tab
+}
+
+test "a reading ends at midnight where the reader is" {
+  open_small_log().close()
+  tab = open_in_honolulu()
+  enter_reading(tab, "5")
+  wait(50m)
+  expect tab.texts(css("#current-title")) == ["Current at 5 ft"]
+  wait(11m)
+  expect tab.texts(css(".summary")) == ["What does the gauge read? It read 5 ft on Feb 28, 2027."]
+}
+
+test "a reading from a day that hasn't come isn't today's either" {
+  enter_reading(open_small_log(), "5")
+  tab = open_in_honolulu()
+  expect tab.texts(css(".summary")) == ["What does the gauge read? It read 5 ft on Mar 1, 2027."]
 }

@@ -1,4 +1,5 @@
-import test_tabs { BrowserTab, css, open_tab, role }
+import test_tabs { BrowserTab, css, in_row, open_tab, role }
+import ../logbook { Outcome, Role }
 import ./small_log { enter_reading, open_small_log }
 
 with test_tabs
@@ -104,4 +105,28 @@ test "a trip that's added to the example joins it" {
   tab.click("Save trip")
   tab.reload()
   expect tab.texts(css(".bands th"))[1] == "8–9 ft 5 trips"
+}
+
+test "each outcome and each role is saved as it was chosen" {
+  for at, outcome in Outcome.all {
+    tab = open_small_log("/trips")
+    chosen = Role.all[at % Role.all.size]
+    begin_trip(tab, "Dot", "{10 + at}")
+    tab.type("Role", chosen.label)
+    tab.click("Maw: {outcome.label}")
+    tab.click("Mark the rest clean")
+    tab.click("Save trip")
+    tab.reload()
+    expect tab.count(in_row("{10 + at} ft", role(:img, "Maw: {outcome.label}"))) == 1
+    expect tab.count(in_row("{10 + at} ft", role(:img, "Gate: Clean"))) == 1
+    expect tab.texts(css("tbody tr")).any(row => row.contains("{10 + at} ft Dot {chosen.label}"))
+    tab.close()
+  }
+}
+
+test "a new trip can't be logged to a guide who has left" {
+  tab = open_small_log()
+  tab.click("Log a trip")
+  expect tab.count(css("dialog option[value=flo]")) == 1
+  expect tab.count(css("dialog option[value=gus]")) == 0
 }

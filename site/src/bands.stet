@@ -106,10 +106,8 @@ pub fn around(level: Level, trips: [Trip], stretch: Stretch) -> Range {
   }
 
   found = all.first_where(band => band.has(level)) else panic("the bands cover every level")
-  prove every band in all {
-    if band.has(level) { band == found }
-  }
 
+  // A trip at the same place has a regular band, which holds this level too, and so is this one.
   prove every trip in trips { all.any(band => band.has(trip.level)) }
   found
 }

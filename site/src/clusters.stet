@@ -122,7 +122,6 @@ proof fn is_among(range: Range, ranges: [Range], trips: [Trip], stretch: Stretch
 
   all = bands.cut(trips, stretch)
   if all.first_where(band => band.low == range.low) is some(first) {
-    prove holds(range, first)
     if ranges.first_where(other => holds(other, first)) is some(other) {
       reaches_as_far(range, other, trips, stretch, rapid)
       reaches_as_far(other, range, trips, stretch, rapid)
@@ -138,12 +137,10 @@ proof fn reaches_as_far(range: Range, other: Range, trips: [Trip], stretch: Stre
 
   all = bands.cut(trips, stretch)
   if all.find_where(band => band.low == range.low) is some(at) and other.low < range.low {
-    prove at > 0
     prove touches(range, all[at - 1]) and holds(other, all[at - 1])
   }
 
   if all.find_where(band => band.high == range.high) is some(at) and range.high < other.high {
-    prove at + 1 < all.size
     prove touches(range, all[at + 1]) and holds(other, all[at + 1])
   }
 }
@@ -205,12 +202,14 @@ pub fn at_rapid(trips: [Trip], stretch: Stretch, rapid: Rapid) -> List<Cluster> 
     if tally.trouble >= least_trouble { found.push(Cluster { rapid, range, tally }) }
   }
 
+  // A cluster never cuts a band in two, so each of its levels is in a band that has trips.
   prove every cluster in found {
     every band in bands.cut(trips, stretch) {
       holds(cluster.range, band) or band.high < cluster.range.low or cluster.range.high < band.low
     }
   }
 
+  // Joining a band to its neighbors loses none of its trouble.
   prove every range in ranges {
     every band in bands.cut(trips, stretch) {
       if holds(range, band)

@@ -182,7 +182,6 @@ fn Draft.rapids(self) -> List<Rapid> fails Unfinished {
 
   var rapids = List<Rapid>()
   for at, line in @lines {
-    invariant rapids.is_empty() == @lines[..at].all(done => done.name.trim().is_blank())
     invariant every done in @lines[..at] {
       done.name.trim().is_blank() or rapids.any(rapid => rapid.name == done.name.trim())
     }

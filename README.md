@@ -29,24 +29,56 @@ The brief left these open, and this is what was decided:
 - Any active guide who has run the stretch, but isn't current, could train. Each current guide is offered one of them, and those closest to being current go first. Guides who have never run the stretch are listed apart.
 - A cluster is one or more touching bands, each with trouble on at least a quarter of its runs, and with two mishaps or more in all. It never reaches across unknown water.
 - A reading is good only for the day it's entered. Notes never go stale.
-- A trip can't be logged ahead of time. A stretch's unit is fixed once it has trips, a rapid that a boat has reached can't be removed, and a guide who leaves keeps her trips. A deleted trip can't be brought back by Undo once the unit has changed, or a rapid that it reached has gone.
+- A trip can't be logged ahead of time. A backup from another time zone may still hold one, which counts on the map but isn't experience until its day.
+- A stretch's unit is fixed once it has trips, a rapid that a boat has reached can't be removed, and a guide who leaves keeps her trips. A deleted trip can't be brought back by Undo once the unit has changed, or a rapid that it reached has gone.
 
 ## What's proved
 
-For any log, stretch, level and date:
+These hold for any log, stretch, level and date. Each proof stops at a function's answer, and says nothing of a call that panics. What a screen asks, and how it draws the answer, is only tested.
 
-- The guides who are found current are exactly the active ones with enough recent trips, in charge of a boat, on that stretch and in that range. No number of trips on other stretches or at other levels makes anyone current. Every mentor is active and current. (`crew.stet`)
+**Experience** (`crew.stet`)
+
+- The current guides are exactly the log's active guides with enough recent trips, in charge of a boat, on that stretch and in that range. No number of trips on other stretches or at other levels makes anyone current.
+- Every other active guide is listed once, as a learner if she has run the stretch and as a newcomer if she hasn't. Each guide's numbers of trips, and her last day on similar water, are the true ones.
+- Each list has the most experienced first. The first learner gets the first current guide, and so on, so every mentor is active and current.
+- A guide is warned about exactly the rapids that she ran on none of the trips that count.
+
+**Unknown water**
+
+- A reading is unknown exactly when its range or its band has no trips on that stretch. One that's called known has a trip less than a band's height away. (`familiarity.stet`)
+- The map's bands cover every level once. A band with a trip in it is of the outfitter's height, and starts at a multiple of that. (`bands.stet`)
+- A square's shade is calm exactly when the rapid was run with no trouble, so it's never calm for unknown water. A whole row or a bar that's unknown gets its hatching from the screen, which is only tested. (`views/figures.stet`)
+
+**Trouble and notes**
+
 - A rapid is unknown over a range of levels exactly when the stretch has no trips in that range. Otherwise its count is exactly the swims, pins and flips out of the runs made there, or "not run" if there were none. One trip's own count is exact too. (`evidence.stet`)
-- The map's bands cover every level once, and no band with a trip in it is taller than the outfitter chose. (`bands.stet`)
-- A cluster's count is the true count for its range. Finding the clusters is only tested. (`clusters.stet`)
-- Notes on comparable days come only from that stretch and range, and no trip there that's found to have writing is left out. Finding the writing, and its order, are only tested. (`notes.stet`)
-- A trip that the form accepts isn't dated after today, and has the stretch, guide, date, level and role that were entered. That it has each rapid's outcome is only tested. (`trip_draft.stet`)
+- The clusters are exactly those that the rule gives, each with its true count. None holds a level that's a band's height or more from every trip, and a band that's bad enough by itself is always in one. (`clusters.stet`)
+- A rapid's page has every band, with the true number of boats for each outcome, and just the remarks that were written on that stretch and in that band. (`profile.stet`)
+- The notes on comparable days are exactly the trips with writing on that stretch and in that range, with the newest first. (`notes.stet`)
+
+**What goes into the log**
+
+- The trip form accepts a trip exactly when it's complete, reaches a rapid, isn't dated after today, and still fits the log. The trip has all that was entered, including each rapid's outcome and note, and no outcome that wasn't. A new form has no outcome filled in, and "Mark the rest clean" changes none that is. (`trip_draft.stet`)
+- The stretch form accepts a stretch exactly when it's complete, repeats no name, and keeps its history: the unit if it has trips, and every rapid that a boat has run or portaged. The stretch has what was entered. That Setup saves nothing else is only tested. (`stretch_draft.stet`)
+- Each saved trip is in the log once, and saving a record can overwrite only the one of the same kind and id. (`entries.stet`)
+- A backup that's accepted has a guide and a stretch for every trip, and no two trips with one id. That a sound one is accepted is only tested. (`backup.stet`)
+- On every screen, a trip is saved only as the form accepted it, or by an Undo that found its unit and rapids still there. A stretch is deleted, or a backup restored, only after a yes. That these checks are given the log as it stands, and today's date, is only tested. The example's own trips aren't covered, and the proofs rest on Stet's experimental model of a page. (`app.stet`, `logbook.stet`)
+
+## What's checked as it runs
+
+**Start your own log** clears the log without a second question, so each call checks that the log is still the example.
 
 ## What's only tested
 
-Everything that's drawn, including that each screen asks the rules about the right stretch and level. Page tests read the map, the crew, the notes, the bars and the tables back against a small log that was worked out by hand (`views/small_log.tests`). Also only tested are who is offered training and in what order, the reasons given, the counts on the Guides screen, the staff gauge, the other forms, saving, two tabs at once, backups, the change of day, and the fit on a phone.
+Everything that's drawn, including that each screen asks the rules about the right stretch and level. Page tests read the map, the crew, the notes, the bars and the tables back against a small log that was worked out by hand (`views/small_log.tests`). They also compare Today, a rapid's page and Guides with a plain model, for random logs and rules, at the reading and at a level that's being tried (`views/any_log.tests`).
 
-What the page does when a browser refuses to open its storage isn't tested.
+Also only tested are the wording, the counts on the Guides screen, the staff gauge, which of a form's fields feeds which answer, the guide form, the browser's storage, two tabs at once, a reading's end at local midnight, and the fit on a phone.
+
+These aren't tested:
+
+- What the page does when a browser refuses to open its storage.
+- The colors and the hatching themselves. Tests see only which style an element is given.
+- Two tabs that save within the same moment, one a trip and the other its stretch's unit or rapids. Each tab checks against the log as it last saw it.
 
 ## The code
 

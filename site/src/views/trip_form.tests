@@ -130,3 +130,15 @@ test "a new trip can't be logged to a guide who has left" {
   expect tab.count(css("dialog option[value=flo]")) == 1
   expect tab.count(css("dialog option[value=gus]")) == 0
 }
+
+test "a trip from last week isn't logged at today's flood" {
+  tab = open_small_log()
+  enter_reading(tab, "9")
+  tab.click("Log a trip")
+  tab.type("Guide's name", "Eve")
+  tab.type("Role", "Guide")
+  tab.type("Date", "2027-02-22")
+  tab.click("Mark the rest clean")
+  expect refusal(tab) == "Enter the gauge level."
+  expect tab.texts(css(".bands tr"))[0] == "7 ft and up Unknown: no trips on record"
+}

@@ -1,6 +1,6 @@
 import test_tabs { BrowserTab, css, in_row, open_tab, role }
-import ../logbook { Outcome, Role }
-import ./small_log { enter_reading, open_small_log }
+import ../logbook { Logbook, Outcome, Role }
+import ./small_log { enter_reading, open_log, open_small_log, small_log }
 
 with test_tabs
 
@@ -141,4 +141,36 @@ test "a trip from last week isn't logged at today's flood" {
   tab.click("Mark the rest clean")
   expect refusal(tab) == "Enter the gauge level."
   expect tab.texts(css(".bands tr"))[0] == "7 ft and up Unknown: no trips on record"
+}
+
+type Keying = todays_date | earlier_date | own_level | same_level
+
+test "a trip's level was typed for it, or else was read on its own day" (keyings: List<Keying>) {
+  tab = open_log(Logbook { ..small_log(), trips: [] }, "/")
+  enter_reading(tab, "9")
+  tab.click("Trips")
+  tab.click("Log a trip")
+  var typed: Text? = none, was_backdated = false
+  for keying in keyings[..min(keyings.size, 4)] {
+    match keying {
+      :todays_date => tab.type("Date", "2027-03-01")
+      :earlier_date => tab.type("Date", "2027-02-22")
+      :own_level => tab.type("Gauge level (ft)", "3")
+      :same_level => tab.type("Gauge level (ft)", "9")
+    }
+
+    if keying == :own_level { typed = "3" }
+    if keying == :same_level { typed = "9" }
+    if keying == :earlier_date { was_backdated = true }
+  }
+
+  tab.type("Guide's name", "Eve")
+  tab.type("Role", "Guide")
+  tab.click("Mark the rest clean")
+  if typed is none and was_backdated {
+    expect refusal(tab) == "Enter the gauge level."
+  } else {
+    tab.click("Save trip")
+    expect tab.texts(css("tbody tr"))[0].contains(" {typed else "9"} ft")
+  }
 }

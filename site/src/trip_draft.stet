@@ -1,5 +1,5 @@
-// A trip that's being filled in. Nothing that counts as experience or as a run has a default, so a
-// field that's overlooked can't go into the log as if it had been answered.
+// A trip that's being filled in. It starts with today's date and reading. Nothing else has a
+// default, so a field that's overlooked can't go into the log as if it had been answered.
 import time { Date }
 import ./levels { Level }
 import ./logbook { Logbook, Outcome, Passage, Rapid, Role, Stretch, Trip }
@@ -12,6 +12,7 @@ pub data Draft {
   guide_id: Text = "",
   date: Date?,
   level: Level?,
+  reading_date: Date? = none,  // Until a level is typed, it's the gauge reading of this day.
   role: Role? = none,
   lines: List<Line>,
   note: Text = "",
@@ -22,12 +23,14 @@ pub data Unfinished { reason: Text }
 pub fn blank(id: Str, stretch: Stretch, today: Date, reading: Level?) -> Draft {
   claim result.lines.map(line => line.rapid) == stretch.rapids
   claim result.role is none and result.lines.all(line => line.outcome is none)
+  claim result.date == today and result.level == reading and result.reading_date == today
 
   Draft {
     id,
     stretch,
     date: today,
     level: reading,
+    reading_date: today,
     lines: stretch.rapids.map(rapid => Line { rapid }),
   }
 }
@@ -54,6 +57,18 @@ pub fn from_trip(trip: Trip, stretch: Stretch) -> Draft {
     lines,
     note: trip.note,
   }
+}
+
+// One day's reading says nothing about another day's trip.
+pub fn Draft.follow_date(edit self) {
+  claim identical(self, Draft { ..old self, level: @level })
+  claim if @reading_date is none or @date is none or @reading_date == @date {
+    @level == old @level
+  } else {
+    @level is none
+  }
+
+  if @reading_date is some(read_on) and @date is some(day) and day != read_on { @level = none }
 }
 
 pub fn Draft.mark_rest_clean(edit self) {

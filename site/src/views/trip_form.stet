@@ -122,10 +122,17 @@ view Particulars(edit draft: Draft, on.add_guide) {
         }
       </select>
     </label>
-    <label>"Date" <input type="date" value={edit @draft.date}/></label>
+    <label>
+      "Date" <input type="date" value={edit @draft.date} on.input={@draft.follow_date()}/>
+    </label>
     <label>
       "Gauge level ({@draft.stretch.unit.symbol})"
-      <input inputmode="decimal" autocomplete="off" value={edit @draft.level}/>
+      <input
+        inputmode="decimal"
+        autocomplete="off"
+        value={edit @draft.level}
+        on.input={@draft.reading_date = none}
+      />
     </label>
   </div>
   if @draft.is_repeat(store.book.trips) {

@@ -1,4 +1,4 @@
-import test_tabs { BrowserTab, css }
+import test_tabs { BrowserTab, css, open_tab }
 import ../fixtures { trip }
 import ../logbook { Trip }
 import ./small_log { open_log, open_small_log, small_log }
@@ -88,4 +88,17 @@ test "a trip that ran no rapid isn't given a clean record" {
   var book = small_log()
   book.trips = [trip(5, maw: :portaged, gate: :skipped)]
   expect open_log(book, "/trips").texts(css("tbody .count")) == ["No runs"]
+}
+
+test "a form that was left open doesn't erase a flip that another tab has added" {
+  stale = open_small_log("/trips")
+  stale.click("Edit Bea's trip on Feb 26, 2027")
+  other = open_tab("/trips")
+  other.click("Edit Bea's trip on Feb 26, 2027")
+  other.click("Gate: Flip")
+  other.click("Save trip")
+  stale.type("Notes on the day", "Windy.")
+  stale.click("Save trip")
+  expect other.texts(css("tbody tr"))[1] == "Feb 26, 2027 4.5 ft Bea Guide 1 of 1 run"
+  expect stale.value("Notes on the day") == "Windy."
 }

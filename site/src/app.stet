@@ -14,7 +14,7 @@ import ./views/trips_screen
 // These cover every handler, action and task, including those that are added later.
 
 // A trip is saved only as the form accepted it, or by an Undo that found that it still fits.
-claim before store.save(entry) {
+claim before store.save(entry, _) {
   if entry is :trip(trip) {
     (any trip_draft.Draft.finish(_, _, _) returned accepted { accepted == trip })
       or (any logbook.Logbook.still_fits(_, checked, _) returned fits { fits and checked == trip })

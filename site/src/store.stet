@@ -1,5 +1,6 @@
 // The logbook that's saved in this browser, and the stretch that's being looked at.
 import storage
+import widgets/toasts
 import ./day
 import ./entries { Entry }
 import ./example/example
@@ -37,9 +38,20 @@ fn keep_example() {
   for key, entry in example_entries() { @saved.set(key, entry) }
 }
 
-pub fn save(entry: Entry) {
+// `seen` is the record as it was when the change began, or none if there wasn't one. If the log has
+// moved on since, saving would erase someone else's work, so this says so and returns false.
+pub fn save(entry: Entry, seen: Entry?) -> Bool {
+  if @shown.get(entry.key()) != seen {
+    toasts.show(
+      "Not saved, because this has been changed or deleted meanwhile. Open it again to see.",
+      kind: :error,
+    )
+    return false
+  }
+
   keep_example()
   @saved.set(entry.key(), entry)
+  true
 }
 
 pub fn remove(entry: Entry) {

@@ -1,5 +1,6 @@
 // The form that adds a guide, renames her, or records that she has left.
 import page
+import ../entries { Entry }
 import ../logbook { Guide }
 import ../store
 import ./form_dialog { FormDialog }
@@ -16,8 +17,7 @@ pub view GuideForm(first: Guide?, on.save: Guide, on.close) {
     @was_refused = true
     if not @problem.is_empty() { return }
     guide = Guide { id: @id, name: @name.trim(), is_active: @is_active }
-    store.save(:guide(guide))
-    on.save(guide)
+    if store.save(:guide(guide), first.map(it => Entry.guide(it))) { on.save(guide) }
   }
 
   <FormDialog

@@ -1,6 +1,7 @@
 // The outfitter's stretches, each with its own rule for experience.
 import icons { Icon }
 import widgets/dialog
+import ../entries { Entry }
 import ../gauge
 import ../logbook { Stretch }
 import ../store
@@ -9,16 +10,21 @@ import ./backup_card { BackupCard }
 import ./layout { Layout }
 import ./stretch_form { StretchForm, new_draft }
 
+// `seen` is the stretch that's being changed.
+data Opened { first: Draft, seen: Stretch? = none }
+
 view SetupScreen() at "/setup" in Layout {
-  var opened: Draft? = none
+  var opened: Opened? = none
 
-  fn save(stretch: Stretch) {
+  fn open(stretch: Stretch) {
+    @opened = Opened { first: stretch_draft.from_stretch(stretch), seen: stretch }
+  }
+
+  fn save(stretch: Stretch, seen: Stretch?) {
+    if not store.save(:stretch(stretch), seen.map(it => Entry.stretch(it))) { return }
+
     // A reading in feet means nothing once the gauge is in meters.
-    if store.book.stretches.any(it => it.id == stretch.id and it.unit != stretch.unit) {
-      gauge.forget(stretch.id)
-    }
-
-    store.save(:stretch(stretch))
+    if seen is some(before) and before.unit != stretch.unit { gauge.forget(stretch.id) }
     store.choose_stretch(stretch.id)
     @opened = none
   }
@@ -26,21 +32,23 @@ view SetupScreen() at "/setup" in Layout {
   <title>"Setup · Water Log"</title>
   <header>
     <hgroup><h1>"Setup"</h1><p>"Experience on one stretch never counts on another."</p></hgroup>
-    <button on.click={@opened = new_draft()}><Icon name={icons.plus}/>"Add a stretch"</button>
+    <button on.click={@opened = Opened { first: new_draft() }}>
+      <Icon name={icons.plus}/>"Add a stretch"
+    </button>
   </header>
   <div class="columns">
     for stretch in store.book.stretches {
-      <StretchCard stretch={stretch} on.pick={@opened = stretch_draft.from_stretch(stretch)}/>
+      <StretchCard stretch={stretch} on.pick={open(stretch)}/>
     }
   </div>
   <BackupCard/>
-  if @opened is some(first) {
+  if @opened is some(Opened { first, seen }) {
     <StretchForm
       key={first.id}
-      title={if first.name.is_empty() { "New stretch" } else { "Edit stretch" }}
+      title={if seen is none { "New stretch" } else { "Edit stretch" }}
       first={first}
       book={store.book}
-      on.save={save(value)}
+      on.save={save(value, seen)}
       on.close={@opened = none}
     />
   }

@@ -3,6 +3,7 @@ import icons { Icon }
 import page
 import widgets/toasts
 import ../day
+import ../entries { Entry }
 import ../gauge
 import ../logbook { Outcome, Role, Stretch, Trip }
 import ../store
@@ -11,20 +12,27 @@ import ./figures { GradeMark }
 import ./form_dialog { FormDialog }
 import ./guide_form { GuideForm }
 
-var opened: Draft? = none
+// `seen` is the trip that's being corrected.
+data Opened { first: Draft, seen: Entry? = none }
 
-// The id is chosen now, so that saving twice can only write the same trip twice.
+var opened: Opened? = none
+
+// The id is chosen now, so that saving twice can't log two trips.
 pub fn log_new(stretch: Stretch) {
-  @opened = trip_draft.blank(page.uuid(), stretch, day.today, gauge.today)
+  @opened = Opened { first: trip_draft.blank(page.uuid(), stretch, day.today, gauge.today) }
 }
 
-pub fn correct(trip: Trip, stretch: Stretch) { @opened = trip_draft.from_trip(trip, stretch) }
+pub fn correct(trip: Trip, stretch: Stretch) {
+  @opened = Opened { first: trip_draft.from_trip(trip, stretch), seen: Entry.trip(trip) }
+}
 
 pub view TripDialog() {
-  if @opened is some(first) { <TripForm key={first.id} first={first}/> }
+  if @opened is some(it) {
+    <TripForm key={it.first.id} first={it.first} seen={it.seen}/>
+  }
 }
 
-view TripForm(first: Draft) {
+view TripForm(first: Draft, seen: Entry?) {
   var draft = first
   var was_refused = false
   var is_adding_guide = false
@@ -33,7 +41,7 @@ view TripForm(first: Draft) {
   fn save() {
     @was_refused = true
     trip = @draft.finish(store.book, day.today) catch _ { return }
-    store.save(:trip(trip))
+    if not store.save(:trip(trip), seen) { return }
     toasts.show("Saved {store.book.guide_name(trip.guide_id)}'s trip.", kind: :success)
     @opened = none
   }

@@ -125,6 +125,6 @@ action delete(trip: Trip, stretch: Stretch, name: Text) {
       kind: :error,
     )
   } else {
-    store.save(:trip(trip))
+    _ = store.save(:trip(trip), none)
   }
 }

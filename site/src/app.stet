@@ -3,6 +3,7 @@ import widgets/dialog
 import ./backup
 import ./logbook
 import ./store
+import ./stretch_draft
 import ./trip_draft
 import ./views/guides_screen
 import ./views/layout { Layout }
@@ -18,6 +19,13 @@ claim before store.save(entry, _) {
   if entry is :trip(trip) {
     (any trip_draft.Draft.finish(_, _, _) returned accepted { accepted == trip })
       or (any logbook.Logbook.still_fits(_, checked, _) returned fits { fits and checked == trip })
+  }
+}
+
+// A stretch is saved only as its form accepted it.
+claim before store.save(entry, _) {
+  if entry is :stretch(stretch) {
+    any stretch_draft.Draft.finish(_, _) returned accepted { accepted == stretch }
   }
 }
 

@@ -1,7 +1,7 @@
 // What has to be known about the log as a whole, whichever screen is showing.
 import router
 import widgets/toasts
-import ../logbook { Logbook, Stretch }
+import ../logbook { Logbook }
 import ../store
 import ../stretch_draft { Draft }
 import ./stretch_form { StretchForm, new_draft }
@@ -30,7 +30,8 @@ pub view Notices() {
 view ExampleNotice() {
   var opened: Draft? = none
 
-  fn begin_with(stretch: Stretch) {
+  fn begin_with(draft: Draft) {
+    stretch = draft.finish(empty_log) catch _ { return }
     store.leave_example(stretch)
     router.push("/")
     toasts.show("Your log is ready for its first trip.", kind: :success)

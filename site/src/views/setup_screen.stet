@@ -20,7 +20,8 @@ view SetupScreen() at "/setup" in Layout {
     @opened = Opened { first: stretch_draft.from_stretch(stretch), seen: stretch }
   }
 
-  fn save(stretch: Stretch, seen: Stretch?) {
+  fn save(draft: Draft, seen: Stretch?) {
+    stretch = draft.finish(store.book) catch _ { return }
     if not store.save(:stretch(stretch), seen.map(it => Entry.stretch(it))) { return }
 
     // A reading in feet means nothing once the gauge is in meters.

@@ -3,18 +3,19 @@ import icons { Icon }
 import page
 import extra/sortable { Sortable }
 import ../levels { Unit }
-import ../logbook { Grade, Logbook, Stretch }
+import ../logbook { Grade, Logbook }
 import ../stretch_draft { Draft, Line }
 import ./form_dialog { FormDialog }
 
 pub fn new_draft() -> Draft { stretch_draft.blank(page.uuid(), page.uuid()) }
 
-// `book` is the log that the stretch is to go into.
+// `book` is the log that the stretch is to go into. The form says what's wrong with a draft, and
+// leaves finishing it to whoever saves it, where a claim can see that.
 pub view StretchForm(
   title: Str,
   first: Draft,
   book: Logbook,
-  on.save: Stretch,
+  on.save: Draft,
   on.close,
   children: view(),
 ) {
@@ -24,8 +25,7 @@ pub view StretchForm(
 
   fn save() {
     @was_refused = true
-    stretch = @draft.finish(book) catch _ { return }
-    on.save(stretch)
+    on.save(@draft)
   }
 
   <FormDialog

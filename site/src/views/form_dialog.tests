@@ -1,5 +1,5 @@
 import json
-import test_tabs { BrowserTab }
+import test_tabs { BrowserTab, open_tab }
 import ../entries { Entry }
 import ../logbook { Guide, Stretch, Trip }
 import ./small_log { open_small_log, small_log }
@@ -80,4 +80,34 @@ test "a change is saved only over the record that it began from" (
   tab.click(change.button)
   expect (stored(tab, key) != before) == (before == began_from)
   expect tab.screen().contains("has been changed or deleted") == (before != began_from)
+}
+
+test "a half-filled form isn't lost to Back or a reload without a question" {
+  for (screen, opener, field) in [
+    ("Trips", "Log a trip", "Notes on the day"),
+    ("Guides", "Add a guide", "Name"),
+    ("Setup", "Add a stretch", "Name of the stretch"),
+    ("Setup", "Start your own log", "Name of the stretch"),
+  ] {
+    tab = open_tab("/", browser: opener)
+    tab.click(screen)
+    tab.click(opener)
+    tab.type(field, "Half done")
+    tab.back()
+    expect tab.browser_messages() == ["Leave without saving?"] and tab.value(field) == "Half done"
+    tab.reload()
+    expect tab.browser_messages() == ["Leave without saving?", "Leave site?"]
+  }
+}
+
+test "nothing is asked about a form that's untouched, or has been saved" {
+  tab = open_tab("/guides")
+  tab.click("Add a guide")
+  tab.reload()
+  tab.click("Add a guide")
+  tab.type("Name", "Ida")
+  tab.click("Save guide")
+  tab.click("Trips")
+  tab.reload()
+  expect tab.browser_messages().is_empty()
 }

@@ -1,4 +1,5 @@
 // A form in a dialog, which asks before it throws away what's been typed.
+import router
 import widgets/dialog
 
 pub view FormDialog(
@@ -11,6 +12,12 @@ pub view FormDialog(
   children: view(),
   is_wide: Bool = false,
 ) {
+  task guard_typing {
+    run while is_changed
+
+    await router.ask_before_leaving("Leave without saving?")
+  }
+
   action leave() {
     skip if running
 

@@ -72,3 +72,23 @@ test "a trip that's deleted from the example stays deleted" {
   expect tab.is_visible("Start your own log")
   expect not tab.is_visible("Delete June Park's trip on Feb 28, 2027")
 }
+
+fn log_own_trip(tab: BrowserTab) {
+  tab.click("Log a trip")
+  tab.type("Guide's name", "Walt Jessen")
+  tab.type("Role", "Guide")
+  tab.click("Mark the rest clean")
+  tab.click("Save trip")
+}
+
+test "trips that were logged in the example are counted, and erased only after a yes" {
+  tab = open_tab("/trips")
+  log_own_trip(tab)
+  start_own_log(tab)
+  expect tab.has_text(css("body"), "You've logged 1 trip in it.")
+  tab.click("Keep them")
+  expect tab.is_visible("Edit Walt Jessen's trip on Mar 1, 2027")
+  tab.click("Save stretch")
+  tab.click("Erase")
+  expect tab.texts(css("h1")) == ["Narrows"]
+}

@@ -33,6 +33,9 @@ claim before store.save(entry, _) {
 claim before store.remove(entry) { entry is :trip(_) or dialog.confirm returned true }
 claim before store.remove_stretch(_) { dialog.confirm returned true }
 
+// Whatever clears the log needs a yes, unless nobody has saved anything in it.
+claim before store.replace_with(_) { dialog.confirm returned true or store.is_untouched }
+
 // An outfitter's log is replaced only after a yes, and by a backup that was checked.
 claim before store.restore(book) {
   dialog.confirm returned true and any backup.parse(_) returned parsed { parsed == book }

@@ -15,7 +15,7 @@ pub live unreadable = @saved.unreadable.size
 
 // Until something is saved, the example stands in for the log. A log that can't be read isn't an
 // empty one, and mustn't have the example saved into it.
-live is_untouched = @saved.all.is_empty() and @unreadable == 0 and not @is_unavailable
+pub live is_untouched = @saved.all.is_empty() and @unreadable == 0 and not @is_unavailable
 live shown = if @is_untouched { example_entries() } else { @saved.all }
 
 pub live is_example = @shown.has(Entry.example.key())

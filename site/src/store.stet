@@ -76,6 +76,6 @@ pub fn restore(backup: Logbook) { replace_with(backup) }
 
 // Clears the example, and begins the outfitter's own log with one stretch.
 pub fn leave_example(first: Stretch) {
-  if not @is_example { panic("only the example can be cleared without asking") }
+  if not @is_example { panic("only the example can be left") }
   replace_with(Logbook { stretches: [first], guides: [], trips: [] })
 }

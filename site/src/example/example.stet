@@ -19,6 +19,11 @@ pub fn log(today: Date) -> Logbook {
   Logbook { stretches: river.reaches.map(reach => reach.stretch()), guides: river.guides, trips }
 }
 
+// The trips' ids are the same on any day, and those that a person logs are random.
+const trip_ids = Set.of(log(Date { year: 2027, month: 1, day: 1 }).trips.map(trip => trip.id))
+
+pub fn is_made_up(trip: Trip) -> Bool { trip_ids.has(trip.id) }
+
 // What the example's gauge reads, until someone enters a reading.
 pub fn reading(stretch_id: Str) -> Level? {
   river.reaches.first_where(reach => reach.id == stretch_id)?.reading

@@ -1,6 +1,8 @@
 // What has to be known about the log as a whole, whichever screen is showing.
 import router
+import widgets/dialog
 import widgets/toasts
+import ../example/example
 import ../logbook { Logbook }
 import ../store
 import ../stretch_draft { Draft }
@@ -30,8 +32,23 @@ pub view Notices() {
 view ExampleNotice() {
   var opened: Draft? = none
 
-  fn begin_with(draft: Draft) {
+  action begin_with(draft: Draft) {
+    skip if running
+
     stretch = draft.finish(empty_log) catch _ { return }
+    if not store.is_untouched {
+      logged = store.book.trips.count(trip => not example.is_made_up(trip))
+      if not await dialog.confirm(
+        "Erase your changes to the example?",
+        "You've logged {logged.with_noun("trip", "trips")} in it. This can't be undone.",
+        accept: "Erase",
+        decline: "Keep them",
+        is_destructive: true,
+      ) {
+        return
+      }
+    }
+
     store.leave_example(stretch)
     router.push("/")
     toasts.show("Your log is ready for its first trip.", kind: :success)

@@ -33,6 +33,7 @@ test "an example that has been changed is still an example, and none of it is le
   tab = open_tab("/trips")
   tab.click("Delete June Park's trip on Feb 28, 2027")
   start_own_log(tab)
+  tab.click("Erase")
   tab.click("Undo")
   expect tab.is_visible("That trip's guide or stretch is no longer in the log.")
   tab.visit("/guides")

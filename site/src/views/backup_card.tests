@@ -48,3 +48,11 @@ test "a restored log keeps no reading and no torn record from the one that it re
   tab.visit("/")
   expect tab.value("Today's reading") == "" and tab.count(css(".alert")) == 0
 }
+
+test "a backup of the example is still called an example" {
+  tab = open_tab("/setup")
+  tab.click("Download a backup")
+  choose_file(tab, tab.downloads()[0].body)
+  tab.click("Replace")
+  expect tab.is_visible("Start your own log")
+}

@@ -1,5 +1,7 @@
+import random
 import test_tabs { BrowserTab, css, open_tab, role }
-import ./small_log { enter_reading, open_small_log }
+import ../fixtures { today }
+import ./small_log { enter_reading, open_log, open_small_log, small_log }
 
 with test_tabs
 
@@ -92,4 +94,18 @@ test "trips that were logged in the example are counted, and erased only after a
   tab.click("Save stretch")
   tab.click("Erase")
   expect tab.texts(css("h1")) == ["Narrows"]
+}
+
+test "a log is called the example if it has even one made-up trip, however that got there" (
+  seed: u32,
+) {
+  made_up = example.log(today)
+  var rng = random.new(seed)
+  var book = Logbook { ..made_up, trips: small_log().trips[..rng.below(3)] }
+  count = rng.below(3)
+  for _ in 0..count {
+    book.trips.push(made_up.trips[rng.below(made_up.trips.size)])
+  }
+
+  expect open_log(book, "/setup").is_visible("Start your own log") == (count > 0)
 }

@@ -18,8 +18,10 @@ pub live unreadable = @saved.unreadable.size
 pub live is_untouched = @saved.all.is_empty() and @unreadable == 0 and not @is_unavailable
 live shown = if @is_untouched { example_entries() } else { @saved.all }
 
-pub live is_example = @shown.has(Entry.example.key())
 pub live book: Logbook = entries.to_logbook(@shown)
+
+// A backup doesn't carry the example's marker, so its trips have to give it away.
+pub live is_example = @shown.has(Entry.example.key()) or @book.trips.any(example.is_made_up)
 
 // Until a stretch is chosen, the one with the most to show is.
 pub live stretch: Stretch? = @book.stretches.first_where(it => it.id == @chosen.value)

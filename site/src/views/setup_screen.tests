@@ -145,3 +145,14 @@ test "a change of unit on one stretch leaves another's reading alone" {
   tab.type("Stretch", "Gorge")
   expect tab.value("Today's reading") == "5.00"
 }
+
+test "a yes to deleting an empty stretch doesn't take a trip that was logged meanwhile" {
+  var book = small_log()
+  book.trips.clear()
+  tab = open_log(book, "/setup")
+  tab.click("Delete Gorge")
+  expect tab.has_text(role(:dialog), "Its 0 trips will go too")
+  tab.store_file("log/trip-{trip(5).id}", json.encode(Entry.trip(trip(5))).bytes)
+  tab.click("Delete stretch")
+  expect tab.stored_file("log/trip-{trip(5).id}") is not none
+}

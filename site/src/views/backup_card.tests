@@ -1,13 +1,7 @@
-import test_tabs { BrowserTab, css, open_tab, role }
-import ./small_log { enter_reading, open_small_log, small_log }
+import test_tabs { css, open_tab, role }
+import ./small_log { choose_file, enter_reading, open_small_log, small_log }
 
 with test_tabs
-
-fn choose_file(tab: BrowserTab, contents: [u8]) {
-  tab.add_file("log.json", "application/json", contents)
-  tab.click("Restore a backup")
-  tab.type(css("input[type=file]"), "log.json")
-}
 
 test "a backup carries the log to another browser" {
   office = open_small_log("/setup")

@@ -1,7 +1,7 @@
 // A log that's small enough to work out by hand, for page tests. At a reading of 5 ft, similar
 // water is 4.5 to 6 ft, and a guide needs two trips on it in the last 30 days.
 import json
-import test_tabs { BrowserTab, open_tab }
+import test_tabs { BrowserTab, css, open_tab }
 import ../entries
 import ../fixtures { gorge, trip }
 import ../logbook { Guide, Logbook, Stretch }
@@ -47,6 +47,12 @@ pub fn open_log(book: Logbook, address: Str) -> BrowserTab {
 pub fn enter_reading(tab: BrowserTab, level: Str) {
   tab.type("Today's reading", level)
   tab.press("enter")
+}
+
+pub fn choose_file(tab: BrowserTab, contents: [u8]) {
+  tab.add_file("log.json", "application/json", contents)
+  tab.click("Restore a backup")
+  tab.type(css("input[type=file]"), "log.json")
 }
 
 pub fn open_small_log(address: Str = "/") -> BrowserTab { open_log(small_log(), address) }

@@ -1,0 +1,1 @@
+// The question that comes before anything is erased for good.

@@ -1,0 +1,46 @@
+import json
+import test_tabs { BrowserTab }
+import ../backup
+import ../entries { Entry }
+import ../fixtures { trip }
+import ../logbook { Logbook }
+import ./small_log { choose_file, open_small_log, small_log }
+
+with test_tabs
+
+// The ways to erase trips for good, each with the button that says yes.
+table Erasure | button: Str {
+  stretch     | "Delete stretch"
+  restore     | "Replace"
+  example     | "Erase"
+}
+
+// Takes an erasure as far as its question.
+fn begin(erasure: Erasure) -> BrowserTab {
+  tab = open_small_log("/setup")
+  match erasure {
+    :stretch => tab.click("Delete Gorge")
+    :restore => choose_file(tab, backup.write(Logbook { ..small_log(), trips: [] }).bytes)
+    :example => {
+      tab.store_file("log/example", json.encode(Entry.example).bytes)
+      tab.click("Start your own log")
+      tab.type("Name of the stretch", "Narrows")
+      tab.type("Name of rapid 1", "Chute")
+      tab.click("Save stretch")
+    }
+  }
+
+  tab
+}
+
+test "a yes erases only the log that it was asked about" (erasure: Erasure, is_added_to: Bool) {
+  tab = begin(erasure)
+  late = Entry.trip(trip(9))
+  if is_added_to { tab.store_file("log/{late.key()}", json.encode(late).bytes) }
+  tab.click(erasure.button)
+  for entry in [late, Entry.trip(small_log().trips[0])] {
+    expect (tab.stored_file("log/{entry.key()}") is not none) == is_added_to
+  }
+
+  expect tab.screen().contains("Nothing was erased") == is_added_to
+}

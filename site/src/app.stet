@@ -1,10 +1,10 @@
 import calls { CallError }
-import widgets/dialog
 import ./backup
 import ./logbook
 import ./store
 import ./stretch_draft
 import ./trip_draft
+import ./views/erasing
 import ./views/guides_screen
 import ./views/layout { Layout }
 import ./views/rapid_screens
@@ -30,15 +30,15 @@ claim before store.save(entry, _) {
 }
 
 // A trip has Undo. Nothing else is deleted without a yes.
-claim before store.remove(entry) { entry is :trip(_) or dialog.confirm returned true }
-claim before store.remove_stretch(_) { dialog.confirm returned true }
+claim before store.remove(entry) { entry is :trip(_) or erasing.confirm returned true }
+claim before store.remove_stretch(_) { erasing.confirm returned true }
 
 // Whatever clears the log needs a yes, unless nobody has saved anything in it.
-claim before store.replace_with(_) { dialog.confirm returned true or store.is_untouched }
+claim before store.replace_with(_) { erasing.confirm returned true or store.is_untouched }
 
 // An outfitter's log is replaced only after a yes, and by a backup that was checked.
 claim before store.restore(book) {
-  dialog.confirm returned true and any backup.parse(_) returned parsed { parsed == book }
+  erasing.confirm returned true and any backup.parse(_) returned parsed { parsed == book }
 }
 
 view NotFound(_: CallError) at else in Layout {

@@ -2,12 +2,12 @@
 import browser
 import icons { Icon }
 import uploads
-import widgets/dialog
 import widgets/toasts
 import ../backup
 import ../day
 import ../gauge
 import ../store
+import ./erasing
 
 pub view BackupCard() {
   <section class="card stack">
@@ -47,14 +47,7 @@ action restore(file: File) {
   coming = book.trips.size.with_noun("trip", "trips")
   going = store.book.trips.size.with_noun("trip", "trips")
   detail = "The backup has {coming}. The log here has {going}, and will be erased."
-  if not await dialog.confirm(
-    "Replace this log?",
-    detail,
-    accept: "Replace",
-    is_destructive: true,
-  ) {
-    return
-  }
+  if not await erasing.confirm("Replace this log?", detail, "Replace") { return }
 
   store.restore(book)
   for stretch in book.stretches { gauge.forget(stretch.id) }

@@ -1,11 +1,11 @@
 // What has to be known about the log as a whole, whichever screen is showing.
 import router
-import widgets/dialog
 import widgets/toasts
 import ../example/example
 import ../logbook { Logbook }
 import ../store
 import ../stretch_draft { Draft }
+import ./erasing
 import ./stretch_form { StretchForm, new_draft }
 
 const empty_log = Logbook { stretches: [], guides: [], trips: [] }
@@ -38,12 +38,11 @@ view ExampleNotice() {
     stretch = draft.finish(empty_log) catch _ { return }
     if not store.is_untouched {
       logged = store.book.trips.count(trip => not example.is_made_up(trip))
-      if not await dialog.confirm(
+      if not await erasing.confirm(
         "Erase your changes to the example?",
         "You've logged {logged.with_noun("trip", "trips")} in it. This can't be undone.",
-        accept: "Erase",
+        "Erase",
         decline: "Keep them",
-        is_destructive: true,
       ) {
         return
       }

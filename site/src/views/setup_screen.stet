@@ -1,12 +1,12 @@
 // The outfitter's stretches, each with its own rule for experience.
 import icons { Icon }
-import widgets/dialog
 import ../entries { Entry }
 import ../gauge
 import ../logbook { Stretch }
 import ../store
 import ../stretch_draft { Draft }
 import ./backup_card { BackupCard }
+import ./erasing
 import ./layout { Layout }
 import ./stretch_form { StretchForm, new_draft }
 
@@ -86,12 +86,7 @@ action delete(stretch: Stretch) {
 
   trips = store.book.trips.count(trip => trip.stretch_id == stretch.id)
   detail = "Its {trips.with_noun("trip", "trips")} will go too, and this can't be undone."
-  if await dialog.confirm(
-    "Delete {stretch.name}?",
-    detail,
-    accept: "Delete stretch",
-    is_destructive: true,
-  ) {
+  if await erasing.confirm("Delete {stretch.name}?", detail, "Delete stretch") {
     store.remove_stretch(stretch)
   }
 }

@@ -1,4 +1,5 @@
 import test_tabs { css, open_tab, role }
+import ../logbook { Passage }
 import ./small_log { choose_file, enter_reading, open_small_log, small_log }
 
 with test_tabs
@@ -49,4 +50,27 @@ test "a backup of the example is still called an example" {
   choose_file(tab, tab.downloads()[0].body)
   tab.click("Replace")
   expect tab.is_visible("Start your own log")
+}
+
+test "one torn record doesn't make every later backup useless" {
+  office = open_small_log("/setup")
+  office.store_file("log/guide-ana", "\{".bytes)
+  office.click("Download a backup")
+  phone = open_tab("/setup", browser: "phone")
+  choose_file(phone, office.downloads()[0].body)
+  expect phone.has_text(css("body"), "The backup has 14 trips.")
+  expect phone.has_text(role(:dialog), "A guide, a stretch or a rapid is missing for 2 of them.")
+  phone.click("Replace")
+  phone.visit("/trips")
+  expect phone.texts(css("tbody tr"))[0]
+    == "Feb 27, 2027 5 ft A guide who was removed Guide 1 of 2 runs Maw: Go left."
+}
+
+test "a backup isn't restored without a word if one of its flips is at no rapid" {
+  var book = small_log()
+  book.trips[0].passages["mow"] = Passage { outcome: :flip }
+  book.trips[1].passages["gone"] = Passage { outcome: :skipped }
+  tab = open_tab("/setup")
+  choose_file(tab, backup.write(book).bytes)
+  expect tab.has_text(role(:dialog), "A guide, a stretch or a rapid is missing for 1 of them.")
 }

@@ -1,6 +1,8 @@
+import ./entries { Entry }
 import ./example/example
 import ./fixtures { gorge, today, trip }
 import ./logbook { Guide, Stretch }
+import ./views/small_log { small_log }
 
 fn refusal(book: Logbook) -> Text {
   _ = parse(write(book)) catch e { return e.reason }
@@ -28,4 +30,19 @@ test "a backup that doesn't hang together is refused" {
   expect refusal(Logbook { ..sound, stretches: [doubled] }).contains("same id")
   expect refusal(Logbook { ..sound, trips: [trip(5, guide: "bea")] }).contains("is missing")
   expect refusal(Logbook { ..sound, trips: [trip(5, stretch: "flats")] }).contains("is missing")
+}
+
+// Each of the log's records is stored by itself, so any of them might be missing.
+test "whatever is left of a log, its backup reads back if it has a stretch" (lost: u32) {
+  var kept = Map<Text, Entry>()
+  for at, entry in entries.from_logbook(small_log()) {
+    if (lost >> at) & 1 == 0 { kept[entry.key()] = entry }
+  }
+
+  book = entries.to_logbook(kept)
+  if book.stretches.is_empty() {
+    expect refusal(book).contains("no stretch")
+  } else {
+    expect refusal(book) == "" and parse(write(book)) == book
+  }
 }

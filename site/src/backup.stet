@@ -1,7 +1,7 @@
 // A whole logbook as a file. A file may have been edited by hand, so it's checked as it's read.
 import json
 import ./entries
-import ./logbook { Logbook }
+import ./logbook { Logbook, Trip }
 
 pub data Refused { reason: Text }
 
@@ -9,13 +9,6 @@ pub fn write(book: Logbook) -> Text { json.encode(book) }
 
 pub fn parse(text: Str) -> Logbook fails Refused {
   claim if succeeds { json.try_decode<Logbook>(text) == result }
-  claim if succeeds {
-    every trip in result.trips {
-      result.stretches.any(it => it.id == trip.stretch_id)
-        and result.guides.any(it => it.id == trip.guide_id)
-    }
-  }
-
   claim if succeeds {
     every later in 0..result.trips.size {
       every earlier in 0..later { result.trips[earlier].id != result.trips[later].id }
@@ -34,11 +27,16 @@ pub fn parse(text: Str) -> Logbook fails Refused {
     fail Refused { reason: "That backup has two records with the same id." }
   }
 
-  if not book.trips.all(trip => book.has_place_for(trip)) {
-    fail Refused { reason: "That backup has a trip whose guide or stretch is missing." }
-  }
-
   book
+}
+
+// Whether a trip names a guide or a stretch that isn't there, or reached a rapid that isn't. A log
+// in use can come to have such trips, so they're pointed out, and don't cost the whole backup.
+pub fn has_loose_end(trip: Trip, book: Logbook) -> Bool {
+  stretch = book.stretches.first_where(it => it.id == trip.stretch_id) else return true
+  not book.guides.any(it => it.id == trip.guide_id) or trip.passages.any((id, passage) => {
+    passage.outcome != :skipped and not stretch.rapids.any(it => it.id == id)
+  })
 }
 
 fn has_repeats(ids: [Text]) -> Bool { Set.of(ids).size < ids.size }

@@ -28,8 +28,14 @@ test "a backup that doesn't hang together is refused" {
     .contains("no rapids")
   expect refusal(Logbook { ..sound, trips: [trip(5), trip(5)] }).contains("same id")
   expect refusal(Logbook { ..sound, stretches: [doubled] }).contains("same id")
-  expect refusal(Logbook { ..sound, trips: [trip(5, guide: "bea")] }).contains("is missing")
-  expect refusal(Logbook { ..sound, trips: [trip(5, stretch: "flats")] }).contains("is missing")
+}
+
+test "a trip has a loose end if its guide, its stretch or a rapid that it reached is missing" {
+  book = Logbook { ..small_log(), stretches: [Stretch { ..gorge, rapids: gorge.rapids[..1] }] }
+  expect not has_loose_end(trip(5, maw: :skipped), book)
+  expect has_loose_end(trip(5, maw: :skipped, guide: "zed"), book)
+  expect has_loose_end(trip(5, maw: :skipped, stretch: "flats"), book)
+  expect has_loose_end(trip(5, maw: :portaged), book)
 }
 
 // Each of the log's records is stored by itself, so any of them might be missing.

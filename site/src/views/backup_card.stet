@@ -46,7 +46,13 @@ action restore(file: File) {
 
   coming = book.trips.size.with_noun("trip", "trips")
   going = store.book.trips.size.with_noun("trip", "trips")
-  detail = "The backup has {coming}. The log here has {going}, and will be erased."
+  loose = book.trips.count(trip => backup.has_loose_end(trip, book))
+  var detail = "The backup has {coming}. "
+  if loose > 0 {
+    detail += "A guide, a stretch or a rapid is missing for {loose} of them. "
+  }
+
+  detail += "The log here has {going}, and will be erased."
   if not await erasing.confirm("Replace this log?", detail, "Replace") { return }
 
   store.restore(book)

@@ -11,7 +11,7 @@ test "a backup carries the log to another browser" {
   expect file.name == "water-log-2027-03-01.json"
   phone = open_tab("/setup", browser: "phone")
   choose_file(phone, file.body)
-  expect phone.has_text(role(:dialog), "The backup has 14 trips.")
+  expect phone.has_text(role(:dialog), "The backup has 14 trips. The log here has 352 trips")
   phone.click("Replace")
   phone.visit("/")
   office.visit("/")

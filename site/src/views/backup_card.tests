@@ -74,3 +74,11 @@ test "a backup isn't restored without a word if one of its flips is at no rapid"
   choose_file(tab, backup.write(book).bytes)
   expect tab.has_text(role(:dialog), "A guide, a stretch or a rapid is missing for 1 of them.")
 }
+
+test "a log that can't be read isn't downloaded as an empty backup" {
+  tab = open_tab("/setup")
+  tab.store_file("log/stretch-torn", "\{".bytes)
+  tab.click("Download a backup")
+  expect tab.downloads().is_empty()
+  expect tab.is_visible("There's no log here that can be backed up.")
+}

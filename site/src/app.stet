@@ -41,6 +41,10 @@ claim before store.restore(book) {
   erasing.confirm returned true and any backup.parse(_) returned parsed { parsed == book }
 }
 
+// A log that the browser wouldn't open isn't an empty one, so it's neither copied nor cleared.
+claim before Files.download(_) { not store.is_unavailable and not store.book.stretches.is_empty() }
+claim before store.replace_with(_) { not store.is_unavailable }
+
 view NotFound(_: CallError) at else in Layout {
   <title>"Not found · Water Log"</title>
   <div class="empty">

@@ -23,6 +23,7 @@ pub view BackupCard() {
       <uploads.FileButton
         accept=".json"
         multiple={false}
+        disabled={store.is_unavailable}
         on.files={for file in value { restore(file) }}
       >
         <Icon name={icons.upload}/>"Restore a backup"
@@ -32,6 +33,12 @@ pub view BackupCard() {
 }
 
 fn download() {
+  // Such a file would be no use, and might take the place of a good one.
+  if store.is_unavailable or store.book.stretches.is_empty() {
+    toasts.show("There's no log here that can be backed up.", kind: :error)
+    return
+  }
+
   Files.download(File([backup.write(store.book)], "water-log-{day.today}.json"))
 }
 

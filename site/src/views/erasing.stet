@@ -18,7 +18,7 @@ pub fn confirm(title: Str, detail: Str, accept: Str, decline: Str = "Cancel") ->
     return false
   }
 
-  if store.book == described { return true }
+  if store.book == described and not store.is_unavailable { return true }
   toasts.show("Nothing was erased, because the log has just changed. Try again.", kind: :error)
   false
 }

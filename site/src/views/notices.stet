@@ -15,7 +15,7 @@ pub view Notices() {
   if store.unreadable > 0 {
     <p class="alert warning">
       "{store.unreadable.with_noun("saved record", "saved records")} couldn't be read, "
-      "so the counts here may be short."
+      "so the counts here, and any backup, may be short."
     </p>
   }
 

@@ -156,3 +156,13 @@ test "a yes to deleting an empty stretch doesn't take a trip that was logged mea
   tab.click("Delete stretch")
   expect tab.stored_file("log/trip-{trip(5).id}") is not none
 }
+
+test "a rapid that a guide skipped and wrote about has to stay" {
+  var book = small_log()
+  book.trips = [trip(5, maw: :skipped, maw_note: "Took out above it. There's a tree across.")]
+  tab = open_log(book, "/setup")
+  tab.click("Edit Gorge")
+  expect tab.is_disabled("Remove rapid 2")
+  tab.type("Name of rapid 2", "")
+  expect refusal(tab) == "Maw has trips on record, so it has to stay."
+}

@@ -42,7 +42,10 @@ claim before store.restore(book) {
 }
 
 // A log that the browser wouldn't open isn't an empty one, so it's neither copied nor cleared.
-claim before Files.download(_) { not store.is_unavailable and not store.book.stretches.is_empty() }
+claim before Files.download(_) {
+  not store.is_unavailable and not store.book.stretches.is_empty()
+}
+
 claim before store.replace_with(_) { not store.is_unavailable }
 
 view NotFound(_: CallError) at else in Layout {

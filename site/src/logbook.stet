@@ -114,6 +114,15 @@ pub fn Logbook.still_fits(self, trip: Trip, before: Stretch) -> Bool {
         }
       })
 
+  // A trip never comes back without something that was written on it.
+  claim if result and @stretches.first_where(it => it.id == trip.stretch_id) is some(stretch) {
+    every rapid in before.rapids {
+      if trip.passages.get(rapid.id) is some(passage) and not passage.note.is_blank() {
+        stretch.rapids.any(it => it.id == rapid.id)
+      }
+    }
+  }
+
   now = @stretches.first_where(it => it.id == trip.stretch_id) else return false
   now.unit == before.unit and before.rapids.all(rapid => {
     trip.outcome_at(rapid.id) == :skipped or now.rapids.any(it => it.id == rapid.id)

@@ -1,6 +1,7 @@
 // A stretch that's being set up or changed.
 import ./levels { Unit }
 import ./logbook { BandHeight, Days, Grade, Logbook, Margin, Policy, Rapid, Stretch, TripCount }
+import ./notes
 import ./trip_draft { Unfinished }
 
 // A line that's left without a name isn't a rapid.
@@ -137,6 +138,17 @@ pub fn Draft.finish(self, book: Logbook) -> Stretch fails Unfinished {
       if trip.stretch_id == @id {
         result.unit == saved.unit and every rapid in saved.rapids {
           trip.outcome_at(rapid.id) == :skipped or result.rapids.any(it => it.id == rapid.id)
+        }
+      }
+    }
+  }
+
+  // Nor does it hide anything that a guide wrote.
+  claim if succeeds and book.stretches.first_where(it => it.id == @id) is some(saved) {
+    every trip in book.trips {
+      every rapid in saved.rapids {
+        if trip.stretch_id == @id and notes.is_remarked(trip, rapid) {
+          result.rapids.any(it => it.id == rapid.id)
         }
       }
     }

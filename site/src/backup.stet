@@ -30,13 +30,12 @@ pub fn parse(text: Str) -> Logbook fails Refused {
   book
 }
 
-// Whether a trip names a guide or a stretch that isn't there, or reached a rapid that isn't. A log
-// in use can come to have such trips, so they're pointed out, and don't cost the whole backup.
+// Whether a trip names a guide, a stretch or a rapid that isn't there. A log in use can come to have
+// such trips, so they're pointed out, and don't cost the whole backup.
 pub fn has_loose_end(trip: Trip, book: Logbook) -> Bool {
   stretch = book.stretches.first_where(it => it.id == trip.stretch_id) else return true
-  not book.guides.any(it => it.id == trip.guide_id) or trip.passages.any((id, passage) => {
-    passage.outcome != :skipped and not stretch.rapids.any(it => it.id == id)
-  })
+  recorded = trip.passages.keys().filter(id => trip.has_record_at(id))
+  not book.has_place_for(trip) or not recorded.all(id => stretch.rapids.any(it => it.id == id))
 }
 
 fn has_repeats(ids: [Text]) -> Bool { Set.of(ids).size < ids.size }

@@ -83,6 +83,12 @@ pub fn Trip.outcome_at(self, rapid_id: Str) -> Outcome {
   @passages.get(rapid_id)?.outcome else :skipped
 }
 
+// Whether anything of this trip would be lost along with a rapid.
+pub fn Trip.has_record_at(self, rapid_id: Str) -> Bool {
+  passage = @passages.get(rapid_id) else return false
+  passage.outcome != :skipped or not passage.note.is_blank()
+}
+
 // Every figure about a level goes through this test.
 pub fn Trip.is_on(self, stretch: Stretch, range: Range) -> Bool {
   claim result == (@stretch_id == stretch.id and range.low <= @level <= range.high)
@@ -109,22 +115,13 @@ pub fn Logbook.still_fits(self, trip: Trip, before: Stretch) -> Bool {
     == (@stretches.first_where(it => it.id == trip.stretch_id) is some(stretch)
       and stretch.unit == before.unit
       and every rapid in before.rapids {
-        if trip.passages.get(rapid.id) is some(passage) and passage.outcome != :skipped {
+        if trip.passages.get(rapid.id) is some(passage) and (passage.outcome != :skipped or not passage.note.is_blank()) {
           stretch.rapids.any(it => it.id == rapid.id)
         }
       })
 
-  // A trip never comes back without something that was written on it.
-  claim if result and @stretches.first_where(it => it.id == trip.stretch_id) is some(stretch) {
-    every rapid in before.rapids {
-      if trip.passages.get(rapid.id) is some(passage) and not passage.note.is_blank() {
-        stretch.rapids.any(it => it.id == rapid.id)
-      }
-    }
-  }
-
   now = @stretches.first_where(it => it.id == trip.stretch_id) else return false
   now.unit == before.unit and before.rapids.all(rapid => {
-    trip.outcome_at(rapid.id) == :skipped or now.rapids.any(it => it.id == rapid.id)
+    not trip.has_record_at(rapid.id) or now.rapids.any(it => it.id == rapid.id)
   })
 }

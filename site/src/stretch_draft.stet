@@ -59,19 +59,20 @@ pub fn Draft.has_trips(self, book: Logbook) -> Bool {
   book.trips.any(trip => trip.stretch_id == @id)
 }
 
-// A rapid that any boat has reached stays, or its trouble would drop out of the history.
+// A rapid that a boat has reached or a guide has written about stays, or that would be lost.
 pub fn Draft.has_history(self, rapid_id: Str, book: Logbook) -> Bool {
-  claim result == was_reached(rapid_id, @id, book)
+  claim result == is_on_record(rapid_id, @id, book)
 
-  book.trips.any(trip => trip.stretch_id == @id and trip.outcome_at(rapid_id) != :skipped)
+  book.trips.any(trip => trip.stretch_id == @id and trip.has_record_at(rapid_id))
 }
 
 // These say again what has to be kept, without the helpers that the code relies on.
-spec fn was_reached(rapid_id: Str, stretch_id: Str, book: Logbook) -> Bool {
+spec fn is_on_record(rapid_id: Str, stretch_id: Str, book: Logbook) -> Bool {
   book.trips.any(trip => {
     trip.stretch_id == stretch_id
-      and trip.passages.get(rapid_id)?.outcome
-        is some(:clean | :scrappy | :swim | :pin | :flip | :portaged)
+      and trip.passages.get(rapid_id) is some(passage)
+      and (passage.outcome is :clean | :scrappy | :swim | :pin | :flip | :portaged
+        or not passage.note.is_blank())
   })
 }
 
@@ -79,7 +80,7 @@ spec fn Draft.keeps_history(self, book: Logbook) -> Bool {
   before = book.stretches.first_where(it => it.id == @id) else return true
   (@unit == before.unit or not book.trips.any(trip => trip.stretch_id == @id))
     and before.rapids.all(rapid => {
-      not was_reached(rapid.id, @id, book) or @named().any(line => line.id == rapid.id)
+      not is_on_record(rapid.id, @id, book) or @named().any(line => line.id == rapid.id)
     })
 }
 

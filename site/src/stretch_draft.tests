@@ -31,3 +31,16 @@ test "two rapids can't share a name" {
   draft.lines[1].name = " gate "
   expect draft.finish(book_with([])) fails Unfinished { reason: "Two rapids are called gate." }
 }
+
+test "a stretch's or a rapid's name is taken however its accents were typed" {
+  var draft = from_stretch(gorge)
+  draft.lines[0].name = "Écluse"
+  draft.lines[1].name = "e\u{301}cluse"
+  expect draft.finish(book_with([])) fails _
+
+  other = Stretch { ..gorge, id: "other", name: "Cañón" }
+  book = Logbook { stretches: [other], guides: [], trips: [] }
+  expect Draft { ..from_stretch(gorge), name: "CAÑÓN" }.finish(book) fails Unfinished {
+    reason: "There's already a stretch of that name.",
+  }
+}

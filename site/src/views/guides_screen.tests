@@ -92,3 +92,19 @@ test "correcting the name of a guide who has left doesn't put her back in the cr
   tab.click("Save guide")
   expect tab.texts(css("tbody tr"))[6].starts_with("G Gustav Has left")
 }
+
+test "a name is taken however its accents were typed" {
+  var book = small_log()
+  book.guides[0].name = "Élise"
+  tab = open_log(book, "/guides")
+  tab.click("Add a guide")
+  for name in ["élise", "E\u{301}lise", "Élise\u{a0}"] {
+    tab.type("Name", name)
+    tab.click("Save guide")
+    expect tab.is_visible("There's already a guide of that name.")
+  }
+
+  tab.type("Name", "Elise")
+  tab.click("Save guide")
+  expect tab.count(css("tbody tr")) == 8
+}

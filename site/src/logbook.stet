@@ -1,9 +1,14 @@
 // What an outfitter records: its stretches of river, its guides and their trips.
 import json { Json }
 import time { Date }
+import unicode
 import ./levels { Amount, Level, Range, Unit }
 
 pub type Name = Text where not it.is_blank(), "Enter a name."
+
+pub fn is_same_name(first: Str, second: Str) -> Bool {
+  unicode.name_key(first) == unicode.name_key(second)
+}
 
 pub table Grade | numeral: Str {
   one           | "I"

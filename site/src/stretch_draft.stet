@@ -89,7 +89,7 @@ spec fn Draft.named(self) -> [Line] { @lines.filter(line => not line.name.trim()
 spec fn are_namesakes(first: Line, second: Line) -> Bool {
   not first.name.trim().is_blank()
     and not second.name.trim().is_blank()
-    and first.name.trim().equals_no_case_ascii(second.name.trim())
+    and logbook.is_same_name(first.name.trim(), second.name.trim())
 }
 
 spec fn Draft.has_distinct_rapids(self) -> Bool {
@@ -109,7 +109,7 @@ spec fn Draft.was_entered(self, rapids: [Rapid]) -> Bool {
 pub fn Draft.finish(self, book: Logbook) -> Stretch fails Unfinished {
   claim succeeds
     == (not @name.trim().is_blank()
-      and not book.stretches.any(it => it.id != @id and it.name.equals_no_case_ascii(@name.trim()))
+      and not book.stretches.any(it => it.id != @id and logbook.is_same_name(it.name, @name.trim()))
       and @band_height is not none
       and @below is not none
       and @above is not none
@@ -157,7 +157,7 @@ pub fn Draft.finish(self, book: Logbook) -> Stretch fails Unfinished {
 
   name = @name.trim()
   if name.is_blank() { fail Unfinished { reason: "Name the stretch." } }
-  if book.stretches.any(it => it.id != @id and it.name.equals_no_case_ascii(name)) {
+  if book.stretches.any(it => it.id != @id and logbook.is_same_name(it.name, name)) {
     fail Unfinished { reason: "There's already a stretch of that name." }
   }
 
@@ -205,7 +205,7 @@ fn Draft.rapids(self) -> List<Rapid> fails Unfinished {
 
     name = line.name.trim()
     if name.is_blank() { continue }
-    if rapids.any(it => it.name.equals_no_case_ascii(name)) {
+    if rapids.any(it => logbook.is_same_name(it.name, name)) {
       fail Unfinished { reason: "Two rapids are called {name}." }
     }
 

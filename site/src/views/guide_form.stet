@@ -1,7 +1,7 @@
 // The form that adds a guide, renames her, or records that she has left.
 import page
 import ../entries { Entry }
-import ../logbook { Guide }
+import ../logbook { Guide, is_same_name }
 import ../store
 import ./form_dialog { FormDialog }
 
@@ -43,6 +43,6 @@ pub view GuideForm(first: Guide?, on.save: Guide, on.close) {
 // Two guides of one name would have each other's trips logged to them.
 fn problem_with(id: Str, name: Str) -> Text {
   if name.is_blank() { return "Enter a name." }
-  is_taken = store.book.guides.any(it => it.id != id and it.name.equals_no_case_ascii(name))
+  is_taken = store.book.guides.any(it => it.id != id and is_same_name(it.name, name))
   if is_taken { "There's already a guide of that name." } else { "" }
 }

@@ -1,4 +1,4 @@
-import test_tabs { css, role }
+import test_tabs { css, role, wait }
 import ../fixtures { trip }
 import ./small_log { enter_reading, open_log, open_small_log, small_log }
 
@@ -107,4 +107,13 @@ test "a name is taken however its accents were typed" {
   tab.type("Name", "Elise")
   tab.click("Save guide")
   expect tab.count(css("tbody tr")) == 8
+}
+
+test "the keyboard is told how many of a band's trips are recent" {
+  var book = small_log()
+  book.trips = [trip(4, guide: "bea", days_ago: 30), trip(4.5, guide: "bea", days_ago: 31)]
+  tab = open_log(book, "/guides")
+  tab.press_in("Edit Ana", "tab")
+  wait(1s)
+  expect tab.texts(role(:tooltip)) == ["2 trips, 1 recent"]
 }

@@ -1,4 +1,4 @@
-import test_tabs { BrowserTab, css, in_row, open_tab, role }
+import test_tabs { BrowserTab, css, in_row, open_tab, role, wait }
 import ../logbook { Logbook, Outcome, Role }
 import ./small_log { enter_reading, open_log, open_small_log, small_log }
 
@@ -172,5 +172,16 @@ test "a trip's level was typed for it, or else was read on its own day" (keyings
   } else {
     tab.click("Save trip")
     expect tab.texts(css("tbody tr"))[0].contains(" {typed else "9"} ft")
+  }
+}
+
+test "the keyboard is told what each outcome means" {
+  tab = open_small_log()
+  tab.click("Log a trip")
+  tab.focus("Maw: Clean")
+  for outcome in Outcome.all[1..] {
+    tab.press("right")
+    wait(1s)
+    expect tab.texts(role(:tooltip)) == [outcome.meaning]
   }
 }

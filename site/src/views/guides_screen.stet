@@ -123,7 +123,16 @@ view TripCount(guide: Guide, band: Range, conditions: Conditions) {
     <span class="trips never">"–"</span>
   } else {
     words = "{trips.size.with_noun("trip", "trips")}, {recent} recent"
-    <span class="trips" class.lately={recent > 0} role="img" aria-label={words} data-tip={words}>
+
+    // Where none is recent the color says so, and the tip needn't cost a press of Tab.
+    <span
+      class="trips"
+      class.lately={recent > 0}
+      tabindex={if recent > 0 { 0 }}
+      role="img"
+      aria-label={words}
+      data-tip={words}
+    >
       "{trips.size}"
     </span>
   }

@@ -159,11 +159,12 @@ view RapidLine(edit line: Line) {
     <span class="rapid">{@name}" "<GradeMark grade={@line.rapid.grade}/></span>
     <div class="choices">
       for outcome in Outcome.all {
-        <label class="choice outcome-{outcome.name}" data-tip={outcome.meaning}>
+        <label class="choice outcome-{outcome.name}">
           <input
             type="radio"
             name="outcome-{@line.rapid.id}"
             aria-label="{@name}: {outcome.label}"
+            data-tip={outcome.meaning}
             checked={@line.outcome == outcome}
             on.change={
               @line.outcome = outcome

@@ -146,3 +146,28 @@ test "a reading from a day that hasn't come isn't today's either" {
   tab = open_in_honolulu()
   expect tab.texts(css(".summary")) == ["What does the gauge read? It read 5 ft on Mar 1, 2027."]
 }
+
+// The page looks at the clock only now and then, so for a moment it's still on the day before. The
+// same happens when a device wakes in the morning.
+fn open_just_after_midnight() -> BrowserTab {
+  tab = open_small_log()
+  wait(20s)
+  tab.reload()
+  enter_reading(tab, "5")
+  wait(15h - 19s)
+  tab
+}
+
+test "a trip that's begun just as the day does has that day's date, and no reading" {
+  tab = open_just_after_midnight()
+  tab.click("Log a trip")
+  expect tab.value("Date") == "2027-03-02" and tab.value("Gauge level (ft)") == ""
+}
+
+test "a reading that's entered just as the day begins is that day's" {
+  tab = open_just_after_midnight()
+  enter_reading(tab, "6.25")
+  expect tab.value("Today's reading") == "6.25"
+  wait(1m)
+  expect tab.texts(css("#current-title")) == ["Current at 6.25 ft"]
+}

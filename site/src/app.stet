@@ -1,5 +1,6 @@
 import calls { CallError }
 import ./backup
+import ./day
 import ./logbook
 import ./store
 import ./stretch_draft
@@ -21,6 +22,9 @@ claim before store.save(entry, _) {
       or (any logbook.Logbook.still_fits(_, checked, _) returned fits { fits and checked == trip })
   }
 }
+
+// A new trip is dated by the clock, and not by what the page remembers of it.
+claim before trip_draft.blank(_, _, date, _) { any day.read_clock() returned now { now == date } }
 
 // A stretch is saved only as its form accepted it.
 claim before store.save(entry, _) {

@@ -25,6 +25,8 @@ pub live today: Level? = match @latest {
 }
 
 pub fn record(level: Level?) {
+  claim day.read_clock called
+
   id = @stretch_id
   reading = Reading { date: day.today, level }
   @saved.change(it => it.by_stretch[id] = copy reading)

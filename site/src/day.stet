@@ -8,10 +8,16 @@ fn read_clock() -> Date {
 
 pub var today = read_clock()
 
+// `today` may be a moment behind, as when a device wakes, so call this before dating anything.
+pub fn catch_up() -> Date {
+  now = read_clock()
+  if now != @today { @today = now }
+  now
+}
+
 task follow_clock {
   loop {
     await sleep(30s)
-    now = read_clock()
-    if now != @today { @today = now }
+    _ = catch_up()
   }
 }

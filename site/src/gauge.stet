@@ -28,7 +28,7 @@ pub fn record(level: Level?) {
   claim day.read_clock called
 
   id = @stretch_id
-  reading = Reading { date: day.today, level }
+  reading = Reading { date: day.catch_up(), level }
   @saved.change(it => it.by_stretch[id] = copy reading)
 }
 

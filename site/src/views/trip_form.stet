@@ -19,7 +19,8 @@ var opened: Opened? = none
 
 // The id is chosen now, so that saving twice can't log two trips.
 pub fn log_new(stretch: Stretch) {
-  @opened = Opened { first: trip_draft.blank(page.uuid(), stretch, day.today, gauge.today) }
+  today = day.catch_up()
+  @opened = Opened { first: trip_draft.blank(page.uuid(), stretch, today, gauge.today) }
 }
 
 pub fn correct(trip: Trip, stretch: Stretch) {

@@ -185,3 +185,15 @@ test "the keyboard is told what each outcome means" {
     expect tab.texts(role(:tooltip)) == [outcome.meaning]
   }
 }
+
+test "a trip is called saved only once the device has it" {
+  tab = open_small_log()
+  for (guide, is_full) in [("Ana", false), ("Bea", true)] {
+    tab.set_storage_full(is_full)
+    begin_trip(tab, guide, "9")
+    tab.click("Mark the rest clean")
+    tab.click("Save trip")
+    expect tab.is_visible("Saved {guide}'s trip.") == not is_full
+    expect tab.is_visible("Your changes couldn't be saved on this device.") == is_full
+  }
+}

@@ -1,4 +1,5 @@
 import calls { CallError }
+import widgets/toasts
 import ./backup
 import ./day
 import ./logbook
@@ -51,6 +52,9 @@ claim before Files.download(_) {
 }
 
 claim before store.replace_with(_) { not store.is_unavailable }
+
+// Nobody is told that a change has worked until the device has it.
+claim before toasts.show(_, kind, _) { kind != :success or store.is_saved }
 
 view NotFound(_: CallError) at else in Layout {
   <title>"Not found · Water Log"</title>

@@ -10,6 +10,7 @@ live saved = storage.records<Entry>("log")
 live chosen = storage.slot("stretch", "")
 
 pub live is_loading = @saved.is_loading
+pub live is_saved = @saved.is_saved
 pub live is_unavailable = @saved.is_unavailable
 pub live unreadable = @saved.unreadable.size
 

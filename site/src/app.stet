@@ -25,7 +25,9 @@ claim before store.save(entry, _) {
 }
 
 // A new trip is dated by the clock, and not by what the page remembers of it.
-claim before trip_draft.blank(_, _, date, _) { any day.read_clock() returned now { now == date } }
+claim before trip_draft.blank(_, _, date, _) {
+  any day.read_clock() returned now { now == date }
+}
 
 // A stretch is saved only as its form accepted it.
 claim before store.save(entry, _) {
@@ -54,7 +56,7 @@ claim before Files.download(_) {
 claim before store.replace_with(_) { not store.is_unavailable }
 
 // Nobody is told that a change has worked until the device has it.
-claim before toasts.show(_, kind, _) { kind != :success or store.is_saved }
+claim before toasts.show(_, kind, _) { kind != :success or store.reach_device returned _ }
 
 view NotFound(_: CallError) at else in Layout {
   <title>"Not found · Water Log"</title>

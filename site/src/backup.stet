@@ -30,8 +30,8 @@ pub fn parse(text: Str) -> Logbook fails Refused {
   book
 }
 
-// Whether a trip names a guide, a stretch or a rapid that isn't there. A log in use can come to have
-// such trips, so they're pointed out, and don't cost the whole backup.
+// Whether a trip names a guide, a stretch or a rapid that isn't there. A log in use can come to
+// have such trips, so they're pointed out, and don't cost the whole backup.
 pub fn has_loose_end(trip: Trip, book: Logbook) -> Bool {
   stretch = book.stretches.first_where(it => it.id == trip.stretch_id) else return true
   recorded = trip.passages.keys().filter(id => trip.has_record_at(id))

@@ -120,7 +120,8 @@ pub fn Logbook.still_fits(self, trip: Trip, before: Stretch) -> Bool {
     == (@stretches.first_where(it => it.id == trip.stretch_id) is some(stretch)
       and stretch.unit == before.unit
       and every rapid in before.rapids {
-        if trip.passages.get(rapid.id) is some(passage) and (passage.outcome != :skipped or not passage.note.is_blank()) {
+        if trip.passages.get(rapid.id) is some(passage)
+            and (passage.outcome != :skipped or not passage.note.is_blank()) {
           stretch.rapids.any(it => it.id == rapid.id)
         }
       })

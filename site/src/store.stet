@@ -10,7 +10,6 @@ live saved = storage.records<Entry>("log")
 live chosen = storage.slot("stretch", "")
 
 pub live is_loading = @saved.is_loading
-pub live is_saved = @saved.is_saved
 pub live is_unavailable = @saved.is_unavailable
 pub live unreadable = @saved.unreadable.size
 
@@ -55,6 +54,16 @@ pub fn save(entry: Entry, seen: Entry?) -> Bool {
   keep_example()
   @saved.set(entry.key(), entry)
   true
+}
+
+fn reach_device() { await until @saved.is_saved }
+
+// Says that a change has worked, once it's on the device. If that fails, the storage says so.
+pub action announce(text: Text) {
+  overlap if running
+
+  await reach_device()
+  toasts.show(text, kind: :success)
 }
 
 pub fn remove(entry: Entry) {

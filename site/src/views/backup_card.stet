@@ -65,5 +65,5 @@ action restore(file: File) {
   store.restore(book)
   for stretch in book.stretches { gauge.forget(stretch.id) }
 
-  toasts.show("Restored {coming}.", kind: :success)
+  store.announce("Restored {coming}.")
 }

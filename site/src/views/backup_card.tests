@@ -13,6 +13,7 @@ test "a backup carries the log to another browser" {
   choose_file(phone, file.body)
   expect phone.has_text(role(:dialog), "The backup has 14 trips. The log here has 352 trips")
   phone.click("Replace")
+  expect phone.is_visible("Restored 14 trips.")
   phone.visit("/")
   office.visit("/")
   expect phone.screen() == office.screen()

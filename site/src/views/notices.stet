@@ -1,6 +1,5 @@
 // What has to be known about the log as a whole, whichever screen is showing.
 import router
-import widgets/toasts
 import ../example/example
 import ../logbook { Logbook }
 import ../store
@@ -50,7 +49,7 @@ view ExampleNotice() {
 
     store.leave_example(stretch)
     router.push("/")
-    toasts.show("Your log is ready for its first trip.", kind: :success)
+    store.announce("Your log is ready for its first trip.")
   }
 
   <div class="example">

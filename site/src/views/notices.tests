@@ -17,6 +17,7 @@ test "an outfitter goes from the example to a first current guide" {
   tab = open_tab("/")
   start_own_log(tab)
   expect tab.texts(css("h1")) == ["Narrows"] and tab.value("Today's reading") == ""
+  expect tab.is_visible("Your log is ready for its first trip.")
   enter_reading(tab, "3.2")
   tab.click("Log a trip")
   tab.click("New guide")

@@ -1,7 +1,6 @@
 // The form that a guide fills in after a trip.
 import icons { Icon }
 import page
-import widgets/toasts
 import ../day
 import ../entries { Entry }
 import ../gauge
@@ -43,7 +42,7 @@ view TripForm(first: Draft, seen: Entry?) {
     @was_refused = true
     trip = @draft.finish(store.book, day.today) catch _ { return }
     if not store.save(:trip(trip), seen) { return }
-    toasts.show("Saved {store.book.guide_name(trip.guide_id)}'s trip.", kind: :success)
+    store.announce("Saved {store.book.guide_name(trip.guide_id)}'s trip.")
     @opened = none
   }
 

@@ -36,6 +36,10 @@ claim before store.save(entry, _) {
   }
 }
 
+claim before store.leave_example(first) {
+  any stretch_draft.Draft.finish(_, _) returned accepted { accepted == first }
+}
+
 // A trip has Undo. Nothing else is deleted without a yes.
 claim before store.remove(entry) { entry is :trip(_) or erasing.confirm returned true }
 claim before store.remove_stretch(_) { erasing.confirm returned true }

@@ -2,7 +2,12 @@ import ./entries { Entry }
 import ./example/example
 import ./fixtures { gorge, today, trip }
 import ./logbook { Guide, Stretch }
-import ./views/small_log { small_log }
+
+const sound = Logbook {
+  stretches: [gorge, Stretch { ..gorge, id: "meadow", name: "Meadow" }],
+  guides: [Guide { id: "ana", name: "Ana" }, Guide { id: "bea", name: "Bea" }],
+  trips: [trip(5), trip(6, maw: :flip, guide: "bea"), trip(5, stretch: "meadow")],
+}
 
 fn refusal(book: Logbook) -> Text {
   _ = parse(write(book)) catch e { return e.reason }
@@ -15,12 +20,6 @@ test "a backup reads back as the same log" {
 }
 
 test "a backup that doesn't hang together is refused" {
-  sound = Logbook {
-    stretches: [gorge],
-    guides: [Guide { id: "ana", name: "Ana" }],
-    trips: [trip(5)],
-  }
-
   doubled = Stretch { ..gorge, rapids: gorge.rapids + gorge.rapids }
   expect refusal(sound) == ""
   expect refusal(Logbook { ..sound, stretches: [] }).contains("no stretch")
@@ -31,7 +30,7 @@ test "a backup that doesn't hang together is refused" {
 }
 
 test "a trip has a loose end if its guide, its stretch or a rapid that it reached is missing" {
-  book = Logbook { ..small_log(), stretches: [Stretch { ..gorge, rapids: gorge.rapids[..1] }] }
+  book = Logbook { ..sound, stretches: [Stretch { ..gorge, rapids: gorge.rapids[..1] }] }
   expect not has_loose_end(trip(5, maw: :skipped), book)
   expect has_loose_end(trip(5, maw: :skipped, guide: "zed"), book)
   expect has_loose_end(trip(5, maw: :skipped, stretch: "flats"), book)
@@ -39,9 +38,10 @@ test "a trip has a loose end if its guide, its stretch or a rapid that it reache
 }
 
 // Each of the log's records is stored by itself, so any of them might be missing.
-test "whatever is left of a log, its backup reads back if it has a stretch" (lost: u32) {
+test "whatever is left of a log, its backup reads back if it has a stretch" {
+  lost = each(0..128)  // There's a bit for each of the seven records.
   var kept = Map<Text, Entry>()
-  for at, entry in entries.from_logbook(small_log()) {
+  for at, entry in entries.from_logbook(sound) {
     if (lost >> at) & 1 == 0 { kept[entry.key()] = entry }
   }
 

@@ -33,7 +33,8 @@ fn begin(erasure: Erasure) -> BrowserTab {
   tab
 }
 
-test "a yes erases only the log that it was asked about" (erasure: Erasure, is_added_to: Bool) {
+test "a yes erases only the log that it was asked about" {
+  (erasure, is_added_to) = (each(Erasure.all), each(false, true))
   tab = begin(erasure)
   late = Entry.trip(trip(9))
   if is_added_to { tab.store_file("log/{late.key()}", json.encode(late).bytes) }

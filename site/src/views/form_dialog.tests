@@ -62,10 +62,8 @@ fn stored(tab: BrowserTab, key: Str) -> Entry? {
   json.try_decode<Entry>((try tab.stored_file("log/{key}")).text())
 }
 
-test "a change is saved only over the record that it began from" (
-  change: Change,
-  meanwhile: Meanwhile,
-) {
+test "a change is saved only over the record that it began from" {
+  (change, meanwhile) = (each(Change.all), each(Meanwhile.all))
   tab = begin(change)
   (original, theirs) = versions(change)
   key = original.key()

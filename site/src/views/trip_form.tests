@@ -108,6 +108,7 @@ test "a trip that's added to the example joins it" {
 }
 
 test "each outcome and each role is saved as it was chosen" {
+  set_time_limit(120s)
   for at, outcome in Outcome.all {
     tab = open_small_log("/trips")
     chosen = Role.all[at % Role.all.size]

@@ -7,9 +7,16 @@ A rafting log that builds a picture of each rapid at different water levels, and
     stet test           # runs the tests, some of them in Chromium
     stet release        # writes the site to site/dist
 
+## Open questions for the owner
+
+1. **How much of a stretch must a guide run for a trip to count?** As built, one rapid is enough, however it went. So a guide who portaged or flipped in the hardest rapid every time is current, and is offered as a mentor. Today names the rapids that she didn't run, and Guides just says "Current". The alternative is to ask for a run of every rapid, at least of a mentor.
+2. **Should a trip that's dated after today count on the map?** It can come from a wrong clock or a backup. As built, it does, however far ahead it is, so one trip dated 2051 makes its level known and calm. It isn't experience. Leaving it out would also hide a real flip that was misdated. A third way is to count it and show a warning.
+3. **Should each trip record its unit?** If one tab logs a stretch's first trip in the same moment that another changes its unit, 5 ft is read as 5 m. Ruling that out means changing what's saved.
+4. **Should the page ask the browser to keep the log?** It doesn't, so a browser may clear it when space is short or the site goes unvisited, and the example comes back. Asking helps, but some browsers then show a prompt. A backup is the only protection.
+
 ## Using it
 
-It opens on a made-up example. **Start your own log** clears that and sets up your first stretch.
+It opens on a made-up example. **Start your own log** clears that and sets up your first stretch, and asks first if you've changed the example. A log is called the example for as long as it has a made-up trip, even after a restore.
 
 - **Log a trip** after each one: the gauge level, your role, and how each rapid went. One entry is one guide's boat.
 - **Today** takes the gauge reading, and shows who is current, who could train alongside them, and what was written on comparable days. Its map has every rapid at every level. Drag the gauge beside it to see what a rise or a drop would mean.
@@ -25,12 +32,16 @@ It opens on a made-up example. **Start your own log** clears that and sets up yo
 The brief left these open, and this is what was decided:
 
 - Trouble is a swim, a pin or a flip. A scrappy run isn't trouble.
-- A trip counts toward being current if the guide was in charge of a boat and ran at least one rapid, however that went. Trainee trips don't count. If a current guide ran some rapid on none of those trips, the page says so.
+- A trip counts toward being current if the guide was in charge of a boat and ran at least one rapid, however that went. Trainee trips don't count. If a current guide ran some rapid on none of those trips, Today says so.
 - Any active guide who has run the stretch, but isn't current, could train. Each current guide is offered one of them, and those closest to being current go first. Guides who have never run the stretch are listed apart.
 - A cluster is one or more touching bands, each with trouble on at least a quarter of its runs, and with two mishaps or more in all. It never reaches across unknown water.
-- A reading is good only for the day it's entered. Notes never go stale.
-- A trip can't be logged ahead of time. A backup from another time zone may still hold one, which counts on the map but isn't experience until its day.
-- A stretch's unit is fixed once it has trips, a rapid that a boat has reached can't be removed, and a guide who leaves keeps her trips. A deleted trip can't be brought back by Undo once the unit has changed, or a rapid that it reached has gone.
+- A reading is good only for the day it's entered. A new trip starts with that reading, and loses it if its date is changed. Notes never go stale.
+- A trip can't be logged ahead of time. A backup may still hold one, which counts on the map but isn't experience until its day.
+- A stretch's unit is fixed once it has trips, a rapid that a boat has reached or a guide has written about can't be removed, and a guide who leaves keeps her trips. A deleted trip can't be brought back by Undo once the unit has changed, or such a rapid has gone.
+- Names that differ only in case, or in how an accent was typed, are the same name.
+- A form or an Undo is refused if its record has been changed or deleted since it began. A yes to erasing doesn't count if the log changed while the question was open.
+- A half-filled form asks before it's lost to Cancel, Back or a reload. A phone may not ask at a reload, or when it closes the tab by itself.
+- A backup is restored even if some trips' guide, stretch or rapid is missing, and the question says how many. A log with no stretch, or that the browser won't open, can't be downloaded.
 
 ## What's proved
 
@@ -58,25 +69,29 @@ These hold for any log, stretch, level and date. Each proof stops at a function'
 
 **What goes into the log**
 
-- The trip form accepts a trip exactly when it's complete, reaches a rapid, isn't dated after today, and still fits the log. The trip has all that was entered, including each rapid's outcome and note, and no outcome that wasn't. A new form has no outcome filled in, and "Mark the rest clean" changes none that is. (`trip_draft.stet`)
-- The stretch form accepts a stretch exactly when it's complete, repeats no name, and keeps its history: the unit if it has trips, and every rapid that a boat has run or portaged. The stretch has what was entered. That Setup saves nothing else is only tested. (`stretch_draft.stet`)
+- The trip form accepts a trip exactly when it's complete, reaches a rapid, isn't dated after today, and still fits the log. The trip has all that was entered, including each rapid's outcome and note, and no outcome that wasn't. A new form has no outcome filled in, and "Mark the rest clean" changes none that is. The rule that drops today's reading from another day's trip is proved, and that the form applies it is only tested. (`trip_draft.stet`)
+- The stretch form accepts a stretch exactly when it's complete, repeats no name, and keeps its history: the unit if it has trips, and every rapid that a boat has run or portaged, or a guide has written about. The stretch has what was entered. Which names are the same is only tested. (`stretch_draft.stet`)
 - Each saved trip is in the log once, and saving a record can overwrite only the one of the same kind and id. (`entries.stet`)
-- A backup that's accepted has a guide and a stretch for every trip, and no two trips with one id. That a sound one is accepted is only tested. (`backup.stet`)
-- On every screen, a trip is saved only as the form accepted it, or by an Undo that found its unit and rapids still there. A stretch is deleted, or a backup restored, only after a yes. That these checks are given the log as it stands, and today's date, is only tested. The example's own trips aren't covered, and the proofs rest on Stet's experimental model of a page. (`app.stet`, `logbook.stet`)
+- A backup that's accepted is just what its file says, and has no two trips with one id. That the page's own backups are accepted, and the count of trips with something missing, are only tested. (`backup.stet`)
+- On every screen, a trip is saved only as the form accepted it, or by an Undo that found its unit and rapids still there. A stretch is saved only as its form accepted it. That these checks are given the log as it stands, and today's date, is only tested. What the example or a backup brings isn't covered. (`app.stet`, `logbook.stet`)
+- A stretch is deleted, or a log that has anything saved is cleared or replaced, only after a yes. That it's a yes to the right question is only tested. A log that the browser wouldn't open is neither downloaded nor replaced. (`app.stet`, `views/erasing.stet`)
+- A new trip's form starts with the clock's date, and a message of success comes only after waiting for the device to store the change. (`app.stet`)
+
+The claims in `app.stet` rest on Stet's experimental model of a page.
 
 ## What's checked as it runs
 
-**Start your own log** clears the log without a second question, so each call checks that the log is still the example.
+Each save checks that its record is still as it was when the change began, and each yes to erasing that the log is still the one that was described. **Start your own log** checks that the log is still the example.
 
 ## What's only tested
 
 Everything that's drawn, including that each screen asks the rules about the right stretch and level. Page tests read the map, the crew, the notes, the bars and the tables back against a small log that was worked out by hand (`views/small_log.tests`). They also compare Today, a rapid's page and Guides with a plain model, for random logs and rules, at the reading and at a level that's being tried (`views/any_log.tests`).
 
-Also only tested are the wording, the counts on the Guides screen, the staff gauge, which of a form's fields feeds which answer, the guide form, the browser's storage, two tabs at once, a reading's end at local midnight, and the fit on a phone.
+Also only tested are the wording, the counts on the Guides screen, the staff gauge, which of a form's fields feeds which answer, the guide form, the browser's storage, two tabs at once, a full device, the question before a form is lost, knowing the example by its trips, reaching tooltips by keyboard, a reading's end at local midnight, and the fit on a phone.
 
 These aren't tested:
 
-- What the page does when a browser refuses to open its storage.
+- What the page shows when a browser refuses to open its storage. A page test can't make it refuse.
 - The colors and the hatching themselves. Tests see only which style an element is given.
 - Two tabs that save within the same moment, one a trip and the other its stretch's unit or rapids. Each tab checks against the log as it last saw it.
 

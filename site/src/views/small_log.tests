@@ -4,7 +4,7 @@ import json
 import test_tabs { BrowserTab, css, open_tab }
 import ../entries
 import ../fixtures { gorge, trip }
-import ../logbook { Guide, Logbook, Stretch }
+import ../logbook { Guide, Logbook, Outcome, Stretch }
 
 pub fn small_log() -> Logbook {
   var guides = List<Guide>()
@@ -32,6 +32,22 @@ pub fn small_log() -> Logbook {
       trip(5.8, guide: "gus", days_ago: 8),
     ],
   }
+}
+
+// At 5 ft, Bea and Ana are current, and Bea has the most trips, but she always walks round Maw.
+// Ana's two trips go as they're given here, each as Gate and then Maw.
+pub fn portage_log(
+  first: (Outcome, Outcome) = (:clean, :flip),
+  second: (Outcome, Outcome) = (:clean, :clean),
+) -> Logbook {
+  walked = List.filled_by(3, i => trip(5, maw: :portaged, guide: "bea", days_ago: 1 + i))
+  trips = walked + [
+    trip(5, maw: first.1, gate: first.0, days_ago: 1),
+    trip(5, maw: second.1, gate: second.0, days_ago: 2),
+    trip(5, guide: "cy"),
+    trip(2, guide: "dot"),
+  ]
+  Logbook { ..small_log(), guides: small_log().guides[..4], trips }
 }
 
 pub fn open_log(book: Logbook, address: Str) -> BrowserTab {

@@ -120,6 +120,21 @@ spec fn is_current(trips: [Trip], guide: Guide, conditions: Conditions) -> Bool 
     >= conditions.stretch.policy.trips_needed
 }
 
+spec fn has_run(trips: [Trip], guide: Guide, rapid: Rapid, conditions: Conditions) -> Bool {
+  trips.any(trip => is_experience(trip, guide, conditions) and went_through(trip, rapid))
+}
+
+// Whether a guide ran every rapid that any current guide did, on the trips that count.
+spec fn has_run_all(trips: [Trip], guide: Guide, guides: [Guide], conditions: Conditions) -> Bool {
+  every other in guides {
+    if other.is_active and is_current(trips, other, conditions) {
+      every rapid in conditions.stretch.rapids {
+        if has_run(trips, other, rapid, conditions) { has_run(trips, guide, rapid, conditions) }
+      }
+    }
+  }
+}
+
 spec fn standing_of(trips: [Trip], guide: Guide, conditions: Conditions) -> Standing {
   if is_current(trips, guide, conditions) { return :current }
   if trips.any(trip => is_own_run(trip, guide, conditions)) { :learning } else { :newcomer }
@@ -216,6 +231,11 @@ pub fn for_conditions(trips: [Trip], guides: [Guide], conditions: Conditions) ->
   // Nobody is sent to learn from a guide who has left, or who doesn't know this water herself.
   claim every pairing in result.learners {
     if pairing.mentor is some(mentor) { mentor.is_active and is_current(trips, mentor, conditions) }
+  }
+
+  // Nor is anyone sent to learn from a guide who has missed a rapid that another could show her.
+  claim every pairing in result.learners {
+    if pairing.mentor is some(mentor) { has_run_all(trips, mentor, guides, conditions) }
   }
 
   current = with_standing(:current, trips, guides, conditions)

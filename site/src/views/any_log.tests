@@ -96,6 +96,12 @@ fn Model.standing(self, guide: Guide, level: Level) -> Text {
   if @runs_by(guide, @trips).is_empty() { "New here" } else { "Not current" }
 }
 
+fn Model.missed(self, guide: Guide, level: Level) -> List<Text> {
+  @stretch.rapids
+    .filter(rapid => not @experience(guide, level).any(it => ran(it, rapid)))
+    .map(rapid => rapid.name)
+}
+
 fn Model.map_row(self, label: Str, trips: [Trip]) -> Text {
   if trips.is_empty() { return "{label} Unknown: no trips on record" }
   squares = @stretch.rapids.map(rapid => {
@@ -158,8 +164,15 @@ fn check_crew(tab: BrowserTab, model: Model, level: Level) {
 
   learners = model.guides.filter(guide => model.standing(guide, level) == "Not current")
   expect tab.texts(css(".learners .who b")).sorted() == learners.map(guide => guide.name)
+  able = current.filter(guide => {
+    model.missed(guide, level).all(rapid => current.all(it => model.missed(it, level).has(rapid)))
+  })
+
+  mentors = names.filter(name => able.any(guide => guide.name == name))
   expect tab.texts(css(".learners .badge"))
-    == names[..min(names.size, learners.size)].map(name => "with {name}")
+    == mentors[..min(mentors.size, learners.size)].map(name => "with {name}")
+  expect tab.has_text(css(".current"), "Nobody can mentor")
+    == (mentors.is_empty() and not current.is_empty())
   newcomers = tab.texts(css(".newcomers")).join("")
   for guide in model.guides {
     expect newcomers.contains(guide.name) == (model.standing(guide, level) == "New here")
@@ -194,6 +207,15 @@ fn check_maw(tab: BrowserTab, model: Model) {
 
 fn check_guides(tab: BrowserTab, model: Model, level: Level) {
   expect tab.texts(css("tbody .badge")) == model.guides.map(guide => model.standing(guide, level))
+  expect tab.texts(css("tbody td:nth-child(2)")) == model.guides.map(guide => {
+    (standing, missed) = (model.standing(guide, level), model.missed(guide, level))
+    if standing == "Current" and not missed.is_empty() {
+      "Current Didn't run {missed.join(" or ")}"
+    } else {
+      standing
+    }
+  })
+
   var counts = List<Text>(), recent = List<Text>()
   for guide in model.guides {
     for foot in 2..=6 {

@@ -9,7 +9,6 @@ A rafting log that builds a picture of each rapid at different water levels, and
 
 ## Open questions for the owner
 
-1. **How much of a stretch must a guide run for a trip to count?** As built, one rapid is enough, however it went. So a guide who portaged or flipped in the hardest rapid every time is current, and is offered as a mentor. Today names the rapids that she didn't run, and Guides just says "Current". The alternative is to ask for a run of every rapid, at least of a mentor.
 2. **Should a trip that's dated after today count on the map?** It can come from a wrong clock or a backup. As built, it does, however far ahead it is, so one trip dated 2051 makes its level known and calm. It isn't experience. Leaving it out would also hide a real flip that was misdated. A third way is to count it and show a warning.
 3. **Should each trip record its unit?** If one tab logs a stretch's first trip in the same moment that another changes its unit, 5 ft is read as 5 m. Ruling that out means changing what's saved.
 4. **Should the page ask the browser to keep the log?** It doesn't, so a browser may clear it when space is short or the site goes unvisited, and the example comes back. Asking helps, but some browsers then show a prompt. A backup is the only protection.
@@ -32,8 +31,9 @@ It opens on a made-up example. **Start your own log** clears that and sets up yo
 The brief left these open, and this is what was decided:
 
 - Trouble is a swim, a pin or a flip. A scrappy run isn't trouble.
-- A trip counts toward being current if the guide was in charge of a boat and ran at least one rapid, however that went. Trainee trips don't count. If a current guide ran some rapid on none of those trips, Today says so.
-- Any active guide who has run the stretch, but isn't current, could train. Each current guide is offered one of them, and those closest to being current go first. Guides who have never run the stretch are listed apart.
+- A trip counts toward being current if the guide was in charge of a boat and ran at least one rapid, however that went. Trainee trips don't count. If a current guide ran some rapid on none of those trips, Today and Guides say so.
+- A current guide is a mentor only if, on her trips that count, she ran every rapid that any current guide ran on theirs. If guides are current but none can mentor, Today says why.
+- Any active guide who has run the stretch, but isn't current, could train. Each mentor is offered one of them, and those closest to being current go first. Guides who have never run the stretch are listed apart.
 - A cluster is one or more touching bands, each with trouble on at least a quarter of its runs, and with two mishaps or more in all. It never reaches across unknown water.
 - A reading is good only for the day it's entered. A new trip starts with that reading, and loses it if its date is changed. Notes never go stale.
 - A trip can't be logged ahead of time. A backup may still hold one, which counts on the map but isn't experience until its day.
@@ -51,7 +51,7 @@ These hold for any log, stretch, level and date. Each proof stops at a function'
 
 - The current guides are exactly the log's active guides with enough recent trips, in charge of a boat, on that stretch and in that range. No number of trips on other stretches or at other levels makes anyone current.
 - Every other active guide is listed once, as a learner if she has run the stretch and as a newcomer if she hasn't. Each guide's numbers of trips, and her last day on similar water, are the true ones.
-- Each list has the most experienced first. The first learner gets the first current guide, and so on, so every mentor is active and current.
+- Each list has the most experienced first. The mentors are exactly the current guides who ran every rapid that any current guide ran, on the trips that count, and they keep that order. The first learner gets the first mentor, and so on, so nobody is offered a mentor who has left, isn't current or has missed such a rapid.
 - A guide is warned about exactly the rapids that she ran on none of the trips that count.
 
 **Unknown water**

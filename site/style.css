@@ -10,6 +10,7 @@
   --secondary: light-dark(#ede9de, #223236);
   --border: light-dark(#e2ddd1, #283a3e);
   --water: light-dark(#0f7f9c, #5cc4de);
+  --caution: light-dark(#9a4a00, #f5b26b);
   --hatch: light-dark(#e2ddd1, #26363a);
 }
 

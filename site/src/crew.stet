@@ -124,13 +124,17 @@ spec fn has_run(trips: [Trip], guide: Guide, rapid: Rapid, conditions: Condition
   trips.any(trip => is_experience(trip, guide, conditions) and went_through(trip, rapid))
 }
 
+spec fn has_run_as_much(trips: [Trip], guide: Guide, other: Guide, conditions: Conditions) -> Bool {
+  every rapid in conditions.stretch.rapids {
+    if has_run(trips, other, rapid, conditions) { has_run(trips, guide, rapid, conditions) }
+  }
+}
+
 // Whether a guide ran every rapid that any current guide did, on the trips that count.
 spec fn has_run_all(trips: [Trip], guide: Guide, guides: [Guide], conditions: Conditions) -> Bool {
   every other in guides {
     if other.is_active and is_current(trips, other, conditions) {
-      every rapid in conditions.stretch.rapids {
-        if has_run(trips, other, rapid, conditions) { has_run(trips, guide, rapid, conditions) }
-      }
+      has_run_as_much(trips, guide, other, conditions)
     }
   }
 }
@@ -198,18 +202,60 @@ pub fn with_standing(
   found
 }
 
+// The rapids that a guide ran on the trips that count, however the runs went.
+fn rapids_run(trips: [Trip], guide: Guide, conditions: Conditions) -> List<Rapid> {
+  claim result == conditions.stretch.rapids.filter(it => has_run(trips, guide, it, conditions))
+
+  counted = trips.filter(trip => conditions.qualifies(guide, trip))
+  prove every rapid in conditions.stretch.rapids {
+    counted.any(trip => trip.outcome_at(rapid.id).is_run)
+      == has_run(trips, guide, rapid, conditions)
+  }
+
+  conditions.stretch.rapids.filter(rapid => counted.any(trip => trip.outcome_at(rapid.id).is_run))
+}
+
+// A rapid that none of the current guides ran isn't held against any of them.
+fn mentors_among(current: [Guide], trips: [Trip], conditions: Conditions) -> List<Guide> {
+  claim result == current.filter(guide => {
+    current.all(other => has_run_as_much(trips, guide, other, conditions))
+  })
+
+  runs = current.map(guide => rapids_run(trips, guide, conditions))
+  var mentors = List<Guide>()
+  for at, guide in current {
+    invariant mentors == current[..at].filter(it => {
+      current.all(other => has_run_as_much(trips, it, other, conditions))
+    })
+
+    own = runs[at]
+    prove every i in 0..current.size {
+      runs[i].all(rapid => own.has(rapid)) == has_run_as_much(trips, guide, current[i], conditions)
+    }
+
+    if runs.all(run => run.all(rapid => own.has(rapid))) { mentors.push(guide) }
+  }
+
+  mentors
+}
+
 // A mentor takes one learner at a time, so a learner may have none.
 pub data Pairing { learner: Experience, mentor: Guide? }
 
-pub data Crew { current: List<Experience>, learners: List<Pairing>, newcomers: List<Experience> }
+pub data Crew {
+  current: List<Experience>,
+  mentors: List<Guide>,
+  learners: List<Pairing>,
+  newcomers: List<Experience>,
+}
 
 pub fn for_conditions(trips: [Trip], guides: [Guide], conditions: Conditions) -> Crew {
   claim is_roll_of(:current, result.current, trips, guides, conditions)
   claim is_roll_of(:learning, result.learners.map(it => it.learner), trips, guides, conditions)
   claim is_roll_of(:newcomer, result.newcomers, trips, guides, conditions)
-  claim every place, pairing in result.learners {
-    pairing.mentor == result.current.get(place)?.guide
-  }
+  claim result.mentors
+    == result.current.map(it => it.guide).filter(it => has_run_all(trips, it, guides, conditions))
+  claim every place, pairing in result.learners { pairing.mentor == result.mentors.get(place) }
 
   // Nobody is shown as current who has left, who isn't in the log, or who is short of trips.
   claim every listed in result.current {
@@ -239,32 +285,38 @@ pub fn for_conditions(trips: [Trip], guides: [Guide], conditions: Conditions) ->
   }
 
   current = with_standing(:current, trips, guides, conditions)
-  var learners = List<Pairing>()
-  for place, learner in with_standing(:learning, trips, guides, conditions) {
-    learners.push(Pairing { learner, mentor: current.get(place)?.guide })
+  candidates = current.map(record => record.guide)
+  mentors = mentors_among(candidates, trips, conditions)
+  prove every guide in guides {
+    if guide.is_active and is_current(trips, guide, conditions) { candidates.has(guide) }
   }
 
-  Crew { current, learners, newcomers: with_standing(:newcomer, trips, guides, conditions) }
+  prove every other in candidates {
+    guides.has(other) and other.is_active and is_current(trips, other, conditions)
+  }
+
+  prove every guide in candidates {
+    candidates.all(other => has_run_as_much(trips, guide, other, conditions))
+      == has_run_all(trips, guide, guides, conditions)
+  }
+
+  var learners = List<Pairing>()
+  for place, learner in with_standing(:learning, trips, guides, conditions) {
+    learners.push(Pairing { learner, mentor: mentors.get(place) })
+  }
+
+  newcomers = with_standing(:newcomer, trips, guides, conditions)
+  Crew { current, mentors, learners, newcomers }
 }
 
 // A guide can be current and still have walked round one rapid each time. These are the names of
 // the rapids that she didn't run on any trip that counts.
 pub fn rapids_missed(trips: [Trip], guide: Guide, conditions: Conditions) -> List<Text> {
-  spec missed = conditions.stretch.rapids.filter(rapid => {
-    not trips.any(trip => is_experience(trip, guide, conditions) and went_through(trip, rapid))
-  })
-
+  spec missed = conditions.stretch.rapids.filter(it => not has_run(trips, guide, it, conditions))
   claim result == missed.map(rapid => rapid.name)
 
-  counted = trips.filter(trip => conditions.qualifies(guide, trip))
-  prove every rapid in conditions.stretch.rapids {
-    counted.any(trip => trip.outcome_at(rapid.id).is_run)
-      == trips.any(trip => is_experience(trip, guide, conditions) and went_through(trip, rapid))
-  }
-
-  conditions.stretch.rapids
-    .filter(rapid => not counted.any(trip => trip.outcome_at(rapid.id).is_run))
-    .map(rapid => rapid.name)
+  run = rapids_run(trips, guide, conditions)
+  conditions.stretch.rapids.filter(rapid => not run.has(rapid)).map(rapid => rapid.name)
 }
 
 // However many trips there are on other stretches or at other levels, they make nobody current.

@@ -63,10 +63,26 @@ test "the learner who's nearest to current gets the most experienced mentor" {
   expect crew.newcomers.map(record => record.guide.id) == ["flo"]
 }
 
+test "only the trips that count, of guides who are current, decide who can mentor" {
+  guides = [named("ana"), named("bea"), Guide { ..named("gus"), is_active: false }]
+  walked = List.filled(2, trip(5, maw: :portaged))
+  idle = [
+    trip(5, role: :trainee),
+    trip(5, days_ago: 31),
+    trip(5, days_ago: -1),
+    trip(2),
+    trip(5, stretch: "town"),
+  ].list()
+  ran = List.filled(2, trip(5, maw: :flip, guide: "bea"))
+  expect for_conditions(walked + idle + ran, guides, at_five).mentors == [named("bea")]
+  others = [trip(5, guide: "bea"), trip(5, guide: "gus"), trip(5, guide: "gus")].list()
+  expect for_conditions(walked + idle + others, guides, at_five).mentors == [named("ana")]
+}
+
 test "a guide who has left is on no list" {
   gone = Guide { ..named("ana"), is_active: false }
   crew = for_conditions([trip(5), trip(5)], [gone], at_five)
-  expect crew == Crew { current: [], learners: [], newcomers: [] }
+  expect crew == Crew { current: [], mentors: [], learners: [], newcomers: [] }
 }
 
 test "a rapid that was walked on every trip that counts is pointed out" {

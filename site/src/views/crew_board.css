@@ -31,7 +31,7 @@
 }
 
 .who .caution {
-  color: light-dark(#9a4a00, #f5b26b);
+  color: var(--caution);
 }
 
 .badge {

@@ -15,6 +15,10 @@ pub view CrewBoard(conditions: Conditions) {
     </hgroup>
     if @found.current.is_empty() {
       <p class="alert warning">"Nobody is current on this water."</p>
+    } else if @found.mentors.is_empty() {
+      <p class="alert warning">
+        "Nobody can mentor, because each of these guides missed a rapid that another ran."
+      </p>
     }
 
     <ul class="people">
@@ -26,7 +30,7 @@ pub view CrewBoard(conditions: Conditions) {
   if not @found.learners.is_empty() or not @found.newcomers.is_empty() {
     <section class="card stack learners" aria-labelledby="learners-title">
       <h2 id="learners-title">
-        if @found.current.is_empty() { "Not current" } else { "Could train alongside" }
+        if @found.mentors.is_empty() { "Not current" } else { "Could train alongside" }
       </h2>
       <ul class="people">
         for pairing in @found.learners key pairing.learner.guide.id {

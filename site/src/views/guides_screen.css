@@ -5,6 +5,14 @@
   font-weight: 600;
 }
 
+.caution {
+  display: block;
+  min-width: 7rem;
+  max-width: 14rem;
+  color: var(--caution);
+  white-space: normal;
+}
+
 .trips {
   display: inline-block;
   min-width: 2.4rem;

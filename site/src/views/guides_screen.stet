@@ -81,9 +81,11 @@ view GuideTable(stretch: Stretch, on.pick: Guide) {
       guide = store.book.guides.first_where(it => it.id == row.id) else return
       match field {
         "name" => <span class="name"><Avatar name={row.name} aria-hidden="true"/>{row.name}</span>
-        "standing" => <span class="badge" class.success={row.standing == "Current"}>
-          {row.standing}
-        </span>
+        "standing" => {
+          is_current = row.standing == "Current"
+          <span class="badge" class.success={is_current}>{row.standing}</span>
+          if is_current { <MissedRapids guide={guide} conditions={@conditions}/> }
+        }
         "last_run" => "{row.last_run.map(date => locale.date(date)) else "Never"}"
         "actions" => <button
           class="ghost icon small"
@@ -112,6 +114,14 @@ fn columns_for(spans: [Range], stretch: Stretch) -> List<data_table.Column> {
   }
 
   columns + [data_table.column("last_run", "Last run"), data_table.actions_column("Change")]
+}
+
+view MissedRapids(guide: Guide, conditions: Conditions) {
+  live missed = crew.rapids_missed(store.book.trips, guide, conditions)
+
+  if not @missed.is_empty() {
+    " "<small class="caution">"Didn't run {locale.list(@missed, :disjunction)}"</small>
+  }
 }
 
 view TripCount(guide: Guide, band: Range, conditions: Conditions) {

@@ -11,7 +11,7 @@ test "each guide's trips on this stretch are counted by level" {
   expect tab.texts(css("thead th"))[2..7] == ["2–3 ft", "3–4 ft", "4–5 ft", "5–6 ft", "6–7 ft"]
   expect tab.texts(css("tbody tr")) == [
     "A Ana Current – – – 1 1 Feb 27, 2027",
-    "B Bea Current – – 1 1 – Feb 26, 2027",
+    "B Bea Current Didn't run Maw – – 1 1 – Feb 26, 2027",
     "C Cy Not current – – 1 1 – Feb 24, 2027",
     "D Dot Not current – – – 1 – Jan 29, 2027",
     "E Eve Not current 3 – – – – Feb 20, 2027",

@@ -18,7 +18,7 @@ test "a reading shows who is current, and who could train alongside" {
   expect tab.texts(css(".current .badge")) == ["2 trips", "2 trips"]
   expect tab.texts(css(".learners .who"))
     == ["Cy 1 trip as a trainee", "Dot 1 trip too long ago", "Eve Only at other levels"]
-  expect tab.texts(css(".learners .badge")) == ["with Ana", "with Bea"]
+  expect tab.texts(css(".learners .badge")) == ["with Ana"]
   expect tab.is_visible("Yet to run this stretch at any level: Flo.")
 }
 

@@ -1,7 +1,10 @@
 import random
-import test_tabs { BrowserTab, css, open_tab, role }
-import ../fixtures { today }
-import ./small_log { enter_reading, open_log, open_small_log, small_log }
+import test_tabs { BrowserTab, css, open_tab, role, wait }
+import time { Date }
+import ../backup
+import ../fixtures { today, trip }
+import ../logbook { Trip }
+import ./small_log { choose_file, enter_reading, open_log, open_small_log, portage_log, small_log }
 
 with test_tabs
 
@@ -109,4 +112,41 @@ test "a log is called the example if it has even one made-up trip, however that 
   }
 
   expect open_log(book, "/setup").is_visible("Start your own log") == (count > 0)
+}
+
+const misdated_warning = "1 trip on Gorge is dated after today. It counts on the map, but not as experience. Check it in Trips."
+
+test "a trip that's dated 2051 is restored and counted, with a warning until it's corrected" {
+  var book = portage_log()
+  book.trips.push(Trip { ..trip(9), date: Date { year: 2051, month: 3, day: 1 } })
+  tab = open_tab("/setup")
+  choose_file(tab, backup.write(book).bytes)
+  expect tab.has_text(role(:dialog), "The backup has 8 trips. 1 trip is dated after today.")
+  tab.click("Replace")
+  for address in ["/setup", "/rapids", "/rapids/maw", "/guides", "/trips", "/nowhere", "/"] {
+    tab.visit(address)
+    expect tab.texts(css(".misdated")) == [misdated_warning]
+  }
+
+  expect tab.texts(css(".bands tr"))[1] == "9–10 ft 1 trip 0/1 0/1"
+  tab.type("Stretch", "Meadow")
+  expect tab.count(css(".misdated")) == 0
+  tab.type("Stretch", "Gorge")
+  tab.click("Check it in Trips.")
+  expect tab.texts(css("tbody tr")).filter(row => row.contains("After today"))
+    == ["Mar 1, 2051 After today 9 ft Ana Guide 0 of 2 runs"]
+  tab.click("Edit Ana's trip on Mar 1, 2051")
+  tab.type("Date", "2027-03-01")
+  tab.click("Save trip")
+  expect tab.count(css(".misdated")) == 0 and not tab.is_visible("After today")
+}
+
+test "tomorrow's trip is warned of, and isn't experience, until its day comes" {
+  tab = open_log(Logbook { ..small_log(), trips: [trip(5), trip(5, days_ago: -1)] }, "/")
+  enter_reading(tab, "5")
+  wait(14h + 59m)
+  expect tab.is_visible(misdated_warning) and tab.count(css(".current li")) == 0
+  wait(2m)
+  enter_reading(tab, "5")
+  expect tab.count(css(".misdated")) == 0 and tab.texts(css(".current .who b")) == ["Ana"]
 }

@@ -73,6 +73,8 @@ fn Model.known_feet(self) -> List<Int> {
   [6, 5, 4, 3, 2].filter(foot => not @in_band(foot).is_empty())
 }
 
+fn Model.ahead(self) -> Int { @trips.count(it => days_since(it) < 0) }
+
 fn Model.in_band(self, foot: Int) -> List<Trip> { @trips.filter(it => foot_of(it.level) == foot) }
 
 fn Model.like(self, level: Level) -> List<Trip> {
@@ -231,7 +233,19 @@ fn check_guides(tab: BrowserTab, model: Model, level: Level) {
   expect tab.texts(css("tbody .lately")) == recent
 }
 
+// The map counts a trip whose day hasn't come, so no screen may keep quiet about one.
+fn check_warning(tab: BrowserTab, model: Model) {
+  expect tab.texts(css(".misdated")).map(words => words.cut(' ').0.to_int() else 0)
+    == if model.ahead() > 0 { [model.ahead()].list() } else { [] }
+}
+
+fn check_trips(tab: BrowserTab, model: Model) {
+  marked = tab.texts(css("tbody td:first-child")).filter(it => it.contains("After today"))
+  expect marked == List<Text>.filled(model.ahead(), "Mar 2, 2027 After today")
+}
+
 fn check_today(tab: BrowserTab, model: Model, level: Level) {
+  check_warning(tab, model)
   check_map(tab, model, level)
   check_crew(tab, model, level)
   check_notes(tab, model, level)
@@ -261,7 +275,12 @@ test "every screen agrees with a plain model" (seed: u32) {
   }
 
   tab.click("Guides")
+  check_warning(tab, model)
   check_guides(tab, model, reading)
+  tab.click("Trips")
+  check_warning(tab, model)
+  check_trips(tab, model)
   tab.visit("/rapids/maw")
+  check_warning(tab, model)
   check_maw(tab, model)
 }

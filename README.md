@@ -9,7 +9,6 @@ A rafting log that builds a picture of each rapid at different water levels, and
 
 ## Open questions for the owner
 
-2. **Should a trip that's dated after today count on the map?** It can come from a wrong clock or a backup. As built, it does, however far ahead it is, so one trip dated 2051 makes its level known and calm. It isn't experience. Leaving it out would also hide a real flip that was misdated. A third way is to count it and show a warning.
 3. **Should each trip record its unit?** If one tab logs a stretch's first trip in the same moment that another changes its unit, 5 ft is read as 5 m. Ruling that out means changing what's saved.
 4. **Should the page ask the browser to keep the log?** It doesn't, so a browser may clear it when space is short or the site goes unvisited, and the example comes back. Asking helps, but some browsers then show a prompt. A backup is the only protection.
 
@@ -36,7 +35,7 @@ The brief left these open, and this is what was decided:
 - Any active guide who has run the stretch, but isn't current, could train. Each mentor is offered one of them, and those closest to being current go first. Guides who have never run the stretch are listed apart.
 - A cluster is one or more touching bands, each with trouble on at least a quarter of its runs, and with two mishaps or more in all. It never reaches across unknown water.
 - A reading is good only for the day it's entered. A new trip starts with that reading, and loses it if its date is changed. Notes never go stale.
-- A trip can't be logged ahead of time. A backup may still hold one, which counts on the map but isn't experience until its day.
+- A trip can't be logged ahead of time. A backup or a wrong clock may still bring one, which counts on the map but isn't experience until its day. Until then, every screen warns of how many the chosen stretch has, and Trips marks each. The question before a restore counts them over all stretches.
 - A stretch's unit is fixed once it has trips, a rapid that a boat has reached or a guide has written about can't be removed, and a guide who leaves keeps her trips. A deleted trip can't be brought back by Undo once the unit has changed, or such a rapid has gone.
 - Names that differ only in case, or in how an accent was typed, are the same name.
 - A form or an Undo is refused if its record has been changed or deleted since it began. A yes to erasing doesn't count if the log changed while the question was open.
@@ -49,7 +48,7 @@ These hold for any log, stretch, level and date. Each proof stops at a function'
 
 **Experience** (`crew.stet`)
 
-- The current guides are exactly the log's active guides with enough recent trips, in charge of a boat, on that stretch and in that range. No number of trips on other stretches or at other levels makes anyone current.
+- The current guides are exactly the log's active guides with enough recent trips, in charge of a boat, on that stretch and in that range. No number of trips on other stretches, at other levels or dated after today makes anyone current.
 - Every other active guide is listed once, as a learner if she has run the stretch and as a newcomer if she hasn't. Each guide's numbers of trips, and her last day on similar water, are the true ones.
 - Each list has the most experienced first. The mentors are exactly the current guides who ran every rapid that any current guide ran, on the trips that count, and they keep that order. The first learner gets the first mentor, and so on, so nobody is offered a mentor who has left, isn't current or has missed such a rapid.
 - A guide is warned about exactly the rapids that she ran on none of the trips that count.
@@ -63,6 +62,7 @@ These hold for any log, stretch, level and date. Each proof stops at a function'
 **Trouble and notes**
 
 - A rapid is unknown over a range of levels exactly when the stretch has no trips in that range. Otherwise its count is exactly the swims, pins and flips out of the runs made there, or "not run" if there were none. One trip's own count is exact too. (`evidence.stet`)
+- The number of trips dated after today is exact for each stretch, so if it's 0, no square of the map rests on one. That every screen shows it, and the marks in Trips, are only tested. (`evidence.stet`)
 - The clusters are exactly those that the rule gives, each with its true count. None holds a level that's a band's height or more from every trip, and a band that's bad enough by itself is always in one. (`clusters.stet`)
 - A rapid's page has every band, with the true number of boats for each outcome, and just the remarks that were written on that stretch and in that band. (`profile.stet`)
 - The notes on comparable days are exactly the trips with writing on that stretch and in that range, with the newest first. (`notes.stet`)

@@ -329,3 +329,10 @@ pub proof fn other_water_is_no_experience(trips: [Trip], guide: Guide, condition
 
   claim experience(trips, guide, conditions).standing != :current
 }
+
+// Nor do any number of trips that are dated after today.
+pub proof fn misdated_trips_are_no_experience(trips: [Trip], guide: Guide, conditions: Conditions) {
+  require every trip in trips { trip.is_dated_after(conditions.today) }
+
+  claim experience(trips, guide, conditions).standing == :newcomer
+}

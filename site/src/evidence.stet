@@ -1,5 +1,6 @@
 // What the log says about one rapid over a range of levels. The page has no other way to count
 // trouble, and this one always gives the runs that it's out of.
+import time { Date }
 import ./levels { Range }
 import ./logbook { Stretch, Trip }
 
@@ -52,6 +53,20 @@ pub fn count_trips(trips: [Trip], stretch: Stretch, range: Range) -> Int {
   claim result == trips.count(trip => is_within(trip, stretch, range))
 
   trips.count(trip => trip.is_on(stretch, range))
+}
+
+// How many of a stretch's trips are dated after today. They're counted like any other, since one
+// may be a real flip with the wrong date.
+pub fn count_misdated(trips: [Trip], stretch: Stretch, today: Date) -> Int {
+  spec ahead = trips.filter(trip => trip.date.day_number() > today.day_number())
+  claim result == ahead.count(trip => trip.stretch_id == stretch.id)
+
+  // If there's nothing to warn of, no square rests on a trip that hasn't been made.
+  claim every range: Range {
+    result > 0 or not ahead.any(trip => is_within(trip, stretch, range))
+  }
+
+  trips.count(trip => trip.stretch_id == stretch.id and trip.is_dated_after(today))
 }
 
 // One trip's trouble, out of the rapids that it ran. It's none if the boat ran none of them.

@@ -94,6 +94,13 @@ pub fn Trip.has_record_at(self, rapid_id: Str) -> Bool {
   passage.outcome != :skipped or not passage.note.is_blank()
 }
 
+// The form refuses such a date, but a backup or a wrong clock can bring one.
+pub fn Trip.is_dated_after(self, today: Date) -> Bool {
+  claim result == (@date.day_number() > today.day_number())
+
+  @date.day_number() > today.day_number()
+}
+
 // Every figure about a level goes through this test.
 pub fn Trip.is_on(self, stretch: Stretch, range: Range) -> Bool {
   claim result == (@stretch_id == stretch.id and range.low <= @level <= range.high)

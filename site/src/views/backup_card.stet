@@ -59,6 +59,12 @@ action restore(file: File) {
     detail += "A guide, a stretch or a rapid is missing for {loose} of them. "
   }
 
+  today = day.catch_up()
+  misdated = book.trips.count(trip => trip.is_dated_after(today))
+  if misdated > 0 {
+    detail += "{misdated.with_noun("trip is", "trips are")} dated after today. "
+  }
+
   detail += "The log here has {going}, and will be erased."
   if not await erasing.confirm("Replace this log?", detail, "Replace") { return }
 

@@ -1,4 +1,5 @@
 import test_tabs { css, open_tab, role }
+import ../fixtures { trip }
 import ../logbook { Passage }
 import ./small_log { choose_file, enter_reading, open_small_log, small_log }
 
@@ -74,6 +75,19 @@ test "a backup isn't restored without a word if one of its flips is at no rapid"
   tab = open_tab("/setup")
   choose_file(tab, backup.write(book).bytes)
   expect tab.has_text(role(:dialog), "A guide, a stretch or a rapid is missing for 1 of them.")
+}
+
+test "the question counts the trips that are dated after today, on whatever stretch" {
+  var book = small_log()
+  book.trips.push(trip(5, days_ago: 0))
+  tab = open_tab("/setup")
+  choose_file(tab, backup.write(book).bytes)
+  expect not tab.has_text(role(:dialog), "after today")
+  tab.click("Cancel")
+  for id in ["gorge", "meadow", "gone"] { book.trips.push(trip(5, days_ago: -1, stretch: id)) }
+
+  choose_file(tab, backup.write(book).bytes)
+  expect tab.has_text(role(:dialog), ". 3 trips are dated after today.")
 }
 
 test "a log that can't be read isn't downloaded as an empty backup" {

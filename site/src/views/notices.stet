@@ -1,7 +1,9 @@
 // What has to be known about the log as a whole, whichever screen is showing.
 import router
+import ../day
+import ../evidence
 import ../example/example
-import ../logbook { Logbook }
+import ../logbook { Logbook, Stretch }
 import ../store
 import ../stretch_draft { Draft }
 import ./erasing
@@ -11,6 +13,7 @@ const empty_log = Logbook { stretches: [], guides: [], trips: [] }
 
 pub view Notices() {
   if store.is_example { <ExampleNotice/> }
+  if store.stretch is some(stretch) { <MisdatedNotice stretch={stretch}/> }
   if store.unreadable > 0 {
     <p class="alert warning">
       "{store.unreadable.with_noun("saved record", "saved records")} couldn't be read, "
@@ -25,6 +28,26 @@ pub view Notices() {
       <span>"This log has no stretch of river. " <a href="/setup">"Add one in Setup."</a></span>
     </p>
   }
+}
+
+view MisdatedNotice(stretch: Stretch) {
+  live count = evidence.count_misdated(store.book.trips, stretch, day.today)
+
+  if @count == 0 { return }
+
+  (are, they_count, them) = if @count == 1 {
+    ("is", "It counts", "it")
+  } else {
+    ("are", "They count", "them")
+  }
+
+  <p class="alert warning misdated">
+    <span>
+      "{@count.with_noun("trip", "trips")} on {stretch.name} {are} dated after today. "
+      "{they_count} on the map, but not as experience. "
+      <a href="/trips">"Check {them} in Trips."</a>
+    </span>
+  </p>
 }
 
 // The form is inside the notice, so it closes if another tab starts a real log meanwhile.

@@ -5,6 +5,7 @@ import locale
 import time { Date }
 import extra/data_table { DataTable }
 import widgets/toasts
+import ../day
 import ../evidence
 import ../levels { Amount }
 import ../logbook { Outcome, Stretch, Trip }
@@ -60,7 +61,10 @@ view TripTable(stretch: Stretch) {
     view cell(row, field) {
       trip = @trips.first_where(it => it.id == row.id) else return
       match field {
-        "date" => "{locale.date(row.date)}"
+        "date" => {
+          "{locale.date(row.date)}"
+          if trip.is_dated_after(day.today) { " "<span class="badge warning">"After today"</span> }
+        }
         "level" => "{stretch.unit.show(row.level)}"
         "rapids" => <Passages trip={trip} stretch={stretch}/>
         "actions" => <TripButtons

@@ -1,5 +1,7 @@
-import test_tabs { css }
-import ./small_log { open_small_log }
+import test_tabs { BoundingBox, BrowserTab, css }
+import ../fixtures { gorge, trip }
+import ../logbook { Logbook, Passage, Rapid, Stretch }
+import ./small_log { enter_reading, open_log, open_small_log, small_log }
 
 with test_tabs
 
@@ -52,4 +54,71 @@ test "a cluster leads to its rapid" {
   tab = open_small_log()
   tab.click(css(".clusters a", text: "Maw"))
   expect tab.texts(css("h1")) == ["Maw class IV"]
+}
+
+const more_rapids = "Some rapids are out of view. Slide the map sideways for more."
+
+// A stretch with these rapids, and a clean trip at 2 ft and at 5 ft.
+fn log_with(names: [Text]) -> Logbook {
+  rapids = List.filled_by(names.size, at => Rapid { id: "r{at}", name: names[at], grade: :three })
+  var trips = [trip(2), trip(5)].list()
+  for edit made in trips {
+    made.passages = Map.of(rapids, rapid => (rapid.id, Passage { outcome: :clean }))
+  }
+
+  Logbook { ..small_log(), stretches: [Stretch { ..gorge, rapids }], trips }
+}
+
+fn right(box: BoundingBox) -> F64 { box.x + box.width }
+
+fn is_between(box: BoundingBox, from: F64, to: F64) -> Bool {
+  from - 0.5 <= box.x and right(box) <= to + 0.5
+}
+
+// Each row's level has to be in the map's window, and so has each "Unknown", clear of the levels.
+fn check_labels(tab: BrowserTab) {
+  window = tab.bounding_box(css(".scroller"))
+  levels = tab.bounding_boxes(css(".map .level"))
+  expect levels.all(box => is_between(box, window.x, right(window)))
+  expect is_between(tab.bounding_box(css(".staff")), window.x, right(levels[0]))
+  for box in tab.bounding_boxes(css(".map td[colspan] > span")) {
+    expect is_between(box, right(levels[0]), right(window))
+  }
+}
+
+fn can_read(tab: BrowserTab, target: Str) -> Bool {
+  (window, level) = (tab.bounding_box(css(".scroller")), tab.bounding_box(css(".similar .level")))
+  tab.bounding_boxes(target).all(box => is_between(box, right(level), right(window)))
+}
+
+// A name of one word is whole if it's one line thick, whichever way it runs, and fits its column.
+fn check_names(tab: BrowserTab) {
+  for box in tab.bounding_boxes(css(".map .name")) { expect min(box.width, box.height) < 20.0 }
+
+  expect not tab.overflows_horizontally(css(".map thead th[scope=col]:has(.name)"))
+}
+
+const long_stretch = """
+  Badger Soap Insignificant Boulder Indian Georgie Cave Shipwreck President Nankoweap Kwagunt
+  Tanner Unkar Nevills Hance Fingernail Sockdolager Grapevine Horn Granite Hermit Crystal
+  """
+
+test "a long stretch says that it slides, and keeps its levels in view and its names whole" {
+  tab = open_log(log_with(long_stretch.words().map(it => Text(it))), "/")
+  enter_reading(tab, "5")
+  tab.resize(each(1280, 390), 900)
+  expect tab.texts(css(".bands tr"))[2] == "3–5 ft Unknown: no trips on record"
+  check_names(tab)
+  for slide in [5000.0, -5000.0] {
+    tab.scroll_by(css(".scroller"), slide, 0.0)
+    expect tab.is_visible(more_rapids)
+    check_labels(tab)
+    expect can_read(tab, css(".map td:not([colspan]):last-child")) == (slide > 0.0)
+  }
+}
+
+test "a map that fits says nothing of more rapids" {
+  tab = open_small_log()
+  tab.resize(each(1280, 390), 900)
+  expect not tab.overflows_horizontally(css(".scroller")) and not tab.is_visible(more_rapids)
 }

@@ -28,7 +28,9 @@ pub view LevelMap(stretch: Stretch, level: Level?, on.try_level: Level) {
           } else {
             <tr>
               <th scope="row" class="level">"Similar water"</th>
-              <td class="muted" colspan={stretch.rapids.size}>"Waiting for today's reading"</td>
+              <td class="muted" colspan={stretch.rapids.size}>
+                <span>"Waiting for today's reading"</span>
+              </td>
             </tr>
           }
         </tbody>
@@ -83,7 +85,9 @@ view MapRow(stretch: Stretch, range: Range, label: Str, ...tr) {
       if @trips > 0 { <small>{@trips.with_noun("trip", "trips")}</small> }
     </th>
     if @trips == 0 {
-      <td class="heat-unknown" colspan={stretch.rapids.size}>"Unknown: no trips on record"</td>
+      <td class="heat-unknown" colspan={stretch.rapids.size}>
+        <span>"Unknown: no trips on record"</span>
+      </td>
     } else {
       for rapid in stretch.rapids {
         found = evidence.at_rapid(store.book.trips, stretch, rapid.id, range)

@@ -1,3 +1,4 @@
+import random
 import test_tabs { BoundingBox, BrowserTab, css }
 import ../fixtures { gorge, trip }
 import ../logbook { Logbook, Passage, Rapid, Stretch }
@@ -121,4 +122,29 @@ test "a map that fits says nothing of more rapids" {
   tab = open_small_log()
   tab.resize(each(1280, 390), 900)
   expect not tab.overflows_horizontally(css(".scroller")) and not tab.is_visible(more_rapids)
+}
+
+// The names run to the 40 letters that the form allows, and cfs has the widest labels.
+test "whatever the rapids and the window, the map says so exactly when it hides one" {
+  set_time_limit(120s)
+  (count, longest, is_cfs) = each((1, 40, true), (3, 40, false), (9, 12, true), (40, 20, false))
+  var rng = random.new(count)
+  var book = log_with(List.filled_by(count, _ => "W" + "a".repeat(rng.below(longest))))
+  if is_cfs {
+    book.stretches[0] = Stretch { ..book.stretches[0], unit: :cubic_feet, band_height: 500 }
+    book.trips[1].level = 12_000
+  }
+
+  tab = open_log(book, "/")
+  for width in [1280, 320, 700, 390, 1000] {
+    tab.resize(width, 900)
+    check_names(tab)
+    for slide in [F64(rng.below(400)), 5000.0, -5000.0] {
+      tab.scroll_by(css(".scroller"), slide, 0.0)
+      expect tab.is_visible(more_rapids) == not can_read(tab, css(".map td:not([colspan])"))
+      check_labels(tab)
+    }
+
+    expect not tab.overflows_horizontally(css("html"))
+  }
 }

@@ -1,5 +1,5 @@
 .scroller {
-  margin-bottom: -0.75rem;
+  container-type: inline-size;
   padding: 0 2px 0.9rem 0;
   overflow: auto hidden;
 }
@@ -9,24 +9,64 @@
   --staff-width: 3.25rem;
   --level-width: 9rem;
   --row-height: 2.6rem;
+  --least-column: 3.2rem;
 
   position: relative;
-  min-width: calc(var(--level-width) + var(--rapids) * 3.2rem);
+  display: grid;
+  min-width: min-content;
 }
 
 .long-labels {
   --level-width: 10.5rem;
 }
 
+/* This is as wide as the part of the map that doesn't fit, so its words show only if some doesn't.
+   A script could measure that too, but then every test of Today would need Chromium. */
+.overhang {
+  container: overhang / inline-size;
+  width: calc(100% - 100cqw);
+}
+
+/* With no width of its own, it has room to stay in view for the whole slide. */
+.overhang p {
+  position: sticky;
+  left: 0;
+  display: none;
+  width: 0;
+  margin: 0 0 0.6rem;
+}
+
+.overhang span {
+  display: block;
+  width: max-content;
+  max-width: calc(100vw - 5rem);
+  color: var(--water);
+  font-size: 0.875rem;
+  font-weight: 600;
+}
+
+/* The first few pixels to be cut off are only the last square's margin. */
+@container overhang (width > 3px) {
+  .overhang p {
+    display: block;
+  }
+}
+
+/* A column is as wide as its longest word, so the rows share their columns. */
 .map {
   display: grid;
+  grid-area: 2 / 1;
+  grid-template-columns: var(--level-width) repeat(var(--rapids), minmax(min-content, 1fr));
+  margin: 0;
   overflow: visible;
   border: 0;
   font-variant-numeric: tabular-nums;
 }
 
-.map :is(thead, tbody) {
-  display: block;
+.map :is(thead, tbody, tr) {
+  display: grid;
+  grid-column: 1 / -1;
+  grid-template-columns: subgrid;
 }
 
 .map .similar {
@@ -36,8 +76,6 @@
 }
 
 .map tr {
-  display: grid;
-  grid-template-columns: var(--level-width) repeat(var(--rapids), minmax(0, 1fr));
   border: 0;
   background: none;
 }
@@ -48,24 +86,33 @@
   white-space: normal;
 }
 
+.map th:first-child {
+  position: sticky;
+  left: 0;
+  z-index: 1;
+  background: var(--card);
+}
+
 .map thead th {
   display: flex;
   flex-direction: column;
   align-items: center;
   justify-content: end;
   gap: 0.2rem;
+  min-width: var(--least-column);
   height: auto;
-  padding: 0 0.1rem 0.4rem;
+  padding: 0 0.2rem 0.4rem;
   color: var(--foreground);
   font-size: 0.75rem;
   line-height: 1.15;
   text-align: center;
-  overflow-wrap: anywhere;
+  overflow-wrap: normal;
 }
 
 .map .name {
   color: inherit;
   text-decoration-color: var(--border);
+  scroll-margin-left: var(--level-width);
 }
 
 .map .level {
@@ -110,6 +157,14 @@
 
 .map td[colspan] {
   grid-column: 2 / -1;
+}
+
+/* These words are in the middle of their row, or as near to that as keeps them in view. */
+.map td[colspan] > span {
+  position: sticky;
+  right: 0.5rem;
+  left: calc(var(--level-width) + 0.5rem);
+  max-width: calc(100cqw - var(--level-width) - 1rem);
 }
 
 .map td b {
@@ -162,8 +217,7 @@
   .frame {
     --staff-width: 2.5rem;
     --level-width: 5.4rem;
-
-    min-width: calc(var(--level-width) + var(--rapids) * 1.85rem);
+    --least-column: 1.8rem;
   }
 
   .long-labels {
@@ -174,7 +228,12 @@
     font-size: 0.65rem;
   }
 
+  .map thead th {
+    padding-inline: 0.1rem;
+  }
+
   .map thead .name {
+    min-height: min-content;
     max-height: 5.5rem;
     writing-mode: vertical-rl;
     rotate: 180deg;

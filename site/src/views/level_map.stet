@@ -20,6 +20,9 @@ pub view LevelMap(stretch: Stretch, level: Level?, on.try_level: Level) {
       style.--rapids="{stretch.rapids.size}"
       style.--rows="{@cut.size}"
     >
+      <div class="overhang">
+        <p><span>"Some rapids are out of view. Slide the map sideways for more."</span></p>
+      </div>
       <table class="map" aria-label="Trouble by level and rapid">
         <MapHeader stretch={stretch}/>
         <tbody class="similar">

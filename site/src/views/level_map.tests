@@ -1,5 +1,5 @@
 import random
-import test_tabs { BoundingBox, BrowserTab, css }
+import test_tabs { BoundingBox, BrowserTab, css, open_tab }
 import ../fixtures { gorge, trip }
 import ../logbook { Logbook, Passage, Rapid, Stretch }
 import ./small_log { enter_reading, open_log, open_small_log, small_log }
@@ -85,6 +85,10 @@ fn check_labels(tab: BrowserTab) {
   for box in tab.bounding_boxes(css(".map td[colspan] > span")) {
     expect is_between(box, right(levels[0]), right(window))
   }
+
+  if tab.is_visible(more_rapids) {
+    expect is_between(tab.bounding_box(css(".overhang span")), window.x, right(window))
+  }
 }
 
 fn can_read(tab: BrowserTab, target: Str) -> Bool {
@@ -105,6 +109,7 @@ const long_stretch = """
   """
 
 test "a long stretch says that it slides, and keeps its levels in view and its names whole" {
+  set_time_limit(120s)
   tab = open_log(log_with(long_stretch.words().map(it => Text(it))), "/")
   enter_reading(tab, "5")
   tab.resize(each(1280, 390), 900)
@@ -119,9 +124,12 @@ test "a long stretch says that it slides, and keeps its levels in view and its n
 }
 
 test "a map that fits says nothing of more rapids" {
-  tab = open_small_log()
-  tab.resize(each(1280, 390), 900)
-  expect not tab.overflows_horizontally(css(".scroller")) and not tab.is_visible(more_rapids)
+  set_time_limit(120s)
+  tab = if each(false, true) { open_tab("/") } else { open_small_log() }
+  for width in [1280, 390] {
+    tab.resize(width, 900)
+    expect not tab.overflows_horizontally(css(".scroller")) and not tab.is_visible(more_rapids)
+  }
 }
 
 // The names run to the 40 letters that the form allows, and cfs has the widest labels.

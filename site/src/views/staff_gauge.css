@@ -1,8 +1,11 @@
-/* The map gives it --rows, --row-height and --staff-width. */
+/* The map gives it --rows, --row-height and --staff-width. It stays put as the map slides. */
 .staff {
-  position: absolute;
-  bottom: 0;
+  position: sticky;
   left: 0.25rem;
+  z-index: 2;
+  grid-area: 2 / 1;
+  align-self: end;
+  margin-left: 0.25rem;
   width: calc(var(--staff-width) - 1.1rem);
   height: calc(var(--rows) * var(--row-height));
   border-radius: 4px;

@@ -1,0 +1,52 @@
+import test_tabs { BrowserTab, css, role }
+import ../logbook { Logbook }
+import ./small_log { enter_reading, open_log, small_log }
+
+with test_tabs
+
+const help =
+  "Write a number alone, such as 5.4, with two decimals at most, from -1,000 to 1,000,000."
+
+const mistakes: List<Text> = ["5,4", "5.456", "5 ft", "2000000"]
+
+fn open_empty_log() -> BrowserTab { open_log(Logbook { ..small_log(), trips: [] }, "/") }
+
+fn begin_trip(tab: BrowserTab) {
+  tab.click("Log a trip")
+  tab.type("Guide's name", "Ana")
+  tab.type("Role", "Guide")
+}
+
+test "a mistyped reading is no reading, and the banner says how to write one" {
+  tab = open_empty_log()
+  for mistake in mistakes {
+    enter_reading(tab, mistake)
+    expect tab.texts(css(".summary")) == ["What does the gauge read? {help}"]
+    expect tab.count(css(".current")) == 0
+  }
+
+  enter_reading(tab, "")
+  expect tab.texts(css(".summary"))
+    == ["What does the gauge read? Enter it to see who knows this water."]
+  enter_reading(tab, "2,800")
+  expect tab.texts(css("#current-title")) == ["Current at 2,800 ft"] and not tab.is_visible(help)
+}
+
+// The page empties a mistyped field at a click elsewhere, and the help has to outlast that.
+test "a trip with a mistyped level isn't saved, and the form says how to write one" {
+  tab = open_empty_log()
+  tab.click("Trips")
+  begin_trip(tab)
+  expect not tab.is_visible(help)
+  for mistake in mistakes {
+    tab.type("Gauge level (ft)", mistake)
+    if tab.is_enabled("Mark the rest clean") { tab.click("Mark the rest clean") }
+    tab.click("Save trip")
+    expect tab.has_text(role(:dialog), help) and tab.count(css(".passages")) == 0
+  }
+
+  tab.type("Gauge level (ft)", "2,800")
+  expect not tab.is_visible(help)
+  tab.click("Save trip")
+  expect tab.texts(css("tbody tr")) == ["Mar 1, 2027 2,800 ft Ana Guide 0 of 2 runs"]
+}

@@ -1,4 +1,4 @@
-import test_tabs { BrowserTab, css, role }
+import test_tabs { BrowserTab, css, open_tab, role }
 import ../logbook { Logbook }
 import ./small_log { enter_reading, open_log, small_log }
 
@@ -49,4 +49,18 @@ test "a trip with a mistyped level isn't saved, and the form says how to write o
   expect not tab.is_visible(help)
   tab.click("Save trip")
   expect tab.texts(css("tbody tr")) == ["Mar 1, 2027 2,800 ft Ana Guide 0 of 2 runs"]
+}
+
+test "whatever is typed for a level is blank, or is taken, or gets the help in both places" {
+  set_time_limit(120s)
+  start = each("", " ", "-", "x", "0", "5", "-1000", "1,000,000")
+  (today, form) = (open_empty_log(), open_tab("/trips"))
+  begin_trip(form)
+  for end in ["", "1", ".", ".4", ".45", ".456", ",4", ",400", " ft"] {
+    typed = start + end
+    today.type("Today's reading", typed)
+    form.type("Gauge level (ft)", typed)
+    needs_help = not typed.is_blank() and today.count(css(".current")) == 0
+    expect today.is_visible(help) == needs_help and form.is_visible(help) == needs_help
+  }
 }

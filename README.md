@@ -35,6 +35,7 @@ The brief left these open, and this is what was decided:
 - Any active guide who has run the stretch, but isn't current, could train. Each mentor is offered one of them, and those closest to being current go first. Guides who have never run the stretch are listed apart.
 - A cluster is one or more touching bands, each with trouble on at least a quarter of its runs, and with two mishaps or more in all. It never reaches across unknown water.
 - A map that's wider than its window says so, and slides. The gauge, each row's level and the word "Unknown" stay in view, and no name is broken inside a word.
+- A level is a number alone, with two decimals at most, from -1,000 to 1,000,000. If anything else is typed for a reading or a trip, the page says so beside the field.
 - A reading is good only for the day it's entered. A new trip starts with that reading, and loses it if its date is changed. Notes never go stale.
 - A trip can't be logged ahead of time. A backup or a wrong clock may still bring one, which counts on the map but isn't experience until its day. Until then, every screen warns of how many the chosen stretch has, and Trips marks each. The question before a restore counts them over all stretches.
 - A stretch's unit is fixed once it has trips, a rapid that a boat has reached or a guide has written about can't be removed, and a guide who leaves keeps her trips. A deleted trip can't be brought back by Undo once the unit has changed, or such a rapid has gone.

@@ -4,17 +4,25 @@ import ../bands
 import ../day
 import ../familiarity { Familiarity }
 import ../gauge
-import ../levels { Level, Unit }
+import ../levels { Level, Unit, level_help }
 import ../logbook { Stretch }
 import ../staff { Staff }
 import ../store
 import ./canyon { Canyon }
 
 pub view Banner(stretch: Stretch, level: Level?) {
+  var is_mistyped = false
   live found = level.map(it => familiarity.of_level(it, store.book.trips, stretch))
   live staff = Staff {
     bands: bands.cut(store.book.trips, stretch),
     band_height: stretch.band_height,
+  }
+
+  // The help outlasts the text, which is emptied as its field is left, but gives way to a new level.
+  task follow_level {
+    restart on level
+
+    if level is not none { @is_mistyped = false }
   }
 
   <div class="banner dark">
@@ -27,9 +35,11 @@ pub view Banner(stretch: Stretch, level: Level?) {
       <h1>{stretch.name}</h1>
     </hgroup>
     <div class="readout">
-      <ReadingField unit={stretch.unit}/>
+      <ReadingField unit={stretch.unit} is_mistyped={edit @is_mistyped}/>
       <p class="summary" role="status">
-        if level is some(shown) and @found is some(found) {
+        if @is_mistyped {
+          <b>"What does the gauge read?"</b>" "<span>{level_help}</span>
+        } else if level is some(shown) and @found is some(found) {
           <Summary stretch={stretch} level={shown} found={found}/>
         } else {
           <b>"What does the gauge read?"</b>" "
@@ -42,13 +52,14 @@ pub view Banner(stretch: Stretch, level: Level?) {
 
 // Each key is recorded at once. Waiting until the field is left would move the page under the very
 // click that leaves it.
-view ReadingField(unit: Unit) {
+view ReadingField(unit: Unit, edit is_mistyped: Bool) {
   var typed = gauge.today
 
   task follow_reading {
     restart on gauge.today
 
     @typed = gauge.today
+    if @typed is not none { @is_mistyped = false }
   }
 
   <label class="reading">
@@ -60,7 +71,10 @@ view ReadingField(unit: Unit) {
         autocomplete="off"
         placeholder="?"
         value={edit @typed}
-        on.input={gauge.record(@typed)}
+        on.input={
+          gauge.record(@typed)
+          @is_mistyped = @typed is none and not value.is_blank()
+        }
       />
       {unit.symbol}
     </span>

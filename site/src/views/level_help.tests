@@ -1,6 +1,6 @@
 import test_tabs { BrowserTab, css, open_tab, role }
 import ../logbook { Logbook }
-import ./small_log { enter_reading, open_log, small_log }
+import ./small_log { enter_reading, open_log, open_small_log, small_log }
 
 with test_tabs
 
@@ -30,6 +30,20 @@ test "a mistyped reading is no reading, and the banner says how to write one" {
     == ["What does the gauge read? Enter it to see who knows this water."]
   enter_reading(tab, "2,800")
   expect tab.texts(css("#current-title")) == ["Current at 2,800 ft"] and not tab.is_visible(help)
+}
+
+test "the help shows over a level that's being tried, and gives way to a new one" {
+  tab = open_small_log()
+  if each(false, true) { enter_reading(tab, "5") }
+  tab.type("Try another level", "15")
+  enter_reading(tab, "high")
+  expect tab.is_visible(help)
+  tab.type("Try another level", "30")
+  expect not tab.is_visible(help)
+  enter_reading(tab, "high")
+  expect tab.is_visible(help)
+  tab.click("Make it today's reading")
+  expect tab.has_text(css(".summary"), "4 trips on water like 4 ft.")
 }
 
 // The page empties a mistyped field at a click elsewhere, and the help has to outlast that.

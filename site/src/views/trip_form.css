@@ -9,6 +9,11 @@
   min-width: 0;
 }
 
+.help {
+  grid-column: 1 / -1;
+  text-align: end;
+}
+
 .guide {
   display: grid;
   grid-template-columns: minmax(0, 1fr) auto;

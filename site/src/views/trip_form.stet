@@ -4,6 +4,7 @@ import page
 import ../day
 import ../entries { Entry }
 import ../gauge
+import ../levels { level_help }
 import ../logbook { Outcome, Role, Stretch, Trip }
 import ../store
 import ../trip_draft { Draft, Line }
@@ -100,6 +101,8 @@ fn problem_with(draft: Draft) -> Text {
 }
 
 view Particulars(edit draft: Draft, on.add_guide) {
+  var is_mistyped = false
+
   <div class="particulars">
     <div class="guide">
       <label>
@@ -138,10 +141,15 @@ view Particulars(edit draft: Draft, on.add_guide) {
       <input
         inputmode="decimal"
         autocomplete="off"
+        aria-describedby={if @is_mistyped { "level-help" }}
         value={edit @draft.level}
-        on.input={@draft.reading_date = none}
+        on.input={
+          @draft.reading_date = none
+          @is_mistyped = @draft.level is none and not value.is_blank()
+        }
       />
     </label>
+    if @is_mistyped { <small id="level-help" class="help danger" role="status">{level_help}</small> }
   </div>
   if @draft.is_repeat(store.book.trips) {
     <p class="alert warning">

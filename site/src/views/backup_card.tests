@@ -97,3 +97,9 @@ test "a log that can't be read isn't downloaded as an empty backup" {
   expect tab.downloads().is_empty()
   expect tab.is_visible("There's no log here that can be backed up.")
 }
+
+test "until the browser agrees to keep the log, Setup says that only a backup protects it" {
+  expect open_small_log("/setup").is_visible(
+    "This browser hasn't agreed to keep the log, and may clear it. Only a backup protects it."
+  )
+}

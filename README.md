@@ -7,11 +7,6 @@ A rafting log that builds a picture of each rapid at different water levels, and
     stet test           # runs the tests, some of them in Chromium
     stet release        # writes the site to site/dist
 
-## Open questions for the owner
-
-3. **Should each trip record its unit?** If one tab logs a stretch's first trip in the same moment that another changes its unit, 5 ft is read as 5 m. Ruling that out means changing what's saved.
-4. **Should the page ask the browser to keep the log?** It doesn't, so a browser may clear it when space is short or the site goes unvisited, and the example comes back. Asking helps, but some browsers then show a prompt. A backup is the only protection.
-
 ## Using it
 
 It opens on a made-up example. **Start your own log** clears that and sets up your first stretch, and asks first if you've changed the example. A log is called the example for as long as it has a made-up trip, even after a restore.
@@ -42,6 +37,7 @@ The brief left these open, and this is what was decided:
 - Names that differ only in case, or in how an accent was typed, are the same name.
 - A form or an Undo is refused if its record has been changed or deleted since it began. A yes to erasing doesn't count if the log changed while the question was open.
 - A half-filled form asks before it's lost to Cancel, Back or a reload. A phone may not ask at a reload, or when it closes the tab by itself.
+- The browser is asked to keep the log when an outfitter starts or restores her own, or saves a change to it. It's asked once a visit at most, and never for the example or on opening the page. A reading isn't part of the log, so it asks nothing. Nothing waits for the answer, and Setup says whether the browser has agreed.
 - A backup is restored even if some trips' guide, stretch or rapid is missing, and the question says how many. A log with no stretch, or that the browser won't open, can't be downloaded.
 
 ## What's proved
@@ -77,6 +73,7 @@ These hold for any log, stretch, level and date. Each proof stops at a function'
 - A backup that's accepted is just what its file says, and has no two trips with one id. That the page's own backups are accepted, and the count of trips with something missing, are only tested. (`backup.stet`)
 - On every screen, a trip is saved only as the form accepted it, or by an Undo that found its unit and rapids still there. A stretch is saved only as its form accepted it. That these checks are given the log as it stands, and today's date, is only tested. What the example or a backup brings isn't covered. (`app.stet`, `logbook.stet`)
 - A stretch is deleted, or a log that has anything saved is cleared or replaced, only after a yes. That it's a yes to the right question is only tested. A log that the browser wouldn't open is neither downloaded nor replaced. (`app.stet`, `views/erasing.stet`)
+- The browser is never asked to keep the example. When it is asked, and that it's only once, are only tested. (`app.stet`)
 - A new trip's form starts with the clock's date, and a message of success comes only after waiting for the device to store the change. (`app.stet`)
 
 The claims in `app.stet` rest on Stet's experimental model of a page.
@@ -95,11 +92,14 @@ These aren't tested:
 
 - What the page shows when a browser refuses to open its storage. A page test can't make it refuse.
 - The colors and the hatching themselves. Tests see only which style an element is given.
-- Two tabs that save within the same moment, one a trip and the other its stretch's unit or rapids. Each tab checks against the log as it last saw it.
+
+## A limit
+
+A trip doesn't record its unit, and each tab checks against the log as it last saw it. So if one tab logs a stretch's first trip in the same moment that another changes its unit, 5 ft is read as 5 m. In the same way, a trip can be left with a rapid that another tab has just removed. Neither race is tested.
 
 ## The code
 
-In site/src, `store.stet`, `gauge.stet` and `day.stet` hold the state, and the other files have the rules, with no vars or views. `views/` has the screens, and `example/` makes up the example.
+In site/src, `store.stet`, `gauge.stet`, `day.stet` and `keeping.stet` hold the state, and the other files have the rules, with no vars or views. `views/` has the screens, and `example/` makes up the example.
 
 It uses Stet's look, data_table, sortable, dialog, toasts, tooltips, uploads, avatar and icons. These parts were left:
 

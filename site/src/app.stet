@@ -2,6 +2,7 @@ import calls { CallError }
 import widgets/toasts
 import ./backup
 import ./day
+import ./keeping { BrowserKeeper, Keeper }
 import ./logbook
 import ./store
 import ./stretch_draft
@@ -13,6 +14,8 @@ import ./views/rapid_screens
 import ./views/setup_screen
 import ./views/today_screen
 import ./views/trips_screen
+
+with Keeper = BrowserKeeper {}
 
 // These cover every handler, action and task, including those that are added later.
 
@@ -61,6 +64,9 @@ claim before store.replace_with(_) { not store.is_unavailable }
 
 // Nobody is told that a change has worked until the device has it.
 claim before toasts.show(_, kind, _) { kind != :success or store.reach_device returned _ }
+
+// The browser is never asked to keep the example.
+claim before keeping.ask_once() { not store.is_example }
 
 view NotFound(_: CallError) at else in Layout {
   <title>"Not found · Water Log"</title>

@@ -1,6 +1,6 @@
 import json
 import tasks
-import test_tabs { BrowserTab, css }
+import test_tabs { BrowserTab, css, open_tab }
 import ./backup
 import ./entries { Entry }
 import ./example/example
@@ -8,11 +8,13 @@ import ./fixtures { today }
 import ./logbook { Logbook }
 import ./views/small_log { choose_file, enter_reading, open_small_log, small_log }
 
-type Reply = agrees | refuses | keeps_quiet
+pub type Reply = agrees | refuses | keeps_quiet
 
-type FakeKeeper { reply: Reply, has_agreed: Bool = false }
+// The simulated browser has no `navigator.storage`, so without this, a test that opens Setup or
+// changes a log has to run in Chromium.
+pub data FakeKeeper { reply: Reply = :refuses, has_agreed: Bool = false }
 
-FakeKeeper is Keeper {
+pub FakeKeeper is Keeper {
   fn ask(edit self) -> Keeper.ask {
     if @reply == :keeps_quiet { _ = tasks.sleep(1000h) }
     @has_agreed = @reply == :agrees
@@ -94,7 +96,7 @@ fn carry_out(deed: Deed, tab: BrowserTab) {
 }
 
 test "the browser is asked once a visit, at the first change that leaves an outfitter's own log"
-    with test_tabs, Keeper = FakeKeeper { reply: :refuses } {
+    with test_tabs, Keeper = FakeKeeper {} {
   (deed, is_example) = (each(Deed.all), each(false, true))
   tab = open_small_log()
   if is_example {
@@ -111,4 +113,45 @@ test "the browser is asked once a visit, at the first change that leaves an outf
   expect Keeper.ask.calls.size == 1
   add_guide(tab, "Jo")
   expect Keeper.ask.calls.size == 2
+}
+
+const kept = "This browser has agreed to keep the log, unless you clear it yourself."
+
+const at_risk =
+  "This browser hasn't agreed to keep the log, and may clear it. Only a backup protects it."
+
+test "starting a log asks, and whatever the browser says, trips are saved and Setup tells of it"
+    with test_tabs, Keeper = FakeKeeper { reply: each(:agrees, :refuses, :keeps_quiet) } {
+  tab = open_tab("/setup")
+  log_trip(tab, "Walt Jessen")
+  expect Keeper.ask never called
+  tab.click("Start your own log")
+  tab.type("Name of the stretch", "Narrows")
+  tab.type("Name of rapid 1", "Chute")
+  tab.click("Save stretch")
+  tab.click("Erase")
+  expect Keeper.ask.calls.size == 1 and tab.is_visible("Your log is ready for its first trip.")
+  for name in ["Ida", "Jo"] {
+    add_guide(tab, name)
+    log_trip(tab, name)
+    expect tab.is_visible("Saved {name}'s trip.")
+  }
+
+  agreed = Keeper.ask returned :agreed
+  tab.click("Setup")
+  for _ in 0..2 {
+    expect tab.is_visible(kept) == agreed and tab.is_visible(at_risk) == not agreed
+    tab.reload()
+  }
+
+  tab.click("Trips")
+  expect tab.count(css("tbody tr")) == 2 and Keeper.ask.calls.size == 1
+}
+
+test "Setup shows the browser's yes as soon as it comes"
+    with test_tabs, Keeper = FakeKeeper { reply: :agrees } {
+  tab = open_tab("/setup")
+  expect tab.is_visible(at_risk)
+  restore(tab, small_log(), "Replace")
+  expect tab.is_visible(kept)
 }

@@ -7,7 +7,8 @@ pub type Amount = Decimal(2)
 // A gauge's zero is arbitrary, so a low river can read less than that.
 pub type Level = Amount where -1000 <= it <= 1_000_000, "Enter a level from -1,000 to 1,000,000."
 
-pub const level_help = "Write a number alone, such as 5.4, with two decimals at most, from -1,000 to 1,000,000."
+pub const level_help =
+  "Write a number alone, such as 5.4, with two decimals at most, from -1,000 to 1,000,000."
 
 pub table Unit | symbol: Str | label: Str {
   feet         | "ft"        | "Feet"

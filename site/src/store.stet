@@ -4,6 +4,7 @@ import widgets/toasts
 import ./day
 import ./entries { Entry }
 import ./example/example
+import ./keeping
 import ./logbook { Logbook, Stretch }
 
 live saved = storage.records<Entry>("log")
@@ -40,6 +41,11 @@ fn keep_example() {
   for key, entry in example_entries() { @saved.set(key, entry) }
 }
 
+// This comes after a change, since the change decides whose log it is.
+fn ask_to_keep() {
+  if not @is_example { keeping.ask_once() }
+}
+
 // `seen` is the record as it was when the change began, or none if there wasn't one. If the log has
 // moved on since, saving would erase someone else's work, so this says so and returns false.
 pub fn save(entry: Entry, seen: Entry?) -> Bool {
@@ -53,6 +59,7 @@ pub fn save(entry: Entry, seen: Entry?) -> Bool {
 
   keep_example()
   @saved.set(entry.key(), entry)
+  ask_to_keep()
   true
 }
 
@@ -69,10 +76,14 @@ pub action announce(text: Text) {
 pub fn remove(entry: Entry) {
   keep_example()
   @saved.remove(entry.key())
+  ask_to_keep()
 }
 
 pub fn remove_stretch(stretch: Stretch) {
-  for trip in @book.trips.filter(it => it.stretch_id == stretch.id) { remove(:trip(trip)) }
+  keep_example()
+  for trip in @book.trips.filter(it => it.stretch_id == stretch.id) {
+    @saved.remove(Entry.trip(trip).key())
+  }
 
   remove(:stretch(stretch))
 }
@@ -82,6 +93,8 @@ fn replace_with(book: Logbook) {
   for key in @saved.all.keys() + @saved.unreadable { @saved.remove(key) }
 
   for entry in entries.from_logbook(book) { @saved.set(entry.key(), entry) }
+
+  ask_to_keep()
 }
 
 pub fn restore(backup: Logbook) { replace_with(backup) }

@@ -6,10 +6,13 @@ import widgets/toasts
 import ../backup
 import ../day
 import ../gauge
+import ../keeping
 import ../store
 import ./erasing
 
 pub view BackupCard() {
+  task look { await keeping.catch_up() }
+
   <section class="card stack">
     <hgroup>
       <h2>"Backup"</h2>
@@ -29,6 +32,13 @@ pub view BackupCard() {
         <Icon name={icons.upload}/>"Restore a backup"
       </uploads.FileButton>
     </div>
+    <p class="muted" role="status">
+      if keeping.has_agreed {
+        "This browser has agreed to keep the log, unless you clear it yourself."
+      } else {
+        "This browser hasn't agreed to keep the log, and may clear it. Only a backup protects it."
+      }
+    </p>
   </section>
 }
 

@@ -1,9 +1,10 @@
 import test_tabs { css, open_tab, role }
 import ../fixtures { trip }
+import ../keeping { FakeKeeper, Keeper }
 import ../logbook { Passage }
 import ./small_log { choose_file, enter_reading, open_small_log, small_log }
 
-with test_tabs
+with test_tabs, Keeper = FakeKeeper {}
 
 test "a backup carries the log to another browser" {
   office = open_small_log("/setup")

@@ -18,7 +18,8 @@ pub view Banner(stretch: Stretch, level: Level?) {
     band_height: stretch.band_height,
   }
 
-  // The help outlasts the text, which is emptied as its field is left, but gives way to a new level.
+  // The help outlasts the text, which is emptied as its field is left, but gives way to a new
+  // level.
   task follow_level {
     restart on level
 

@@ -3,10 +3,11 @@ import test_tabs { BrowserTab }
 import ../backup
 import ../entries { Entry }
 import ../fixtures { trip }
+import ../keeping { FakeKeeper, Keeper }
 import ../logbook { Logbook }
 import ./small_log { choose_file, open_small_log, small_log }
 
-with test_tabs
+with test_tabs, Keeper = FakeKeeper {}
 
 // The ways to erase trips for good, each with the button that says yes.
 table Erasure | button: Str {

@@ -1,10 +1,11 @@
 import json
 import test_tabs { BrowserTab, open_tab }
 import ../entries { Entry }
+import ../keeping { FakeKeeper, Keeper }
 import ../logbook { Guide, Stretch, Trip }
 import ./small_log { open_small_log, small_log }
 
-with test_tabs
+with test_tabs, Keeper = FakeKeeper {}
 
 // The ways to save over a record, each with the button that does it.
 table Change | button: Str {

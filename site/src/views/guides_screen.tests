@@ -1,8 +1,9 @@
 import test_tabs { css, role, wait }
 import ../fixtures { trip }
+import ../keeping { FakeKeeper, Keeper }
 import ./small_log { enter_reading, open_log, open_small_log, small_log }
 
-with test_tabs
+with test_tabs, Keeper = FakeKeeper {}
 
 test "each guide's trips on this stretch are counted by level" {
   tab = open_small_log()

@@ -1,8 +1,9 @@
 import test_tabs { BrowserTab, css, open_tab, role }
+import ../keeping { FakeKeeper, Keeper }
 import ../logbook { Logbook }
 import ./small_log { enter_reading, open_log, open_small_log, small_log }
 
-with test_tabs
+with test_tabs, Keeper = FakeKeeper {}
 
 const help =
   "Write a number alone, such as 5.4, with two decimals at most, from -1,000 to 1,000,000."

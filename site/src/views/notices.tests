@@ -3,10 +3,11 @@ import test_tabs { BrowserTab, css, open_tab, role, wait }
 import time { Date }
 import ../backup
 import ../fixtures { today, trip }
+import ../keeping { FakeKeeper, Keeper }
 import ../logbook { Trip }
 import ./small_log { choose_file, enter_reading, open_log, open_small_log, portage_log, small_log }
 
-with test_tabs
+with test_tabs, Keeper = FakeKeeper {}
 
 fn start_own_log(tab: BrowserTab) {
   tab.click("Start your own log")

@@ -2,9 +2,10 @@ import json
 import test_tabs { BrowserTab, css, role }
 import ../entries { Entry }
 import ../fixtures { trip }
+import ../keeping { FakeKeeper, Keeper }
 import ./small_log { enter_reading, open_log, open_small_log, small_log }
 
-with test_tabs
+with test_tabs, Keeper = FakeKeeper {}
 
 fn refusal(tab: BrowserTab) -> Text {
   tab.click("Save stretch")

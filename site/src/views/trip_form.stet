@@ -149,7 +149,9 @@ view Particulars(edit draft: Draft, on.add_guide) {
         }
       />
     </label>
-    if @is_mistyped { <small id="level-help" class="help danger" role="status">{level_help}</small> }
+    if @is_mistyped {
+      <small id="level-help" class="help danger" role="status">{level_help}</small>
+    }
   </div>
   if @draft.is_repeat(store.book.trips) {
     <p class="alert warning">

@@ -1,8 +1,9 @@
 import test_tabs { BrowserTab, css, in_row, open_tab, role, wait }
+import ../keeping { FakeKeeper, Keeper }
 import ../logbook { Logbook, Outcome, Role }
 import ./small_log { enter_reading, open_log, open_small_log, small_log }
 
-with test_tabs
+with test_tabs, Keeper = FakeKeeper {}
 
 fn begin_trip(tab: BrowserTab, guide: Str, level: Str) {
   tab.click("Log a trip")

@@ -1,9 +1,10 @@
 import test_tabs { BrowserTab, css, open_tab }
 import ../fixtures { trip }
+import ../keeping { FakeKeeper, Keeper }
 import ../logbook { Trip }
 import ./small_log { open_log, open_small_log, small_log }
 
-with test_tabs
+with test_tabs, Keeper = FakeKeeper {}
 
 test "the stretch's trips are listed newest first, each with its trouble out of its runs" {
   tab = open_small_log("/trips")

@@ -70,7 +70,8 @@ These hold for any log, stretch, level and date. Each proof stops at a function'
 - The trip form accepts a trip exactly when it's complete, reaches a rapid, isn't dated after today, and still fits the log. The trip has all that was entered, including each rapid's outcome and note, and no outcome that wasn't. A new form has no outcome filled in, and "Mark the rest clean" changes none that is. The rule that drops today's reading from another day's trip is proved, and that the form applies it is only tested. (`trip_draft.stet`)
 - The stretch form accepts a stretch exactly when it's complete, repeats no name, and keeps its history: the unit if it has trips, and every rapid that a boat has run or portaged, or a guide has written about. The stretch has what was entered. Which names are the same is only tested. (`stretch_draft.stet`)
 - Each saved trip is in the log once, and saving a record can overwrite only the one of the same kind and id. (`entries.stet`)
-- A backup that's accepted is just what its file says, and has no two trips with one id. That the page's own backups are accepted, and the count of trips with something missing, are only tested. (`backup.stet`)
+- A backup that's accepted is just what its file says, and has no two trips with one id. That the page's own backups are accepted is only tested. (`backup.stet`)
+- A backup is restored only after a yes to a question that gives the true number of its trips with something missing, if there are any: the guide, the stretch, or a rapid that the trip reached or wrote about. A restore hands every trip of the backup to the browser's storage. That they're all there afterward is only tested, as is the question's count of trips dated after today. (`backup.stet`, `app.stet`, `store.stet`)
 - On every screen, a trip is saved only as the form accepted it, or by an Undo that found its unit and rapids still there. A stretch is saved only as its form accepted it. That these checks are given the log as it stands, and today's date, is only tested. What the example or a backup brings isn't covered. (`app.stet`, `logbook.stet`)
 - A stretch is deleted, or a log that has anything saved is cleared or replaced, only after a yes. That it's a yes to the right question is only tested. A log that the browser wouldn't open is neither downloaded nor replaced. (`app.stet`, `views/erasing.stet`)
 - The browser is never asked to keep the example. When it is asked, and that it's only once, are only tested. (`app.stet`)

@@ -1,4 +1,5 @@
 import calls { CallError }
+import widgets/dialog
 import widgets/toasts
 import ./backup
 import ./day
@@ -53,6 +54,13 @@ claim before store.replace_with(_) { erasing.confirm returned true or store.is_u
 // An outfitter's log is replaced only after a yes, and by a backup that was checked.
 claim before store.restore(book) {
   erasing.confirm returned true and any backup.parse(_) returned parsed { parsed == book }
+}
+
+// That yes is to a question that counts the backup's trips with something missing.
+claim before store.restore(book) {
+  any backup.describe(described, _) returned words {
+    described == book and any dialog.confirm(_, detail) returned true { detail.starts_with(words) }
+  }
 }
 
 // A log that the browser wouldn't open isn't an empty one, so it's neither copied nor cleared.

@@ -36,6 +36,8 @@ spec fn trips_in(entries: [Entry]) -> [Trip] {
 }
 
 pub fn from_logbook(book: Logbook) -> List<Entry> {
+  claim trips_in(result) == book.trips
+
   book.stretches.map(it => Entry.stretch(it))
     + book.guides.map(it => Entry.guide(it))
     + book.trips.map(it => Entry.trip(it))

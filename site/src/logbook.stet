@@ -95,11 +95,7 @@ pub fn Trip.has_record_at(self, rapid_id: Str) -> Bool {
 }
 
 // The form refuses such a date, but a backup or a wrong clock can bring one.
-pub fn Trip.is_dated_after(self, today: Date) -> Bool {
-  claim result == (@date.day_number() > today.day_number())
-
-  @date.day_number() > today.day_number()
-}
+pub fn Trip.is_dated_after(self, today: Date) -> Bool { @date.day_number() > today.day_number() }
 
 // Every figure about a level goes through this test.
 pub fn Trip.is_on(self, stretch: Stretch, range: Range) -> Bool {

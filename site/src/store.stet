@@ -41,6 +41,8 @@ fn keep_example() {
   for key, entry in example_entries() { @saved.set(key, entry) }
 }
 
+fn put(entry: Entry) { @saved.set(entry.key(), entry) }
+
 // This comes after a change, since the change decides whose log it is.
 fn ask_to_keep() {
   if not @is_example { keeping.ask_once() }
@@ -58,7 +60,7 @@ pub fn save(entry: Entry, seen: Entry?) -> Bool {
   }
 
   keep_example()
-  @saved.set(entry.key(), entry)
+  put(entry)
   ask_to_keep()
   true
 }
@@ -90,9 +92,18 @@ pub fn remove_stretch(stretch: Stretch) {
 
 // Nothing is awaited in here, so the browser stores all of the change or none of it.
 fn replace_with(book: Logbook) {
+  // No trip is left out, whatever it's missing.
+  claim every trip in book.trips { put(Entry.trip(trip)) called }
+
   for key in @saved.all.keys() + @saved.unreadable { @saved.remove(key) }
 
-  for entry in entries.from_logbook(book) { @saved.set(entry.key(), entry) }
+  all = entries.from_logbook(book)
+  prove every trip in book.trips { all.has(Entry.trip(trip)) }
+  for at, entry in all {
+    invariant every done in all[..at] { put(done) called }
+
+    put(entry)
+  }
 
   ask_to_keep()
 }

@@ -61,25 +61,12 @@ action restore(file: File) {
     return
   }
 
-  coming = book.trips.size.with_noun("trip", "trips")
   going = store.book.trips.size.with_noun("trip", "trips")
-  loose = book.trips.count(trip => backup.has_loose_end(trip, book))
-  var detail = "The backup has {coming}. "
-  if loose > 0 {
-    detail += "A guide, a stretch or a rapid is missing for {loose} of them. "
-  }
-
-  today = day.catch_up()
-  misdated = book.trips.count(trip => trip.is_dated_after(today))
-  if misdated > 0 {
-    detail += "{misdated.with_noun("trip is", "trips are")} dated after today. "
-  }
-
-  detail += "The log here has {going}, and will be erased."
+  detail = backup.describe(book, day.catch_up()) + " The log here has {going}, and will be erased."
   if not await erasing.confirm("Replace this log?", detail, "Replace") { return }
 
   store.restore(book)
   for stretch in book.stretches { gauge.forget(stretch.id) }
 
-  store.announce("Restored {coming}.")
+  store.announce("Restored {book.trips.size.with_noun("trip", "trips")}.")
 }

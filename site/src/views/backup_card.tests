@@ -1,7 +1,8 @@
+import random
 import test_tabs { css, open_tab, role }
 import ../fixtures { trip }
 import ../keeping { FakeKeeper, Keeper }
-import ../logbook { Passage }
+import ../logbook { Logbook, Outcome, Passage }
 import ./small_log { choose_file, enter_reading, open_small_log, small_log }
 
 with test_tabs, Keeper = FakeKeeper {}
@@ -76,6 +77,55 @@ test "a backup isn't restored without a word if one of its flips is at no rapid"
   tab = open_tab("/setup")
   choose_file(tab, backup.write(book).bytes)
   expect tab.has_text(role(:dialog), "A guide, a stretch or a rapid is missing for 1 of them.")
+}
+
+test "a note on a skipped rapid that's gone is counted as missing, and its trip is restored" {
+  var book = Logbook { ..small_log(), trips: [trip(5), trip(6)] }
+  book.trips[0].passages["gone"] = Passage { outcome: :skipped, note: "Tree across the left" }
+  book.trips[1].passages["gone"] = Passage { outcome: :skipped }
+  tab = open_tab("/setup")
+  choose_file(tab, backup.write(book).bytes)
+  expect tab.has_text(role(:dialog), "A guide, a stretch or a rapid is missing for 1 of them.")
+  tab.click("Replace")
+  tab.reload()
+  tab.click("Download a backup")
+  expect tab.downloads()[0].body == backup.write(book).bytes
+}
+
+// The ids are some that a file could have, and that storage might mix up or refuse.
+test "whatever a backup's trips lack, the question counts them, and all of them are restored" {
+  var rng = random.new(each(0..20))
+  var book = Logbook { ..small_log(), trips: [] }, lacking = 0
+  for id in ["", " ", "%2F", "/", "A", "a", "a/b", "example", "é"] {
+    var made = trip(5)
+    made.id = id
+    flaw = rng.below(12)
+    if flaw == 0 { made.guide_id = "gone" }
+    if flaw == 1 { made.stretch_id = "gone" }
+    if flaw == 2 {
+      made.passages["gone"] = Passage { outcome: Outcome.all[rng.below(6)] }
+    }
+
+    if flaw == 3 {
+      made.passages["gone"] = Passage { outcome: :skipped, note: "Log jam." }
+    }
+
+    if flaw == 4 {
+      made.passages["gone"] = Passage { outcome: :skipped, note: " " }
+    }
+
+    if flaw <= 3 { lacking += 1 }
+    book.trips.push(made)
+  }
+
+  tab = open_small_log("/setup")
+  choose_file(tab, backup.write(book).bytes)
+  expect tab.has_text(role(:dialog), "missing") == (lacking > 0)
+  expect lacking == 0 or tab.has_text(role(:dialog), "is missing for {lacking} of them.")
+  tab.click("Replace")
+  tab.reload()
+  tab.click("Download a backup")
+  expect tab.downloads()[0].body == backup.write(book).bytes
 }
 
 test "the question counts the trips that are dated after today, on whatever stretch" {

@@ -5,6 +5,7 @@ A rafting log that builds a picture of each rapid at different water levels, and
     stet run --watch    # serves it at http://127.0.0.1:8080
     stet prove          # proves the claims
     stet test           # runs the tests, some of them in Chromium
+    stet test --scripts # also runs the scripts in test/, on the built site
     stet release        # writes the site to site/dist
 
 ## Using it
@@ -87,12 +88,15 @@ Each save checks that its record is still as it was when the change began, and e
 
 Everything that's drawn, including that each screen asks the rules about the right stretch and level. Page tests read the map, the crew, the notes, the bars and the tables back against a small log that was worked out by hand (`views/small_log.tests`). They also compare Today, a rapid's page and Guides with a plain model, for random logs and rules, at the reading and at a level that's being tried (`views/any_log.tests`).
 
-Also only tested are the wording, the counts on the Guides screen, the staff gauge, which of a form's fields feeds which answer, the guide form, the browser's storage, two tabs at once, a full device, the question before a form is lost, knowing the example by its trips, reaching tooltips by keyboard, a reading's end at local midnight, and the fit on a phone.
+Also only tested are the wording, the counts on the Guides screen, the staff gauge, which of a form's fields feeds which answer, the guide form, the browser's storage, two tabs at once, a full device, the question before a form is lost, knowing the example by its trips, reaching tooltips by keyboard, a reading's end at local midnight, the help for a mistyped level, the fit on a phone, and the map's slide, for 1 to 40 rapids in windows from 320 to 1280 px.
+
+Two scripts drive the built site in Chromium. `test/hatching.mjs` reads the map's pixels, in light and dark, and checks that unknown water is hatched and unlike calm water. `test/keeping.mjs` has the browser agree to keep the log, refuse, fail, keep quiet, or have no way to be asked.
 
 These aren't tested:
 
 - What the page shows when a browser refuses to open its storage. A page test can't make it refuse.
-- The colors and the hatching themselves. Tests see only which style an element is given.
+- The colors of trouble and of the outcomes. Tests see only which style those are given.
+- Any browser but Chromium, and a real prompt to keep the log.
 
 ## A limit
 

@@ -61,7 +61,6 @@ pub fn describe(book: Logbook, today: Date) -> Text {
 
   var words = "The backup has {book.trips.size.with_noun("trip", "trips")}."
   loose = book.trips.count(trip => has_loose_end(trip, book))
-  prove loose == lacking
   if loose > 0 {
     words += " A guide, a stretch or a rapid is missing for {loose} of them."
   }

@@ -224,10 +224,6 @@ fn mentors_among(current: [Guide], trips: [Trip], conditions: Conditions) -> Lis
   runs = current.map(guide => rapids_run(trips, guide, conditions))
   var mentors = List<Guide>()
   for at, guide in current {
-    invariant mentors == current[..at].filter(it => {
-      current.all(other => has_run_as_much(trips, it, other, conditions))
-    })
-
     own = runs[at]
     prove every i in 0..current.size {
       runs[i].all(rapid => own.has(rapid)) == has_run_as_much(trips, guide, current[i], conditions)

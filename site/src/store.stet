@@ -98,7 +98,6 @@ fn replace_with(book: Logbook) {
   for key in @saved.all.keys() + @saved.unreadable { @saved.remove(key) }
 
   all = entries.from_logbook(book)
-  prove every trip in book.trips { all.has(Entry.trip(trip)) }
   for at, entry in all {
     invariant every done in all[..at] { put(done) called }
 

@@ -72,7 +72,9 @@ function tabFor(send, origin) {
 
   async function click(label) {
     const point = await keepTrying(async it => {
-      await Promise.allSettled(document.getAnimations().map(moving => moving.finished));
+      // A dialog has to finish opening, but the banner's picture never stops moving.
+      const brief = document.getAnimations().filter(a => a.effect.getComputedTiming().endTime < 1000);
+      await Promise.allSettled(brief.map(a => a.finished));
       const found = [...document.querySelectorAll("a, button")].find(e => e.innerText.trim() === it);
       found?.scrollIntoView({ block: "center" });
       const box = found?.getBoundingClientRect();

@@ -39,7 +39,7 @@
 .overhang span {
   display: block;
   width: max-content;
-  max-width: calc(100vw - 5rem);
+  max-width: calc(100vw - 6rem);
   color: var(--water);
   font-size: 0.875rem;
   font-weight: 600;

@@ -14,3 +14,7 @@
 .example button {
   flex: none;
 }
+
+.misdated {
+  max-width: none;
+}

@@ -12,3 +12,8 @@
 .count {
   margin-left: 0.4rem;
 }
+
+/* The table pulls a badge to the left, which would put this one over its date. */
+.badge {
+  margin-left: 0.25rem;
+}

@@ -15,7 +15,7 @@ It opens on a made-up example. **Start your own log** clears that and sets up yo
 - **Log a trip** after each one: the gauge level, your role, and how each rapid went. One entry is one guide's boat.
 - **Today** takes the gauge reading, and shows who is current, who could train alongside them, and what was written on comparable days. Its map has every rapid at every level. Drag the gauge beside it to see what a rise or a drop would mean.
 - **Rapids** and **Guides** show each one level by level, and **Trips** is where you correct or delete an entry.
-- **Setup** has each stretch's rapids and its rule for experience. The log lives in one browser, so download a backup there now and then.
+- **Setup** has each stretch's rapids and its rule for experience. The log lives in one browser, so download a backup there now and then. **Add from a backup** brings in the trips from another device's backup, such as a guide's phone, and **Restore a backup** replaces everything.
 
 ## The rules it keeps
 
@@ -40,6 +40,40 @@ The brief left these open, and this is what was decided:
 - A half-filled form asks before it's lost to Cancel, Back or a reload. A phone may not ask at a reload, or when it closes the tab by itself.
 - The browser is asked to keep the log when an outfitter starts or restores her own, or saves a change to it. It's asked once a visit at most, and never for the example or on opening the page. A reading isn't part of the log, so it asks nothing. Nothing waits for the answer, and Setup says whether the browser has agreed.
 - A backup is restored even if some trips' guide, stretch or rapid is missing, and the question says how many. A log with no stretch, or that the browser won't open, can't be downloaded.
+
+## Adding from a backup
+
+These always hold:
+
+1. **Adding removes no trip,** and changes none unless the manager chose the file's version.
+2. **A trip never comes in twice,** however many files hold it, and never comes back once it's not wanted.
+3. **A trip that comes in keeps its guide, stretch, date, level, unit, role and notes,** and each outcome stays with its own rapid.
+
+A stretch, guide or rapid in the file matches its own copy here, even if either was renamed, or else the one of the same name (for a rapid, on that stretch). Otherwise it's new, and comes in only with a trip that needs it. A trip needs the rapids that it reached or wrote about. A new stretch comes whole. A new rapid goes just after the nearest one upstream of it in the file that's here, or else first. Names, grades, rules, readings and who has left stay as they are here.
+
+Each of the file's trips goes in the first group that fits.
+
+| Group | When | What happens |
+|-|-|-|
+| Not wanted | It was deleted here, alone or with its stretch, and not undone, or was called the same run | It stays out |
+| Can't be placed | Its stretch has another unit here, the file lacks its guide, its stretch or a rapid that it needs, or two rapids that it needs match one here | It stays out, with the reason. Levels are never converted |
+| Already here | Its copy is here, and says the same. A rapid skipped without a note is the same as one with no record | Nothing |
+| Changed | Its copy is here, but differs | Ours stays, unless the file's is chosen |
+| Possible repeat | This log has a trip by that guide, on that stretch and day, which the file hasn't | "Another run" adds it, and "Same run" leaves it out for good. One must be chosen |
+| New | Otherwise | It's added |
+
+The log remembers the trips that aren't wanted, and its backups carry that memory to a restore. What the file's own log deleted changes nothing here.
+
+A preview comes first, and **Add** saves all of it or nothing. It saves nothing if the log changed while the preview was open. Adding is refused if the file has made-up trips, or the log here is the example or wouldn't open.
+
+The ticket left these open, and this is what was decided:
+
+- The preview's new names, and its count of trips dated after today, follow the answers given so far. Each question also says what its trip would bring.
+- New rapids that follow each other in the file keep their order. If two of the file's stretches match one here, a new rapid that both have comes in once.
+- A new guide who has left in the file comes in as having left. A new stretch has no reading, and the stretch that's being looked at stays the same.
+- Keeping our version of a changed trip isn't remembered, so the same file offers the choice again.
+- A preview with answers in it is a half-filled form, so Cancel asks first.
+- A restore replaces the memory of unwanted trips too, and an old backup has none.
 
 ## What's proved
 
@@ -98,7 +132,9 @@ These aren't tested:
 - The colors of trouble and of the outcomes. Tests see only which style those are given.
 - Any browser but Chromium, and a real prompt to keep the log.
 
-## A limit
+## Limits
+
+Adding goes by spelling: "Anna" isn't "Ana", and would come in as a new guide, so read the preview's new names. A match by name isn't remembered. If either side is renamed later, the file's is new again, and its trips show as changed. Trips that were deleted before the log began to remember them can come back.
 
 A trip doesn't record its unit, and each tab checks against the log as it last saw it. So if one tab logs a stretch's first trip in the same moment that another changes its unit, 5 ft is read as 5 m. In the same way, a trip can be left with a rapid that another tab has just removed. Neither race is tested.
 

@@ -7,6 +7,7 @@ pub type Entry =
   | stretch(Stretch)
   | guide(Guide)
   | trip(Trip)
+  | unwanted(Text)  // The id of a trip that was deleted, or was called the same run as another.
   | example  // This marks a log that began as the made-up one.
 
 pub Entry is Json
@@ -16,6 +17,7 @@ pub fn Entry.key(self) -> Text {
     :stretch(stretch) => "stretch-{stretch.id}"
     :guide(guide) => "guide-{guide.id}"
     :trip(trip) => "trip-{trip.id}"
+    :unwanted(id) => "unwanted-{id}"
     :example => "example"
   }
 }
@@ -26,6 +28,7 @@ pub proof fn keys_go_by_kind_and_id(first: Entry, second: Entry) {
     (:stretch(a), :stretch(b)) => a.id == b.id
     (:guide(a), :guide(b)) => a.id == b.id
     (:trip(a), :trip(b)) => a.id == b.id
+    (:unwanted(a), :unwanted(b)) => a == b
     (:example, :example) => true
     else => false
   }
@@ -41,6 +44,7 @@ pub fn from_logbook(book: Logbook) -> List<Entry> {
   book.stretches.map(it => Entry.stretch(it))
     + book.guides.map(it => Entry.guide(it))
     + book.trips.map(it => Entry.trip(it))
+    + book.unwanted.map(it => Entry.unwanted(it))
 }
 
 // Storage has no order of its own, so everything is put in one that's the same after a reload.
@@ -54,6 +58,7 @@ pub fn to_logbook(saved: Map<Text, Entry>) -> Logbook {
       :stretch(stretch) => book.stretches.push(stretch)
       :guide(guide) => book.guides.push(guide)
       :trip(trip) => book.trips.push(trip)
+      :unwanted(id) => book.unwanted.push(id)
       :example => {}
     }
   }
@@ -61,5 +66,6 @@ pub fn to_logbook(saved: Map<Text, Entry>) -> Logbook {
   book.stretches.sort_by(it => (it.name.lower_ascii(), it.id[..]))
   book.guides.sort_by(it => (it.name.lower_ascii(), it.id[..]))
   book.trips.sort_by(it => (-it.date.day_number(), it.id[..]))
+  book.unwanted.sort()
   book
 }

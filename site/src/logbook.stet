@@ -104,7 +104,12 @@ pub fn Trip.is_on(self, stretch: Stretch, range: Range) -> Bool {
   @stretch_id == stretch.id and range.has(@level)
 }
 
-pub data Logbook { stretches: List<Stretch>, guides: List<Guide>, trips: List<Trip> }
+pub data Logbook {
+  stretches: List<Stretch>,
+  guides: List<Guide>,
+  trips: List<Trip>,
+  unwanted: List<Text> = [],  // The ids of trips that adding from a backup mustn't bring in.
+}
 
 pub Logbook is Json
 

@@ -43,6 +43,17 @@ fn keep_example() {
 
 fn put(entry: Entry) { @saved.set(entry.key(), entry) }
 
+// A deleted trip is remembered, so that adding from a backup doesn't bring it back.
+fn erase(entry: Entry) {
+  @saved.remove(entry.key())
+  if entry is :trip(trip) { put(:unwanted(trip.id)) }
+}
+
+fn want_again(trip_id: Str) {
+  key = Entry.unwanted(trip_id).key()
+  if @saved.all.has(key) { @saved.remove(key) }
+}
+
 // This comes after a change, since the change decides whose log it is.
 fn ask_to_keep() {
   if not @is_example { keeping.ask_once() }
@@ -61,6 +72,7 @@ pub fn save(entry: Entry, seen: Entry?) -> Bool {
 
   keep_example()
   put(entry)
+  if entry is :trip(trip) { want_again(trip.id) }
   ask_to_keep()
   true
 }
@@ -77,15 +89,13 @@ pub action announce(text: Text) {
 
 pub fn remove(entry: Entry) {
   keep_example()
-  @saved.remove(entry.key())
+  erase(entry)
   ask_to_keep()
 }
 
 pub fn remove_stretch(stretch: Stretch) {
   keep_example()
-  for trip in @book.trips.filter(it => it.stretch_id == stretch.id) {
-    @saved.remove(Entry.trip(trip).key())
-  }
+  for trip in @book.trips.filter(it => it.stretch_id == stretch.id) { erase(:trip(trip)) }
 
   remove(:stretch(stretch))
 }

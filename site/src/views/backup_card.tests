@@ -1,9 +1,9 @@
 import random
-import test_tabs { css, open_tab, role }
+import test_tabs { BrowserTab, css, open_tab, role }
 import ../fixtures { trip }
 import ../keeping { FakeKeeper, Keeper }
 import ../logbook { Logbook, Outcome, Passage }
-import ./small_log { choose_file, enter_reading, open_small_log, small_log }
+import ./small_log { choose_file, enter_reading, open_log, open_small_log, small_log }
 
 with test_tabs, Keeper = FakeKeeper {}
 
@@ -153,4 +153,36 @@ test "until the browser agrees to keep the log, Setup says that only a backup pr
   expect open_small_log("/setup").is_visible(
     "This browser hasn't agreed to keep the log, and may clear it. Only a backup protects it."
   )
+}
+
+fn unwanted_in_backup(tab: BrowserTab) -> List<Text> {
+  tab.click("Setup")
+  tab.click("Download a backup")
+  file = tab.downloads().last() else panic("nothing was downloaded")
+  backup.parse(file.body.utf8_lossy()).unwanted
+}
+
+test "a trip that's deleted is remembered, alone or with its stretch, unless that's undone" {
+  tab = open_small_log("/trips")
+  tab.click("Delete Bea's trip on Feb 26, 2027")
+  tab.click("Undo")
+  tab.click("Delete Ana's trip on Feb 27, 2027")
+  tab.click("Setup")
+  tab.click("Delete Meadow")
+  tab.click("Delete stretch")
+  tab.reload()
+  expect unwanted_in_backup(tab)
+    == ["gorge-ana-2027-02-27-5.00", "meadow-flo-2027-02-27-5.00", "meadow-flo-2027-02-28-5.00"]
+}
+
+test "a restore replaces the memory of unwanted trips, and an old backup has none" {
+  tab = open_log(Logbook { ..small_log(), unwanted: ["ours"] }, "/setup")
+  choose_file(tab, backup.write(Logbook { ..small_log(), unwanted: ["theirs"] }).bytes)
+  tab.click("Replace")
+  expect unwanted_in_backup(tab) == ["theirs"]
+  old_backup = backup.write(small_log()).replace(`,"unwanted":[]`, "")
+  expect not old_backup.contains("unwanted")
+  choose_file(tab, old_backup.bytes)
+  tab.click("Replace")
+  expect unwanted_in_backup(tab).is_empty()
 }

@@ -1,0 +1,133 @@
+import ./fixtures { gorge, trip }
+import ./logbook { Name, Outcome }
+
+const office = Logbook {
+  stretches: [gorge],
+  guides: [Guide { id: "ana", name: "Ana" }, Guide { id: "zoe", name: "Zoé", is_active: false }],
+  trips: [],
+}
+
+// Each rapid is written as its id and its name, as in "gate:Gate".
+fn stretch_of(rapids: Str, id: Str = "gorge", name: Name = "Gorge") -> Stretch {
+  listed = rapids.words().list().map(word => {
+    (rapid_id, rapid_name) = word.cut(':')
+    Rapid { id: rapid_id, name: rapid_name else panic("a rapid needs a name"), grade: :two }
+  })
+
+  Stretch { ..gorge, id, name, rapids: listed }
+}
+
+// A trip that swam at each of these rapids, and wrote the rapid's id there.
+fn swim_at(ids: Str, stretch: Str = "gorge") -> Trip {
+  passages = Map.of(ids.words().list(), id => (Text(id), Passage { outcome: :swim, note: id }))
+  Trip { ..trip(5, stretch: stretch), passages }
+}
+
+fn matched(stretches: List<Stretch>) -> Matching {
+  between(office, Logbook { ..office, stretches })
+}
+
+fn reason(matching: Matching, made: Trip) -> Text {
+  _ = matching.place(made) catch e { return e.reason }
+  ""
+}
+
+fn rapids_after(matching: Matching, trips: [Trip]) -> Text {
+  placed = trips.map(it => matching.place(it))
+  stretch = matching.stretches_for(placed, office).first() else gorge
+  stretch.rapids.map(rapid => rapid.name).join(" ")
+}
+
+test "a record matches its own copy before one of the same name" {
+  swapped = Logbook {
+    stretches: [stretch_of("gate:Maw maw:Gate", name: "Canyon")],
+    guides: [Guide { id: "ana", name: "Zoé" }],
+    trips: [],
+  }
+
+  here = Logbook { ..office, stretches: [stretch_of("a:A", id: "other", name: "Canyon"), gorge] }
+  made = trip(5.25, maw: :flip, role: :leader, note: "Cold.", maw_note: "Go left.")
+  expect between(here, swapped).place(made) == made
+}
+
+test "a record with no copy here matches by name, whatever the case or the accent's typing" {
+  file = Logbook {
+    stretches: [stretch_of("g:gate m:MAW", id: "theirs", name: "gorge")],
+    guides: [Guide { id: "ana", name: "Anna" }, Guide { id: "z", name: "ZOE\u{301}" }],
+    trips: [],
+  }
+
+  matching = between(office, file)
+  placed = matching.place(Trip { ..swim_at("m g", stretch: "theirs"), guide_id: "z" })
+  expect (placed.stretch_id, placed.guide_id) == ("gorge", "zoe")
+  expect placed.passages.map((id, passage) => "{passage.note} at {id}") == ["m at maw", "g at gate"]
+  expect matching.guides_for([placed], office).is_empty()
+  expect matching.stretches_for([placed], office).is_empty()
+}
+
+test "a new guide comes only with her trip, and a new stretch comes whole" {
+  upper = stretch_of("gate:Gate slot:Slot", id: "upper", name: "Upper")
+  anna = Guide { id: "anna", name: "Anna", is_active: false }
+  file = Logbook {
+    stretches: [upper, stretch_of("a:A", id: "lower", name: "Lower")],
+    guides: [anna, Guide { id: "dot", name: "Dot" }],
+    trips: [],
+  }
+
+  matching = between(office, file)
+  placed = matching.place(Trip { ..swim_at("slot", stretch: "upper"), guide_id: "anna" })
+  expect matching.guides_for([placed], office) == [anna]
+  expect matching.stretches_for([placed], office) == [upper]
+}
+
+test "a new rapid goes just after the nearest one upstream that's here, or else first" {
+  for (theirs, needed, after) in [
+    ("gate:Gate x:X maw:Maw", "x", "Gate X Maw"),
+    ("gate:Gate x:X maw:Maw", "gate", "Gate Maw"),
+    ("x:X y:Y maw:Maw", "y x", "X Y Gate Maw"),
+    ("x:X y:Y maw:Maw", "y", "Y Gate Maw"),
+    ("gate:Gate x:X y:Y z:Z", "z x", "Gate X Z Maw"),
+    ("maw:Maw x:X gate:Gate y:Y", "x y", "Gate Y Maw X"),
+  ] {
+    expect rapids_after(matched([stretch_of(theirs)]), [swim_at(needed)]) == after
+  }
+}
+
+test "a skipped rapid is needed only if it was written about" {
+  matching = matched([stretch_of("gate:Gate x:X")])
+  var made = swim_at("gate")
+  made.passages["x"] = Passage { outcome: :skipped, note: " " }
+  made.passages["gone"] = Passage { outcome: :skipped }
+  expect rapids_after(matching, [made]) == "Gate Maw"
+  made.passages["x"] = Passage { outcome: :skipped, note: "Tree across." }
+  expect rapids_after(matching, [made]) == "Gate X Maw"
+}
+
+test "two stretches that match one of ours don't bring it the same rapid twice" {
+  matching = matched([
+    stretch_of("gate:Gate x:Ledge", name: "Canyon"),
+    stretch_of("y:ledge z:Slot", id: "second"),
+  ])
+  expect rapids_after(matching, [swim_at("x"), swim_at("y z", stretch: "second")])
+    == "Gate Ledge Slot Maw"
+}
+
+test "a trip that can't be placed is given the reason" {
+  matching = matched([stretch_of("maw:Jaws m:Maw")])
+  expect reason(matching, swim_at("maw", stretch: "gone"))
+    == "The stretch is missing from the file."
+  expect reason(matching, Trip { ..swim_at("maw"), guide_id: "gone" })
+    == "The guide is missing from the file."
+  expect reason(matching, swim_at("gate")) == "A rapid on Gorge is missing from the file."
+  expect reason(matching, swim_at("maw m")) == "Two of the file's rapids both match Maw on Gorge."
+  expect reason(matched([Stretch { ..gorge, unit: :meters }]), trip(5))
+    == "Gorge is in feet here, but in meters in the file. Levels are never converted."
+}
+
+test "a skipped rapid doesn't hide the flip at another that matches the same one" {
+  (flipped, skipped) = each(("maw", "m"), ("m", "maw"))
+  var made = swim_at("maw m")
+  made.passages[flipped] = Passage { outcome: :flip }
+  made.passages[skipped] = Passage { outcome: :skipped }
+  expect matched([stretch_of("maw:Jaws m:Maw")]).place(made).outcome_at("maw") == Outcome.flip
+}

@@ -1,0 +1,117 @@
+// Adding another log's trips to ours: which group each is in, and what's then saved.
+import time { Date }
+import ./logbook { Logbook, Trip }
+import ./matching { Matching }
+import ./trip_draft { Unfinished }
+
+// What's made of one of the file's trips. `theirs` is that trip as it would be saved here.
+pub type Verdict =
+  | unwanted
+  | misfit(reason: Text)
+  | already_here
+  | changed(theirs: Trip, ours: Trip)
+  | repeat(theirs: Trip, ours: List<Trip>)
+  | new(theirs: Trip)
+
+// The manager's answers are keyed by the trip's id. Bringing in a changed trip replaces ours, and
+// leaving out a possible repeat calls it the same run.
+pub type Answer = bring_in | leave_out
+
+// `here` is our log as it was when the file was read.
+pub data Preview { here: Logbook, matching: Matching, verdicts: List<Verdict> }
+
+data Outing { stretch_id: Text, guide_id: Text, date: Date }
+
+fn outing_of(trip: Trip) -> Outing {
+  Outing { stretch_id: trip.stretch_id, guide_id: trip.guide_id, date: trip.date }
+}
+
+// Our trips, arranged so that each of the file's can be looked up at once.
+data Index { unwanted: Set<Text>, by_id: Map<Text, Trip>, not_in_file: Map<Outing, List<Trip>> }
+
+fn index_of(here: Logbook, file: Logbook) -> Index {
+  in_file = Set.of(file.trips.map(trip => trip.id))
+  var not_in_file = Map<Outing, List<Trip>>()
+  for trip in here.trips {
+    if not in_file.has(trip.id) { not_in_file.get_or_insert(outing_of(trip), []).push(trip) }
+  }
+
+  by_id = Map.of(here.trips, trip => (trip.id, trip))
+  Index { unwanted: Set.of(here.unwanted), by_id, not_in_file }
+}
+
+pub fn preview(here: Logbook, file: Logbook) -> Preview {
+  matched = matching.between(here, file)
+  index = index_of(here, file)
+  Preview { here, matching: matched, verdicts: file.trips.map(it => judge(it, matched, index)) }
+}
+
+fn judge(trip: Trip, matched: Matching, index: Index) -> Verdict {
+  if index.unwanted.has(trip.id) { return :unwanted }
+  theirs = matched.place(trip) catch e { return :misfit(e.reason) }
+  if index.by_id.get(trip.id) is some(ours) {
+    return if says_the_same(ours, theirs) { :already_here } else { :changed(theirs, ours) }
+  }
+
+  if index.not_in_file.get(outing_of(theirs)) is some(ours) { return :repeat(theirs, ours) }
+  :new(theirs)
+}
+
+fn says_the_same(ours: Trip, theirs: Trip) -> Bool {
+  outing_of(ours) == outing_of(theirs)
+    and (ours.level, ours.role) == (theirs.level, theirs.role)
+    and ours.note == theirs.note
+    and has_records_of(ours, theirs)
+    and has_records_of(theirs, ours)
+}
+
+fn has_records_of(trip: Trip, other: Trip) -> Bool {
+  other.passages.all((id, passage) => {
+    not other.has_record_at(id) or trip.passages.get(id) == passage
+  })
+}
+
+fn Verdict.incoming(self, answers: Map<Text, Answer>) -> Trip? {
+  match self {
+    :new(theirs) => theirs
+    :changed(theirs, _) | :repeat(theirs, _) if answers.get(theirs.id) == :bring_in => theirs
+    else => none
+  }
+}
+
+fn Verdict.same_run(self, answers: Map<Text, Answer>) -> Text? {
+  if self is :repeat(theirs, _) and answers.get(theirs.id) == :leave_out { theirs.id } else { none }
+}
+
+// These placed trips, with the stretches and guides that have to be saved for them.
+pub fn Preview.records_for(self, trips: List<Trip>) -> Logbook {
+  Logbook {
+    stretches: @matching.stretches_for(trips, @here),
+    guides: @matching.guides_for(trips, @here),
+    trips,
+  }
+}
+
+// The records that would be saved, going by the answers so far.
+pub fn Preview.additions(self, answers: Map<Text, Answer>) -> Logbook {
+  Logbook {
+    ..@records_for(@verdicts.filter_map(verdict => verdict.incoming(answers))),
+    unwanted: @verdicts.filter_map(verdict => verdict.same_run(answers)),
+  }
+}
+
+pub fn Preview.count_unanswered(self, answers: Map<Text, Answer>) -> Int {
+  @verdicts.count(verdict => verdict is :repeat(theirs, _) and not answers.has(theirs.id))
+}
+
+pub fn Preview.count_replaced(self, answers: Map<Text, Answer>) -> Int {
+  @verdicts.count(verdict => verdict is :changed(theirs, _) and answers.get(theirs.id) == :bring_in)
+}
+
+pub fn Preview.finish(self, answers: Map<Text, Answer>) -> Logbook fails Unfinished {
+  if @count_unanswered(answers) > 0 {
+    fail Unfinished { reason: "Answer each possible repeat first." }
+  }
+
+  @additions(answers)
+}

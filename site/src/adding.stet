@@ -13,6 +13,27 @@ pub type Verdict =
   | repeat(theirs: Trip, ours: List<Trip>)
   | new(theirs: Trip)
 
+// In the order that a preview shows them.
+pub table Group | label: Str        | fate: Str {
+  new           | "New"             | "To be added"
+  repeat        | "Possible repeat" | "Needs your answer"
+  changed       | "Changed"         | "Ours stays, unless you choose the file's"
+  already_here  | "Already here"    | "Nothing to do"
+  misfit        | "Can't be placed" | "Stays out"
+  unwanted      | "Not wanted"      | "Deleted here, or called the same run"
+}
+
+pub fn Verdict.group(self) -> Group {
+  match self {
+    :unwanted => :unwanted
+    :misfit(_) => :misfit
+    :already_here => :already_here
+    :changed(_, _) => :changed
+    :repeat(_, _) => :repeat
+    :new(_) => :new
+  }
+}
+
 // The manager's answers are keyed by the trip's id. Bringing in a changed trip replaces ours, and
 // leaving out a possible repeat calls it the same run.
 pub type Answer = bring_in | leave_out

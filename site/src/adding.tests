@@ -7,19 +7,8 @@ const office = Logbook {
   trips: [trip(5)],
 }
 
-fn group(verdict: Verdict) -> Str {
-  match verdict {
-    :unwanted => "unwanted"
-    :misfit(_) => "misfit"
-    :already_here => "here"
-    :changed(_, _) => "changed"
-    :repeat(_, _) => "repeat"
-    :new(_) => "new"
-  }
-}
-
 fn groups(trips: List<Trip>, here: Logbook = office) -> Text {
-  preview(here, Logbook { ..office, trips }).verdicts.map(it => Text(group(it))).join(" ")
+  preview(here, Logbook { ..office, trips }).verdicts.map(it => Text(it.group().name)).join(" ")
 }
 
 fn answering(made: Trip, answer: Answer) -> Map<Text, Answer> {
@@ -30,7 +19,7 @@ test "a trip goes in the first group that fits" {
   lost = Trip { ..trip(5), guide_id: "gone" }
   expect groups([lost], here: Logbook { ..office, unwanted: [lost.id] }) == "unwanted"
   expect groups([lost]) == "misfit"
-  expect groups([trip(5), trip(6)]) == "here new"
+  expect groups([trip(5), trip(6)]) == "already_here new"
   expect groups([trip(5, maw: :flip), trip(6)]) == "changed new"
   expect groups([trip(6), trip(7)]) == "repeat repeat"
 }
@@ -68,8 +57,8 @@ test "a rapid that's skipped without a note is the same as one with no record" {
   skipped = trip(5, maw: :skipped, maw_note: " ")
   var silent = skipped
   _ = silent.passages.swap_remove("maw")
-  expect groups([skipped], here: Logbook { ..office, trips: [silent] }) == "here"
-  expect groups([silent], here: Logbook { ..office, trips: [skipped] }) == "here"
+  expect groups([skipped], here: Logbook { ..office, trips: [silent] }) == "already_here"
+  expect groups([silent], here: Logbook { ..office, trips: [skipped] }) == "already_here"
 }
 
 test "a changed trip, and the rapid that it needs, come in only if they're chosen" {

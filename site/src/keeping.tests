@@ -4,7 +4,7 @@ import test_tabs { BrowserTab, css, open_tab }
 import ./backup
 import ./entries { Entry }
 import ./example/example
-import ./fixtures { today }
+import ./fixtures { today, trip }
 import ./logbook { Logbook }
 import ./views/small_log { choose_file, enter_reading, open_small_log, small_log }
 
@@ -37,6 +37,8 @@ table Deed        | asks_in_own: Bool | asks_in_example: Bool {
   restore_own     | true              | true
   decline_restore | false             | false
   restore_example | false             | false
+  add_trips       | true              | false
+  decline_adding  | false             | false
 }
 
 fn log_trip(tab: BrowserTab, guide: Str) {
@@ -59,6 +61,14 @@ fn restore(tab: BrowserTab, book: Logbook, answer: Str) {
   tab.click("Setup")
   choose_file(tab, backup.write(book).bytes)
   tab.click(answer)
+}
+
+// The example refuses the file, so then there's nothing to answer.
+fn add_trips(tab: BrowserTab, answer: Str) {
+  tab.click("Setup")
+  file = Logbook { ..small_log(), trips: [trip(9, guide: "dot")] }
+  choose_file(tab, backup.write(file).bytes, button: "Add from a backup")
+  if not tab.is_visible("Start your own log") { tab.click(answer) }
 }
 
 fn carry_out(deed: Deed, tab: BrowserTab) {
@@ -88,6 +98,8 @@ fn carry_out(deed: Deed, tab: BrowserTab) {
     }
     :restore_own => restore(tab, small_log(), "Replace")
     :decline_restore => restore(tab, small_log(), "Cancel")
+    :add_trips => add_trips(tab, "Add")
+    :decline_adding => add_trips(tab, "Cancel")
     :restore_example => {
       made_up = example.log(today)
       restore(tab, Logbook { ..made_up, trips: made_up.trips[..2] }, "Replace")

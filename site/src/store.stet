@@ -119,6 +119,25 @@ fn replace_with(book: Logbook) {
 
 pub fn restore(backup: Logbook) { replace_with(backup) }
 
+// `seen` is the log that the additions were worked out for. If it has changed since, this says so
+// and returns false. Nothing is awaited, so the browser stores all of them or none.
+pub fn add(additions: Logbook, seen: Logbook) -> Bool {
+  if @book != seen or @is_example or @is_unavailable {
+    toasts.show(
+      "Nothing was added, because the log changed while the preview was open. Try again.",
+      kind: :error,
+    )
+    return false
+  }
+
+  // Otherwise a stretch that comes in with more rapids could take this one's place on the screen.
+  if @stretch is some(showing) { choose_stretch(showing.id) }
+  for entry in entries.from_logbook(additions) { put(entry) }
+
+  ask_to_keep()
+  true
+}
+
 // Clears the example, and begins the outfitter's own log with one stretch.
 pub fn leave_example(first: Stretch) {
   if not @is_example { panic("only the example can be left") }

@@ -65,10 +65,11 @@ pub fn enter_reading(tab: BrowserTab, level: Str) {
   tab.press("enter")
 }
 
-pub fn choose_file(tab: BrowserTab, contents: [u8]) {
+pub fn choose_file(tab: BrowserTab, contents: [u8], button: Str = "Restore a backup") {
   tab.add_file("log.json", "application/json", contents)
-  tab.click("Restore a backup")
-  tab.type(css("input[type=file]"), "log.json")
+  tab.click(button)
+  place = if button == "Restore a backup" { 1 } else { 2 }
+  tab.type(css("input[type=file]:nth-of-type({place})"), "log.json")
 }
 
 pub fn open_small_log(address: Str = "/") -> BrowserTab { open_log(small_log(), address) }

@@ -1,0 +1,23 @@
+.groups,
+.names {
+  overflow-wrap: anywhere;
+}
+
+.groups li > div {
+  flex: 1;
+}
+
+.detail {
+  display: flex;
+  justify-content: space-between;
+  gap: 1rem;
+  margin: 0.3rem 0 0;
+}
+
+.detail :last-child {
+  flex: none;
+}
+
+.names :is(p, ul) {
+  margin: 0.3rem 0 0;
+}

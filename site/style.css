@@ -138,3 +138,16 @@ dialog.wide-form {
 .form-end p {
   flex: 1 1 10rem;
 }
+
+/* A preview may have hundreds of questions, so its buttons stay in view. */
+dialog:has(.question) {
+  padding-bottom: 0;
+  scroll-padding-bottom: 6rem;
+}
+
+dialog:has(.question) .form-end {
+  position: sticky;
+  bottom: 0;
+  padding-bottom: 1rem;
+  background: var(--popover);
+}

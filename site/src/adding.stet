@@ -121,17 +121,16 @@ pub fn Preview.additions(self, answers: Map<Text, Answer>) -> Logbook {
   }
 }
 
-pub fn Preview.count_unanswered(self, answers: Map<Text, Answer>) -> Int {
-  @verdicts.count(verdict => verdict is :repeat(theirs, _) and not answers.has(theirs.id))
-}
-
 pub fn Preview.count_replaced(self, answers: Map<Text, Answer>) -> Int {
   @verdicts.count(verdict => verdict is :changed(theirs, _) and answers.get(theirs.id) == :bring_in)
 }
 
 pub fn Preview.finish(self, answers: Map<Text, Answer>) -> Logbook fails Unfinished {
-  if @count_unanswered(answers) > 0 {
-    fail Unfinished { reason: "Answer each possible repeat first." }
+  unanswered = @verdicts.count(it => it is :repeat(theirs, _) and not answers.has(theirs.id))
+  if unanswered > 0 {
+    fail Unfinished {
+      reason: "{unanswered.with_noun("possible repeat needs", "possible repeats need")} an answer.",
+    }
   }
 
   @additions(answers)

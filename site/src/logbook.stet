@@ -117,6 +117,10 @@ pub fn Logbook.guide_name(self, id: Str) -> Text {
   @guides.first_where(guide => guide.id == id)?.name else "A guide who was removed"
 }
 
+pub fn Logbook.stretch_name(self, id: Str) -> Text {
+  @stretches.first_where(stretch => stretch.id == id)?.name else "A stretch that was removed"
+}
+
 pub fn Logbook.has_place_for(self, trip: Trip) -> Bool {
   @stretches.any(it => it.id == trip.stretch_id) and @guides.any(it => it.id == trip.guide_id)
 }

@@ -1,10 +1,12 @@
 // What adding from a backup would do, shown before anything is saved.
+import locale
 import widgets/dialog
 import ../adding { Answer, Group, Preview }
 import ../day
 import ../gauge
-import ../logbook { Logbook }
+import ../logbook { Logbook, Trip }
 import ../store
+import ./comparison { Comparison }
 import ./form_dialog { FormDialog }
 
 const title = "Add from a backup"
@@ -29,10 +31,16 @@ view AddForm(preview: Preview, on.close) {
   var was_refused = false
   live problem = if @was_refused { problem_with(preview, @answers) } else { "" }
   live additions = preview.additions(@answers)
+  live questions = questions_in(preview)
 
   fn add() {
     @was_refused = true
-    records = preview.finish(@answers) catch _ { return }
+    records = preview.finish(@answers) catch _ {
+      waiting = @questions.first_where(it => it.is_repeat and not @answers.has(it.id)) else return
+      Window.scroll_to_row("questions", waiting.id, 0.0)
+      return
+    }
+
     if store.add(records, preview.here) {
       // A stretch that was deleted here may have left a reading, perhaps in another unit.
       for stretch in records.stretches {
@@ -52,11 +60,22 @@ view AddForm(preview: Preview, on.close) {
     accept="Add"
     problem={@problem}
     is_changed={not @answers.is_empty()}
+    is_wide={not @questions.is_empty()}
     on.submit={add()}
     on.close={on.close()}
   >
     <Groups preview={preview}/>
     <Incoming additions={@additions} here={preview.here}/>
+    <div id="questions">
+      for question in @questions row_height 420 {
+        <QuestionCard
+          question={question}
+          preview={preview}
+          answer={@answers.get(question.id)}
+          on.answer={@answers[question.id] = value}
+        />
+      }
+    </div>
   </FormDialog>
 }
 
@@ -66,7 +85,8 @@ fn problem_with(preview: Preview, answers: Map<Text, Answer>) -> Text {
 }
 
 view Groups(preview: Preview) {
-  <ul class="list groups">
+  // The focus starts here, or the dialog would open scrolled down to its first control.
+  <ul class="list groups" tabindex="-1" autofocus>
     for group in Group.all {
       count = preview.verdicts.count(verdict => verdict.group() == group)
       if count == 0 { continue }
@@ -75,7 +95,9 @@ view Groups(preview: Preview) {
           <b>"{group.label}: {count.with_noun("trip", "trips")}"</b>
           <small>{group.fate}</small>
           for (words, times) in tally(details(group, preview)) key words {
-            <p class="detail"><span>{words}</span>" "<span>{times.with_commas()}</span></p>
+            <p class="detail">
+              <span>{words}</span>" "<span>{times.with_noun("trip", "trips")}</span>
+            </p>
           }
         </div>
       </li>
@@ -91,17 +113,21 @@ fn details(group: Group, preview: Preview) -> List<Text> {
 
   if group != :new { return [] }
   unasked = preview.additions(Map())
-  names = Logbook {
-    stretches: preview.here.stretches + unasked.stretches,
-    guides: preview.here.guides + unasked.guides,
+  names = names_with(unasked, preview.here)
+  unasked.trips.map(trip => whose(trip, names))
+}
+
+// Our stretches and guides, as they'd be once these records were saved.
+fn names_with(records: Logbook, here: Logbook) -> Logbook {
+  Logbook {
+    stretches: records.stretches + here.stretches,
+    guides: records.guides + here.guides,
     trips: [],
   }
+}
 
-  unasked.trips.map(trip => {
-    stretch = names.stretches.first_where(it => it.id == trip.stretch_id)
-      else panic("a trip that's placed has a stretch")
-    "{names.guide_name(trip.guide_id)} on {stretch.name}"
-  })
+fn whose(trip: Trip, names: Logbook) -> Text {
+  "{names.guide_name(trip.guide_id)} on {names.stretch_name(trip.stretch_id)}"
 }
 
 fn tally(texts: [Text]) -> List<(Text, Int)> {
@@ -147,4 +173,65 @@ fn new_names(records: Logbook, here: Logbook) -> List<Text> {
   }
 
   names
+}
+
+// A trip that the manager has a say in. Ours is its copy, or else the trips that it may repeat.
+data Question { key id: Text, theirs: Trip, ours: List<Trip>, is_repeat: Bool }
+
+// Those that have to be answered come first.
+fn questions_in(preview: Preview) -> List<Question> {
+  all = preview.verdicts.filter_map(verdict => match verdict {
+    :repeat(theirs, ours) => Question { id: theirs.id, theirs, ours, is_repeat: true }
+    :changed(theirs, ours) => Question { id: theirs.id, theirs, ours: [ours], is_repeat: false }
+    else => none
+  })
+
+  all.sorted_by(question => not question.is_repeat)
+}
+
+view QuestionCard(question: Question, preview: Preview, answer: Answer?, on.answer: Answer) {
+  live records = preview.records_for([question.theirs])
+  live names = names_with(@records, preview.here)
+  live brought = new_names(@records, preview.here)
+
+  theirs = question.theirs
+  kind = if question.is_repeat { Group.repeat } else { Group.changed }
+  heading = "{kind.label}: {whose(theirs, @names)}, {locale.date(theirs.date)}"
+  (leave, bring) = if question.is_repeat {
+    ("Same run", "Another run")
+  } else {
+    ("Keep ours", "Use the file's")
+  }
+
+  chosen = if question.is_repeat { answer } else { some(answer else :leave_out) }
+
+  <div class="question" role="group" aria-label={heading}>
+    <h3>
+      {heading}
+      if theirs.is_dated_after(day.today) { " "<span class="badge warning">"After today"</span> }
+    </h3>
+    for ours in question.ours {
+      <Comparison ours={ours} theirs={theirs} names={@names}/>
+    }
+    if not @brought.is_empty() {
+      <p class="brings">"The file's trip would bring new names. {@brought.join(". ")}."</p>
+    }
+    <div class="answers" role="radiogroup" aria-label="Your answer">
+      for (choice, label) in [(Answer.leave_out, leave), (Answer.bring_in, bring)] key label {
+        <label>
+          <input
+            type="radio"
+            name="answer-{question.id}"
+            value={choice.name}
+            checked={chosen == choice}
+            on.change={on.answer(choice)}
+          />
+          {label}
+        </label>
+      }
+    </div>
+    if question.is_repeat {
+      <small class="muted">"The same run is left out for good. Another run is added."</small>
+    }
+  </div>
 }

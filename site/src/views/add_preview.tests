@@ -24,7 +24,7 @@ test "a phone's trips come in once, and the office's go the other way" {
   book.guides[1].is_active = not has_left
   tab = open_office(book: book)
   expect offer(tab, beas_log()) == ["New: 2 trips", "Already here: 2 trips"]
-  expect tab.texts(css(".detail")) == ["Bea on Gorge 2"]
+  expect tab.texts(css(".detail")) == ["Bea on Gorge 2 trips"]
   expect not tab.is_visible(nothing) and tab.count(css(".names, dialog .alert")) == 0
   tab.click("Add")
   expect tab.is_visible("Added 2 trips and replaced 0.")
@@ -67,7 +67,7 @@ fn cys_log() -> Logbook {
 test "a log that was started apart is matched by name, and brings only what its trips need" {
   tab = open_office()
   expect offer(tab, cys_log()) == ["New: 2 trips"]
-  expect tab.texts(css(".detail")) == ["Ana on Gorge 1", "Cy on Gorge 1"]
+  expect tab.texts(css(".detail")) == ["Ana on Gorge 1 trip", "Cy on Gorge 1 trip"]
   expect tab.texts(css(".names li")) == ["Guide: Cy", "Rapid: Ledge, on Gorge"]
   tab.click("Add")
   expect counts(tab) == "Gate 0/4, Ledge 1/1, Maw 0/4"
@@ -87,8 +87,8 @@ test "a stretch in another unit stays out, and a new one comes whole" {
   tab = open_office()
   expect offer(tab, file) == ["New: 1 trip", "Can't be placed: 2 trips"]
   expect tab.texts(css(".detail")) == [
-    "Cy on Upper 1",
-    "Gorge is in feet here, but in meters in the file. Levels are never converted. 2",
+    "Cy on Upper 1 trip",
+    "Gorge is in feet here, but in meters in the file. Levels are never converted. 2 trips",
   ]
   expect tab.texts(css("dialog .alert")) == ["1 incoming trip is dated after today."]
   expect tab.texts(css(".names li"))

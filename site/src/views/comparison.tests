@@ -1,0 +1,187 @@
+import test_tabs { BrowserTab, becomes_true, css }
+import ../backup
+import ../fixtures { gorge, trip }
+import ../keeping { FakeKeeper, Keeper }
+import ../logbook { Guide, Passage, Rapid, Stretch }
+import ./office { backup_of, counts, offer, office_log, open_office }
+
+with test_tabs, Keeper = FakeKeeper {}
+
+fn marked(tab: BrowserTab) -> List<Text> { tab.texts(css("tr.differs")) }
+
+test "a changed trip stays as ours, unless the file's is chosen" {
+  is_chosen = each(false, true)
+  var file = office_log()
+  file.trips[0] = trip(5, gate: :swim, days_ago: 9)
+  tab = open_office()
+  expect offer(tab, file) == ["Changed: 1 trip", "Already here: 1 trip"]
+  expect tab.texts(css(".question h3")) == ["Changed: Ana on Gorge, Feb 20, 2027"]
+  expect tab.texts(css(".question tr")) == [
+    "Ours The file's",
+    "Level 5 ft 5 ft",
+    "Role Guide Guide",
+    "Gate Differs Clean Swim",
+    "Maw Clean Clean",
+    "Notes None None",
+  ]
+  expect tab.is_checked("Keep ours")
+  if is_chosen { tab.click("Use the file's") }
+  tab.click("Add")
+  expect tab.is_visible("Added 0 trips and replaced {if is_chosen { 1 } else { 0 }}.")
+  expect counts(tab) == if is_chosen { "Gate 1/2, Maw 0/2" } else { "Gate 0/2, Maw 0/2" }
+  expect backup.parse(backup_of(tab)).trips.size == 2
+}
+
+fn beas_flip() -> Logbook { office_log(more: [trip(5.2, maw: :flip, guide: "bea")]) }
+
+fn open_with_typed_flip() -> BrowserTab {
+  open_office(book: office_log(more: [trip(5, maw: :flip, guide: "bea")]))
+}
+
+test "a possible repeat has to be answered, and the same run stays out for good" {
+  (answer, after, again) = each(
+    ("Same run", "Gate 0/3, Maw 1/3", "Already here: 2 trips, Not wanted: 1 trip"),
+    ("Another run", "Gate 0/4, Maw 2/4", "Already here: 3 trips"),
+  )
+  tab = open_with_typed_flip()
+  expect offer(tab, beas_flip()) == ["Possible repeat: 1 trip", "Already here: 2 trips"]
+  expect marked(tab) == ["Level Differs 5 ft 5.2 ft"]
+  expect tab.count(css("dialog :checked")) == 0
+  tab.click("Add")
+  expect tab.is_visible("1 possible repeat needs an answer.")
+  expect tab.stored_file("log/trip-{beas_flip().trips[2].id}") is none
+  tab.click(answer)
+  tab.click("Add")
+  tab.reload()
+  expect counts(tab) == after
+  expect offer(tab, beas_flip()).join(", ") == again
+}
+
+test "an answer is forgotten at Cancel" {
+  tab = open_with_typed_flip()
+  before = backup_of(tab)
+  _ = offer(tab, beas_flip())
+  tab.click("Same run")
+  tab.click("Cancel")
+  tab.click("Discard")
+  expect backup_of(tab) == before
+  expect offer(tab, beas_flip()) == ["Possible repeat: 1 trip", "Already here: 2 trips"]
+  expect tab.count(css("dialog :checked")) == 0
+}
+
+test "a guide's second run of the day isn't asked about, if the file has her first" {
+  (morning, afternoon) = (trip(5, guide: "bea"), trip(5.2, guide: "bea"))
+  tab = open_office()
+  expect offer(tab, office_log(more: [morning])) == ["New: 1 trip", "Already here: 2 trips"]
+  tab.click("Add")
+  expect offer(tab, office_log(more: [morning, afternoon]))
+    == ["New: 1 trip", "Already here: 3 trips"]
+  tab.click("Add")
+  expect counts(tab) == "Gate 0/4, Maw 0/4"
+}
+
+test "each possible repeat is shown beside each of our trips that day, and has its own answer" {
+  tab = open_office(book: office_log(more: [trip(5), trip(5.5)]))
+  _ = offer(tab, office_log(more: [trip(5.1), trip(5.2, maw: :pin)]))
+  expect tab.count(css(".question")) == 2 and tab.count(css(".question table")) == 4
+  tab.click(css("input[name='answer-{trip(5.2).id}'][value=bring_in]"))
+  tab.click("Add")
+  expect tab.is_visible("1 possible repeat needs an answer.")
+  tab.click(css(".question:not(:has(:checked)) label", text: "Same run"))
+  tab.click("Add")
+  expect tab.is_visible("Added 1 trip and replaced 0.") and counts(tab) == "Gate 0/5, Maw 1/5"
+}
+
+test "everything that differs is marked, and the new names follow the answer" {
+  var book = office_log()
+  book.trips[0].passages["gone"] = Passage { outcome: :pin }
+  var file = office_log()
+  file.guides.push(Guide { id: "cy", name: "Cy" })
+  file.stretches[0].rapids.insert(1, Rapid { id: "ledge", name: "Ledge", grade: :two })
+  file.trips[0] = Trip {
+    ..trip(6, guide: "cy", role: :leader, days_ago: -1, note: "Cold.", maw_note: "Go left."),
+    id: book.trips[0].id,
+  }
+
+  file.trips[0].passages["ledge"] = Passage { outcome: :swim }
+  tab = open_office(book: book)
+  _ = offer(tab, file)
+  expect tab.texts(css(".question h3")) == ["Changed: Cy on Gorge, Mar 2, 2027 After today"]
+  expect marked(tab) == [
+    "Guide Differs Ana Cy",
+    "Date Differs Feb 20, 2027 Mar 2, 2027",
+    "Level Differs 5 ft 6 ft",
+    "Role Differs Guide Trip leader",
+    "Ledge Differs Skipped Swim",
+    "Maw Differs Clean Clean Go left.",
+    "A rapid that was removed Differs Pin Skipped",
+    "Notes Differs None Cold.",
+  ]
+  expect tab.is_visible("The file's trip would bring new names. Guide: Cy. Rapid: Ledge, on Gorge.")
+  expect tab.count(css(".names, dialog .alert.warning")) == 0
+  tab.click("Use the file's")
+  expect tab.texts(css(".names li")) == ["Guide: Cy", "Rapid: Ledge, on Gorge"]
+  expect tab.is_visible("1 incoming trip is dated after today.")
+}
+
+test "a version on another stretch is shown in that stretch's unit" {
+  slot = Rapid { id: "gate", name: "Slot", grade: :two }
+  var file = office_log()
+  file.stretches.push(Stretch {
+    ..gorge,
+    id: "upper",
+    name: "Upper",
+    unit: :meters,
+    rapids: [slot],
+  })
+
+  file.trips[0] = Trip { ..trip(5, maw: :skipped, days_ago: 9), stretch_id: "upper" }
+  tab = open_office()
+  _ = offer(tab, file)
+  expect marked(tab) == [
+    "Stretch Differs Gorge Upper",
+    "Level Differs 5 ft 5 m",
+    "Gate Differs Clean On another stretch",
+    "Maw Differs Clean On another stretch",
+    "Slot Differs On another stretch Clean",
+  ]
+}
+
+test "both versions fit a phone, whatever is written in them" {
+  long = "Unbroken".repeat(12)
+  var file = office_log()
+  file.stretches[0].rapids.push(Rapid { id: "long", name: long, grade: :two })
+  file.trips[0] = trip(5, maw: :portaged, days_ago: 9, note: long, maw_note: long)
+  file.trips[0].passages["long"] = Passage { outcome: :swim }
+  tab = open_office()
+  _ = offer(tab, file)
+  for width in [320, 390] {
+    tab.resize(width, 800)
+    for part in [css("html"), css("dialog"), css(".question"), css(".question table")] {
+      expect not tab.overflows_horizontally(part)
+    }
+  }
+}
+
+test "a long preview opens at its top, and Add leads to the question that's unanswered" {
+  set_time_limit(120s)
+  typed = List.filled_by(20, i => trip(5, guide: "bea", days_ago: i))
+  logged = List.filled_by(20, i => trip(5.2, guide: "bea", days_ago: i))
+  tab = open_office(book: office_log(more: typed))
+  tab.resize(390, 800)
+  _ = offer(tab, office_log(more: logged))
+  expect is_in_view(tab, "dialog h2") and is_in_view(tab, "dialog button.primary")
+  for made in logged {
+    tab.click("Add")
+    same_run = "input[name='answer-{made.id}'][value=leave_out]"
+    expect becomes_true(5s, () => tab.count(css(same_run)) == 1 and is_in_view(tab, same_run))
+    tab.click(css(same_run))
+  }
+
+  tab.click("Add")
+  expect offer(tab, office_log(more: logged)) == ["Already here: 2 trips", "Not wanted: 20 trips"]
+}
+
+fn is_in_view(tab: BrowserTab, selector: Str) -> Bool {
+  0.0 <= tab.bounding_box(css(selector)).y < 780.0
+}

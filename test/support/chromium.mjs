@@ -87,21 +87,27 @@ function tabFor(send, origin) {
 
   const visit = address => send("Page.navigate", { url: origin + address });
 
-  async function restore(log) {
-    await visit("/setup");
+  // Gives a log to one of Setup's buttons, whose file field comes just after it.
+  async function choose(button, log) {
     await send("Page.setInterceptFileChooserDialog", { enabled: true });
-    await click("Restore a backup");
-    await run(text => {
-      const chosen = new DataTransfer(), field = document.querySelector("input[type=file]");
+    await click(button);
+    await run((label, text) => {
+      const pressed = [...document.querySelectorAll("button")].find(e => e.innerText.trim() === label);
+      const chosen = new DataTransfer(), field = pressed.nextElementSibling;
       chosen.items.add(new File([text], "log.json", { type: "application/json" }));
       field.files = chosen.files;
       field.dispatchEvent(new Event("change", { bubbles: true }));
-    }, JSON.stringify(log));
+    }, button, JSON.stringify(log));
+  }
+
+  async function restore(log) {
+    await visit("/setup");
+    await choose("Restore a backup", log);
     await click("Replace");
     await waitFor("Restored");
   }
 
-  return { send, run, waitFor, click, visit, restore };
+  return { send, run, waitFor, click, visit, choose, restore };
 }
 
 export async function withTab(steps) {

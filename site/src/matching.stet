@@ -1,4 +1,5 @@
 // How another log's stretches, guides and rapids line up with ours, and its trips in our terms.
+import unicode
 import ./logbook { Guide, Logbook, Passage, Rapid, Stretch, Trip, is_same_name }
 
 // One of the file's stretches, and what it is here. A new stretch or rapid stands for itself.
@@ -27,23 +28,33 @@ fn rapid_among(ours: [Rapid], theirs: Rapid) -> Rapid? {
 }
 
 pub fn between(here: Logbook, file: Logbook) -> Matching {
-  var links = List<Link>()
-  for stretch in file.stretches { links.push(link_for(stretch, here, links)) }
-
-  guides = Map.of(file.guides, guide => (guide.id, guide_among(here.guides, guide) else guide))
-  Matching { links, guides }
+  Matching {
+    links: file.stretches.map(stretch => link_for(stretch, here, file)),
+    guides: Map.of(file.guides, guide => (guide.id, guide_among(here.guides, guide) else guide)),
+  }
 }
 
-fn link_for(theirs: Stretch, here: Logbook, earlier: [Link]) -> Link {
+fn link_for(theirs: Stretch, here: Logbook, file: Logbook) -> Link {
   ours = stretch_among(here.stretches, theirs) else theirs
-
-  // Two of the file's stretches may match this one, and mustn't each bring it the same rapid.
-  coming = earlier.filter(it => it.ours.id == ours.id).flat_map(it => it.rapids.values())
+  rivals = file.stretches
+    .filter(it => it.id != theirs.id and stretch_among(here.stretches, it)?.id == ours.id)
+    .flat_map(it => it.rapids)
   rapids = Map.of(theirs.rapids, rapid => {
-    (rapid.id, rapid_among(ours.rapids, rapid) else rapid_among(coming, rapid) else rapid)
+    (rapid.id, rapid_among(ours.rapids, rapid) else newcomer(rapid, rivals))
   })
 
   Link { theirs, ours, rapids }
+}
+
+// `rivals` are the rapids of the file's other stretches that match the same one here. A stretch
+// mustn't get two rapids of one name, or of one id, so where they'd clash the name decides the id.
+fn newcomer(rapid: Rapid, rivals: [Rapid]) -> Rapid {
+  clashes = rivals.any(it => (it.id == rapid.id) != is_same_name(it.name, rapid.name))
+  if clashes {
+    Rapid { ..rapid, id: "named-{unicode.name_key(rapid.name)}" }
+  } else {
+    rapid
+  }
 }
 
 // One of the file's trips, as it would be saved here.

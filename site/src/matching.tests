@@ -112,6 +112,20 @@ test "two stretches that match one of ours don't bring it the same rapid twice" 
     == "Gate Ledge Slot Maw"
 }
 
+test "two stretches that match one of ours don't mix up rapids that share an id" {
+  file = Logbook {
+    ..office,
+    stretches: [stretch_of("x:Ledge", name: "Canyon"), stretch_of("x:Maw", id: "second")],
+  }
+
+  (first, second) = (swim_at("x"), swim_at("x", stretch: "second"))
+  matching = between(office, file)
+  placed = [matching.place(first), matching.place(second)]
+  expect placed[0].outcome_at("maw") == :skipped and placed[1].outcome_at("maw") == :swim
+  again = between(Logbook { ..office, stretches: matching.stretches_for(placed, office) }, file)
+  expect [again.place(first), again.place(second)] == placed
+}
+
 test "a trip that can't be placed is given the reason" {
   matching = matched([stretch_of("maw:Jaws m:Maw")])
   expect reason(matching, swim_at("maw", stretch: "gone"))

@@ -39,7 +39,57 @@ pub fn Verdict.group(self) -> Group {
 pub type Answer = bring_in | leave_out
 
 // `here` is our log as it was when the file was read.
-pub data Preview { here: Logbook, matching: Matching, verdicts: List<Verdict> }
+pub type Preview {
+  pub readonly here: Logbook,
+  matching: Matching,
+  pub readonly verdicts: List<Verdict>,
+}
+  claim every verdict in @verdicts { is_harmless(verdict, @here) }
+
+// Nothing that's unwanted is on offer, and a trip that's here is offered only as a change.
+spec fn is_harmless(verdict: Verdict, here: Logbook) -> Bool {
+  match verdict {
+    :new(theirs) | :repeat(theirs, _) =>
+      not here.unwanted.has(theirs.id) and not has_copy(here, theirs)
+    :changed(theirs, _) => not here.unwanted.has(theirs.id) and has_copy(here, theirs)
+    else => true
+  }
+}
+
+spec fn has_copy(book: Logbook, trip: Trip) -> Bool { book.trips.any(it => it.id == trip.id) }
+
+spec fn may_repeat(theirs: Trip, here: Logbook, file: Logbook) -> Bool {
+  here.trips.any(ours => {
+    ours.guide_id == theirs.guide_id
+      and ours.stretch_id == theirs.stretch_id
+      and ours.date == theirs.date
+      and not has_copy(file, ours)
+  })
+}
+
+// Whether a trip is in the first group that fits. Telling a changed trip from one that's already
+// here is left to the tests.
+spec fn is_verdict_on(
+  trip: Trip,
+  verdict: Verdict,
+  matched: Matching,
+  here: Logbook,
+  file: Logbook,
+) -> Bool {
+  if here.unwanted.has(trip.id) { return verdict is :unwanted }
+  if not matched.can_place(trip) { return verdict is :misfit(_) }
+  match verdict {
+    :unwanted | :misfit(_) => false
+    :already_here => has_copy(here, trip)
+    :changed(theirs, _) => has_copy(here, trip) and matched.is_faithful(trip, theirs)
+    :repeat(theirs, _) => not has_copy(here, trip)
+      and matched.is_faithful(trip, theirs)
+      and may_repeat(theirs, here, file)
+    :new(theirs) => not has_copy(here, trip)
+      and matched.is_faithful(trip, theirs)
+      and not may_repeat(theirs, here, file)
+  }
+}
 
 data Outing { stretch_id: Text, guide_id: Text, date: Date }
 
@@ -50,7 +100,18 @@ fn outing_of(trip: Trip) -> Outing {
 // Our trips, arranged so that each of the file's can be looked up at once.
 data Index { unwanted: Set<Text>, by_id: Map<Text, Trip>, not_in_file: Map<Outing, List<Trip>> }
 
+spec fn Index.is_of(self, here: Logbook, file: Logbook) -> Bool {
+  (every id: Text { @unwanted.has(id) == here.unwanted.has(id) })
+    and (every id: Text { @by_id.has(id) == here.trips.any(it => it.id == id) })
+    and every outing: Outing {
+      @not_in_file.has(outing)
+        == here.trips.any(it => outing_of(it) == outing and not has_copy(file, it))
+    }
+}
+
 fn index_of(here: Logbook, file: Logbook) -> Index {
+  claim result.is_of(here, file)
+
   in_file = Set.of(file.trips.map(trip => trip.id))
   var not_in_file = Map<Outing, List<Trip>>()
   for trip in here.trips {
@@ -62,6 +123,11 @@ fn index_of(here: Logbook, file: Logbook) -> Index {
 }
 
 pub fn preview(here: Logbook, file: Logbook) -> Preview {
+  claim result.here == here and result.matching.is_between(here, file)
+  claim result.verdicts.size == file.trips.size and every at, trip in file.trips {
+    is_verdict_on(trip, result.verdicts[at], result.matching, here, file)
+  }
+
   matched = matching.between(here, file)
   index = index_of(here, file)
   Preview { here, matching: matched, verdicts: file.trips.map(it => judge(it, matched, index)) }
@@ -126,6 +192,38 @@ pub fn Preview.count_replaced(self, answers: Map<Text, Answer>) -> Int {
 }
 
 pub fn Preview.finish(self, answers: Map<Text, Answer>) -> Logbook fails Unfinished {
+  claim succeeds
+    == @verdicts.all(it => if it is :repeat(theirs, _) { answers.has(theirs.id) } else { true })
+
+  // No trip that's here is written over unless that was chosen, and none that's unwanted comes
+  // back.
+  claim if succeeds {
+    every trip in result.trips {
+      not @here.unwanted.has(trip.id)
+        and (not has_copy(@here, trip) or answers.get(trip.id) == :bring_in)
+    }
+  }
+
+  // Just the new trips and the chosen ones come in, and just the same runs become unwanted.
+  claim if succeeds {
+    every trip: Trip {
+      result.trips.has(trip) == @verdicts.any(verdict => match verdict {
+        :new(theirs) => theirs == trip
+        :changed(theirs, _) | :repeat(theirs, _) =>
+          theirs == trip and answers.get(trip.id) == :bring_in
+        else => false
+      })
+    }
+  }
+
+  claim if succeeds {
+    every id: Text {
+      result.unwanted.has(id)
+        == (answers.get(id) == :leave_out
+          and @verdicts.any(it => it is :repeat(theirs, _) and theirs.id == id))
+    }
+  }
+
   unanswered = @verdicts.count(it => it is :repeat(theirs, _) and not answers.has(theirs.id))
   if unanswered > 0 {
     fail Unfinished {

@@ -1,8 +1,10 @@
 import calls { CallError }
 import widgets/dialog
 import widgets/toasts
+import ./adding
 import ./backup
 import ./day
+import ./example/example
 import ./keeping { BrowserKeeper, Keeper }
 import ./logbook
 import ./store
@@ -60,6 +62,19 @@ claim before store.restore(book) {
 claim before store.restore(book) {
   any backup.describe(described, _) returned words {
     described == book and any dialog.confirm(_, detail) returned true { detail.starts_with(words) }
+  }
+}
+
+// A preview is of a backup that was checked, and that has none of the example's trips.
+claim before adding.preview(_, file) {
+  not file.trips.any(it => example.is_made_up(it))
+    and any backup.parse(_) returned parsed { parsed == file }
+}
+
+// What's added is just what a preview accepted, and is checked against the log that it was of.
+claim before store.add(additions, seen) {
+  any adding.Preview.finish(preview, _) returned accepted {
+    accepted == additions and preview.here == seen
   }
 }
 

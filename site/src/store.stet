@@ -43,6 +43,18 @@ fn keep_example() {
 
 fn put(entry: Entry) { @saved.set(entry.key(), entry) }
 
+fn put_all(book: Logbook) {
+  claim every trip in book.trips { put(Entry.trip(trip)) called }
+  claim every id in book.unwanted { put(Entry.unwanted(id)) called }
+
+  all = entries.from_logbook(book)
+  for at, entry in all {
+    invariant every done in all[..at] { put(done) called }
+
+    put(entry)
+  }
+}
+
 // A deleted trip is remembered, so that adding from a backup doesn't bring it back.
 fn erase(entry: Entry) {
   @saved.remove(entry.key())
@@ -88,6 +100,8 @@ pub action announce(text: Text) {
 }
 
 pub fn remove(entry: Entry) {
+  claim if entry is :trip(trip) { put(Entry.unwanted(trip.id)) called }
+
   keep_example()
   erase(entry)
   ask_to_keep()
@@ -107,13 +121,7 @@ fn replace_with(book: Logbook) {
 
   for key in @saved.all.keys() + @saved.unreadable { @saved.remove(key) }
 
-  all = entries.from_logbook(book)
-  for at, entry in all {
-    invariant every done in all[..at] { put(done) called }
-
-    put(entry)
-  }
-
+  put_all(book)
   ask_to_keep()
 }
 
@@ -122,6 +130,9 @@ pub fn restore(backup: Logbook) { replace_with(backup) }
 // `seen` is the log that the additions were worked out for. If it has changed since, this says so
 // and returns false. Nothing is awaited, so the browser stores all of them or none.
 pub fn add(additions: Logbook, seen: Logbook) -> Bool {
+  claim result == (old @book == seen and not old @is_example and not old @is_unavailable)
+  claim if result { put_all(additions) called } else { put never called }
+
   if @book != seen or @is_example or @is_unavailable {
     toasts.show(
       "Nothing was added, because the log changed while the preview was open. Try again.",
@@ -132,8 +143,7 @@ pub fn add(additions: Logbook, seen: Logbook) -> Bool {
 
   // Otherwise a stretch that comes in with more rapids could take this one's place on the screen.
   if @stretch is some(showing) { choose_stretch(showing.id) }
-  for entry in entries.from_logbook(additions) { put(entry) }
-
+  put_all(additions)
   ask_to_keep()
   true
 }

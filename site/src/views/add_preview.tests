@@ -72,7 +72,9 @@ test "a log that was started apart is matched by name, and brings only what its 
   tab.click("Add")
   expect counts(tab) == "Gate 0/4, Ledge 1/1, Maw 0/4"
   expect tab.texts(css(".current .who b")) == ["Ana"]
-  expect tab.screen().contains("3 trips") and tab.screen().contains("1 of 2 trips")
+  expect tab.texts(css(".current li"))
+    == ["A Ana Last on this water 4 days ago Didn't run Ledge on those trips 3 trips"]
+  expect tab.texts(css(".learners li")) == ["C Cy 1 of 2 trips with Ana"]
   expect backup.parse(backup_of(tab)).guides.map(guide => guide.name) == ["Ana", "Bea", "Cy"]
   expect offer(tab, cys_log()) == ["Already here: 2 trips"]
 }
@@ -143,6 +145,21 @@ test "a stretch that was deleted comes back with only its new trips, and with no
   tab.click("Add")
   tab.type("Stretch", "Gorge")
   expect counts(tab) == "Gate 0/2, Maw 1/2" and tab.value("Today's reading") == ""
+}
+
+test "a rapid that two of the file's stretches bring has one page, with both of its swims" {
+  var file = cys_log()
+  file.stretches[0].rapids[1].name = "Ledge / Hole #2"
+  ledge = Rapid { ..file.stretches[0].rapids[1], id: "ledge" }
+  file.stretches.push(Stretch { ..gorge, name: "Canyon", rapids: [ledge] })
+  passages = Map.of([ledge], it => (it.id, Passage { outcome: :swim }))
+  file.trips.push(Trip { ..trip(5, guide: "c-Dot"), passages })
+  tab = open_office()
+  _ = offer(tab, file)
+  tab.click("Add")
+  expect counts(tab) == "Gate 0/4, Ledge / Hole #2 2/2, Maw 0/4"
+  tab.click(css(".map .name", text: ledge.name))
+  expect tab.has_text(css("h1"), ledge.name)
 }
 
 test "the example can't be added or added to, and nor can a file that isn't a backup" {

@@ -69,7 +69,7 @@ A preview comes first, and **Add** saves all of it or nothing. It saves nothing 
 The ticket left these open, and this is what was decided:
 
 - The preview's new names, and its count of trips dated after today, follow the answers given so far. Each question also says what its trip would bring.
-- New rapids that follow each other in the file keep their order. If two of the file's stretches match one here, a new rapid that both have comes in once.
+- New rapids that follow each other in the file keep their order. If two of the file's stretches match one here, a new rapid of the same name on both comes in once, and is matched by its name from then on.
 - A new guide who has left in the file comes in as having left. A new stretch has no reading, and the stretch that's being looked at stays the same.
 - Keeping our version of a changed trip isn't remembered, so the same file offers the choice again.
 - A preview with answers in it is a half-filled form, so Cancel asks first.
@@ -107,10 +107,20 @@ These hold for any log, stretch, level and date. Each proof stops at a function'
 - Each saved trip is in the log once, and saving a record can overwrite only the one of the same kind and id. (`entries.stet`)
 - A backup that's accepted is just what its file says, and has no two trips with one id. That the page's own backups are accepted is only tested. (`backup.stet`)
 - A backup is restored only after a yes to a question that gives the true number of its trips with something missing, if there are any: the guide, the stretch, or a rapid that the trip reached or wrote about. A restore hands every trip of the backup to the browser's storage. That they're all there afterward is only tested, as is the question's count of trips dated after today. (`backup.stet`, `app.stet`, `store.stet`)
-- On every screen, a trip is saved only as the form accepted it, or by an Undo that found its unit and rapids still there. A stretch is saved only as its form accepted it. That these checks are given the log as it stands, and today's date, is only tested. What the example or a backup brings isn't covered. (`app.stet`, `logbook.stet`)
+- On every screen, a trip is saved only as the form accepted it, or by an Undo that found its unit and rapids still there. A stretch is saved only as its form accepted it. That these checks are given the log as it stands, and today's date, is only tested. What the example or a restore brings isn't covered, and adding is below. (`app.stet`, `logbook.stet`)
 - A stretch is deleted, or a log that has anything saved is cleared or replaced, only after a yes. That it's a yes to the right question is only tested. A log that the browser wouldn't open is neither downloaded nor replaced. (`app.stet`, `views/erasing.stet`)
 - The browser is never asked to keep the example. When it is asked, and that it's only once, are only tested. (`app.stet`)
 - A new trip's form starts with the clock's date, and a message of success comes only after waiting for the device to store the change. (`app.stet`)
+
+**Adding from a backup**
+
+- Each of the file's stretches, guides and rapids is tied to its own copy here, or else to one of the same name, or else is new. Which names are the same is only tested. (`matching.stet`)
+- A trip can be placed exactly when the file has all that it needs, its stretch's unit is the same here, and no two of its rapids match one. It then keeps its id, date, level, role and notes, and has the guide and the stretch that its own were tied to. Each outcome is at the rapid that its own was tied to, and none is added. (`matching.stet`)
+- Each trip is in the first group that fits. Telling a changed trip from one that's already here is only tested, as is which of our trips is shown beside it. (`adding.stet`)
+- Exactly the new trips and the chosen ones come in, and only once every possible repeat is answered. None of them is unwanted, and none takes the place of a trip that's here unless that was chosen. Exactly those that were called the same run become unwanted. (`adding.stet`)
+- For any placed trips, the guides and stretches that are worked out to go with them have each guide and rapid that's needed and isn't here. They include no guide who's here, and a stretch keeps its name, unit, rules and rapids. That these are what's saved with the trips, where a new rapid goes, and that no rapid or stretch comes in unneeded, are only tested. (`matching.stet`)
+- What's added is what a preview accepted, of a backup that was checked and has no made-up trip. It's handed to storage exactly when the log is still the one that was previewed, has opened, and isn't the example. That nothing is removed, and that storage takes all of it or none, are only tested. (`app.stet`, `store.stet`)
+- Deleting a trip hands storage the memory of it. That a stretch's deletion does too, that Undo takes it back, and that it's read again after a reload or a restore, are only tested. (`store.stet`)
 
 The claims in `app.stet` rest on Stet's experimental model of a page.
 
@@ -122,21 +132,23 @@ Each save checks that its record is still as it was when the change began, and e
 
 Everything that's drawn, including that each screen asks the rules about the right stretch and level. Page tests read the map, the crew, the notes, the bars and the tables back against a small log that was worked out by hand (`views/small_log.tests`). They also compare Today, a rapid's page and Guides with a plain model, for random logs and rules, at the reading and at a level that's being tried (`views/any_log.tests`).
 
+Adding is compared with a plain model for 5,000 random pairs of logs, each added and then previewed again (`any_adding.tests`). The preview's counts, names and marks, and the ticket's cases, have page tests (`views/add_preview.tests`, `views/comparison.tests`).
+
 Also only tested are the wording, the counts on the Guides screen, the staff gauge, which of a form's fields feeds which answer, the guide form, the browser's storage, two tabs at once, a full device, the question before a form is lost, knowing the example by its trips, reaching tooltips by keyboard, a reading's end at local midnight, the help for a mistyped level, the fit on a phone, and the map's slide, for 1 to 40 rapids in windows from 320 to 1280 px.
 
-Two scripts drive the built site in Chromium. `test/hatching.mjs` reads the map's pixels, in light and dark, and checks that unknown water is hatched and unlike calm water. `test/keeping.mjs` has the browser agree to keep the log, refuse, fail, keep quiet, or have no way to be asked.
+Three scripts drive the built site in Chromium. `test/hatching.mjs` reads the map's pixels, in light and dark, and checks that unknown water is hatched and unlike calm water. `test/keeping.mjs` has the browser agree to keep the log, refuse, fail, keep quiet, or have no way to be asked. `test/adding.mjs` adds a file of 10,020 trips to a log of 10,000, at 390 px.
 
 These aren't tested:
 
-- What the page shows when a browser refuses to open its storage. A page test can't make it refuse.
+- What the page shows when a browser refuses to open its storage, including the reason for refusing to add. A page test can't make it refuse.
 - The colors of trouble and of the outcomes. Tests see only which style those are given.
 - Any browser but Chromium, and a real prompt to keep the log.
 
 ## Limits
 
-Adding goes by spelling: "Anna" isn't "Ana", and would come in as a new guide, so read the preview's new names. A match by name isn't remembered. If either side is renamed later, the file's is new again, and its trips show as changed. Trips that were deleted before the log began to remember them can come back.
+Adding goes by spelling: "Anna" isn't "Ana", and would come in as a new guide, so read the preview's new names. A match by name isn't remembered. If either side is renamed later, the file's is new again, and its trips show as changed. Trips that were deleted before the log began to remember them can come back, and so can one whose memory is among the records that couldn't be read.
 
-A trip doesn't record its unit, and each tab checks against the log as it last saw it. So if one tab logs a stretch's first trip in the same moment that another changes its unit, 5 ft is read as 5 m. In the same way, a trip can be left with a rapid that another tab has just removed. Neither race is tested.
+A trip doesn't record its unit, and each tab checks against the log as it last saw it. So if one tab logs a stretch's first trip in the same moment that another changes its unit, 5 ft is read as 5 m. In the same way, a trip can be left with a rapid that another tab has just removed, and Add can miss a change that another tab makes in that same moment. These races aren't tested.
 
 ## The code
 
@@ -145,6 +157,7 @@ In site/src, `store.stet`, `gauge.stet`, `day.stet` and `keeping.stet` hold the 
 It uses Stet's look, data_table, sortable, dialog, toasts, tooltips, uploads, avatar and icons. These parts were left:
 
 - **data_table, for the map.** The map is a chart, whose rows have to stay in order and line up with the gauge.
+- **data_table and diff_view, for a trip's two versions.** On a phone, data_table makes each row a card or slides sideways, and the versions have to stay side by side. diff_view compares documents and code, and these are fields.
 - **range_slider.** The range of levels is two exact margins, whose scale differs a thousandfold between feet and cfs, so they're typed.
 - **combobox and menus.** The lists of guides and stretches are short, and a phone's own picker suits wet hands.
 - **tabs.** Each screen and each rapid has an address, so they're links.

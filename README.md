@@ -12,7 +12,7 @@ A rafting log that builds a picture of each rapid at different water levels, and
 
 It opens on a made-up example. **Start your own log** clears that and sets up your first stretch, and asks first if you've changed the example. A log is called the example for as long as it has a made-up trip, even after a restore.
 
-- **Log a trip** after each one: the gauge level, your role, and how each rapid went. One entry is one guide's boat.
+- **Log a trip** after each one: the gauge level, your role, any trainee who rode along, and how each rapid went. One entry is one guide's boat.
 - **Today** takes the gauge reading, and shows who is current, who could train alongside them, and what was written on comparable days. Its map has every rapid at every level. Drag the gauge beside it to see what a rise or a drop would mean.
 - **Rapids** and **Guides** show each one level by level, and **Trips** is where you correct or delete an entry.
 - **Setup** has each stretch's rapids and its rule for experience. The log lives in one browser, so download a backup there now and then. **Add from a backup** brings in the trips from another device's backup, such as a guide's phone, and **Restore a backup** replaces everything.
@@ -39,7 +39,25 @@ The brief left these open, and this is what was decided:
 - A form or an Undo is refused if its record has been changed or deleted since it began. A yes to erasing doesn't count if the log changed while the question was open.
 - A half-filled form asks before it's lost to Cancel, Back or a reload. A phone may not ask at a reload, or when it closes the tab by itself.
 - The browser is asked to keep the log when an outfitter starts or restores her own, or saves a change to it. It's asked once a visit at most, and never for the example or on opening the page. A reading isn't part of the log, so it asks nothing. Nothing waits for the answer, and Setup says whether the browser has agreed.
-- A backup is restored even if some trips' guide, stretch or rapid is missing, and the question says how many. A log with no stretch, or that the browser won't open, can't be downloaded.
+- A backup is restored even if some trips' guide, trainee, stretch or rapid is missing, and the question says how many. A log with no stretch, or that the browser won't open, can't be downloaded.
+
+## A trainee aboard
+
+These always hold:
+
+1. **Riding along never makes anyone current, or a mentor.**
+2. **A ride is credited to the person who was aboard, and to nobody else.**
+
+A trip names one **Trainee aboard**, or "Nobody", as every new trip starts and every older one has. The form offers the guides who haven't left, and whoever was already aboard. It refuses the trip's own guide, and anyone at all if the role is Trainee, which is for a trainee who rows her own boat.
+
+The ride counts for her, on Today and in Guides, just as if she had logged that trip in the role of trainee. Trips shows her name, and a search finds it. Her record follows the trip when that's corrected, deleted or brought back, and backups keep it.
+
+The ticket left these open, and this is what was decided:
+
+- A boat with a trainee aboard is still one trip, and one run of each rapid. Its notes are its guide's.
+- Adding from a backup treats her as it does the trip's guide: she's matched, or else comes in as new. A trip with someone else aboard, or nobody, is a changed one. A trip can't be placed if the file lacks her, or if she and its guide match one person here.
+- If she's missing from the log, the ride counts for nobody. The form asks for another answer, and Undo is refused, as they are for a missing guide.
+- A backup that was edited by hand may have a trip that the form would refuse. Restored, it counts once for each person that it names.
 
 ## Adding from a backup
 
@@ -47,7 +65,7 @@ These always hold:
 
 1. **Adding removes no trip,** and changes none unless the manager chose the file's version.
 2. **A trip never comes in twice,** however many files hold it, and never comes back once it's not wanted.
-3. **A trip that comes in keeps its guide, stretch, date, level, unit, role and notes,** and each outcome stays with its own rapid.
+3. **A trip that comes in keeps its guide, trainee, stretch, date, level, unit, role and notes,** and each outcome stays with its own rapid.
 
 A stretch, guide or rapid in the file matches its own copy here, even if either was renamed, or else the one of the same name (for a rapid, on that stretch). Otherwise it's new, and comes in only with a trip that needs it. A trip needs the rapids that it reached or wrote about. A new stretch comes whole. A new rapid goes just after the nearest one upstream of it in the file that's here, or else first. Names, grades, rules, readings and who has left stay as they are here.
 
@@ -56,7 +74,7 @@ Each of the file's trips goes in the first group that fits.
 | Group | When | What happens |
 |-|-|-|
 | Not wanted | It was deleted here, alone or with its stretch, and not undone, or was called the same run | It stays out |
-| Can't be placed | Its stretch has another unit here, the file lacks its guide, its stretch or a rapid that it needs, or two rapids that it needs match one here | It stays out, with the reason. Levels are never converted |
+| Can't be placed | Its stretch has another unit here, the file lacks its guide, its trainee, its stretch or a rapid that it needs, two rapids that it needs match one here, or its guide and its trainee do | It stays out, with the reason. Levels are never converted |
 | Already here | Its copy is here, and says the same. A rapid skipped without a note is the same as one with no record | Nothing |
 | Changed | Its copy is here, but differs | Ours stays, unless the file's is chosen |
 | Possible repeat | This log has a trip by that guide, on that stretch and day, which the file hasn't | "Another run" adds it, and "Same run" leaves it out for good. One must be chosen |
@@ -72,6 +90,8 @@ The ticket left these open, and this is what was decided:
 - New rapids that follow each other in the file keep their order. If two of the file's stretches match one here, a new rapid of the same name on both comes in once, and is matched by its name from then on.
 - A new guide who has left in the file comes in as having left. A new stretch has no reading, and the stretch that's being looked at stays the same.
 - Keeping our version of a changed trip isn't remembered, so the same file offers the choice again.
+- On a phone, a trip's two versions have each rapid's name on a line above them, so it's broken inside a word only if that word is wider than the line.
+- While a preview is open, messages show at the top of the window, clear of its buttons.
 - A preview with answers in it is a half-filled form, so Cancel asks first.
 - A restore replaces the memory of unwanted trips too, and an old backup has none.
 

@@ -19,6 +19,18 @@ test "a backup reads back as the same log" {
   expect parse(write(book)) == book
 }
 
+test "a backup keeps who was aboard" {
+  book = Logbook { ..sound, trips: [trip(5, aboard: "bea"), trip(6)] }
+  expect parse(write(book)) == book
+}
+
+test "a trip that was saved before there were trainees aboard has nobody" {
+  saved = `{"id":"1","stretch_id":"gorge","guide_id":"ana","date":"2027-02-20","level":5,`
+    + `"role":"guide","passages":{"gate":{"outcome":"clean","note":""}},"note":""}`
+  file = write(Logbook { ..sound, trips: [] }).replace(`"trips":[]`, `"trips":[` + saved + "]")
+  expect parse(file).trips.map(it => it.trainee_id else "nobody") == ["nobody"]
+}
+
 test "a backup that doesn't hang together is refused" {
   doubled = Stretch { ..gorge, rapids: gorge.rapids + gorge.rapids }
   expect refusal(sound) == ""

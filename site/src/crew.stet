@@ -15,11 +15,12 @@ pub fn Conditions.is_recent(self, trip: Trip) -> Bool {
   0 <= @age_of(trip) <= @stretch.policy.recent_days
 }
 
-// Whether a guide ran any of this stretch's rapids on this trip, at whatever level.
+// Whether a guide ran any of this stretch's rapids on this trip, at whatever level, in her own boat
+// or riding along.
 pub fn Conditions.was_run_by(self, guide: Guide, trip: Trip) -> Bool {
   claim result == is_own_run(trip, guide, self)
 
-  trip.guide_id == guide.id
+  (trip.guide_id == guide.id or trip.trainee_id == guide.id)
     and trip.stretch_id == @stretch.id
     and @age_of(trip) >= 0
     and @stretch.rapids.any(rapid => trip.outcome_at(rapid.id).is_run)
@@ -29,10 +30,15 @@ pub fn Conditions.is_similar(self, trip: Trip) -> Bool {
   trip.is_on(@stretch, @stretch.similar_to(@level))
 }
 
+// A trip's role is its own guide's. Whoever rode along was a trainee.
+fn is_in_charge(guide: Guide, trip: Trip) -> Bool {
+  trip.guide_id == guide.id and trip.role.is_in_charge
+}
+
 pub fn Conditions.qualifies(self, guide: Guide, trip: Trip) -> Bool {
   claim result == is_experience(trip, guide, self)
 
-  @was_run_by(guide, trip) and @is_similar(trip) and @is_recent(trip) and trip.role.is_in_charge
+  @was_run_by(guide, trip) and @is_similar(trip) and @is_recent(trip) and is_in_charge(guide, trip)
 }
 
 // These give the rules in full, without the helpers that the code relies on.
@@ -45,7 +51,7 @@ spec fn went_through(trip: Trip, rapid: Rapid) -> Bool {
 }
 
 spec fn is_own_run(trip: Trip, guide: Guide, conditions: Conditions) -> Bool {
-  trip.guide_id == guide.id
+  (trip.guide_id == guide.id or trip.trainee_id == guide.id)
     and trip.stretch_id == conditions.stretch.id
     and age(trip, conditions) >= 0
     and conditions.stretch.rapids.any(rapid => went_through(trip, rapid))
@@ -60,13 +66,14 @@ spec fn is_similar_run(trip: Trip, guide: Guide, conditions: Conditions) -> Bool
 spec fn is_experience(trip: Trip, guide: Guide, conditions: Conditions) -> Bool {
   is_similar_run(trip, guide, conditions)
     and age(trip, conditions) <= conditions.stretch.policy.recent_days
+    and trip.guide_id == guide.id
     and trip.role != :trainee
 }
 
 spec fn is_training(trip: Trip, guide: Guide, conditions: Conditions) -> Bool {
   is_similar_run(trip, guide, conditions)
     and age(trip, conditions) <= conditions.stretch.policy.recent_days
-    and trip.role == :trainee
+    and (trip.guide_id != guide.id or trip.role == :trainee)
 }
 
 spec fn has_lapsed(trip: Trip, guide: Guide, conditions: Conditions) -> Bool {
@@ -95,7 +102,7 @@ pub fn experience(trips: [Trip], guide: Guide, conditions: Conditions) -> Experi
 
   qualifying = trips.count(trip => conditions.qualifies(guide, trip))
   similar = trips.filter(trip => conditions.was_run_by(guide, trip) and conditions.is_similar(trip))
-  as_trainee = similar.count(trip => conditions.is_recent(trip) and not trip.role.is_in_charge)
+  as_trainee = similar.count(trip => conditions.is_recent(trip) and not is_in_charge(guide, trip))
   too_old = similar.count(trip => not conditions.is_recent(trip))
   prove identical(similar, trips.filter(trip => is_similar_run(trip, guide, conditions)))
   prove every trip in similar { is_similar_run(trip, guide, conditions) }

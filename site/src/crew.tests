@@ -1,4 +1,5 @@
 import ./fixtures { gorge, today, trip }
+import ./logbook { Outcome, Role }
 
 // Similar water is 4.5 to 6 ft, and a guide needs two trips in the last 30 days.
 const at_five = Conditions { stretch: gorge, level: 5, today }
@@ -97,4 +98,36 @@ test "running a rapid as a trainee, or on another stretch, doesn't lift the warn
   }
 
   expect rapids_missed(walked + [trip(5, maw: :flip)], named("ana"), at_five).is_empty()
+}
+
+test "a ride counts as if she had logged that trip herself, as a trainee" {
+  level: Level = each(4.49, 4.5, 6, 6.01)
+  (days_ago, role, outcome) =
+    (each(-1, 0, 30, 31), each(Role.leader, :guide), each(Outcome.flip, :portaged))
+  ride = trip(level, maw: outcome, gate: :portaged, role: role, days_ago: days_ago, aboard: "cy")
+  own = Trip { ..ride, guide_id: "cy", role: :trainee, trainee_id: none }
+  expect experience([ride], named("cy"), at_five) == experience([own], named("cy"), at_five)
+  for other in [named("ana"), named("bea")] {
+    expect experience([ride], other, at_five)
+      == experience([Trip { ..ride, trainee_id: none }], other, at_five)
+  }
+}
+
+test "a hundred rides make nobody current, even with a trip of her own" {
+  trips = List.filled(100, trip(5, role: :leader, aboard: "cy")) + [trip(5, guide: "cy")]
+  record = experience(trips, named("cy"), at_five)
+  expect (record.standing, record.qualifying, record.as_trainee) == (:learning, 1, 100)
+}
+
+test "riding through a rapid that she always walks doesn't make a guide a mentor" {
+  trips =
+    List.filled(2, trip(5, maw: :portaged, guide: "bea")) + List.filled(2, trip(5, aboard: "bea"))
+  expect for_conditions(trips, [named("ana"), named("bea")], at_five).mentors == [named("ana")]
+  expect rapids_missed(trips, named("bea"), at_five) == ["Maw"]
+}
+
+test "a trip that names its own guide as aboard counts for her once" {
+  trips = [trip(5, aboard: "ana"), trip(5, role: :trainee, aboard: "ana")]
+  record = experience(trips, named("ana"), at_five)
+  expect (record.standing, record.qualifying, record.as_trainee) == (:learning, 1, 1)
 }

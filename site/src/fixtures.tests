@@ -29,11 +29,22 @@ pub fn trip(
   stretch: Str = "gorge",
   note: Str = "",
   maw_note: Str = "",
+  aboard: Text? = none,
 ) -> Trip {
   var passages = Map<Text, Passage>()
   passages["gate"] = Passage { outcome: gate }
   passages["maw"] = Passage { outcome: maw, note: maw_note }
   date = today.plus_days(-days_ago) else panic("that's not a date")
   id = "{stretch}-{guide}-{date}-{level}"
-  Trip { id, stretch_id: stretch, guide_id: guide, date, level, role, passages, note }
+  Trip {
+    id,
+    stretch_id: stretch,
+    guide_id: guide,
+    date,
+    level,
+    role,
+    passages,
+    note,
+    trainee_id: aboard,
+  }
 }

@@ -81,6 +81,7 @@ pub data Trip {
   role: Role,
   passages: Map<Text, Passage>,
   note: Text = "",
+  trainee_id: Text? = none,  // A guide who rode along in this boat, to learn the stretch.
 }
 
 // A rapid that was added to the stretch after this trip has no passage, and so wasn't run.

@@ -45,7 +45,8 @@ fn any_log(edit rng: Rng) -> Logbook {
       note: if rng.chance(0.15) { "Day {number}" } else { "" },
       maw_note: if rng.chance(0.15) { "Maw {number}" } else { "" },
     )
-    trips.push(Trip { ..made, id: "{number}" })
+    trainee_id = if rng.chance(0.4) { some(guides[rng.below(guides.size)].id) } else { none }
+    trips.push(Trip { ..made, id: "{number}", trainee_id })
   }
 
   Logbook { stretches, guides, trips }
@@ -81,8 +82,14 @@ fn Model.like(self, level: Level) -> List<Trip> {
   @trips.filter(it => level - @stretch.policy.below <= it.level <= level + @stretch.policy.above)
 }
 
+// A ride is a trip that she logged herself, as a trainee.
+fn as_logged_by(guide: Guide, made: Trip) -> Trip {
+  if made.guide_id == guide.id or made.trainee_id != guide.id { return made }
+  Trip { ..made, guide_id: guide.id, role: :trainee }
+}
+
 fn Model.runs_by(self, guide: Guide, trips: [Trip]) -> List<Trip> {
-  trips.filter(it => {
+  trips.map(it => as_logged_by(guide, it)).filter(it => {
     it.guide_id == guide.id and days_since(it) >= 0 and @stretch.rapids.any(rapid => ran(it, rapid))
   })
 }
@@ -166,6 +173,14 @@ fn check_crew(tab: BrowserTab, model: Model, level: Level) {
 
   learners = model.guides.filter(guide => model.standing(guide, level) == "Not current")
   expect tab.texts(css(".learners .who b")).sorted() == learners.map(guide => guide.name)
+  for guide in learners {
+    words = tab.texts(css(".learners .who")).first_where(it => it.starts_with(guide.name)) else ""
+    trained = model.runs_by(guide, model.like(level))
+      .count(it => it.role == :trainee and days_since(it) <= model.stretch.policy.recent_days)
+    expect words.contains("as a trainee") == (trained > 0)
+    expect trained == 0 or words.contains(" {trained.with_noun("trip", "trips")} as a trainee")
+  }
+
   able = current.filter(guide => {
     model.missed(guide, level).all(rapid => current.all(it => model.missed(it, level).has(rapid)))
   })

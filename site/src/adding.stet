@@ -147,6 +147,7 @@ fn judge(trip: Trip, matched: Matching, index: Index) -> Verdict {
 fn says_the_same(ours: Trip, theirs: Trip) -> Bool {
   outing_of(ours) == outing_of(theirs)
     and (ours.level, ours.role) == (theirs.level, theirs.role)
+    and ours.trainee_id == theirs.trainee_id
     and ours.note == theirs.note
     and has_records_of(ours, theirs)
     and has_records_of(theirs, ours)

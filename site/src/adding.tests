@@ -42,6 +42,7 @@ test "a difference in anything that a trip says makes it changed" {
     trip(5, days_ago: 2),
     trip(5.01),
     trip(5, role: :leader),
+    trip(5, aboard: "bea"),
     trip(5, note: "Cold."),
     trip(5, maw_note: "Go left."),
     trip(5, maw: :skipped),

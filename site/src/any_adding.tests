@@ -53,11 +53,15 @@ fn any_trip(id: Str, book: Logbook, edit rng: Rng) -> Trip {
     made.passages[rapid.id] = Passage { outcome, note: if rng.chance(0.1) { rapid.id } else { "" } }
   }
 
+  other = book.guides[rng.below(book.guides.size)]
+  if other != guide and rng.chance(0.7) { made.trainee_id = other.id }
   match rng.below(30) {
     0 => made.guide_id = "gone"
     1 => made.stretch_id = "gone"
     2 => made.passages["gone"] = Passage { outcome: :swim }
     3 => made.passages["gone"] = Passage { outcome: :skipped }
+    4 => made.trainee_id = "gone"
+    5 => made.trainee_id = guide.id
     else => {}
   }
 
@@ -94,9 +98,16 @@ fn story(told: Trip, file: Logbook, here: Logbook) -> Story? {
   }
 
   guide_name = name_here(guide.id, guide.name, here.guides.map(it => (it.id, it.name)))
+  var aboard = "nobody"
+  if told.trainee_id is some(id) {
+    trainee = try file.guides.first_where(it => it.id == id)
+    aboard = name_here(id, trainee.name, here.guides.map(it => (it.id, it.name)))
+    if aboard == guide_name { return none }
+  }
+
   Story {
     whose: "{guide_name} on {stretch_name}, {told.date}",
-    facts: "{stretch.unit.show(told.level)} {told.role.name} {told.note}",
+    facts: "{stretch.unit.show(told.level)} {told.role.name} with {aboard} {told.note}",
     rapids: rapids.sorted(),
   }
 }
@@ -109,7 +120,7 @@ fn plain_group(told: Trip, file: Logbook, here: Logbook) -> Group {
   }
 
   for ours in here.trips {
-    whose = story(Trip { ..ours, passages: Map() }, here, here)?.whose
+    whose = story(Trip { ..ours, passages: Map(), trainee_id: none }, here, here)?.whose
     if whose == theirs.whose and not file.trips.any(it => it.id == ours.id) { return :repeat }
   }
 
@@ -175,7 +186,10 @@ fn check_adding(seed: Int, edit seen: Set<Group>) {
 // Ours are as they were, and whatever else is there came for a trip.
 fn check_records(here: Logbook, after: Logbook, came_in: [Trip]) {
   expect here.guides.all(it => after.guides.has(it))
-  expect after.guides.all(it => here.guides.has(it) or came_in.any(new => new.guide_id == it.id))
+  expect after.guides.all(
+    it => here.guides.has(it)
+      or came_in.any(new => new.guide_id == it.id or new.trainee_id == it.id)
+  )
   expect here.stretches.all(ours => after.stretches.any(it => it.id == ours.id))
   for stretch in after.stretches {
     arrivals = came_in.filter(it => it.stretch_id == stretch.id)

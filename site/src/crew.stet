@@ -20,7 +20,7 @@ pub fn Conditions.is_recent(self, trip: Trip) -> Bool {
 pub fn Conditions.was_run_by(self, guide: Guide, trip: Trip) -> Bool {
   claim result == is_own_run(trip, guide, self)
 
-  (trip.guide_id == guide.id or trip.trainee_id == guide.id)
+  trip.has_on_board(guide)
     and trip.stretch_id == @stretch.id
     and @age_of(trip) >= 0
     and @stretch.rapids.any(rapid => trip.outcome_at(rapid.id).is_run)

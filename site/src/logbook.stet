@@ -95,6 +95,13 @@ pub fn Trip.has_record_at(self, rapid_id: Str) -> Bool {
   passage.outcome != :skipped or not passage.note.is_blank()
 }
 
+// Whether this is the trip's own guide, or the trainee who rode along.
+pub fn Trip.has_on_board(self, guide: Guide) -> Bool {
+  claim result == (@guide_id == guide.id or @trainee_id == guide.id)
+
+  @guide_id == guide.id or @trainee_id == guide.id
+}
+
 // The form refuses such a date, but a backup or a wrong clock can bring one.
 pub fn Trip.is_dated_after(self, today: Date) -> Bool { @date.day_number() > today.day_number() }
 

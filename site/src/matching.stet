@@ -125,7 +125,16 @@ pub spec fn Matching.can_place(self, trip: Trip) -> Bool {
   @links.first_where(it => it.theirs.id == trip.stretch_id) is some(link)
     and link.theirs.unit == link.ours.unit
     and @guides.has(trip.guide_id)
+    and @has_trainee_for(trip)
     and link.has_rapids_for(trip)
+}
+
+spec fn Matching.has_trainee_for(self, trip: Trip) -> Bool {
+  if trip.trainee_id is some(id) {
+    @guides.has(id) and @guides.get(id)?.id != @guides.get(trip.guide_id)?.id
+  } else {
+    true
+  }
 }
 
 spec fn Link.has_rapids_for(self, trip: Trip) -> Bool {
@@ -146,6 +155,10 @@ pub spec fn Matching.is_faithful(self, trip: Trip, placed: Trip) -> Bool {
     and placed.role == trip.role
     and placed.note == trip.note
     and @guides.get(trip.guide_id)?.id == placed.guide_id
+    and match trip.trainee_id {
+      some(id) => @guides.get(id) is some(trainee) and placed.trainee_id == trainee.id
+      none => placed.trainee_id is none
+    }
     and @links.first_where(it => it.theirs.id == trip.stretch_id) is some(link)
     and link.ours.id == placed.stretch_id
     and link.ours.unit == link.theirs.unit
@@ -181,7 +194,25 @@ pub fn Matching.place(self, trip: Trip) -> Trip fails Misfit {
 
   guide = @guides.get(trip.guide_id)
     else fail Misfit { reason: "The guide is missing from the file." }
-  Trip { ..trip, stretch_id: link.ours.id, guide_id: guide.id, passages: link.passages(trip) }
+  Trip {
+    ..trip,
+    stretch_id: link.ours.id,
+    guide_id: guide.id,
+    trainee_id: @trainee_id(trip, guide),
+    passages: link.passages(trip),
+  }
+}
+
+// The id here of whoever rode along. `guide` is the match of the trip's own guide.
+fn Matching.trainee_id(self, trip: Trip, guide: Guide) -> Text? fails Misfit {
+  id = trip.trainee_id else return none
+  trainee = @guides.get(id)
+    else fail Misfit { reason: "The trainee aboard is missing from the file." }
+  if trainee.id == guide.id {
+    fail Misfit { reason: "The guide and the trainee aboard both match {guide.name}." }
+  }
+
+  trainee.id
 }
 
 // A rapid that was skipped without a note is left out, so it neither has to be here nor can hide
@@ -231,17 +262,17 @@ fn Link.passages(self, trip: Trip) -> Map<Text, Passage> fails Misfit {
 // The guides that have to be saved along with these placed trips.
 pub fn Matching.guides_for(self, trips: [Trip], here: Logbook) -> List<Guide> {
   claim every guide in result {
-    not here.guides.any(it => it.id == guide.id) and trips.any(trip => trip.guide_id == guide.id)
+    not here.guides.any(it => it.id == guide.id) and trips.any(trip => trip.has_on_board(guide))
   }
 
   claim every _, guide in @guides {
-    if trips.any(trip => trip.guide_id == guide.id) {
+    if trips.any(trip => trip.has_on_board(guide)) {
       result.has(guide) or here.guides.any(it => it.id == guide.id)
     }
   }
 
   @guides.values().filter(guide => {
-    not here.guides.any(it => it.id == guide.id) and trips.any(trip => trip.guide_id == guide.id)
+    not here.guides.any(it => it.id == guide.id) and trips.any(trip => trip.has_on_board(guide))
   })
 }
 

@@ -80,6 +80,25 @@ test "a new guide comes only with her trip, and a new stretch comes whole" {
   expect matching.stretches_for([placed], office) == [upper]
 }
 
+test "a trainee aboard is matched as a guide is, or else comes in with her ride" {
+  (aboard, placed_as, brought) = each(("z", "zoe", ""), ("zoe", "zoe", ""), ("cy", "cy", "Cy"))
+  guides = [("ana", "Ana"), ("z", "zoé"), ("zoe", "Zo"), ("cy", "Cy"), ("dot", "Dot")].map(
+    ((id, name)) => Guide { id, name }
+  )
+  matching = between(office, Logbook { ..office, guides })
+  placed = matching.place(trip(5, aboard: aboard))
+  expect placed == trip(5, aboard: placed_as)
+  expect matching.guides_for([placed], office).map(it => it.name).join(" ") == brought
+}
+
+test "a trip can't be placed if its trainee is missing from the file, or matches its guide" {
+  guides = [Guide { id: "ana", name: "Anna" }, Guide { id: "a", name: "Ana" }].list()
+  matching = between(office, Logbook { ..office, guides })
+  expect reason(matching, trip(5, aboard: "zoe")) == "The trainee aboard is missing from the file."
+  expect reason(matching, trip(5, aboard: "a"))
+    == "The guide and the trainee aboard both match Ana."
+}
+
 test "a new rapid goes just after the nearest one upstream that's here, or else first" {
   for (theirs, needed, after) in [
     ("gate:Gate x:X maw:Maw", "x", "Gate X Maw"),

@@ -49,6 +49,13 @@ fn lines(ours: Trip, theirs: Trip, names: Logbook) -> List<Line> {
   var all = particulars.filter(it => it.differs)
   all.push(line("Level", ours, theirs, it => Cell { text: level_of(it, names) }))
   all.push(line("Role", ours, theirs, it => Cell { text: it.role.label }))
+  if ours.trainee_id is not none or theirs.trainee_id is not none {
+    all.push(Line {
+      ..line("Trainee aboard", ours, theirs, it => trainee_of(it, names)),
+      differs: ours.trainee_id != theirs.trainee_id,
+    })
+  }
+
   for stretch_id in Set.of([ours.stretch_id, theirs.stretch_id]) {
     for rapid_id, name in rapids_on(stretch_id, ours, names) {
       all.push(line(name, ours, theirs, it => passage_of(it, stretch_id, rapid_id)))
@@ -68,6 +75,10 @@ fn level_of(trip: Trip, names: Logbook) -> Text {
   stretch = names.stretches.first_where(it => it.id == trip.stretch_id)
     else return levels.number_text(trip.level)
   stretch.unit.show(trip.level)
+}
+
+fn trainee_of(trip: Trip, names: Logbook) -> Cell {
+  Cell { text: trip.trainee_id.map(id => names.guide_name(id)) else "Nobody" }
 }
 
 // Each rapid's name, by its id. Our trip may have a record at one that's gone, which choosing the

@@ -124,6 +124,43 @@ test "everything that differs is marked, and the new names follow the answer" {
   expect tab.is_visible("1 incoming trip is dated after today.")
 }
 
+test "who was aboard is shown in both versions, and ours stays unless the file's is chosen" {
+  is_chosen = each(false, true)
+  var file = office_log(more: [
+    trip(5, aboard: "c"),
+    trip(5, days_ago: 2),
+    trip(5.1, days_ago: 3, aboard: "b"),
+  ])
+  file.guides = [file.guides[0], Guide { id: "b", name: "BEA" }, Guide { id: "c", name: "Cy" }]
+  rides = [
+    trip(5, aboard: "bea"),
+    trip(5, days_ago: 2, aboard: "bea"),
+    trip(5, days_ago: 3, aboard: "bea"),
+  ]
+  tab = open_office(book: office_log(more: rides))
+  expect offer(tab, file)
+    == ["Possible repeat: 1 trip", "Changed: 2 trips", "Already here: 2 trips"]
+  expect tab.texts(css(".question tr")).filter(it => it.starts_with("Trainee aboard")) == [
+    "Trainee aboard Bea Bea",
+    "Trainee aboard Differs Bea Cy",
+    "Trainee aboard Differs Bea Nobody",
+  ]
+  expect tab.texts(css(".brings")) == ["The file's trip would bring new names. Guide: Cy."]
+  tab.click("Same run")
+  if is_chosen {
+    tab.click(css("input[name='answer-{trip(5).id}'][value=bring_in]"))
+  }
+
+  tab.click("Add")
+  tab.click("Today")
+  expect tab.texts(css(".learners .who"))
+    == if is_chosen {
+      ["Bea 2 trips as a trainee", "Cy 1 trip as a trainee"]
+    } else {
+      ["Bea 3 trips as a trainee"]
+    }
+}
+
 test "a version on another stretch is shown in that stretch's unit" {
   slot = Rapid { id: "gate", name: "Slot", grade: :two }
   var file = office_log()

@@ -133,6 +133,12 @@ pub fn Logbook.has_place_for(self, trip: Trip) -> Bool {
   @stretches.any(it => it.id == trip.stretch_id) and @guides.any(it => it.id == trip.guide_id)
 }
 
+// Nobody aboard, or else someone who's in the log.
+pub fn Logbook.knows_trainee(self, trainee_id: Text?) -> Bool {
+  id = trainee_id else return true
+  @guides.any(it => it.id == id)
+}
+
 // Whether a trip that was deleted from a stretch would mean the same if it were put back. While it
 // was gone, it didn't stop the unit from being changed or a rapid from being removed.
 pub fn Logbook.still_fits(self, trip: Trip, before: Stretch) -> Bool {

@@ -1,5 +1,6 @@
-// A trip that's being filled in. It starts with today's date and reading. Nothing else has a
-// default, so a field that's overlooked can't go into the log as if it had been answered.
+// A trip that's being filled in. It starts with today's date and reading, and nobody aboard.
+// Nothing else has a default, so a field that's overlooked can't go into the log as if it had been
+// answered.
 import time { Date }
 import ./levels { Level }
 import ./logbook { Logbook, Outcome, Passage, Rapid, Role, Stretch, Trip }
@@ -14,6 +15,7 @@ pub data Draft {
   level: Level?,
   reading_date: Date? = none,  // Until a level is typed, it's the gauge reading of this day.
   role: Role? = none,
+  trainee_id: Text? = none,
   lines: List<Line>,
   note: Text = "",
 }
@@ -23,6 +25,7 @@ pub data Unfinished { reason: Text }
 pub fn blank(id: Str, stretch: Stretch, today: Date, reading: Level?) -> Draft {
   claim result.lines.map(line => line.rapid) == stretch.rapids
   claim result.role is none and result.lines.all(line => line.outcome is none)
+  claim result.trainee_id is none
   claim result.date == today and result.level == reading and result.reading_date == today
 
   Draft {
@@ -38,6 +41,7 @@ pub fn blank(id: Str, stretch: Stretch, today: Date, reading: Level?) -> Draft {
 pub fn from_trip(trip: Trip, stretch: Stretch) -> Draft {
   claim result.lines.map(line => line.rapid) == stretch.rapids
   claim every line in result.lines { line.outcome == trip.outcome_at(line.rapid.id) }
+  claim result.trainee_id == trip.trainee_id
 
   lines = stretch.rapids.map(rapid => {
     Line {
@@ -54,6 +58,7 @@ pub fn from_trip(trip: Trip, stretch: Stretch) -> Draft {
     date: trip.date,
     level: trip.level,
     role: trip.role,
+    trainee_id: trip.trainee_id,
     lines,
     note: trip.note,
   }
@@ -100,6 +105,15 @@ spec fn Draft.fits(self, book: Logbook) -> Bool {
     and @lines.all(line => now.rapids.any(rapid => rapid.id == line.rapid.id))
 }
 
+// Whether anyone who's aboard is another of the log's guides, in a boat that isn't a trainee's.
+spec fn Draft.may_carry_trainee(self, book: Logbook) -> Bool {
+  if @trainee_id is some(id) {
+    book.guides.any(guide => guide.id == id) and id != @guide_id and @role != :trainee
+  } else {
+    true
+  }
+}
+
 // Whether each rapid has one answer, and the boat reached at least one of them.
 spec fn Draft.has_outcomes(self) -> Bool {
   @lines.all(line => line.outcome is not none)
@@ -126,6 +140,7 @@ pub fn Draft.finish(self, book: Logbook, today: Date) -> Trip fails Unfinished {
       and day.day_number() <= today.day_number()
       and @level is not none
       and @role is not none
+      and @may_carry_trainee(book)
       and @has_outcomes())
 
   claim if succeeds { result.date.day_number() <= today.day_number() }
@@ -134,7 +149,9 @@ pub fn Draft.finish(self, book: Logbook, today: Date) -> Trip fails Unfinished {
   }
 
   claim if succeeds {
-    result.stretch_id == @stretch.id and result.guide_id == @guide_id
+    result.stretch_id == @stretch.id
+      and result.guide_id == @guide_id
+      and result.trainee_id == @trainee_id
   }
 
   claim if succeeds { result.id == @id and result.note == @note.trim() }
@@ -152,6 +169,7 @@ pub fn Draft.finish(self, book: Logbook, today: Date) -> Trip fails Unfinished {
 
   level = @level else fail Unfinished { reason: "Enter the gauge level." }
   role = @role else fail Unfinished { reason: "Choose a role." }
+  @check_trainee(book)
   passages = @passages()
   Trip {
     id: @id,
@@ -162,6 +180,7 @@ pub fn Draft.finish(self, book: Logbook, today: Date) -> Trip fails Unfinished {
     role,
     passages,
     note: @note.trim(),
+    trainee_id: @trainee_id,
   }
 }
 
@@ -172,6 +191,20 @@ fn Draft.check_stretch(self, book: Logbook) fails Unfinished {
   has_rapids = @lines.all(line => now.rapids.any(rapid => rapid.id == line.rapid.id))
   if now.unit != @stretch.unit or not has_rapids {
     fail Unfinished { reason: "This stretch has just been changed. Cancel, and begin again." }
+  }
+}
+
+fn Draft.check_trainee(self, book: Logbook) fails Unfinished {
+  if not book.knows_trainee(@trainee_id) {
+    fail Unfinished { reason: "The trainee aboard is no longer in the log. Choose again." }
+  }
+
+  if @trainee_id == @guide_id {
+    fail Unfinished { reason: "The trip's own guide can't also be the trainee aboard." }
+  }
+
+  if @trainee_id is not none and @role == :trainee {
+    fail Unfinished { reason: "A trip in the role of Trainee can't have a trainee aboard." }
   }
 }
 

@@ -26,6 +26,18 @@ test "a stretch that lists a rapid twice can't have a flip hidden by a clean run
   }
 }
 
+test "a trainee aboard is another of the log's guides, in a boat that isn't a trainee's" {
+  (aboard, role) = (each("ana", "cy", "gone"), each(Role.leader, :guide, :trainee))
+  var book = book_with(gorge)
+  book.guides.push(Guide { id: "cy", name: "Cy", is_active: false })
+  before = trip(5, role: role, aboard: aboard)
+  if aboard == "cy" and role != :trainee {
+    expect from_trip(before, gorge).finish(book, today) == before
+  } else {
+    expect from_trip(before, gorge).finish(book, today) fails Unfinished { .. }
+  }
+}
+
 test "only the same guide, stretch and day make a trip a repeat" {
   draft = from_trip(trip(5), gorge)
   expect draft.is_repeat([trip(6)])

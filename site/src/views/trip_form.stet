@@ -56,7 +56,11 @@ view TripForm(first: Draft, seen: Entry?) {
     on.submit={save()}
     on.close={@opened = none}
   >
-    <Particulars draft={edit @draft} on.add_guide={@is_adding_guide = true}/>
+    <Particulars
+      draft={edit @draft}
+      was_aboard={first.trainee_id}
+      on.add_guide={@is_adding_guide = true}
+    />
     <div class="row">
       <h3>"How did each rapid go?"</h3>
       <button
@@ -100,7 +104,7 @@ fn problem_with(draft: Draft) -> Text {
   ""
 }
 
-view Particulars(edit draft: Draft, on.add_guide) {
+view Particulars(edit draft: Draft, was_aboard: Text?, on.add_guide) {
   var is_mistyped = false
 
   <div class="particulars">
@@ -152,6 +156,15 @@ view Particulars(edit draft: Draft, on.add_guide) {
     if @is_mistyped {
       <small id="level-help" class="help danger" role="status">{level_help}</small>
     }
+    <label class="trainee">
+      "Trainee aboard"
+      <select value={edit @draft.trainee_id}>
+        <option value="">"Nobody"</option>
+        for id in trainees_offered([was_aboard, @draft.trainee_id]) {
+          <option value={id}>{store.book.guide_name(id)}</option>
+        }
+      </select>
+    </label>
   </div>
   if @draft.is_repeat(store.book.trips) {
     <p class="alert warning">
@@ -159,6 +172,12 @@ view Particulars(edit draft: Draft, on.add_guide) {
       "Save this one only if it was another run."
     </p>
   }
+}
+
+// The guides who haven't left, and then whoever is or was aboard, whatever has become of her.
+fn trainees_offered(aboard: [Text?]) -> Set<Text> {
+  active = store.book.guides.filter(guide => guide.is_active).map(guide => guide.id)
+  Set.of(active + aboard.filter_map(id => id))
 }
 
 view RapidLine(edit line: Line) {

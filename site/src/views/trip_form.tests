@@ -129,7 +129,7 @@ test "each outcome and each role is saved as it was chosen" {
 test "a new trip can't be logged to a guide who has left" {
   tab = open_small_log()
   tab.click("Log a trip")
-  expect tab.count(css("dialog option[value=flo]")) == 1
+  expect tab.count(css("dialog .guide option[value=flo]")) == 1
   expect tab.count(css("dialog option[value=gus]")) == 0
 }
 

@@ -17,3 +17,7 @@
 .badge {
   margin-left: 0.25rem;
 }
+
+.aboard {
+  display: block;
+}

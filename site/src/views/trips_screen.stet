@@ -15,7 +15,15 @@ import ./figures { OutcomeKey }
 import ./layout { Layout }
 import ./trip_form
 
-data Row { id: Text, date: Date, level: Amount, guide: Text, role: Text, written: Text }
+data Row {
+  id: Text,
+  date: Date,
+  level: Amount,
+  guide: Text,
+  trainee: Text,
+  role: Text,
+  written: Text,
+}
 
 Row is fields.Fields
 
@@ -26,6 +34,7 @@ fn row_for(trip: Trip, stretch: Stretch) -> Row {
     date: trip.date,
     level: trip.level,
     guide: store.book.guide_name(trip.guide_id),
+    trainee: trip.trainee_id.map(id => store.book.guide_name(id)) else "",
     role: trip.role.label,
     written: (trip.note + " " + remarks.join(" ")).trim(),
   }
@@ -49,7 +58,7 @@ view TripTable(stretch: Stretch) {
   live columns = [
     data_table.column("date", "Date"),
     data_table.column("level", "Level"),
-    data_table.column("guide", "Guide", filter: true),
+    data_table.column("guide", "Guide", filter: true, also_shows: ["trainee"]),
     data_table.column("role", "Role", filter: true),
     data_table.column("rapids", "Trouble", has_data: false),
     data_table.column("written", "Notes", sortable: false, cell_class: "wrap"),
@@ -66,6 +75,12 @@ view TripTable(stretch: Stretch) {
           if trip.is_dated_after(day.today) { " "<span class="badge warning">"After today"</span> }
         }
         "level" => "{stretch.unit.show(row.level)}"
+        "guide" => {
+          "{row.guide}"
+          if not row.trainee.is_empty() {
+            " "<small class="aboard muted">"with {row.trainee} aboard"</small>
+          }
+        }
         "rapids" => <Passages trip={trip} stretch={stretch}/>
         "actions" => <TripButtons
           trip={trip}

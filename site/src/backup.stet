@@ -34,6 +34,7 @@ pub fn parse(text: Str) -> Logbook fails Refused {
 // This says again what's missing, without the helpers that the code relies on.
 spec fn lacks_something(trip: Trip, book: Logbook) -> Bool {
   stretch = book.stretches.first_where(it => it.id == trip.stretch_id) else return true
+  if trip.trainee_id is some(aboard) and not book.guides.any(it => it.id == aboard) { return true }
   not book.guides.any(it => it.id == trip.guide_id) or any id, passage in trip.passages {
     (passage.outcome != :skipped or not passage.note.is_blank())
       and not stretch.rapids.any(it => it.id == id)
@@ -47,7 +48,9 @@ fn has_loose_end(trip: Trip, book: Logbook) -> Bool {
 
   stretch = book.stretches.first_where(it => it.id == trip.stretch_id) else return true
   recorded = trip.passages.keys().filter(id => trip.has_record_at(id))
-  not book.has_place_for(trip) or not recorded.all(id => stretch.rapids.any(it => it.id == id))
+  not book.has_place_for(trip)
+    or not book.knows_trainee(trip.trainee_id)
+    or not recorded.all(id => stretch.rapids.any(it => it.id == id))
 }
 
 // What the question before a restore says of the backup. app.stet claims that it's asked.

@@ -41,10 +41,12 @@ test "a backup that doesn't hang together is refused" {
   expect refusal(Logbook { ..sound, stretches: [doubled] }).contains("same id")
 }
 
-test "a trip has a loose end if its guide, its stretch or a rapid that it reached is missing" {
+test "a trip has a loose end if its guide, trainee, stretch or a rapid that it reached is missing" {
   book = Logbook { ..sound, stretches: [Stretch { ..gorge, rapids: gorge.rapids[..1] }] }
   expect not has_loose_end(trip(5, maw: :skipped), book)
   expect has_loose_end(trip(5, maw: :skipped, guide: "zed"), book)
+  expect not has_loose_end(trip(5, maw: :skipped, aboard: "bea"), book)
+  expect has_loose_end(trip(5, maw: :skipped, aboard: "zed"), book)
   expect has_loose_end(trip(5, maw: :skipped, stretch: "flats"), book)
   expect has_loose_end(trip(5, maw: :portaged), book)
 }

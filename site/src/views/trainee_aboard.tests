@@ -1,12 +1,13 @@
 // A trainee's ride, from the trip form to each screen that shows it.
 import json
 import test_tabs { BrowserTab, css, open_tab, role }
+import ../backup
 import ../entries { Entry }
 import ../fixtures { trip }
 import ../keeping { FakeKeeper, Keeper }
 import ../logbook { Guide, Logbook, Trip }
 import ./office { backup_of, counts, office_log, open_office, open_restored }
-import ./small_log { enter_reading }
+import ./small_log { choose_file, enter_reading }
 
 with test_tabs, Keeper = FakeKeeper {}
 
@@ -178,4 +179,34 @@ test "a form that was left open doesn't erase a ride that another tab has added"
   correct(other, ride, "Cy")
   stale.click("Save trip")
   expect crew(other) == "Ana, 3 trips, Cy 1 trip as a trainee, with Ana, Yet to run: Bea."
+}
+
+test "a trainee who's missing from a backup is pointed out, and her ride goes to nobody" {
+  tab = open_office()
+  tab.click("Setup")
+  choose_file(tab, backup.write(office_log(more: [trip(5, aboard: "cy")])).bytes)
+  expect tab.has_text(role(:dialog), "A guide, a stretch or a rapid is missing for 1 of them.")
+  tab.click("Replace")
+  tab.click("Today")
+  enter_reading(tab, "5")
+  expect crew(tab) == "Ana, 3 trips, Yet to run: Bea."
+  tab.click("Trips")
+  tab.click("Edit {ride}")
+  expect offered(tab) == "Nobody Ana Bea A guide who was removed"
+  expect refusal(tab) == "The trainee aboard is no longer in the log. Choose again."
+  tab.type("Trainee aboard", "Nobody")
+  tab.click("Save trip")
+  expect tab.texts(css("tbody tr"))[0] == "Feb 28, 2027 5 ft Ana Guide 0 of 2 runs"
+}
+
+test "Undo doesn't bring a ride into a log that hasn't its trainee" {
+  tab = open_after_ride()
+  tab.click("Trips")
+  tab.click("Delete {ride}")
+  tab.click("Setup")
+  choose_file(tab, backup.write(office_log()).bytes)
+  tab.click("Replace")
+  tab.click("Undo")
+  expect tab.is_visible("That trip's trainee is no longer in the log.")
+  expect counts(tab) == "Gate 0/2, Maw 0/2"
 }

@@ -138,6 +138,8 @@ action delete(trip: Trip, stretch: Stretch, name: Text) {
   if not await toasts.show_with_button("Deleted {name}.", "Undo") { return }
   if not store.book.has_place_for(trip) {
     toasts.show("That trip's guide or stretch is no longer in the log.", kind: :error)
+  } else if not store.book.knows_trainee(trip.trainee_id) {
+    toasts.show("That trip's trainee is no longer in the log.", kind: :error)
   } else if not store.book.still_fits(trip, stretch) {
     toasts.show(
       "That trip no longer fits its stretch, whose unit or rapids have changed.",

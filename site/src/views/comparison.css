@@ -28,3 +28,23 @@ thead th:first-child {
   font-weight: 400;
   white-space: pre-line;
 }
+
+/* A phone has no room for a rapid's name beside the two versions, so it goes above them. */
+@media (width < 40rem) {
+  tr {
+    display: grid;
+    grid-template-columns: repeat(2, minmax(0, 1fr));
+  }
+
+  thead th:first-child,
+  tbody th {
+    grid-column: 1 / -1;
+    padding-bottom: 0;
+    border: 0;
+    color: var(--muted-foreground);
+  }
+
+  td {
+    padding-top: 0.1rem;
+  }
+}

@@ -16,7 +16,7 @@ pub view Comparison(ours: Trip, theirs: Trip, names: Logbook) {
       for i, line in lines(ours, theirs, names) key i {
         <tr class.differs={line.differs}>
           <th scope="row">
-            {line.label}
+            <span class="label">{line.label}</span>
             if line.differs { " "<span class="badge warning">"Differs"</span> }
           </th>
           for side, cell in [line.ours, line.theirs] key side {

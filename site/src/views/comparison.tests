@@ -200,6 +200,37 @@ test "both versions fit a phone, whatever is written in them" {
   }
 }
 
+// Both of Ana's trips are changed, one at each rapid.
+fn offer_two_changes(tab: BrowserTab) {
+  trips = [trip(5, gate: :swim, days_ago: 9), trip(5, maw: :portaged, days_ago: 8)].list()
+  expect offer(tab, Logbook { ..office_log(), trips }) == ["Changed: 2 trips"]
+}
+
+test "no rapid's name is broken inside a word, and the versions stay side by side" {
+  set_time_limit(120s)
+  (gate, maw) = each(("Widowmaker", "Lunchcounter"), ("Kaiserklammschlucht", "Maw"))
+  var book = office_log()
+  book.stretches[0].rapids[0].name = gate
+  book.stretches[0].rapids[1].name = maw
+  tab = open_office(book: book)
+  offer_two_changes(tab)
+  for width in [320, 390, 640, 1280] {
+    tab.resize(width, 900)
+    one_line = tab.bounding_boxes(css(".question .label", text: "Level"))[0].height
+    for name in [gate, maw] {
+      heights = tab.bounding_boxes(css(".question .label", text: name)).map(it => it.height)
+      expect heights.size == 2 and heights.all(height => height < 1.5 * one_line)
+    }
+
+    (heads, cells) =
+      (tab.bounding_boxes(css("th[scope=col]")), tab.bounding_boxes(css(".differs td")))
+    expect cells[0].y == cells[1].y and cells[0].x == heads[0].x and cells[1].x == heads[1].x
+    for part in [css("html"), css("dialog"), css(".question table")] {
+      expect not tab.overflows_horizontally(part)
+    }
+  }
+}
+
 test "a long preview opens at its top, and Add leads to the question that's unanswered" {
   set_time_limit(120s)
   typed = List.filled_by(20, i => trip(5, guide: "bea", days_ago: i))

@@ -151,3 +151,8 @@ dialog:has(.question) .form-end {
   padding-bottom: 1rem;
   background: var(--popover);
 }
+
+/* The message about the last file would otherwise cover this one's buttons. */
+:root:has(dialog .groups) .toasts {
+  --toasts-inset: 1rem 1rem auto auto;
+}

@@ -231,6 +231,25 @@ test "no rapid's name is broken inside a word, and the versions stay side by sid
   }
 }
 
+test "the message about one file doesn't cover the buttons for the next" {
+  set_time_limit(120s)
+  tab = open_office()
+  tab.resize(1280, 900)
+  _ = offer(tab, office_log(more: [trip(5, guide: "bea")]))
+  tab.click("Add")
+  offer_two_changes(tab)
+  for (width, height) in [(390, 800), (800, 600), (1024, 700), (1280, 900)] {
+    tab.resize(width, height)
+    (message, buttons) = (tab.bounding_box(css(".toasts")), tab.bounding_box(css(".form-end")))
+    expect not message.overlaps(buttons)
+    expect 0.0 <= message.y and buttons.y + buttons.height <= F64(height)
+  }
+
+  expect tab.is_visible("Added 1 trip and replaced 0.")
+  tab.click("Add")
+  expect tab.is_visible("Added 0 trips and replaced 0.")
+}
+
 test "a long preview opens at its top, and Add leads to the question that's unanswered" {
   set_time_limit(120s)
   typed = List.filled_by(20, i => trip(5, guide: "bea", days_ago: i))

@@ -97,8 +97,6 @@ pub fn Trip.has_record_at(self, rapid_id: Str) -> Bool {
 
 // Whether this is the trip's own guide, or the trainee who rode along.
 pub fn Trip.has_on_board(self, guide: Guide) -> Bool {
-  claim result == (@guide_id == guide.id or @trainee_id == guide.id)
-
   @guide_id == guide.id or @trainee_id == guide.id
 }
 

@@ -262,11 +262,12 @@ fn Link.passages(self, trip: Trip) -> Map<Text, Passage> fails Misfit {
 // The guides that have to be saved along with these placed trips.
 pub fn Matching.guides_for(self, trips: [Trip], here: Logbook) -> List<Guide> {
   claim every guide in result {
-    not here.guides.any(it => it.id == guide.id) and trips.any(trip => trip.has_on_board(guide))
+    not here.guides.any(it => it.id == guide.id)
+      and trips.any(trip => trip.guide_id == guide.id or trip.trainee_id == guide.id)
   }
 
   claim every _, guide in @guides {
-    if trips.any(trip => trip.has_on_board(guide)) {
+    if trips.any(trip => trip.guide_id == guide.id or trip.trainee_id == guide.id) {
       result.has(guide) or here.guides.any(it => it.id == guide.id)
     }
   }

@@ -362,7 +362,6 @@ proof fn rides_leave_experience(
   }
 
   if trips.size > 0 {
-    prove is_experience(trips[0], guide, conditions) == is_experience(others[0], guide, conditions)
     rides_leave_experience(trips[1..], others[1..], guide, conditions)
   }
 }

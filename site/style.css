@@ -153,6 +153,6 @@ dialog:has(.question) .form-end {
 }
 
 /* The message about the last file would otherwise cover this one's buttons. */
-:root:has(dialog .groups) .toasts {
+dialog:has(.groups) .toasts {
   --toasts-inset: 1rem 1rem auto auto;
 }

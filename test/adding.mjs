@@ -7,7 +7,8 @@ import { portageLog } from "./support/log.mjs";
 const listOf = (size, make) => Array.from({ length: size }, (_, at) => make(at));
 const rapids = listOf(22, at => ({ id: `rapid-${at}`, name: `Rapid ${at}`, grade: "three" }));
 
-// Each guide has one trip a day, going back from the day before yesterday.
+// Each guide has one trip a day, going back from the day before yesterday. Every other boat
+// has a trainee aboard.
 const tripAt = at => ({
   id: `trip-${at}`,
   stretch_id: "gorge",
@@ -15,6 +16,7 @@ const tripAt = at => ({
   date: new Date(Date.now() - (2 + Math.floor(at / 30)) * 24 * 3600 * 1000).toISOString().slice(0, 10),
   level: 2 + at % 7,
   role: "guide",
+  trainee_id: at % 2 ? `guide-${(at + 1) % 30}` : undefined,
   passages: Object.fromEntries(rapids.map(rapid => [rapid.id, { outcome: "clean" }])),
 });
 
@@ -26,6 +28,8 @@ const office = {
 
 const phone = { ...office, trips: listOf(10_020, tripAt) };
 phone.trips[5].passages["rapid-3"] = { outcome: "swim", note: "Caught an edge on the way in." };
+phone.guides = [...office.guides, { id: "zia", name: "Zia" }];
+phone.trips[10_019].trainee_id = "zia";
 const retyped = { ...office, trips: office.trips.map(trip => ({ ...trip, id: `other-${trip.id}` })) };
 
 async function timed(what, steps) {
@@ -60,6 +64,20 @@ await withTab(async tab => {
     await tab.click("Add");
     await tab.waitFor("Added 20 trips and replaced 1.");
   });
+
+  // Zia came in for her one ride.
+  await timed("Guides", async () => {
+    await tab.click("Guides");
+    await tab.waitFor("Guide 0");
+  });
+  await timed("Trips, and a search", async () => {
+    await tab.click("Trips");
+    await tab.waitFor("aboard");
+    await tab.run(() => document.querySelector("input[type=search]").focus());
+    await tab.send("Input.insertText", { text: "Zia" });
+    await tab.waitFor("with Zia aboard");
+  });
+  assert.equal((await texts("tbody tr")).length, 1);
 
   await tab.visit("/setup");
   await preview(phone, "Already here: 10,020 trips");

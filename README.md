@@ -56,6 +56,8 @@ The ticket left these open, and this is what was decided:
 
 - A boat with a trainee aboard is still one trip, and one run of each rapid. Its notes are its guide's.
 - Adding from a backup treats her as it does the trip's guide: she's matched, or else comes in as new. A trip with someone else aboard, or nobody, is a changed one. A trip can't be placed if the file lacks her, or if she and its guide match one person here.
+- Rides break a tie between current guides, as other trips as a trainee do, so they can change which mentor a learner gets.
+- In Trips, her name is under the guide's. The filters for guide and role go by the boat's own guide.
 - If she's missing from the log, the ride counts for nobody. The form asks for another answer, and Undo is refused, as they are for a missing guide.
 - A backup that was edited by hand may have a trip that the form would refuse. Restored, it counts once for each person that it names.
 
@@ -105,6 +107,7 @@ These hold for any log, stretch, level and date. Each proof stops at a function'
 - Every other active guide is listed once, as a learner if she has run the stretch and as a newcomer if she hasn't. Each guide's numbers of trips, and her last day on similar water, are the true ones.
 - Each list has the most experienced first. The mentors are exactly the current guides who ran every rapid that any current guide ran, on the trips that count, and they keep that order. The first learner gets the first mentor, and so on, so nobody is offered a mentor who has left, isn't current or has missed such a rapid.
 - A guide is warned about exactly the rapids that she ran on none of the trips that count.
+- Whoever is put aboard any trips, or taken off, the same guides are current and the same ones are mentors. A trainee's standing, numbers of trips and last day on similar water are what they'd be if she had logged each ride herself as a trainee, and her rides change none of those for anyone else. Her rides in Guides and in Trips, and the search, are only tested.
 
 **Unknown water**
 
@@ -122,11 +125,11 @@ These hold for any log, stretch, level and date. Each proof stops at a function'
 
 **What goes into the log**
 
-- The trip form accepts a trip exactly when it's complete, reaches a rapid, isn't dated after today, and still fits the log. The trip has all that was entered, including each rapid's outcome and note, and no outcome that wasn't. A new form has no outcome filled in, and "Mark the rest clean" changes none that is. The rule that drops today's reading from another day's trip is proved, and that the form applies it is only tested. (`trip_draft.stet`)
+- The trip form accepts a trip exactly when it's complete, reaches a rapid, isn't dated after today, still fits the log, and has either nobody aboard, or another of the log's guides and a role that isn't Trainee. The trip has all that was entered, including who was aboard and each rapid's outcome and note, and no outcome that wasn't. A correction starts with whoever was aboard, and which names are offered is only tested. A new form has nobody aboard and no outcome filled in, and "Mark the rest clean" changes none that is. The rule that drops today's reading from another day's trip is proved, and that the form applies it is only tested. (`trip_draft.stet`)
 - The stretch form accepts a stretch exactly when it's complete, repeats no name, and keeps its history: the unit if it has trips, and every rapid that a boat has run or portaged, or a guide has written about. The stretch has what was entered. Which names are the same is only tested. (`stretch_draft.stet`)
 - Each saved trip is in the log once, and saving a record can overwrite only the one of the same kind and id. (`entries.stet`)
 - A backup that's accepted is just what its file says, and has no two trips with one id. That the page's own backups are accepted is only tested. (`backup.stet`)
-- A backup is restored only after a yes to a question that gives the true number of its trips with something missing, if there are any: the guide, the stretch, or a rapid that the trip reached or wrote about. A restore hands every trip of the backup to the browser's storage. That they're all there afterward is only tested, as is the question's count of trips dated after today. (`backup.stet`, `app.stet`, `store.stet`)
+- A backup is restored only after a yes to a question that gives the true number of its trips with something missing, if there are any: the guide, the trainee, the stretch, or a rapid that the trip reached or wrote about. A restore hands every trip of the backup to the browser's storage. That they're all there afterward is only tested, as is the question's count of trips dated after today. (`backup.stet`, `app.stet`, `store.stet`)
 - On every screen, a trip is saved only as the form accepted it, or by an Undo that found its unit and rapids still there. A stretch is saved only as its form accepted it. That these checks are given the log as it stands, and today's date, is only tested. What the example or a restore brings isn't covered, and adding is below. (`app.stet`, `logbook.stet`)
 - A stretch is deleted, or a log that has anything saved is cleared or replaced, only after a yes. That it's a yes to the right question is only tested. A log that the browser wouldn't open is neither downloaded nor replaced. (`app.stet`, `views/erasing.stet`)
 - The browser is never asked to keep the example. When it is asked, and that it's only once, are only tested. (`app.stet`)
@@ -135,10 +138,10 @@ These hold for any log, stretch, level and date. Each proof stops at a function'
 **Adding from a backup**
 
 - Each of the file's stretches, guides and rapids is tied to its own copy here, or else to one of the same name, or else is new. Which names are the same is only tested. (`matching.stet`)
-- A trip can be placed exactly when the file has all that it needs, its stretch's unit is the same here, and no two of its rapids match one. It then keeps its id, date, level, role and notes, and has the guide and the stretch that its own were tied to. Each outcome is at the rapid that its own was tied to, and none is added. (`matching.stet`)
+- A trip can be placed exactly when the file has all that it needs, its stretch's unit is the same here, no two of its rapids match one, and nor do its guide and its trainee. It then keeps its id, date, level, role and notes, and has the guide, the stretch and any trainee that its own were tied to. If nobody was aboard, nobody is. Each outcome is at the rapid that its own was tied to, and none is added. (`matching.stet`)
 - Each trip is in the first group that fits. Telling a changed trip from one that's already here is only tested, as is which of our trips is shown beside it. (`adding.stet`)
 - Exactly the new trips and the chosen ones come in, and only once every possible repeat is answered. None of them is unwanted, and none takes the place of a trip that's here unless that was chosen. Exactly those that were called the same run become unwanted. (`adding.stet`)
-- For any placed trips, the guides and stretches that are worked out to go with them have each guide and rapid that's needed and isn't here. They include no guide who's here, and a stretch keeps its name, unit, rules and rapids. That these are what's saved with the trips, where a new rapid goes, and that no rapid or stretch comes in unneeded, are only tested. (`matching.stet`)
+- For any placed trips, the guides and stretches that are worked out to go with them have each guide, trainee and rapid that's needed and isn't here. They include no guide who's here, and a stretch keeps its name, unit, rules and rapids. That these are what's saved with the trips, where a new rapid goes, and that no rapid or stretch comes in unneeded, are only tested. (`matching.stet`)
 - What's added is what a preview accepted, of a backup that was checked and has no made-up trip. It's handed to storage exactly when the log is still the one that was previewed, has opened, and isn't the example. That nothing is removed, and that storage takes all of it or none, are only tested. (`app.stet`, `store.stet`)
 - Deleting a trip hands storage the memory of it. That a stretch's deletion does too, that Undo takes it back, and that it's read again after a reload or a restore, are only tested. (`store.stet`)
 
@@ -154,9 +157,11 @@ Everything that's drawn, including that each screen asks the rules about the rig
 
 Adding is compared with a plain model for 5,000 random pairs of logs, each added and then previewed again (`any_adding.tests`). The preview's counts, names and marks, and the ticket's cases, have page tests (`views/add_preview.tests`, `views/comparison.tests`).
 
+A ride is followed from the form through each screen, a correction, an Undo, a reload and a restore (`views/trainee_aboard.tests`), and both plain models have rides in their random logs. That a preview keeps names whole, and that no message covers its buttons, are measured in Chromium (`views/comparison.tests`).
+
 Also only tested are the wording, the counts on the Guides screen, the staff gauge, which of a form's fields feeds which answer, the guide form, the browser's storage, two tabs at once, a full device, the question before a form is lost, knowing the example by its trips, reaching tooltips by keyboard, a reading's end at local midnight, the help for a mistyped level, the fit on a phone, and the map's slide, for 1 to 40 rapids in windows from 320 to 1280 px.
 
-Three scripts drive the built site in Chromium. `test/hatching.mjs` reads the map's pixels, in light and dark, and checks that unknown water is hatched and unlike calm water. `test/keeping.mjs` has the browser agree to keep the log, refuse, fail, keep quiet, or have no way to be asked. `test/adding.mjs` adds a file of 10,020 trips to a log of 10,000, at 390 px.
+Three scripts drive the built site in Chromium. `test/hatching.mjs` reads the map's pixels, in light and dark, and checks that unknown water is hatched and unlike calm water. `test/keeping.mjs` has the browser agree to keep the log, refuse, fail, keep quiet, or have no way to be asked. `test/adding.mjs` adds a file of 10,020 trips to a log of 10,000, half of them with a trainee aboard, at 390 px.
 
 These aren't tested:
 
@@ -167,6 +172,8 @@ These aren't tested:
 ## Limits
 
 Adding goes by spelling: "Anna" isn't "Ana", and would come in as a new guide, so read the preview's new names. A match by name isn't remembered. If either side is renamed later, the file's is new again, and its trips show as changed. Trips that were deleted before the log began to remember them can come back, and so can one whose memory is among the records that couldn't be read.
+
+A trainee who rode along shouldn't log that trip too. It would count twice, and neither the form nor adding asks about it, since both look for a repeat by the boat's own guide.
 
 A trip doesn't record its unit, and each tab checks against the log as it last saw it. So if one tab logs a stretch's first trip in the same moment that another changes its unit, 5 ft is read as 5 m. In the same way, a trip can be left with a rapid that another tab has just removed, and Add can miss a change that another tab makes in that same moment. These races aren't tested.
 

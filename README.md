@@ -99,15 +99,21 @@ The ticket left these open, and this is what was decided:
 
 ## What's proved
 
-These hold for any log, stretch, level and date. Each proof stops at a function's answer, and says nothing of a call that panics. What a screen asks, and how it draws the answer, is only tested.
+These hold for any log, stretch, level and date, unless the page stops with an error (a panic). The proofs share four gaps:
+
+- **The screens.** That a screen gives a rule the right log, level, date and answers, and draws what comes back, is only tested.
+- **Storage.** The proofs stop where a record is "sent to be saved". That it reaches the browser's storage, and is there after a reload, is only tested.
+- **Names.** Which names count as the same is only tested.
+- **The kind of log.** How the page tells that a log is the example, has nothing saved, or wouldn't open isn't proved.
 
 **Experience** (`crew.stet`)
 
-- The current guides are exactly the log's active guides with enough recent trips, in charge of a boat, on that stretch and in that range. No number of trips on other stretches, at other levels or dated after today makes anyone current.
+- The current guides are exactly the log's active guides with enough recent trips on that stretch and in that range, each in charge of a boat that ran a rapid. No number of trips on other stretches, at other levels or dated after today makes anyone current.
 - Every other active guide is listed once, as a learner if she has run the stretch and as a newcomer if she hasn't. Each guide's numbers of trips, and her last day on similar water, are the true ones.
 - Each list has the most experienced first. The mentors are exactly the current guides who ran every rapid that any current guide ran, on the trips that count, and they keep that order. The first learner gets the first mentor, and so on, so nobody is offered a mentor who has left, isn't current or has missed such a rapid.
 - A guide is warned about exactly the rapids that she ran on none of the trips that count.
-- Whoever is put aboard any trips, or taken off, the same guides are current and the same ones are mentors. A trainee's standing, numbers of trips and last day on similar water are what they'd be if she had logged each ride herself as a trainee, and her rides change none of those for anyone else. Her rides in Guides and in Trips, and the search, are only tested.
+- Putting a trainee aboard, or taking her off, never changes who is current or who is a mentor.
+- On Today, a ride counts just as if she had logged it herself as a trainee, and changes nobody else's record. Her rides in Guides and in Trips, and the search, are only tested.
 
 **Unknown water**
 
@@ -125,25 +131,30 @@ These hold for any log, stretch, level and date. Each proof stops at a function'
 
 **What goes into the log**
 
-- The trip form accepts a trip exactly when it's complete, reaches a rapid, isn't dated after today, still fits the log, and has either nobody aboard, or another of the log's guides and a role that isn't Trainee. The trip has all that was entered, including who was aboard and each rapid's outcome and note, and no outcome that wasn't. A correction starts with whoever was aboard, and which names are offered is only tested. A new form has nobody aboard and no outcome filled in, and "Mark the rest clean" changes none that is. The rule that drops today's reading from another day's trip is proved, and that the form applies it is only tested. (`trip_draft.stet`)
-- The stretch form accepts a stretch exactly when it's complete, repeats no name, and keeps its history: the unit if it has trips, and every rapid that a boat has run or portaged, or a guide has written about. The stretch has what was entered. Which names are the same is only tested. (`stretch_draft.stet`)
-- Each saved trip is in the log once, and saving a record can overwrite only the one of the same kind and id. (`entries.stet`)
-- A backup that's accepted is just what its file says, and has no two trips with one id. That the page's own backups are accepted is only tested. (`backup.stet`)
-- A backup is restored only after a yes to a question that gives the true number of its trips with something missing, if there are any: the guide, the trainee, the stretch, or a rapid that the trip reached or wrote about. A restore hands every trip of the backup to the browser's storage. That they're all there afterward is only tested, as is the question's count of trips dated after today. (`backup.stet`, `app.stet`, `store.stet`)
-- On every screen, a trip is saved only as the form accepted it, or by an Undo that found its unit and rapids still there. A stretch is saved only as its form accepted it. That these checks are given the log as it stands, and today's date, is only tested. What the example or a restore brings isn't covered, and adding is below. (`app.stet`, `logbook.stet`)
+- The trip form accepts a trip exactly when it's complete, reaches a rapid, isn't dated after today, and its guide, unit and rapids are still in the log. Anyone aboard has to be another of the log's guides, and then the role can't be Trainee. Which names are offered is only tested. (`trip_draft.stet`)
+- The trip has all that was entered, including who was aboard and each rapid's outcome and note, and no outcome that wasn't. (`trip_draft.stet`)
+- A new form has the clock's date, nobody aboard and no outcome filled in. "Mark the rest clean" changes no outcome that's filled in. The rule that drops today's reading from another day's trip is proved, and that the form applies it is only tested. (`trip_draft.stet`, `app.stet`)
+- A correction starts with the trip's trainee, and its outcome at each of the stretch's rapids. That it keeps the guide, date, level, role and notes is only tested. It doesn't keep a record at a rapid that's missing from the stretch. (`trip_draft.stet`)
+- The stretch form accepts a stretch exactly when it's complete, repeats no name, and keeps its history: the unit if it has trips, and every rapid that a boat has run or portaged, or a guide has written about. The stretch has what was entered. (`stretch_draft.stet`)
+- A trip or a stretch is saved only as its form accepted it, and Undo brings a trip back only if its unit and rapids are still there. This doesn't cover what the example, a restore or adding brings. (`app.stet`, `logbook.stet`)
+- Each saved trip that can be read is in the log once, and saving a record can overwrite only the one of the same kind and id. (`entries.stet`)
+- A backup that's accepted is just what its file says, and has no two trips with one id. That a downloaded backup holds the whole log, and is accepted, is only tested. (`backup.stet`)
+- A backup is restored only after a yes. The question gives the true number of its trips that lack their guide, trainee or stretch, or a rapid that they reached or wrote about. Its count of trips dated after today is only tested. (`backup.stet`, `app.stet`)
+- When the log is replaced, every trip of the new one is sent to be saved. That its guides and stretches are too is only tested. (`store.stet`)
 - A stretch is deleted, or a log that has anything saved is cleared or replaced, only after a yes. That it's a yes to the right question is only tested. A log that the browser wouldn't open is neither downloaded nor replaced. (`app.stet`, `views/erasing.stet`)
 - The browser is never asked to keep the example. When it is asked, and that it's only once, are only tested. (`app.stet`)
-- A new trip's form starts with the clock's date, and a message of success comes only after waiting for the device to store the change. (`app.stet`)
+- "Saved", "Added" and "Restored" show only after a wait for the device. That the wait lasts until the change is stored is only tested. "Deleted" doesn't wait, so it shows even if the device is full. (`app.stet`)
 
 **Adding from a backup**
 
-- Each of the file's stretches, guides and rapids is tied to its own copy here, or else to one of the same name, or else is new. Which names are the same is only tested. (`matching.stet`)
-- A trip can be placed exactly when the file has all that it needs, its stretch's unit is the same here, no two of its rapids match one, and nor do its guide and its trainee. It then keeps its id, date, level, role and notes, and has the guide, the stretch and any trainee that its own were tied to. If nobody was aboard, nobody is. Each outcome is at the rapid that its own was tied to, and none is added. (`matching.stet`)
+- Each of the file's stretches, guides and rapids is matched to its own copy here, or else to one of the same name, or else is new. Two that the file keeps apart can match the same one here, which then gets the trips of both, with no warning. That a new rapid is kept apart from the others is only tested. (`matching.stet`)
+- A trip can be placed exactly when the file has all that it needs, its stretch has the same unit here, its rapids match different rapids, and its guide and trainee match different people. (`matching.stet`)
+- A placed trip keeps its id, date, level, role and notes. Its guide, stretch and trainee become their matches here, and if nobody was aboard, nobody is. Each outcome goes to its rapid's match, and none is added. (`matching.stet`)
 - Each trip is in the first group that fits. Telling a changed trip from one that's already here is only tested, as is which of our trips is shown beside it. (`adding.stet`)
 - Exactly the new trips and the chosen ones come in, and only once every possible repeat is answered. None of them is unwanted, and none takes the place of a trip that's here unless that was chosen. Exactly those that were called the same run become unwanted. (`adding.stet`)
-- For any placed trips, the guides and stretches that are worked out to go with them have each guide, trainee and rapid that's needed and isn't here. They include no guide who's here, and a stretch keeps its name, unit, rules and rapids. That these are what's saved with the trips, where a new rapid goes, and that no rapid or stretch comes in unneeded, are only tested. (`matching.stet`)
-- What's added is what a preview accepted, of a backup that was checked and has no made-up trip. It's handed to storage exactly when the log is still the one that was previewed, has opened, and isn't the example. That nothing is removed, and that storage takes all of it or none, are only tested. (`app.stet`, `store.stet`)
-- Deleting a trip hands storage the memory of it. That a stretch's deletion does too, that Undo takes it back, and that it's read again after a reload or a restore, are only tested. (`store.stet`)
+- The page finds every new guide, trainee and rapid that the incoming trips need. In doing so it changes none of our guides, and each stretch keeps its name, unit, rules and rapids. That these are saved with the trips, where a new rapid goes, and that no rapid or stretch comes in unneeded, are only tested. (`matching.stet`)
+- Only what a preview accepted is added, and only from a backup that was checked and has no made-up trip. Its trips are sent to be saved exactly when the log hasn't changed since the preview, has opened, and isn't the example. That nothing is removed, and that storage takes all of it or none, are only tested. (`app.stet`, `store.stet`)
+- When a trip is deleted, the memory that it's not wanted is sent to be saved. That the same goes for a deleted stretch's trips, that Undo takes the memory back, and that a restore keeps it, are only tested. (`store.stet`)
 
 The claims in `app.stet` rest on Stet's experimental model of a page.
 

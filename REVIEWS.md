@@ -46,3 +46,56 @@ Each of these was seen. Each follows a rule that was asked for, or is a limit th
 3. **Should a straight and a curly apostrophe make one name?** Phones often type the curly one. With "Devil's Elbow" in the office and "Devil’s Elbow" in a phone's own log, the preview lists a new rapid that looks rightly spelled. After Add, two flips show as 1/1 in each of two columns, and there's no cluster. Nothing can join the two.
 4. **Should a match by name be remembered?** Once the office renames Ana, a phone's "Ana" who used to match is offered as a new guide. A run that both logged then counts as new, and isn't asked about as a possible repeat.
 5. **Should a trip record its unit?** One tab saved a stretch's first trip, at 5 ft, in the same instant that another changed the unit to meters. Trips then showed 5 m. It took a script to press both at once.
+
+## January 9, 2027, at 841334f
+
+This second review looked where the first didn't. It found four small bugs, all in how the page is shown or worked. None loses data or gives a wrong count. The code hasn't changed since the first review, whose bugs weren't tried again.
+
+### What was tried
+
+All of it was on the built site in Chromium, with text typed a key at a time. Touch and high contrast were emulated.
+
+- **Ways in:** touch at 320, 390 and 768 px, dragging the gauge, high contrast, a preview of 12 long questions by keyboard, Back with a form open, and losing the network.
+- **Counts:** 40 random logs, with levels near both limits and bands from 0.1 to 100,000. The map and the current guides agreed with a model written for this review.
+- **Text:** the stretch form's numbers, long names, invisible characters and half an emoji in a name, a backup with a byte order mark, and seven more locales, each in its own time zone.
+- **Tables:** sorting by level and date, searching, filtering by names with punctuation, and a new band while Guides is open.
+- **Storage:** a trip, a guide or a stretch cut short, the site's data cleared while it's open, no room for a reading, and Add at the same moment as another tab's save.
+- **Size:** with 10,000 trips that all have notes, saving, Show all, a rapid's page and deleting the stretch each took about 2 seconds or less. With 3,000 trips in bands of 1 cfs, the slowest screen took 8.
+
+### Bugs, worst first
+
+**1. In high contrast, the trip form doesn't show which outcome is chosen.**
+
+- *Input:* Turn on forced colors, as Windows' contrast themes do. In the example, press Log a trip, choose Flip at Doorbell, and press Mark the rest clean.
+- *Right answer:* Flip and the seven Cleans are marked. A guide has to see what she's about to save, and what a trip says when she corrects it.
+- *What it did:* All seven outcomes look the same at every rapid, in a correction too. The bars in Rapids and the outcomes in Trips are blank as well, though their counts still show.
+
+**2. On a phone, trying another level hides the end of its notes.**
+
+- *Input:* At 390 by 800 px, open the example, touch the gauge at 5.5 ft, and scroll to the very bottom.
+- *Right answer:* "Show all 12" can be seen and pressed. Reading about that water is a reason to try a level, and the last ticket called a covered button wrong.
+- *What it did:* "What if it read 5.5 ft?" covers all but the button's top 3 px, and the page scrolls no further. Both of that bar's buttons end the trial, and one changes today's reading. With only one note, the bar covers its level, guide and date.
+
+**3. The stretch form refuses a number without saying why.**
+
+- *Input:* Press Start your own log, and name the stretch and a rapid. Choose Meters, type `0.05` for the bands, and press Save stretch.
+- *Right answer:* It says that a band is from 0.1 to 100,000. Five centimeters is a well-formed height, and neither the page nor README.md gives the limit.
+- *What it did:* It says only "This isn't valid." So it does for `-0.5` in "Lower by up to", `30.5` in "Within (days)" and `0` in "Trips needed".
+
+**4. Agreeing to leave the trip form doesn't leave it.**
+
+- *Input:* Go from Setup to Today to Trips, press Log a trip, and type a note. Press the browser's Back, and answer OK to "Leave without saving?".
+- *Right answer:* The form closes, as the question said that it would.
+- *What it did:* The screen behind it changed to Today, and the form stayed open. The next Back asked again, with the same result.
+
+### For the owner to decide
+
+Each of these was seen. The first three go with the first review's questions 1, 3 and 5.
+
+1. **Should adding say when it matches a guide who has left?** The office's Ana has left. A new hire, also Ana, logs two trips in her phone's own log. The preview says only "Ana on Gorge, 2 trips". After Add, the Ana who left has them, and Today lists no Ana at all.
+2. **Should extra spaces make a new name?** The guide form takes "Ana Ruiz" again with two spaces, a no-break space, or an invisible character at the end. Adding the one with two spaces lists her as new, under "Check the spelling", but draws her with one space. Today then has two of "Ana Ruiz", each with "1 of 2 trips", and nobody is current.
+3. **Should adding bring back a guide, stretch or rapid that's missing here?** One tab added a flip at a new rapid, Fang, as another saved Gorge's rules. It took a script to press both at once. The page said "Added 1 trip", but Fang was gone, and the trip showed "0 of 1 run", with no warning. Adding the file again said "Already here" and "Nothing to do". So it does when a guide's or a stretch's record can't be read, though an unreadable trip does come back.
+4. **Should there be a way to add a trainee from the trip form?** Its only button for a new person is New guide, which also makes her the trip's guide. Correcting Bea's trip to add Eve that way, and saving, gave Eve the trip in Bea's place, in charge of the boat.
+5. **Should the names in Guides stay in view on a phone?** At 390 px, sliding the example's table to today's band takes every name off the screen, so the counts can't be told apart. The map keeps its labels in view.
+6. **Should the page open without a signal?** An open page still shows every screen, but a reload gives the browser's error page. A guide at the take-out may have no signal.
+7. **Should each tab keep its own stretch?** Choosing Lower in one window turns the other from Gorge to Lower too, so a manager can't see two stretches side by side.

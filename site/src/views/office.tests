@@ -1,5 +1,5 @@
 // An office and a guide's phone, for the tests of adding from a backup.
-import test_tabs { BrowserTab, css, open_tab }
+import test_tabs { BrowserTab, css, open_tab, role }
 import ../backup
 import ../fixtures { gorge, trip }
 import ../logbook { Guide, Logbook, Trip }
@@ -12,6 +12,11 @@ pub fn office_log(more: List<Trip> = []) -> Logbook {
     guides: [Guide { id: "ana", name: "Ana" }, Guide { id: "bea", name: "Bea" }],
     trips: [trip(5, days_ago: 9), trip(5, days_ago: 8)] + more,
   }
+}
+
+// The office with a third guide, Cy, and just these trips.
+pub fn office_of_three(trips: List<Trip> = []) -> Logbook {
+  Logbook { ..office_log(), guides: office_log().guides + [Guide { id: "cy", name: "Cy" }], trips }
 }
 
 pub fn open_office(book: Logbook = office_log()) -> BrowserTab {
@@ -51,4 +56,12 @@ pub fn counts(tab: BrowserTab) -> Text {
   figures = row.replace("not run", "unrun").words().list()[4..]
   names = tab.texts(css(".map .name"))
   List.filled_by(names.size, at => "{names[at]} {figures[at]}").join(", ")
+}
+
+// Who's current, who could train, and who's yet to run the stretch.
+pub fn crew(tab: BrowserTab) -> Text {
+  tab.click(role(:link, "Today"))
+  tab.texts(css(".current .who b, .current .badge, .learners .who, .learners .badge, .newcomers"))
+    .join(", ")
+    .replace("Yet to run this stretch at any level", "Yet to run")
 }

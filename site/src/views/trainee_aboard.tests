@@ -6,7 +6,7 @@ import ../entries { Entry }
 import ../fixtures { trip }
 import ../keeping { FakeKeeper, Keeper }
 import ../logbook { Guide, Logbook, Trip }
-import ./office { backup_of, counts, office_log, open_office, open_restored }
+import ./office { backup_of, counts, crew, office_log, open_office, open_restored }
 import ./small_log { choose_file, enter_reading }
 
 with test_tabs, Keeper = FakeKeeper {}
@@ -44,14 +44,6 @@ fn offered(tab: BrowserTab) -> Text { tab.texts(css(".trainee option")).join(" "
 fn refusal(tab: BrowserTab) -> Text {
   tab.click("Save trip")
   tab.texts(css(".form-end p")).join("")
-}
-
-// Who's current, who could train, and who's yet to run the stretch.
-fn crew(tab: BrowserTab) -> Text {
-  tab.click(role(:link, "Today"))
-  tab.texts(css(".current .who b, .current .badge, .learners .who, .learners .badge, .newcomers"))
-    .join(", ")
-    .replace("Yet to run this stretch at any level", "Yet to run")
 }
 
 fn check_cys_ride(tab: BrowserTab) {

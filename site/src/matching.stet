@@ -4,11 +4,24 @@ import ./logbook { Guide, Logbook, Passage, Rapid, Stretch, Trip, is_same_name }
 
 // One of the file's stretches, and what it is here. A new stretch or rapid stands for itself.
 // `rapids` is keyed by the file's ids.
-pub data Link { theirs: Stretch, ours: Stretch, rapids: Map<Text, Rapid> }
+pub type Link { theirs: Stretch, ours: Stretch, rapids: Map<Text, Rapid> }
+  // Two rapids that the file keeps apart are never one rapid here.
+  claim every id, rapid in @rapids {
+    every other_id, other in @rapids { other_id == id or other.id != rapid.id }
+  }
 
 // Names are slow to compare, so that's done once for a file, and not for each trip. `guides` is
 // keyed by the file's ids.
-pub data Matching { links: List<Link>, guides: Map<Text, Guide> }
+pub type Matching { links: List<Link>, guides: Map<Text, Guide> }
+  // Nor are two of its guides, or two of its stretches.
+  claim every id, guide in @guides {
+    every other_id, other in @guides { other_id == id or other.id != guide.id }
+  }
+  claim every link in @links {
+    every other in @links {
+      other.theirs.id == link.theirs.id or other.ours.id != link.ours.id
+    }
+  }
 
 pub data Misfit { reason: Text }
 

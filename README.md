@@ -55,7 +55,7 @@ The ride counts for her, on Today and in Guides, just as if she had logged that 
 The ticket left these open, and this is what was decided:
 
 - A boat with a trainee aboard is still one trip, and one run of each rapid. Its notes are its guide's.
-- Adding from a backup treats her as it does the trip's guide: she's matched, or else comes in as new. A trip with someone else aboard, or nobody, is a changed one. A trip can't be placed if the file lacks her, or if she and its guide match one person here.
+- Adding from a backup treats her as it does the trip's guide: she's matched, or else comes in as new. A trip with someone else aboard, or nobody, is a changed one. A trip can't be placed if the file lacks her, if she's unmatched, or if she's also its guide.
 - Rides break a tie between current guides, as other trips as a trainee do, so they can change which mentor a learner gets.
 - In Trips, her name is under the guide's. The filters for guide and role go by the boat's own guide.
 - If she's missing from the log, the ride counts for nobody. The form asks for another answer, and Undo is refused, as they are for a missing guide.
@@ -68,15 +68,18 @@ These always hold:
 1. **Adding removes no trip,** and changes none unless the manager chose the file's version.
 2. **A trip never comes in twice,** however many files hold it, and never comes back once it's not wanted.
 3. **A trip that comes in keeps its guide, trainee, stretch, date, level, unit, role and notes,** and each outcome stays with its own rapid.
+4. **Adding never joins two guides, stretches or rapids that the file keeps apart.**
 
 A stretch, guide or rapid in the file matches its own copy here, even if either was renamed, or else the one of the same name (for a rapid, on that stretch). Otherwise it's new, and comes in only with a trip that needs it. A trip needs the rapids that it reached or wrote about. A new stretch comes whole. A new rapid goes just after the nearest one upstream of it in the file that's here, or else first. Names, grades, rules, readings and who has left stay as they are here.
+
+Where two of the file's guides, stretches, or rapids on one stretch would match one here, only its own copy matches. A name that fits two here matches neither. Such a record is unmatched, and isn't new. The reason names it, and says to rename it here and add again.
 
 Each of the file's trips goes in the first group that fits.
 
 | Group | When | What happens |
 |-|-|-|
 | Not wanted | It was deleted here, alone or with its stretch, and not undone, or was called the same run | It stays out |
-| Can't be placed | Its stretch has another unit here, the file lacks its guide, its trainee, its stretch or a rapid that it needs, two rapids that it needs match one here, or its guide and its trainee do | It stays out, with the reason. Levels are never converted |
+| Can't be placed | Its stretch has another unit here, its guide is also its trainee, or its guide, its trainee, its stretch or a rapid that it needs is unmatched or missing from the file | It stays out, with the reason. Levels are never converted |
 | Already here | Its copy is here, and says the same. A rapid skipped without a note is the same as one with no record | Nothing |
 | Changed | Its copy is here, but differs | Ours stays, unless the file's is chosen |
 | Possible repeat | This log has a trip by that guide, on that stretch and day, which the file hasn't | "Another run" adds it, and "Same run" leaves it out for good. One must be chosen |
@@ -89,7 +92,8 @@ A preview comes first, and **Add** saves all of it or nothing. It saves nothing 
 The ticket left these open, and this is what was decided:
 
 - The preview's new names, and its count of trips dated after today, follow the answers given so far. Each question also says what its trip would bring.
-- New rapids that follow each other in the file keep their order. If two of the file's stretches match one here, a new rapid of the same name on both comes in once, and is matched by its name from then on.
+- New rapids that follow each other in the file keep their order.
+- Two namesakes in the file that are both new here come in as two.
 - A new guide who has left in the file comes in as having left. A new stretch has no reading, and the stretch that's being looked at stays the same.
 - Keeping our version of a changed trip isn't remembered, so the same file offers the choice again.
 - On a phone, a trip's two versions have each rapid's name on a line above them, so it's broken inside a word only if that word is wider than the line.
@@ -147,8 +151,9 @@ These hold for any log, stretch, level and date, unless the page stops with an e
 
 **Adding from a backup**
 
-- Each of the file's stretches, guides and rapids is matched to its own copy here, or else to one of the same name, or else is new. Two that the file keeps apart can match the same one here, which then gets the trips of both, with no warning. That a new rapid is kept apart from the others is only tested. (`matching.stet`)
-- A trip can be placed exactly when the file has all that it needs, its stretch has the same unit here, its rapids match different rapids, and its guide and trainee match different people. (`matching.stet`)
+- No two of the file's guides, of its stretches, or of one stretch's rapids become one here. (`matching.stet`)
+- Each of them is matched to its own copy here, or else to the only one of the same name, if no other in the file would match that too. It's new exactly when it has neither a copy nor a namesake here. (`matching.stet`)
+- A trip can be placed exactly when all that it needs is in the file and isn't unmatched, its stretch has the same unit here, and its guide and trainee are different people. The reason that's given is only tested. (`matching.stet`)
 - A placed trip keeps its id, date, level, role and notes. Its guide, stretch and trainee become their matches here, and if nobody was aboard, nobody is. Each outcome goes to its rapid's match, and none is added. (`matching.stet`)
 - Each trip is in the first group that fits. Telling a changed trip from one that's already here is only tested, as is which of our trips is shown beside it. (`adding.stet`)
 - Exactly the new trips and the chosen ones come in, and only once every possible repeat is answered. None of them is unwanted, and none takes the place of a trip that's here unless that was chosen. Exactly those that were called the same run become unwanted. (`adding.stet`)

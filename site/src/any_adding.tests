@@ -6,11 +6,12 @@ import ./entries
 import ./fixtures { gorge, trip }
 import ./logbook { Grade, Guide, Logbook, Name, Outcome, Passage, Rapid, Stretch, Trip }
 
-// Records whose ids differ and whose names differ, as the forms would leave them.
+// Records whose ids differ. Their names mostly do too, as the forms would leave them.
 fn any_names(kind: Str, most: Int, edit rng: Rng) -> List<(Text, Name)> {
   var ids = List.filled_by(most + 1, i => i), names = copy ids
   if rng.chance(0.4) { rng.shuffle(edit names) }
   if rng.chance(0.4) { rng.shuffle(edit ids) }
+  if rng.chance(0.15) { names[1] = names[0] }
   spelled = if rng.chance(0.5) { kind.upper_ascii() } else { Text(kind) }
   var records = List<(Text, Name)>()
   for at in 0..1 + rng.below(most) { records.push(("{kind}{ids[at]}", "{spelled} {names[at]}")) }
@@ -68,45 +69,51 @@ fn any_trip(id: Str, book: Logbook, edit rng: Rng) -> Trip {
   made
 }
 
-// The name here of the record that one of the file's matches, or else its own.
-fn name_here(id: Str, name: Str, ours: [(Text, Name)]) -> Text {
-  for (our_id, our_name) in ours {
-    if our_id == id { return our_name.lower_ascii() }
-  }
-
-  name.lower_ascii()
+// The ids of our records that one of the file's could be: its own copy, or else its namesakes.
+fn candidates(id: Str, name: Str, ours: [(Text, Name)]) -> List<Text> {
+  if ours.any(it => it.0 == id) { return [id] }
+  ours.filter(it => it.1.lower_ascii() == name.lower_ascii()).map(it => it.0)
 }
 
-// What a trip says, in names and not in ids.
+// The id here of one of the file's records, unless it's missing or unmatched.
+fn id_here(id: Str, theirs: [(Text, Name)], ours: [(Text, Name)]) -> Text? {
+  name = (try theirs.first_where(it => it.0 == id)).1
+  match candidates(id, name, ours) {
+    [] => Text(id)
+    [only] if only == id or theirs.count(it => candidates(it.0, it.1, ours).has(only)) == 1 => only
+    else => none
+  }
+}
+
+fn guides_of(book: Logbook) -> List<(Text, Name)> { book.guides.map(it => (it.id, it.name)) }
+fn stretches_of(book: Logbook) -> List<(Text, Name)> { book.stretches.map(it => (it.id, it.name)) }
+fn rapids_of(stretch: Stretch) -> List<(Text, Name)> { stretch.rapids.map(it => (it.id, it.name)) }
+
+// What a trip says.
 data Story { whose: Text, facts: Text, rapids: List<Text> }
 
-// Reads one of the file's trips in the names that are used here, if it can be placed. No two of a
-// log's records have one name, so a record with no copy here just keeps its name.
+// Reads one of the file's trips in the ids that are used here, if it can be placed.
 fn story(told: Trip, file: Logbook, here: Logbook) -> Story? {
   stretch = try file.stretches.first_where(it => it.id == told.stretch_id)
-  guide = try file.guides.first_where(it => it.id == told.guide_id)
-  stretch_name = name_here(stretch.id, stretch.name, here.stretches.map(it => (it.id, it.name)))
-  ours = here.stretches.first_where(it => it.name.lower_ascii() == stretch_name) else stretch
+  stretch_id = try id_here(stretch.id, stretches_of(file), stretches_of(here))
+  ours = here.stretches.first_where(it => it.id == stretch_id) else stretch
   if ours.unit != stretch.unit { return none }
-  var names = Set<Text>(), rapids = List<Text>()
+  var rapids = List<Text>()
   for id, passage in told.passages {
     if passage.outcome == :skipped and passage.note.is_blank() { continue }
-    rapid = try stretch.rapids.first_where(it => it.id == id)
-    name = name_here(id, rapid.name, ours.rapids.map(it => (it.id, it.name)))
-    if not names.add(name) { return none }
-    rapids.push("{name}: {passage.outcome.name} {passage.note}")
+    rapid_id = try id_here(id, rapids_of(stretch), rapids_of(ours))
+    rapids.push("{rapid_id}: {passage.outcome.name} {passage.note}")
   }
 
-  guide_name = name_here(guide.id, guide.name, here.guides.map(it => (it.id, it.name)))
+  guide_id = try id_here(told.guide_id, guides_of(file), guides_of(here))
   var aboard = "nobody"
   if told.trainee_id is some(id) {
-    trainee = try file.guides.first_where(it => it.id == id)
-    aboard = name_here(id, trainee.name, here.guides.map(it => (it.id, it.name)))
-    if aboard == guide_name { return none }
+    aboard = try id_here(id, guides_of(file), guides_of(here))
+    if aboard == guide_id { return none }
   }
 
   Story {
-    whose: "{guide_name} on {stretch_name}, {told.date}",
+    whose: "{guide_id} on {stretch_id}, {told.date}",
     facts: "{stretch.unit.show(told.level)} {told.role.name} with {aboard} {told.note}",
     rapids: rapids.sorted(),
   }
@@ -181,6 +188,12 @@ fn check_adding(seed: Int, edit seen: Set<Group>) {
   expect Set.of(after.trips.map(it => it.id)) == trips and Set.of(after.unwanted) == unwanted
   expect here.trips.all(ours => after.trips.has(ours) or came_in.any(it => it.id == ours.id))
   check_records(here, after, came_in)
+  if not has_namesakes(here) and not has_namesakes(file) { expect not has_namesakes(after) }
+}
+
+fn has_namesakes(book: Logbook) -> Bool {
+  lists = book.stretches.map(rapids_of) + [guides_of(book), stretches_of(book)]
+  lists.any(records => Set.of(records.map(it => it.1.lower_ascii())).size < records.size)
 }
 
 // Ours are as they were, and whatever else is there came for a trip.
@@ -194,7 +207,6 @@ fn check_records(here: Logbook, after: Logbook, came_in: [Trip]) {
   for stretch in after.stretches {
     arrivals = came_in.filter(it => it.stretch_id == stretch.id)
     expect Set.of(stretch.rapids.map(it => it.id)).size == stretch.rapids.size
-    expect Set.of(stretch.rapids.map(it => it.name.lower_ascii())).size == stretch.rapids.size
     if here.stretches.first_where(it => it.id == stretch.id) is some(ours) {
       expect Stretch { ..stretch, rapids: stretch.rapids.filter(it => ours.rapids.has(it)) } == ours
       for rapid in stretch.rapids {

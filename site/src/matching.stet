@@ -1,9 +1,8 @@
 // How another log's stretches, guides and rapids line up with ours, and its trips in our terms.
-import unicode
 import ./logbook { Guide, Logbook, Passage, Rapid, Stretch, Trip, is_same_name }
 
 // One of the file's stretches, and what it is here. A new stretch or rapid stands for itself.
-// `rapids` is keyed by the file's ids.
+// `rapids` is keyed by the file's ids, and leaves out those that are unmatched.
 pub type Link { theirs: Stretch, ours: Stretch, rapids: Map<Text, Rapid> }
   // Two rapids that the file keeps apart are never one rapid here.
   claim every id, rapid in @rapids {
@@ -11,8 +10,13 @@ pub type Link { theirs: Stretch, ours: Stretch, rapids: Map<Text, Rapid> }
   }
 
 // Names are slow to compare, so that's done once for a file, and not for each trip. `guides` is
-// keyed by the file's ids.
-pub type Matching { links: List<Link>, guides: Map<Text, Guide> }
+// keyed by the file's ids. It and `links` leave out what's unmatched.
+pub type Matching {
+  links: List<Link>,
+  guides: Map<Text, Guide>,
+  their_stretches: List<Stretch>,
+  their_guides: List<Guide>,
+}
   // Nor are two of its guides, or two of its stretches.
   claim every id, guide in @guides {
     every other_id, other in @guides { other_id == id or other.id != guide.id }
@@ -25,107 +29,130 @@ pub type Matching { links: List<Link>, guides: Map<Text, Guide> }
 
 pub data Misfit { reason: Text }
 
-fn stretch_among(ours: [Stretch], theirs: Stretch) -> Stretch? {
-  claim match result {
-    some(found) => ours.has(found)
-      and if ours.any(it => it.id == theirs.id) {
-        found.id == theirs.id
-      } else {
-        is_same_name(found.name, theirs.name)
-      }
-    none => not ours.any(it => it.id == theirs.id or is_same_name(it.name, theirs.name))
-  }
-
-  ours.first_where(it => it.id == theirs.id)
-    else ours.first_where(it => is_same_name(it.name, theirs.name))
+// A stretch, a guide or a rapid.
+trait Named: Copy + Equal {
+  own_id(self) -> Str
+  own_name(self) -> Str
 }
 
-fn guide_among(ours: [Guide], theirs: Guide) -> Guide? {
-  claim match result {
-    some(found) => ours.has(found)
-      and if ours.any(it => it.id == theirs.id) {
-        found.id == theirs.id
-      } else {
-        is_same_name(found.name, theirs.name)
-      }
-    none => not ours.any(it => it.id == theirs.id or is_same_name(it.name, theirs.name))
-  }
-
-  ours.first_where(it => it.id == theirs.id)
-    else ours.first_where(it => is_same_name(it.name, theirs.name))
+Stretch is Named {
+  fn own_id(self) -> Str { @id }
+  fn own_name(self) -> Str { @name }
 }
 
-fn rapid_among(ours: [Rapid], theirs: Rapid) -> Rapid? {
-  claim match result {
-    some(found) => ours.has(found)
-      and if ours.any(it => it.id == theirs.id) {
-        found.id == theirs.id
-      } else {
-        is_same_name(found.name, theirs.name)
-      }
-    none => not ours.any(it => it.id == theirs.id or is_same_name(it.name, theirs.name))
-  }
-
-  ours.first_where(it => it.id == theirs.id)
-    else ours.first_where(it => is_same_name(it.name, theirs.name))
+Guide is Named {
+  fn own_id(self) -> Str { @id }
+  fn own_name(self) -> Str { @name }
 }
 
-// Whether each of the file's records is tied to its match here, or stands for itself if it has
-// none.
+Rapid is Named {
+  fn own_id(self) -> Str { @id }
+  fn own_name(self) -> Str { @name }
+}
+
+// Whether one of the file's records could be taken for ours of this id: it's its own copy, or else
+// it has no copy here, and has the same name.
+fn would_match<T: Named>(record: T, our_id: Str, ours: [T]) -> Bool {
+  if ours.any(it => it.own_id() == record.own_id()) { return record.own_id() == our_id }
+  ours.any(it => it.own_id() == our_id and is_same_name(it.own_name(), record.own_name()))
+}
+
+// Whether another of the file's records could be taken for ours of this id.
+fn has_rival<T: Named>(record: T, our_id: Str, theirs: [T], ours: [T]) -> Bool {
+  theirs.any(other => other.own_id() != record.own_id() and would_match(other, our_id, ours))
+}
+
+// What one of `theirs` is here. A new record stands for itself, and one whose name leaves a doubt
+// is unmatched.
+fn match_for<T: Named>(record: T, theirs: [T], ours: [T]) -> T? {
+  spec fits = ours.filter(it => is_same_name(it.own_name(), record.own_name()))
+  claim if ours.any(it => it.own_id() == record.own_id()) {
+    result is some(own) and ours.has(own) and own.own_id() == record.own_id()
+  } else if fits.is_empty() {
+    result == record
+  } else if fits.size == 1 and not has_rival(record, fits[0].own_id(), theirs, ours) {
+    result == fits[0]
+  } else {
+    result is none
+  }
+
+  if ours.first_where(it => it.own_id() == record.own_id()) is some(own) { return own }
+  namesakes = ours.filter(it => is_same_name(it.own_name(), record.own_name()))
+  found = namesakes.first() else return record
+  if namesakes.size > 1 or has_rival(record, found.own_id(), theirs, ours) { none } else { found }
+}
+
+// If two of the file's records have one match, they're the same record.
+proof fn matches_are_distinct<T: Named>(theirs: [T], ours: [T]) {
+  claim every a in theirs {
+    every b in theirs {
+      if match_for(a, theirs, ours) is some(first) and match_for(b, theirs, ours) is some(second) {
+        a.own_id() == b.own_id() or first.own_id() != second.own_id()
+      }
+    }
+  }
+}
+
+// Whether `matches` has just those of the file's records that have a match, each tied to it.
+spec fn are_matches<T: Named>(matches: Map<Text, T>, theirs: [T], ours: [T]) -> Bool {
+  theirs.all(it => match_for(it, theirs, ours) is none or matches.has(it.own_id()))
+    and every id, found in matches {
+      theirs.any(it => it.own_id() == id and match_for(it, theirs, ours) == found)
+    }
+}
+
+fn match_all<T: Named>(theirs: [T], ours: [T]) -> Map<Text, T> {
+  claim are_matches(result, theirs, ours)
+  claim every id, found in result {
+    every other_id, other in result { other_id == id or other.own_id() != found.own_id() }
+  }
+
+  proof matches_are_distinct(theirs, ours)
+  var matches = Map<Text, T>()
+  for record in theirs {
+    if match_for(record, theirs, ours) is some(found) { matches[record.own_id()] = found }
+  }
+
+  matches
+}
+
+// Whether each of the file's records is tied to its match here, unless it's unmatched.
 pub spec fn Matching.is_between(self, here: Logbook, file: Logbook) -> Bool {
-  @links.map(link => link.theirs) == file.stretches
-    and @links.all(link => link.is_to(here))
-    and file.guides.all(guide => @guides.has(guide.id))
-    and every id, guide in @guides {
-      file.guides.any(it => it.id == id and guide == (guide_among(here.guides, it) else it))
-    }
-}
-
-spec fn Link.is_to(self, here: Logbook) -> Bool {
-  @ours == (stretch_among(here.stretches, @theirs) else @theirs)
-    and @theirs.rapids.all(rapid => @rapids.has(rapid.id))
-    and every id, rapid in @rapids {
-      @theirs.rapids.any(
-        it => it.id == id and match rapid_among(@ours.rapids, it) {
-          some(found) => rapid == found
-          none => rapid.name == it.name and rapid.grade == it.grade
-        }
-      )
-    }
+  are_matches(@guides, file.guides, here.guides)
+    and file.stretches.all(it => {
+      match_for(it, file.stretches, here.stretches) is none or @links.any(link => link.theirs == it)
+    })
+    and @links.all(link => {
+      file.stretches.has(link.theirs)
+        and match_for(link.theirs, file.stretches, here.stretches) == link.ours
+        and are_matches(link.rapids, link.theirs.rapids, link.ours.rapids)
+    })
 }
 
 pub fn between(here: Logbook, file: Logbook) -> Matching {
   claim result.is_between(here, file)
 
+  proof matches_are_distinct(file.stretches, here.stretches)
+  links = file.stretches.filter_map(theirs => {
+    ours = try match_for(theirs, file.stretches, here.stretches)
+    Link { theirs, ours, rapids: match_all(theirs.rapids, ours.rapids) }
+  })
+
   Matching {
-    links: file.stretches.map(stretch => link_for(stretch, here, file)),
-    guides: Map.of(file.guides, guide => (guide.id, guide_among(here.guides, guide) else guide)),
+    links,
+    guides: match_all(file.guides, here.guides),
+    their_stretches: file.stretches,
+    their_guides: file.guides,
   }
 }
 
-fn link_for(theirs: Stretch, here: Logbook, file: Logbook) -> Link {
-  claim result.theirs == theirs and result.is_to(here)
-
-  ours = stretch_among(here.stretches, theirs) else theirs
-  rivals = file.stretches
-    .filter(it => it.id != theirs.id and stretch_among(here.stretches, it)?.id == ours.id)
-    .flat_map(it => it.rapids)
-  var rapids = Map<Text, Rapid>()
-  for rapid in theirs.rapids {
-    rapids[rapid.id] = rapid_among(ours.rapids, rapid) else newcomer(rapid, rivals)
-  }
-
-  Link { theirs, ours, rapids }
-}
-
-// `rivals` are the rapids of the file's other stretches that match the same one here. A stretch
-// mustn't get two rapids of one name, or of one id, so where they'd clash the name decides the id.
-fn newcomer(rapid: Rapid, rivals: [Rapid]) -> Rapid {
-  clashes = rivals.any(it => (it.id == rapid.id) != is_same_name(it.name, rapid.name))
-  if clashes {
-    Rapid { ..rapid, id: "named-{unicode.name_key(rapid.name)}" }
-  } else {
-    rapid
+// Why a trip can't have the record of this id. The file lacks it, or else it's unmatched.
+fn misfit<T: Named>(id: Str, theirs: [T], subject: Str, kind: Str) -> Misfit {
+  record = theirs.first_where(it => it.own_id() == id)
+    else return Misfit { reason: "{subject} is missing from the file." }
+  name = record.own_name()
+  Misfit {
+    reason: "The name {name} could mean more than one {kind}. Rename {name} here, and add again.",
   }
 }
 
@@ -151,13 +178,7 @@ spec fn Matching.has_trainee_for(self, trip: Trip) -> Bool {
 }
 
 spec fn Link.has_rapids_for(self, trip: Trip) -> Bool {
-  every id, passage in trip.passages {
-    if is_needed(passage) {
-      @rapids.has(id) and every other_id, other in trip.passages {
-        other_id == id or not is_needed(other) or @rapids.get(other_id)?.id != @rapids.get(id)?.id
-      }
-    }
-  }
+  every id, passage in trip.passages { not is_needed(passage) or @rapids.has(id) }
 }
 
 // Whether `placed` says just what the file's trip does, in the same unit.
@@ -196,7 +217,7 @@ pub fn Matching.place(self, trip: Trip) -> Trip fails Misfit {
   claim if succeeds { @is_faithful(trip, result) }
 
   link = @links.first_where(it => it.theirs.id == trip.stretch_id)
-    else fail Misfit { reason: "The stretch is missing from the file." }
+    else fail misfit(trip.stretch_id, @their_stretches, "The stretch", "stretch")
   if link.theirs.unit != link.ours.unit {
     (theirs, ours) = (link.theirs.unit.label.lower_ascii(), link.ours.unit.label.lower_ascii())
     fail Misfit {
@@ -205,8 +226,8 @@ pub fn Matching.place(self, trip: Trip) -> Trip fails Misfit {
     }
   }
 
-  guide = @guides.get(trip.guide_id)
-    else fail Misfit { reason: "The guide is missing from the file." }
+  guide =
+    @guides.get(trip.guide_id) else fail misfit(trip.guide_id, @their_guides, "The guide", "guide")
   Trip {
     ..trip,
     stretch_id: link.ours.id,
@@ -219,8 +240,7 @@ pub fn Matching.place(self, trip: Trip) -> Trip fails Misfit {
 // The id here of whoever rode along. `guide` is the match of the trip's own guide.
 fn Matching.trainee_id(self, trip: Trip, guide: Guide) -> Text? fails Misfit {
   id = trip.trainee_id else return none
-  trainee = @guides.get(id)
-    else fail Misfit { reason: "The trainee aboard is missing from the file." }
+  trainee = @guides.get(id) else fail misfit(id, @their_guides, "The trainee aboard", "guide")
   if trainee.id == guide.id {
     fail Misfit { reason: "The guide and the trainee aboard both match {guide.name}." }
   }
@@ -228,8 +248,7 @@ fn Matching.trainee_id(self, trip: Trip, guide: Guide) -> Text? fails Misfit {
   trainee.id
 }
 
-// A rapid that was skipped without a note is left out, so it neither has to be here nor can hide
-// the outcome of another that matches the same one.
+// A rapid that was skipped without a note is left out, so it doesn't have to be here.
 fn Link.passages(self, trip: Trip) -> Map<Text, Passage> fails Misfit {
   claim succeeds == @has_rapids_for(trip)
   claim if succeeds { @carries(trip, result) }
@@ -248,24 +267,9 @@ fn Link.passages(self, trip: Trip) -> Map<Text, Passage> fails Misfit {
       }
     }
 
-    invariant every done, said in trip.passages {
-      every other_id, other in trip.passages {
-        if not _rest.has(done)
-            and not _rest.has(other_id)
-            and is_needed(said)
-            and is_needed(other) {
-          other_id == done or @rapids.get(other_id)?.id != @rapids.get(done)?.id
-        }
-      }
-    }
-
     if not trip.has_record_at(id) { continue }
     rapid = @rapids.get(id)
-      else fail Misfit { reason: "A rapid on {@ours.name} is missing from the file." }
-    if passages.has(rapid.id) {
-      fail Misfit { reason: "Two of the file's rapids both match {rapid.name} on {@ours.name}." }
-    }
-
+      else fail misfit(id, @theirs.rapids, "A rapid on {@ours.name}", "rapid on {@ours.name}")
     passages[rapid.id] = passage
   }
 
@@ -321,39 +325,25 @@ pub fn Matching.stretches_for(self, trips: [Trip], here: Logbook) -> List<Stretc
     }
   }
 
-  var stretches = Map<Text, Stretch>()
-  for at, link in @links {
-    invariant every id, stretch in stretches {
-      stretch.id == id and @links.any(it => keeps(stretch, it.ours))
-    }
-
-    invariant every done in @links[..at] {
-      if trips.any(trip => trip.stretch_id == done.ours.id) {
-        stretches.get(done.ours.id) is some(stretch) and done.serves(stretch, trips)
-      }
-    }
-
-    if not trips.any(trip => trip.stretch_id == link.ours.id) { continue }
-    before = stretches.get(link.ours.id) else link.ours
-    stretches[link.ours.id] = link.widen(before, trips)
-  }
-
-  stretches.values().filter(stretch => not here.stretches.has(stretch))
+  @links
+    .filter(link => trips.any(trip => trip.stretch_id == link.ours.id))
+    .map(link => link.widen(trips))
+    .filter(stretch => not here.stretches.has(stretch))
 }
 
 // Puts each new rapid that a trip needs just after the nearest one upstream of it that's here.
-fn Link.widen(self, stretch: Stretch, trips: [Trip]) -> Stretch {
-  claim keeps(result, stretch) and @serves(result, trips)
+fn Link.widen(self, trips: [Trip]) -> Stretch {
+  claim keeps(result, @ours) and @serves(result, trips)
 
-  var rapids = stretch.rapids, below = 0
+  var rapids = @ours.rapids, below = 0
   for _, rapid in @rapids {
     if rapids.find_where(it => it.id == rapid.id) is some(at) {
       below = at + 1
-    } else if trips.any(trip => trip.stretch_id == stretch.id and trip.passages.has(rapid.id)) {
+    } else if trips.any(trip => trip.stretch_id == @ours.id and trip.passages.has(rapid.id)) {
       rapids.insert(below, rapid)
       below += 1
     }
   }
 
-  Stretch { ..stretch, rapids }
+  Stretch { ..@ours, rapids }
 }

@@ -82,20 +82,22 @@ test "a new guide comes only with her trip, and a new stretch comes whole" {
 
 test "a trainee aboard is matched as a guide is, or else comes in with her ride" {
   (aboard, placed_as, brought) = each(("z", "zoe", ""), ("zoe", "zoe", ""), ("cy", "cy", "Cy"))
-  guides = [("ana", "Ana"), ("z", "zoé"), ("zoe", "Zo"), ("cy", "Cy"), ("dot", "Dot")].map(
-    ((id, name)) => Guide { id, name }
-  )
+  zoe = if aboard == "z" { ("z", "zoé") } else { ("zoe", "Zo") }
+  guides =
+    [("ana", "Ana"), zoe, ("cy", "Cy"), ("dot", "Dot")].map(((id, name)) => Guide { id, name })
   matching = between(office, Logbook { ..office, guides })
   placed = matching.place(trip(5, aboard: aboard))
   expect placed == trip(5, aboard: placed_as)
   expect matching.guides_for([placed], office).map(it => it.name).join(" ") == brought
 }
 
-test "a trip can't be placed if its trainee is missing from the file, or matches its guide" {
+test "a trip can't be placed if its trainee is missing from the file, unmatched, or its guide" {
   guides = [Guide { id: "ana", name: "Anna" }, Guide { id: "a", name: "Ana" }].list()
   matching = between(office, Logbook { ..office, guides })
   expect reason(matching, trip(5, aboard: "zoe")) == "The trainee aboard is missing from the file."
   expect reason(matching, trip(5, aboard: "a"))
+    == "The name Ana could mean more than one guide. Rename Ana here, and add again."
+  expect reason(matching, trip(5, aboard: "ana"))
     == "The guide and the trainee aboard both match Ana."
 }
 
@@ -122,27 +124,38 @@ test "a skipped rapid is needed only if it was written about" {
   expect rapids_after(matching, [made]) == "Gate X Maw"
 }
 
-test "two stretches that match one of ours don't bring it the same rapid twice" {
+test "of two stretches that would match one of ours, only its own copy does" {
   matching = matched([
     stretch_of("gate:Gate x:Ledge", name: "Canyon"),
-    stretch_of("y:ledge z:Slot", id: "second"),
+    stretch_of("x:Maw y:ledge z:Slot", id: "second"),
   ])
-  expect rapids_after(matching, [swim_at("x"), swim_at("y z", stretch: "second")])
-    == "Gate Ledge Slot Maw"
+  expect rapids_after(matching, [swim_at("x")]) == "Gate Ledge Maw"
+  expect matching.place(swim_at("x")).outcome_at("maw") == :skipped
+  expect reason(matching, swim_at("x", stretch: "second"))
+    == "The name Gorge could mean more than one stretch. Rename Gorge here, and add again."
 }
 
-test "two stretches that match one of ours don't mix up rapids that share an id" {
-  file = Logbook {
-    ..office,
-    stretches: [stretch_of("x:Ledge", name: "Canyon"), stretch_of("x:Maw", id: "second")],
+test "if neither of two namesakes is our guide's own copy, neither matches her" {
+  guides = [Guide { id: "a", name: "Ana" }, Guide { id: "b", name: "ANA" }].list()
+  matching = between(office, Logbook { ..office, guides })
+  for guide in guides {
+    expect matching.place(trip(5, guide: guide.id)) fails Misfit { .. }
   }
+}
 
-  (first, second) = (swim_at("x"), swim_at("x", stretch: "second"))
-  matching = between(office, file)
-  placed = [matching.place(first), matching.place(second)]
-  expect placed[0].outcome_at("maw") == :skipped and placed[1].outcome_at("maw") == :swim
-  again = between(Logbook { ..office, stretches: matching.stretches_for(placed, office) }, file)
-  expect [again.place(first), again.place(second)] == placed
+test "a name that fits two here matches neither, even if the file has a copy of one" {
+  here = Logbook { ..office, guides: office.guides + [Guide { id: "second", name: "ANA" }] }
+  stranger = Guide { id: "a", name: "ana" }
+  for guides in [[stranger].list(), [stranger, office.guides[0]].list()] {
+    expect reason(between(here, Logbook { ..office, guides }), trip(5, guide: "a"))
+      == "The name ana could mean more than one guide. Rename ana here, and add again."
+  }
+}
+
+test "two namesakes who are both new come in as two guides" {
+  guides = [Guide { id: "c", name: "Cy" }, Guide { id: "d", name: "CY" }].list()
+  matching = between(office, Logbook { ..office, guides })
+  expect matching.guides_for([matching.place(trip(5, guide: "c", aboard: "d"))], office) == guides
 }
 
 test "a trip that can't be placed is given the reason" {
@@ -152,15 +165,15 @@ test "a trip that can't be placed is given the reason" {
   expect reason(matching, Trip { ..swim_at("maw"), guide_id: "gone" })
     == "The guide is missing from the file."
   expect reason(matching, swim_at("gate")) == "A rapid on Gorge is missing from the file."
-  expect reason(matching, swim_at("maw m")) == "Two of the file's rapids both match Maw on Gorge."
+  expect reason(matching, swim_at("maw m"))
+    == "The name Maw could mean more than one rapid on Gorge. Rename Maw here, and add again."
   expect reason(matched([Stretch { ..gorge, unit: :meters }]), trip(5))
     == "Gorge is in feet here, but in meters in the file. Levels are never converted."
 }
 
-test "a skipped rapid doesn't hide the flip at another that matches the same one" {
-  (flipped, skipped) = each(("maw", "m"), ("m", "maw"))
+test "an unmatched rapid that was skipped neither keeps a trip out nor hides its flip" {
   var made = swim_at("maw m")
-  made.passages[flipped] = Passage { outcome: :flip }
-  made.passages[skipped] = Passage { outcome: :skipped }
+  made.passages["maw"] = Passage { outcome: :flip }
+  made.passages["m"] = Passage { outcome: :skipped }
   expect matched([stretch_of("maw:Jaws m:Maw")]).place(made).outcome_at("maw") == Outcome.flip
 }

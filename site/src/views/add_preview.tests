@@ -147,7 +147,7 @@ test "a stretch that was deleted comes back with only its new trips, and with no
   expect counts(tab) == "Gate 0/2, Maw 1/2" and tab.value("Today's reading") == ""
 }
 
-test "a rapid that two of the file's stretches bring has one page, with both of its swims" {
+test "a new rapid has a page, and only the swim from the stretch that's ours" {
   var file = cys_log()
   file.stretches[0].rapids[1].name = "Ledge / Hole #2"
   ledge = Rapid { ..file.stretches[0].rapids[1], id: "ledge" }
@@ -155,9 +155,9 @@ test "a rapid that two of the file's stretches bring has one page, with both of 
   passages = Map.of([ledge], it => (it.id, Passage { outcome: :swim }))
   file.trips.push(Trip { ..trip(5, guide: "c-Dot"), passages })
   tab = open_office()
-  _ = offer(tab, file)
+  expect offer(tab, file) == ["New: 1 trip", "Can't be placed: 2 trips"]
   tab.click("Add")
-  expect counts(tab) == "Gate 0/4, Ledge / Hole #2 2/2, Maw 0/4"
+  expect counts(tab) == "Ledge / Hole #2 1/1, Gate 0/2, Maw 0/2"
   tab.click(css(".map .name", text: ledge.name))
   expect tab.has_text(css("h1"), ledge.name)
 }

@@ -3,8 +3,9 @@ import test_tabs { BrowserTab, css }
 import ../backup
 import ../fixtures { gorge, trip }
 import ../keeping { FakeKeeper, Keeper }
-import ../logbook { Guide, Logbook, Outcome, Passage, Rapid, Stretch, Trip }
-import ./office { backup_of, counts, crew, offer, office_of_three, open_office }
+import ../logbook { Guide, Logbook, Name, Outcome, Passage, Rapid, Stretch, Trip }
+import ./office { backup_of, counts, crew, offer, office_of_three, open_office, open_restored }
+import ./small_log { enter_reading }
 
 with test_tabs, Keeper = FakeKeeper {}
 
@@ -83,4 +84,79 @@ test "a flip at a new Maw doesn't count at the office's" {
     == "The name Maw could mean more than one rapid on Gorge. Rename Maw here, and add again. 1 trip"
   tab.click("Add")
   expect counts(tab) == "Gate 0/1, Maw 0/1"
+}
+
+// A phone's own log, so none of its ids are the office's. Its one trip is a flip on February 21.
+fn phones_log(guide_name: Name, rapid_name: Name = "Maw") -> Logbook {
+  rapids = [
+    Rapid { ..gorge.rapids[0], id: "p-gate" },
+    Rapid { id: "p-maw", name: rapid_name, grade: :four },
+  ].list()
+  made = Trip { ..trip(5, guide: "p-ana", days_ago: 8, stretch: "p-gorge"), passages: Map() }
+  Logbook {
+    stretches: [Stretch { ..gorge, id: "p-gorge", rapids }],
+    guides: [Guide { id: "p-ana", name: guide_name }],
+    trips: [with_outcome(with_outcome(made, "p-gate", :clean), "p-maw", :flip)],
+  }
+}
+
+fn open_with_devils_elbow() -> BrowserTab {
+  var book = office_of_three(trips: [trip(5, maw: :flip, days_ago: 9)])
+  book.guides[0].name = "Ana Ruiz"
+  book.stretches[0].rapids[1].name = "Devil's Elbow"
+  open_office(book: book)
+}
+
+test "a curly apostrophe and a doubled space make no new rapid or guide" {
+  tab = open_with_devils_elbow()
+  expect offer(tab, phones_log("Ana  Ruiz", rapid_name: "Devil’s Elbow")) == ["New: 1 trip"]
+  expect tab.count(css(".names")) == 0
+  tab.click("Add")
+  expect crew(tab) == "Ana Ruiz, 2 trips, Yet to run: Bea and Cy."
+  expect counts(tab) == "Gate 0/2, Devil's Elbow 2/2"
+  expect tab.screen().contains("Trouble on 2 of 2 runs")
+}
+
+test "the forms refuse a name that looks like one that's taken" {
+  tab = open_with_devils_elbow()
+  tab.click("Guides")
+  tab.click("Add a guide")
+  for name in ["Ana\u{a0}Ruiz", "Ana Ruiz\u{200b}", "AnaRuiz"] {
+    tab.type("Name", name)
+    tab.click("Save guide")
+    expect tab.is_visible("There's already a guide of that name.") == (name != "AnaRuiz")
+  }
+
+  expect tab.count(css("tbody tr")) == 4
+  tab.click("Setup")
+  tab.click("Edit Gorge")
+  tab.click("Add a rapid")
+  tab.type("Name of rapid 3", "Devil’s Elbow")
+  tab.click("Save stretch")
+  expect tab.is_visible("Two rapids are called Devil’s Elbow.")
+  tab.type("Name of rapid 3", "Devils Elbow")
+  tab.click("Save stretch")
+  expect tab.is_visible("Gate → Devil's Elbow → Devils Elbow")
+}
+
+test "a log that has two names that look the same keeps both, and a third matches neither" {
+  var book = office_of_three(trips: [trip(5), trip(5, guide: "bea", days_ago: 2)])
+  book.guides = [Guide { id: "ana", name: "Ana Ruiz" }, Guide { id: "bea", name: "Ana  Ruiz" }]
+  tab = open_restored(backup.write(book), "office")
+  tab.click("Today")
+  enter_reading(tab, "5")
+  expect crew(tab) == "Ana Ruiz 1 of 2 trips, Ana Ruiz 1 of 2 trips"
+  expect offer(tab, book) == ["Already here: 2 trips"]
+  tab.click("Close")
+  expect offer(tab, phones_log("ana ruiz")) == ["Can't be placed: 1 trip"]
+  tab.click("Close")
+
+  // The one with two spaces is listed first.
+  tab.click("Guides")
+  tab.click(css("tbody tr:first-child button"))
+  tab.type("Name", "Ana Soto")
+  tab.click("Save guide")
+  expect offer(tab, phones_log("ana ruiz")) == ["New: 1 trip"]
+  tab.click("Add")
+  expect crew(tab) == "Ana Ruiz, 2 trips, Ana Soto 1 of 2 trips, with Ana Ruiz"
 }

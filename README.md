@@ -35,7 +35,7 @@ The brief left these open, and this is what was decided:
 - A reading is good only for the day it's entered. A new trip starts with that reading, and loses it if its date is changed. Notes never go stale.
 - A trip can't be logged ahead of time. A backup or a wrong clock may still bring one, which counts on the map but isn't experience until its day. Until then, every screen warns of how many the chosen stretch has, and Trips marks each. The question before a restore counts them over all stretches.
 - A stretch's unit is fixed once it has trips, a rapid that a boat has reached or a guide has written about can't be removed, and a guide who leaves keeps her trips. A deleted trip can't be brought back by Undo once the unit has changed, or such a rapid has gone.
-- Names that differ only in case, or in how an accent was typed, are the same name.
+- Names are the same, in the forms and in adding, if they differ only in case, in how an accent was typed, in straight or curly apostrophes and quotes, in the kind or number of spaces where both have a gap, or in zero-width characters. Those are all that Unicode calls ignorable, such as a soft hyphen. A log that already has such a pair opens, restores and keeps both, but the form for either saves only once their names differ.
 - A form or an Undo is refused if its record has been changed or deleted since it began. A yes to erasing doesn't count if the log changed while the question was open.
 - A half-filled form asks before it's lost to Cancel, Back or a reload. A phone may not ask at a reload, or when it closes the tab by itself.
 - The browser is asked to keep the log when an outfitter starts or restores her own, or saves a change to it. It's asked once a visit at most, and never for the example or on opening the page. A reading isn't part of the log, so it asks nothing. Nothing waits for the answer, and Setup says whether the browser has agreed.
@@ -107,7 +107,7 @@ These hold for any log, stretch, level and date, unless the page stops with an e
 
 - **The screens.** That a screen gives a rule the right log, level, date and answers, and draws what comes back, is only tested.
 - **Storage.** The proofs stop where a record is "sent to be saved". That it reaches the browser's storage, and is there after a reload, is only tested.
-- **Names.** Which names count as the same is only tested.
+- **Names.** Which names count as the same is only tested, on names that are typed in random ways (`logbook.tests`).
 - **The kind of log.** How the page tells that a log is the example, has nothing saved, or wouldn't open isn't proved.
 
 **Experience** (`crew.stet`)

@@ -6,8 +6,21 @@ import ./levels { Amount, Level, Range, Unit }
 
 pub type Name = Text where not it.is_blank(), "Enter a name."
 
-pub fn is_same_name(first: Str, second: Str) -> Bool {
-  unicode.name_key(first) == unicode.name_key(second)
+pub fn is_same_name(first: Str, second: Str) -> Bool { name_key(first) == name_key(second) }
+
+// What's left of a name without the differences that come from how it was typed. The zero-width
+// characters go first, since one could split a gap, or part a letter from its accent.
+fn name_key(name: Str) -> Text {
+  var plain = ""
+  for c in name.chars {
+    match c {
+      '\u{2018}'..='\u{201b}' | '\u{2bc}' => plain.push('\'')  // Curly apostrophes.
+      '\u{201c}'..='\u{201f}' => plain.push('"')               // Curly quotes.
+      else => if not unicode.is_default_ignorable(c) { plain.push_char(c) }
+    }
+  }
+
+  unicode.name_key(unicode.words(plain).join(" "))
 }
 
 pub table Grade | numeral: Str {

@@ -60,7 +60,7 @@ spec fn has_copy(book: Logbook, trip: Trip) -> Bool { book.trips.any(it => it.id
 
 spec fn may_repeat(theirs: Trip, here: Logbook, file: Logbook) -> Bool {
   here.trips.any(ours => {
-    ours.guide_id == theirs.guide_id
+    ours.may_be_boat_of(theirs.guide_id, theirs.trainee_id)
       and ours.stretch_id == theirs.stretch_id
       and ours.date == theirs.date
       and not has_copy(file, ours)

@@ -113,6 +113,12 @@ pub fn Trip.has_on_board(self, guide: Guide) -> Bool {
   @guide_id == guide.id or @trainee_id == guide.id
 }
 
+// Whether this trip and another on its stretch and day may be one boat that was logged twice: the
+// guide of either was in the other.
+pub spec fn Trip.may_be_boat_of(self, guide_id: Text, trainee_id: Text?) -> Bool {
+  [some(guide_id), trainee_id].has(@guide_id) or [some(@guide_id), @trainee_id].has(guide_id)
+}
+
 // The form refuses such a date, but a backup or a wrong clock can bring one.
 pub fn Trip.is_dated_after(self, today: Date) -> Bool { @date.day_number() > today.day_number() }
 

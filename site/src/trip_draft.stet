@@ -90,6 +90,13 @@ pub fn Draft.mark_rest_clean(edit self) {
 
 // Whether the log already has another trip by this guide here on this day. She may have run two.
 pub fn Draft.is_repeat(self, trips: [Trip]) -> Bool {
+  claim result == trips.any(trip => {
+    trip.id != @id
+      and trip.stretch_id == @stretch.id
+      and @date == trip.date
+      and trip.may_be_boat_of(@guide_id, @trainee_id)
+  })
+
   trips.any(trip => {
     trip.id != @id
       and trip.stretch_id == @stretch.id

@@ -52,8 +52,11 @@ A trip names one **Trainee aboard**, or "Nobody", as every new trip starts and e
 
 The ride counts for her, on Today and in Guides, just as if she had logged that trip in the role of trainee. Trips shows her name, and a search finds it. Her record follows the trip when that's corrected, deleted or brought back, and backups keep it.
 
+Two trips on one stretch and day are a possible repeat if they have one guide, or the guide of one is aboard the other, whichever was logged first. The form warns, names the people, and still allows saving. Adding asks. If the file's trip is the one with the trainee aboard, the question says that "Same run" would cost its guide the trip, and that it's better to add it and delete the trainee's entry.
+
 The ticket left these open, and this is what was decided:
 
+- Two boats with the same trainee aboard aren't a possible repeat. A trainee's entry is one whatever role it gives her.
 - A boat with a trainee aboard is still one trip, and one run of each rapid. Its notes are its guide's.
 - Adding from a backup treats her as it does the trip's guide: she's matched, or else comes in as new. A trip with someone else aboard, or nobody, is a changed one. A trip can't be placed if the file lacks her, if she's unmatched, or if she's also its guide.
 - Rides break a tie between current guides, as other trips as a trainee do, so they can change which mentor a learner gets.
@@ -82,7 +85,7 @@ Each of the file's trips goes in the first group that fits.
 | Can't be placed | Its stretch has another unit here, its guide is also its trainee, or its guide, its trainee, its stretch or a rapid that it needs is unmatched or missing from the file | It stays out, with the reason. Levels are never converted |
 | Already here | Its copy is here, and says the same. A rapid skipped without a note is the same as one with no record | Nothing |
 | Changed | Its copy is here, but differs | Ours stays, unless the file's is chosen |
-| Possible repeat | This log has a trip by that guide, on that stretch and day, which the file hasn't | "Another run" adds it, and "Same run" leaves it out for good. One must be chosen |
+| Possible repeat | This log has a trip on that stretch and day which the file hasn't, and they have one guide, or the guide of one is aboard the other | "Another run" adds it, and "Same run" leaves it out for good. One must be chosen |
 | New | Otherwise | It's added |
 
 The log remembers the trips that aren't wanted, and its backups carry that memory to a restore. What the file's own log deleted changes nothing here.
@@ -137,6 +140,7 @@ These hold for any log, stretch, level and date, unless the page stops with an e
 
 - The trip form accepts a trip exactly when it's complete, reaches a rapid, isn't dated after today, and its guide, unit and rapids are still in the log. Anyone aboard has to be another of the log's guides, and then the role can't be Trainee. Which names are offered is only tested. (`trip_draft.stet`)
 - The trip has all that was entered, including who was aboard and each rapid's outcome and note, and no outcome that wasn't. (`trip_draft.stet`)
+- The form finds exactly the other trips that it may repeat. Its warning is only tested. (`trip_draft.stet`)
 - A new form has the clock's date, nobody aboard and no outcome filled in. "Mark the rest clean" changes no outcome that's filled in. The rule that drops today's reading from another day's trip is proved, and that the form applies it is only tested. (`trip_draft.stet`, `app.stet`)
 - A correction starts with the trip's trainee, and its outcome at each of the stretch's rapids. That it keeps the guide, date, level, role and notes is only tested. It doesn't keep a record at a rapid that's missing from the stretch. (`trip_draft.stet`)
 - The stretch form accepts a stretch exactly when it's complete, repeats no name, and keeps its history: the unit if it has trips, and every rapid that a boat has run or portaged, or a guide has written about. The stretch has what was entered. (`stretch_draft.stet`)
@@ -155,7 +159,7 @@ These hold for any log, stretch, level and date, unless the page stops with an e
 - Each of them is matched to its own copy here, or else to the only one of the same name, if no other in the file would match that too. It's new exactly when it has neither a copy nor a namesake here. (`matching.stet`)
 - A trip can be placed exactly when all that it needs is in the file and isn't unmatched, its stretch has the same unit here, and its guide and trainee are different people. The reason that's given is only tested. (`matching.stet`)
 - A placed trip keeps its id, date, level, role and notes. Its guide, stretch and trainee become their matches here, and if nobody was aboard, nobody is. Each outcome goes to its rapid's match, and none is added. (`matching.stet`)
-- Each trip is in the first group that fits. Telling a changed trip from one that's already here is only tested, as is which of our trips is shown beside it. (`adding.stet`)
+- Each trip is in the first group that fits. Telling a changed trip from one that's already here is only tested, as are which of our trips is shown beside it, and what the question says. (`adding.stet`)
 - Exactly the new trips and the chosen ones come in, and only once every possible repeat is answered. None of them is unwanted, and none takes the place of a trip that's here unless that was chosen. Exactly those that were called the same run become unwanted. (`adding.stet`)
 - The page finds every new guide, trainee and rapid that the incoming trips need. In doing so it changes none of our guides, and each stretch keeps its name, unit, rules and rapids. That these are saved with the trips, where a new rapid goes, and that no rapid or stretch comes in unneeded, are only tested. (`matching.stet`)
 - Only what a preview accepted is added, and only from a backup that was checked and has no made-up trip. Its trips are sent to be saved exactly when the log hasn't changed since the preview, has opened, and isn't the example. That nothing is removed, and that storage takes all of it or none, are only tested. (`app.stet`, `store.stet`)
@@ -189,7 +193,7 @@ These aren't tested:
 
 Adding goes by spelling: "Anna" isn't "Ana", and would come in as a new guide, so read the preview's new names. A match by name isn't remembered. If either side is renamed later, the file's is new again, and its trips show as changed. Trips that were deleted before the log began to remember them can come back, and so can one whose memory is among the records that couldn't be read.
 
-A trainee who rode along shouldn't log that trip too. It would count twice, and neither the form nor adding asks about it, since both look for a repeat by the boat's own guide.
+A ride that the trainee logged too counts twice until her entry is deleted. Adding doesn't ask about it if the file holds both entries, or if it's the file's version of a changed trip that puts her aboard.
 
 A trip doesn't record its unit, and each tab checks against the log as it last saw it. So if one tab logs a stretch's first trip in the same moment that another changes its unit, 5 ft is read as 5 m. In the same way, a trip can be left with a rapid that another tab has just removed, and Add can miss a change that another tab makes in that same moment. These races aren't tested.
 

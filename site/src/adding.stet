@@ -91,11 +91,9 @@ spec fn is_verdict_on(
   }
 }
 
-data Outing { stretch_id: Text, guide_id: Text, date: Date }
+data Outing { stretch_id: Text, date: Date }
 
-fn outing_of(trip: Trip) -> Outing {
-  Outing { stretch_id: trip.stretch_id, guide_id: trip.guide_id, date: trip.date }
-}
+fn outing_of(trip: Trip) -> Outing { Outing { stretch_id: trip.stretch_id, date: trip.date } }
 
 // Our trips, arranged so that each of the file's can be looked up at once.
 data Index { unwanted: Set<Text>, by_id: Map<Text, Trip>, not_in_file: Map<Outing, List<Trip>> }
@@ -103,9 +101,11 @@ data Index { unwanted: Set<Text>, by_id: Map<Text, Trip>, not_in_file: Map<Outin
 spec fn Index.is_of(self, here: Logbook, file: Logbook) -> Bool {
   (every id: Text { @unwanted.has(id) == here.unwanted.has(id) })
     and (every id: Text { @by_id.has(id) == here.trips.any(it => it.id == id) })
-    and every outing: Outing {
-      @not_in_file.has(outing)
-        == here.trips.any(it => outing_of(it) == outing and not has_copy(file, it))
+    and here.trips.all(trip => {
+      has_copy(file, trip) or (@not_in_file.get(outing_of(trip)) is some(trips) and trips.has(trip))
+    })
+    and every outing, trips in @not_in_file {
+      trips.all(it => outing_of(it) == outing and here.trips.has(it) and not has_copy(file, it))
     }
 }
 
@@ -130,6 +130,12 @@ pub fn preview(here: Logbook, file: Logbook) -> Preview {
 
   matched = matching.between(here, file)
   index = index_of(here, file)
+  prove every theirs: Trip {
+    index.repeats_of(theirs).is_empty() == not may_repeat(theirs, here, file)
+  } by {
+    index_finds_repeats(index, theirs, here, file)
+  }
+
   Preview { here, matching: matched, verdicts: file.trips.map(it => judge(it, matched, index)) }
 }
 
@@ -140,13 +146,26 @@ fn judge(trip: Trip, matched: Matching, index: Index) -> Verdict {
     return if says_the_same(ours, theirs) { :already_here } else { :changed(theirs, ours) }
   }
 
-  if index.not_in_file.get(outing_of(theirs)) is some(ours) { return :repeat(theirs, ours) }
-  :new(theirs)
+  ours = index.repeats_of(theirs)
+  if ours.is_empty() { :new(theirs) } else { :repeat(theirs, ours) }
+}
+
+fn Index.repeats_of(self, theirs: Trip) -> List<Trip> {
+  that_day = @not_in_file.get(outing_of(theirs)) else return []
+  that_day.filter(it => it.may_be_boat_of(theirs.guide_id, theirs.trainee_id))
+}
+
+proof fn index_finds_repeats(index: Index, theirs: Trip, here: Logbook, file: Logbook) {
+  require index.is_of(here, file)
+  claim index.repeats_of(theirs).is_empty() == not may_repeat(theirs, here, file)
+
+  if index.repeats_of(theirs).first() is some(ours) { prove here.trips.has(ours) }
 }
 
 fn says_the_same(ours: Trip, theirs: Trip) -> Bool {
   outing_of(ours) == outing_of(theirs)
     and (ours.level, ours.role) == (theirs.level, theirs.role)
+    and ours.guide_id == theirs.guide_id
     and ours.trainee_id == theirs.trainee_id
     and ours.note == theirs.note
     and has_records_of(ours, theirs)

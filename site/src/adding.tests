@@ -24,9 +24,18 @@ test "a trip goes in the first group that fits" {
   expect groups([trip(6), trip(7)]) == "repeat repeat"
 }
 
-test "a repeat is by the same guide, on the same stretch and day" {
+test "a trip with nobody aboard repeats one by the same guide, on the same stretch and day" {
   expect groups([trip(6, guide: "bea"), trip(6, stretch: "meadow"), trip(6, days_ago: 2)])
     == "new new new"
+}
+
+test "a ride repeats the trainee's own entry, whichever is here, unless the file has both" {
+  (ride, entry) = (trip(5, aboard: "bea"), trip(5, guide: "bea", role: :trainee))
+  for (ours, theirs) in [(ride, entry), (entry, ride)] {
+    here = Logbook { ..office, trips: [ours] }
+    expect groups([theirs], here: here) == "repeat"
+    expect groups([theirs, ours], here: here) == "new already_here"
+  }
 }
 
 test "what the file's own log deleted changes nothing here" {

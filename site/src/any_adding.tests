@@ -90,7 +90,7 @@ fn stretches_of(book: Logbook) -> List<(Text, Name)> { book.stretches.map(it => 
 fn rapids_of(stretch: Stretch) -> List<(Text, Name)> { stretch.rapids.map(it => (it.id, it.name)) }
 
 // What a trip says.
-data Story { whose: Text, facts: Text, rapids: List<Text> }
+data Story { guide: Text, aboard: Text, day: Text, facts: Text, rapids: List<Text> }
 
 // Reads one of the file's trips in the ids that are used here, if it can be placed.
 fn story(told: Trip, file: Logbook, here: Logbook) -> Story? {
@@ -113,8 +113,10 @@ fn story(told: Trip, file: Logbook, here: Logbook) -> Story? {
   }
 
   Story {
-    whose: "{guide_id} on {stretch_id}, {told.date}",
-    facts: "{stretch.unit.show(told.level)} {told.role.name} with {aboard} {told.note}",
+    guide: guide_id,
+    aboard,
+    day: "{stretch_id} {told.date}",
+    facts: "{stretch.unit.show(told.level)} {told.role.name} {told.note}",
     rapids: rapids.sorted(),
   }
 }
@@ -127,8 +129,10 @@ fn plain_group(told: Trip, file: Logbook, here: Logbook) -> Group {
   }
 
   for ours in here.trips {
-    whose = story(Trip { ..ours, passages: Map(), trainee_id: none }, here, here)?.whose
-    if whose == theirs.whose and not file.trips.any(it => it.id == ours.id) { return :repeat }
+    if file.trips.any(it => it.id == ours.id) { continue }
+    if "{ours.stretch_id} {ours.date}" != theirs.day { continue }
+    if ours.guide_id == theirs.guide { return :repeat }
+    if ours.guide_id == theirs.aboard or ours.trainee_id == theirs.guide { return :repeat }
   }
 
   :new

@@ -115,8 +115,11 @@ pub fn Trip.has_on_board(self, guide: Guide) -> Bool {
 
 // Whether this trip and another on its stretch and day may be one boat that was logged twice: the
 // guide of either was in the other.
-pub spec fn Trip.may_be_boat_of(self, guide_id: Text, trainee_id: Text?) -> Bool {
-  [some(guide_id), trainee_id].has(@guide_id) or [some(@guide_id), @trainee_id].has(guide_id)
+pub fn Trip.may_be_boat_of(self, guide_id: Text, trainee_id: Text?) -> Bool {
+  claim result
+    == ([some(guide_id), trainee_id].has(@guide_id) or [some(@guide_id), @trainee_id].has(guide_id))
+
+  @guide_id == guide_id or @trainee_id == guide_id or trainee_id == @guide_id
 }
 
 // The form refuses such a date, but a backup or a wrong clock can bring one.

@@ -88,21 +88,19 @@ pub fn Draft.mark_rest_clean(edit self) {
   }
 }
 
-// Whether the log already has another trip by this guide here on this day. She may have run two.
-pub fn Draft.is_repeat(self, trips: [Trip]) -> Bool {
-  claim result == trips.any(trip => {
-    trip.id != @id
-      and trip.stretch_id == @stretch.id
-      and @date == trip.date
-      and trip.may_be_boat_of(@guide_id, @trainee_id)
-  })
+// The log's other trips that may be this same boat. They may as well be other runs that day.
+pub fn Draft.repeats(self, trips: [Trip]) -> List<Trip> {
+  claim every trip: Trip {
+    result.has(trip)
+      == (trips.has(trip)
+        and trip.id != @id
+        and trip.stretch_id == @stretch.id
+        and @date == trip.date
+        and trip.may_be_boat_of(@guide_id, @trainee_id))
+  }
 
-  trips.any(trip => {
-    trip.id != @id
-      and trip.stretch_id == @stretch.id
-      and trip.guide_id == @guide_id
-      and @date == trip.date
-  })
+  that_day = trips.filter(trip => trip.stretch_id == @stretch.id and @date == trip.date)
+  that_day.filter(trip => trip.id != @id and trip.may_be_boat_of(@guide_id, @trainee_id))
 }
 
 // Whether the form's stretch is in the log, with the same unit and all of the form's rapids.

@@ -38,13 +38,16 @@ test "a trainee aboard is another of the log's guides, in a boat that isn't a tr
   }
 }
 
-test "only the same guide, stretch and day make a trip a repeat" {
-  draft = from_trip(trip(5), gorge)
-  expect draft.is_repeat([trip(6)])
-  expect not draft.is_repeat([
+test "a repeat is on the same stretch and day, and has the guide of one trip in the other" {
+  draft = from_trip(trip(5, aboard: "cy"), gorge)
+  repeats = [trip(6), trip(6, guide: "cy"), trip(6, guide: "bea", aboard: "ana")].list()
+  others = [
     trip(5),
     trip(6, guide: "bea"),
+    trip(6, guide: "bea", aboard: "cy"),
     trip(6, days_ago: 2),
+    trip(6, guide: "cy", days_ago: 2),
     trip(6, stretch: "town"),
-  ])
+  ].list()
+  expect draft.repeats(others + repeats) == repeats
 }

@@ -189,6 +189,18 @@ fn questions_in(preview: Preview) -> List<Question> {
   all.sorted_by(question => not question.is_repeat)
 }
 
+// A trainee's own entry can't stand in for the trip that she rode on, since it isn't its guide's.
+fn cost_of_same_run(question: Question, names: Logbook) -> Text? {
+  if not question.is_repeat { return none }
+  theirs = question.theirs
+  entry = try question.ours.first_where(it => theirs.trainee_id == it.guide_id)
+  (guide, trainee) = (names.guide_name(theirs.guide_id), names.guide_name(entry.guide_id))
+  has_own = question.ours.any(it => it.guide_id == theirs.guide_id)
+  unless = if has_own { ", unless it's the one that she has here" } else { "" }
+  "“Same run” would cost {guide} the trip{unless}. If {trainee}'s entry is that ride, "
+    + "it's better to add this trip with “Another run”, and delete {trainee}'s entry in Trips."
+}
+
 view QuestionCard(question: Question, preview: Preview, answer: Answer?, on.answer: Answer) {
   live records = preview.records_for([question.theirs])
   live names = names_with(@records, preview.here)
@@ -216,6 +228,7 @@ view QuestionCard(question: Question, preview: Preview, answer: Answer?, on.answ
     if not @brought.is_empty() {
       <p class="brings">"The file's trip would bring new names. {@brought.join(". ")}."</p>
     }
+    if cost_of_same_run(question, @names) is some(words) { <p class="alert warning">{words}</p> }
     <div class="answers" role="radiogroup" aria-label="Your answer">
       for (choice, label) in [(Answer.leave_out, leave), (Answer.bring_in, bring)] key label {
         <label>

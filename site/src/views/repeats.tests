@@ -87,3 +87,11 @@ test "a guide's trip that repeats her trainee's entry says what the same run wou
   expect counts(tab) == "Gate 0/3, Maw 1/3"
   expect crew(tab) == "Ana, 3 trips, Cy 1 trip as a trainee, with Ana, Yet to run: Bea."
 }
+
+test "a guide who has that day's trip here too isn't told that she's sure to lose it" {
+  tab = open_with([cys_entry, trip(5.5)])
+  _ = offer(tab, office_of_three(trips: [anas_flip]))
+  expect tab.count(css(".question table")) == 2
+  expect warnings(tab)[0]
+    .starts_with("“Same run” would cost Ana the trip, unless it's the one that she has here.")
+}

@@ -166,11 +166,23 @@ view Particulars(edit draft: Draft, was_aboard: Text?, on.add_guide) {
       </select>
     </label>
   </div>
-  if @draft.is_repeat(store.book.trips) {
-    <p class="alert warning">
-      "{store.book.guide_name(@draft.guide_id)} already has a trip here on that day. "
-      "Save this one only if it was another run."
-    </p>
+  for words in Set.of(@draft.repeats(store.book.trips).map(it => warning_of(it, @draft))) {
+    <p class="alert warning">{words}</p>
+  }
+}
+
+// Why the draft may be the same boat as a trip that's in the log.
+fn warning_of(logged: Trip, draft: Draft) -> Text {
+  (guide, other) = (store.book.guide_name(draft.guide_id), store.book.guide_name(logged.guide_id))
+  advice = "Save this one only if it was another run."
+  if logged.guide_id == draft.guide_id {
+    "{guide} already has a trip here on that day. {advice}"
+  } else if logged.trainee_id == draft.guide_id {
+    "{guide} was aboard {other}'s boat here on that day. {advice}"
+  } else {
+    boat = if draft.guide_id.is_empty() { "this boat" } else { "{guide}'s boat" }
+    "{other} already has a trip here on that day. If she was aboard {boat} then, "
+      + "save this one and delete {other}'s entry."
   }
 }
 

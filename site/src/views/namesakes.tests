@@ -4,7 +4,7 @@ import ../backup
 import ../fixtures { gorge, trip }
 import ../keeping { FakeKeeper, Keeper }
 import ../logbook { Guide, Logbook, Name, Outcome, Passage, Rapid, Stretch, Trip }
-import ./office { backup_of, counts, crew, offer, office_of_three, open_office, open_restored }
+import ./office { backup_of, counts, crew, log_with_two_anas, offer, office_of_three, open_office, open_restored }
 import ./small_log { enter_reading }
 
 with test_tabs, Keeper = FakeKeeper {}
@@ -20,19 +20,6 @@ fn with_outcome(made: Trip, rapid_id: Str, outcome: Outcome) -> Trip {
   var changed = made
   changed.passages[rapid_id] = Passage { outcome }
   changed
-}
-
-// A phone that was restored from the office has renamed Ana, and added another.
-pub fn log_with_two_anas() -> Logbook {
-  var file = office_of_three(trips: [
-    trip(5, guide: "new-ana", days_ago: 3),
-    trip(5, guide: "new-ana", days_ago: 2),
-    trip(5, guide: "bea", days_ago: 4),
-    trip(5, guide: "bea", aboard: "new-ana"),
-  ])
-  file.guides[0].name = "Ana Ruiz"
-  file.guides.push(Guide { id: "new-ana", name: "Ana" })
-  file
 }
 
 test "a new Ana's trips don't go to the office's Ana, and come in once she's renamed" {

@@ -5,6 +5,7 @@ import ../backup
 import ../fixtures { today, trip }
 import ../keeping { FakeKeeper, Keeper }
 import ../logbook { Trip }
+import ./office { log_with_two_anas, offer }
 import ./small_log { choose_file, enter_reading, open_log, open_small_log, portage_log, small_log }
 
 with test_tabs, Keeper = FakeKeeper {}
@@ -113,6 +114,34 @@ test "a log is called the example if it has even one made-up trip, however that 
   }
 
   expect open_log(book, "/setup").is_visible("Start your own log") == (count > 0)
+}
+
+fn delete_stretch(tab: BrowserTab, name: Str) {
+  tab.click("Setup")
+  tab.click("Delete {name}")
+  tab.click("Delete stretch")
+}
+
+fn is_called_example(tab: BrowserTab) -> Bool {
+  expect tab.is_visible("Start your own log") == tab.screen().contains("This is an example")
+  tab.is_visible("Start your own log")
+}
+
+test "once both of the example's stretches are deleted, the log is the outfitter's own" {
+  tab = open_tab("/setup")
+  tab.click("Add a stretch")
+  tab.type("Name of the stretch", "Mine")
+  tab.type("Name of rapid 1", "Chute")
+  tab.click("Save stretch")
+  delete_stretch(tab, "Lower Valley")
+  expect is_called_example(tab) and Keeper.ask never called
+  delete_stretch(tab, "Tamarack Gorge")
+  expect not is_called_example(tab) and Keeper.ask called
+  tab.reload()
+  expect not is_called_example(tab)
+  expect offer(tab, log_with_two_anas()) == ["New: 4 trips"]
+  tab.click("Add")
+  expect tab.is_visible("Added 4 trips and replaced 0.")
 }
 
 const misdated_warning = "1 trip on Gorge is dated after today. It counts on the map, but not as experience. Check it in Trips."

@@ -19,6 +19,19 @@ pub fn office_of_three(trips: List<Trip> = []) -> Logbook {
   Logbook { ..office_log(), guides: office_log().guides + [Guide { id: "cy", name: "Cy" }], trips }
 }
 
+// A phone that was restored from the office has renamed Ana, and added another.
+pub fn log_with_two_anas() -> Logbook {
+  var file = office_of_three(trips: [
+    trip(5, guide: "new-ana", days_ago: 3),
+    trip(5, guide: "new-ana", days_ago: 2),
+    trip(5, guide: "bea", days_ago: 4),
+    trip(5, guide: "bea", aboard: "new-ana"),
+  ])
+  file.guides[0].name = "Ana Ruiz"
+  file.guides.push(Guide { id: "new-ana", name: "Ana" })
+  file
+}
+
 pub fn open_office(book: Logbook = office_log()) -> BrowserTab {
   tab = open_log(book, "/")
   enter_reading(tab, "5")

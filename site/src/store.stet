@@ -130,7 +130,8 @@ pub fn restore(backup: Logbook) { replace_with(backup) }
 // `seen` is the log that the additions were worked out for. If it has changed since, this says so
 // and returns false. Nothing is awaited, so the browser stores all of them or none.
 pub fn add(additions: Logbook, seen: Logbook) -> Bool {
-  claim result == (old @book == seen and not old @is_example and not old @is_unavailable)
+  spec has_made_up = (old @book).trips.any(it => example.is_made_up(it))
+  claim result == (old @book == seen and not has_made_up and not old @is_unavailable)
   claim if result { put_all(additions) called } else { put never called }
 
   if @book != seen or @is_example or @is_unavailable {
@@ -150,6 +151,8 @@ pub fn add(additions: Logbook, seen: Logbook) -> Bool {
 
 // Clears the example, and begins the outfitter's own log with one stretch.
 pub fn leave_example(first: Stretch) {
+  claim before replace_with(_) { @book.trips.any(it => example.is_made_up(it)) }
+
   if not @is_example { panic("only the example can be left") }
   replace_with(Logbook { stretches: [first], guides: [], trips: [] })
 }

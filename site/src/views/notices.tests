@@ -1,11 +1,13 @@
+import json
 import random
 import test_tabs { BrowserTab, css, open_tab, role, wait }
 import time { Date }
 import ../backup
+import ../entries { Entry }
 import ../fixtures { today, trip }
 import ../keeping { FakeKeeper, Keeper }
 import ../logbook { Trip }
-import ./office { log_with_two_anas, offer }
+import ./office { backup_of, log_with_two_anas, offer }
 import ./small_log { choose_file, enter_reading, open_log, open_small_log, portage_log, small_log }
 
 with test_tabs, Keeper = FakeKeeper {}
@@ -142,6 +144,46 @@ test "once both of the example's stretches are deleted, the log is the outfitter
   expect offer(tab, log_with_two_anas()) == ["New: 4 trips"]
   tab.click("Add")
   expect tab.is_visible("Added 4 trips and replaced 0.")
+}
+
+// The ways that a log can lose a made-up trip, or get one.
+type Turn = delete_trip | delete_and_undo | delete_stretch | restore_own | restore_made_up | reload
+type Turns = List<Turn> where it.size <= 4
+
+test "whatever is done to it, a log is the example exactly when it has a made-up trip" (
+  turns: Turns,
+  has_marker: Bool,
+) {
+  set_time_limit(120s)
+  made_up = example.log(today).trips.filter(it => it.stretch_id == "gorge")[..1]
+  own = Logbook { ..small_log(), guides: example.log(today).guides, trips: [] }
+  tab = open_log(Logbook { ..own, trips: made_up }, "/setup")
+  if has_marker {
+    tab.store_file("log/example", json.encode(Entry.example).bytes)
+  }
+
+  for turn in turns {
+    match turn {
+      :delete_trip | :delete_and_undo => {
+        tab.click("Trips")
+        delete = css("tbody button[aria-label^=Delete]")
+        if tab.count(delete) == 0 { continue }
+        tab.click(delete)
+        if turn == :delete_and_undo { tab.click("Undo") } else { tab.reload() }
+      }
+      :delete_stretch => if tab.is_visible("Delete Gorge") { delete_stretch(tab, "Gorge") }
+      :restore_own | :restore_made_up => {
+        tab.click("Setup")
+        file = Logbook { ..own, trips: if turn == :restore_own { [] } else { made_up } }
+        choose_file(tab, backup.write(file).bytes)
+        tab.click("Replace")
+      }
+      :reload => tab.reload()
+    }
+
+    has_made_up = backup.parse(backup_of(tab)).trips.any(it => it.id == made_up[0].id)
+    expect is_called_example(tab) == has_made_up
+  }
 }
 
 const misdated_warning = "1 trip on Gorge is dated after today. It counts on the map, but not as experience. Check it in Trips."

@@ -10,7 +10,7 @@ A rafting log that builds a picture of each rapid at different water levels, and
 
 ## Using it
 
-It opens on a made-up example. **Start your own log** clears that and sets up your first stretch, and asks first if you've changed the example. A log is called the example for as long as it has a made-up trip, even after a restore.
+It opens on a made-up example. **Start your own log** clears that and sets up your first stretch, and asks first if you've changed the example. **A log is the example exactly when it has a made-up trip,** even after a restore or an Undo. Once none is left, however they went, the log is your own in every way, though the made-up guides may stay.
 
 - **Log a trip** after each one: the gauge level, your role, any trainee who rode along, and how each rapid went. One entry is one guide's boat.
 - **Today** takes the gauge reading, and shows who is current, who could train alongside them, and what was written on comparable days. Its map has every rapid at every level. Drag the gauge beside it to see what a rise or a drop would mean.
@@ -111,7 +111,7 @@ These hold for any log, stretch, level and date, unless the page stops with an e
 - **The screens.** That a screen gives a rule the right log, level, date and answers, and draws what comes back, is only tested.
 - **Storage.** The proofs stop where a record is "sent to be saved". That it reaches the browser's storage, and is there after a reload, is only tested.
 - **Names.** Which names count as the same is only tested, on names that are typed in random ways (`logbook.tests`).
-- **The kind of log.** How the page tells that a log is the example, has nothing saved, or wouldn't open isn't proved.
+- **The kind of log.** Which trips are made up, and how the page tells that a log has nothing saved or wouldn't open, aren't proved.
 
 **Experience** (`crew.stet`)
 
@@ -162,14 +162,14 @@ These hold for any log, stretch, level and date, unless the page stops with an e
 - Each trip is in the first group that fits. Telling a changed trip from one that's already here is only tested, as are which of our trips is shown beside it, and what the question says. (`adding.stet`)
 - Exactly the new trips and the chosen ones come in, and only once every possible repeat is answered. None of them is unwanted, and none takes the place of a trip that's here unless that was chosen. Exactly those that were called the same run become unwanted. (`adding.stet`)
 - The page finds every new guide, trainee and rapid that the incoming trips need. In doing so it changes none of our guides, and each stretch keeps its name, unit, rules and rapids. That these are saved with the trips, where a new rapid goes, and that no rapid or stretch comes in unneeded, are only tested. (`matching.stet`)
-- Only what a preview accepted is added, and only from a backup that was checked and has no made-up trip. Its trips are sent to be saved exactly when the log hasn't changed since the preview, has opened, and isn't the example. That nothing is removed, and that storage takes all of it or none, are only tested. (`app.stet`, `store.stet`)
+- Only what a preview accepted is added, and only from a backup that was checked and has no made-up trip. Its trips are sent to be saved exactly when the log hasn't changed since the preview, has opened, and has no made-up trip. That nothing is removed, and that storage takes all of it or none, are only tested. (`app.stet`, `store.stet`)
 - When a trip is deleted, the memory that it's not wanted is sent to be saved. That the same goes for a deleted stretch's trips, that Undo takes the memory back, and that a restore keeps it, are only tested. (`store.stet`)
 
 The claims in `app.stet` rest on Stet's experimental model of a page.
 
 ## What's checked as it runs
 
-Each save checks that its record is still as it was when the change began, and each yes to erasing that the log is still the one that was described. **Start your own log** checks that the log is still the example.
+Each save checks that its record is still as it was when the change began, and each yes to erasing that the log is still the one that was described. **Start your own log** checks that the log still has a made-up trip.
 
 ## What's only tested
 
@@ -179,7 +179,7 @@ Adding is compared with a plain model for 5,000 random pairs of logs, each added
 
 A ride is followed from the form through each screen, a correction, an Undo, a reload and a restore (`views/trainee_aboard.tests`), and both plain models have rides in their random logs. That a preview keeps names whole, and that no message covers its buttons, are measured in Chromium (`views/comparison.tests`).
 
-Also only tested are the wording, the counts on the Guides screen, the staff gauge, which of a form's fields feeds which answer, the guide form, the browser's storage, two tabs at once, a full device, the question before a form is lost, knowing the example by its trips, reaching tooltips by keyboard, a reading's end at local midnight, the help for a mistyped level, the fit on a phone, and the map's slide, for 1 to 40 rapids in windows from 320 to 1280 px.
+Also only tested are the wording, the counts on the Guides screen, the staff gauge, which of a form's fields feeds which answer, the guide form, the browser's storage, two tabs at once, a full device, the question before a form is lost, when the notice of the example shows, reaching tooltips by keyboard, a reading's end at local midnight, the help for a mistyped level, the fit on a phone, and the map's slide, for 1 to 40 rapids in windows from 320 to 1280 px.
 
 Three scripts drive the built site in Chromium. `test/hatching.mjs` reads the map's pixels, in light and dark, and checks that unknown water is hatched and unlike calm water. `test/keeping.mjs` has the browser agree to keep the log, refuse, fail, keep quiet, or have no way to be asked. `test/adding.mjs` adds a file of 10,020 trips to a log of 10,000, half of them with a trainee aboard, at 390 px.
 

@@ -8,7 +8,7 @@ pub type Entry =
   | guide(Guide)
   | trip(Trip)
   | unwanted(Text)  // The id of a trip that was deleted, or was called the same run as another.
-  | example         // This marks a log that began as the made-up one.
+  | example         // This means nothing, but older logs that began as the example have it.
 
 pub Entry is Json
 

@@ -6,7 +6,7 @@ import ./entries { Entry }
 import ./example/example
 import ./fixtures { today, trip }
 import ./logbook { Logbook }
-import ./views/small_log { choose_file, enter_reading, open_small_log, small_log }
+import ./views/small_log { choose_file, enter_reading, make_example, open_small_log, small_log }
 
 pub type Reply = agrees | refuses | keeps_quiet
 
@@ -111,10 +111,7 @@ test "the browser is asked once a visit, at the first change that leaves an outf
     with test_tabs, Keeper = FakeKeeper {} {
   (deed, is_example) = (each(Deed.all), each(false, true))
   tab = open_small_log()
-  if is_example {
-    tab.store_file("log/example", json.encode(Entry.example).bytes)
-  }
-
+  if is_example { make_example(tab) }
   carry_out(deed, tab)
   asks = if is_example { deed.asks_in_example } else { deed.asks_in_own }
   expect Keeper.ask.calls.size == if asks { 1 } else { 0 }

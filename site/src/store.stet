@@ -21,16 +21,14 @@ live shown = if @is_untouched { example_entries() } else { @saved.all }
 
 pub live book: Logbook = entries.to_logbook(@shown)
 
-// A backup doesn't carry the example's marker, so its trips have to give it away.
-pub live is_example = @shown.has(Entry.example.key()) or @book.trips.any(example.is_made_up)
+pub live is_example = @book.trips.any(example.is_made_up)
 
 // Until a stretch is chosen, the one with the most to show is.
 pub live stretch: Stretch? = @book.stretches.first_where(it => it.id == @chosen.value)
   else @book.stretches.max_by(it => it.rapids.size)
 
 fn example_entries() -> Map<Text, Entry> {
-  all = entries.from_logbook(example.log(day.today)) + [Entry.example]
-  Map.of(all, entry => (entry.key(), entry))
+  Map.of(entries.from_logbook(example.log(day.today)), entry => (entry.key(), entry))
 }
 
 pub fn choose_stretch(id: Str) { @chosen.set(id) }

@@ -7,7 +7,7 @@ import ../fixtures { gorge, today, trip }
 import ../keeping { FakeKeeper, Keeper }
 import ../logbook { Guide, Passage, Policy, Rapid, Stretch, Trip }
 import ./office { backup_of, counts, offer, offer_text, office_log, open_office, open_restored }
-import ./small_log { enter_reading }
+import ./small_log { enter_reading, made_up_entry }
 
 with test_tabs, Keeper = FakeKeeper {}
 
@@ -184,7 +184,7 @@ test "nothing is saved if another tab changes the log while the preview is open"
     Entry.trip(trip(7)),
     :unwanted(beas_log().trips[3].id),
     :stretch(Stretch { ..gorge, unit: :meters }),
-    :example,
+    made_up_entry(),
   )
   tab = open_office()
   _ = offer(tab, beas_log())

@@ -5,7 +5,7 @@ import ../entries { Entry }
 import ../fixtures { trip }
 import ../keeping { FakeKeeper, Keeper }
 import ../logbook { Logbook }
-import ./small_log { choose_file, open_small_log, small_log }
+import ./small_log { choose_file, make_example, open_small_log, small_log }
 
 with test_tabs, Keeper = FakeKeeper {}
 
@@ -23,7 +23,7 @@ fn begin(erasure: Erasure) -> BrowserTab {
     :stretch => tab.click("Delete Gorge")
     :restore => choose_file(tab, backup.write(Logbook { ..small_log(), trips: [] }).bytes)
     :example => {
-      tab.store_file("log/example", json.encode(Entry.example).bytes)
+      make_example(tab)
       tab.click("Start your own log")
       tab.type("Name of the stretch", "Narrows")
       tab.type("Name of rapid 1", "Chute")

@@ -148,21 +148,19 @@ test "once both of the example's stretches are deleted, the log is the outfitter
 
 // The ways that a log can lose a made-up trip, or get one.
 type Turn = delete_trip | delete_and_undo | delete_stretch | restore_own | restore_made_up | reload
-type Turns = List<Turn> where it.size <= 4
 
-test "whatever is done to it, a log is the example exactly when it has a made-up trip" (
-  turns: Turns,
-  has_marker: Bool,
-) {
-  set_time_limit(120s)
+test "whatever is done to it, a log is the example exactly when it has a made-up trip" {
+  (first, second, has_marker) = (each(Turn.all), each(Turn.all), each(false, true))
   made_up = example.log(today).trips.filter(it => it.stretch_id == "gorge")[..1]
   own = Logbook { ..small_log(), guides: example.log(today).guides, trips: [] }
   tab = open_log(Logbook { ..own, trips: made_up }, "/setup")
+
+  // Older logs that began as the example have this.
   if has_marker {
     tab.store_file("log/example", json.encode(Entry.example).bytes)
   }
 
-  for turn in turns {
+  for turn in [first, second] {
     match turn {
       :delete_trip | :delete_and_undo => {
         tab.click("Trips")

@@ -2,8 +2,9 @@
 // water is 4.5 to 6 ft, and a guide needs two trips on it in the last 30 days.
 import json
 import test_tabs { BrowserTab, css, open_tab }
-import ../entries
-import ../fixtures { gorge, trip }
+import ../entries { Entry }
+import ../example/example
+import ../fixtures { gorge, today, trip }
 import ../logbook { Guide, Logbook, Outcome, Stretch }
 
 pub fn small_log() -> Logbook {
@@ -58,6 +59,15 @@ pub fn open_log(book: Logbook, address: Str) -> BrowserTab {
 
   tab.reload()
   tab
+}
+
+// One of the example's trips, on Gorge.
+pub fn made_up_entry() -> Entry { :trip(example.log(today).trips[0]) }
+
+// Turns a log into the example, as if from another tab.
+pub fn make_example(tab: BrowserTab) {
+  entry = made_up_entry()
+  tab.store_file("log/{entry.key()}", json.encode(entry).bytes)
 }
 
 pub fn enter_reading(tab: BrowserTab, level: Str) {

@@ -1,7 +1,9 @@
 import test_tabs { BrowserTab, css, open_tab }
+import ../backup
 import ../fixtures { trip }
 import ../keeping { FakeKeeper, Keeper }
-import ../logbook { Trip }
+import ../logbook { Passage, Trip }
+import ./office { backup_of, counts, office_of_three, open_restored }
 import ./small_log { open_log, open_small_log, small_log }
 
 with test_tabs, Keeper = FakeKeeper {}
@@ -25,6 +27,21 @@ test "a corrected trip takes the place of the old one" {
   tab.click("Save trip")
   tab.click("Today")
   expect tab.texts(css(".bands tr"))[1..3] == ["6–7 ft 2 trips 0/2 1/2", "5–6 ft 5 trips 0/5 1/4"]
+}
+
+test "a correction keeps a flip at a rapid that the stretch no longer lists" {
+  var made = trip(5)
+  made.passages["gone"] = Passage { outcome: :flip, note: "Tree across the left" }
+  tab = open_restored(backup.write(office_of_three(trips: [made])), "office")
+  tab.click("Trips")
+  tab.click("Edit Ana's trip on Feb 28, 2027")
+  tab.type("Notes on the day", "Cold")
+  tab.click("Gate: Swim")
+  tab.click("Save trip")
+  made.note = "Cold"
+  made.passages["gate"] = Passage { outcome: :swim }
+  expect backup.parse(backup_of(tab)).trips == [made]
+  expect counts(tab) == "Gate 1/1, Maw 0/1"
 }
 
 test "a former guide's trip can be corrected, and stays hers" {

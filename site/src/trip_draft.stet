@@ -189,6 +189,45 @@ pub fn Draft.finish(self, book: Logbook, today: Date) -> Trip fails Unfinished {
   }
 }
 
+// A correction changes only what was changed in the form. `typed` has what's in the form's fields.
+pub proof fn corrections_keep_the_rest(
+  before: Trip,
+  stretch: Stretch,
+  typed: Draft,
+  book: Logbook,
+  today: Date,
+) {
+  spec opened = from_trip(before, stretch)
+  spec draft = Draft {
+    ..opened,
+    guide_id: typed.guide_id,
+    date: typed.date,
+    level: typed.level,
+    role: typed.role,
+    trainee_id: typed.trainee_id,
+    lines: typed.lines,
+    note: typed.note,
+  }
+
+  claim if draft.finish(book, today) returns after {
+    after.id == before.id
+      and (draft.guide_id != opened.guide_id or after.guide_id == before.guide_id)
+      and (draft.date != opened.date or after.date == before.date)
+      and (draft.level != opened.level or after.level == before.level)
+      and (draft.role != opened.role or after.role == before.role)
+      and (draft.trainee_id != opened.trainee_id or after.trainee_id == before.trainee_id)
+      and (draft.note != opened.note or after.note == before.note)
+  }
+
+  // This covers a rapid that has no line, as well as one whose line wasn't touched.
+  claim if draft.finish(book, today) returns after {
+    every id: Text {
+      draft.lines.any(line => line.rapid.id == id and not opened.lines.has(line))
+        or after.passages.get(id) == before.passages.get(id)
+    }
+  }
+}
+
 // Another tab may have changed the log since the form was opened.
 fn Draft.check_stretch(self, book: Logbook) fails Unfinished {
   now = book.stretches.first_where(it => it.id == @stretch.id)

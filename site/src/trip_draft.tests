@@ -10,6 +10,38 @@ test "a trip that's opened and saved again is unchanged" (level: Level, role: Ro
   expect from_trip(before, gorge).finish(book_with(gorge), today) == before
 }
 
+type Place = gate | maw | gone
+type Remark = nothing | plain | padded | blank
+
+table text_of(remark: Remark) -> Str {
+  :nothing => ""
+  :plain   => "Go left."
+  :padded  => " Go left.\n"
+  :blank   => " "
+}
+
+// A backup can bring any of these, though the form makes only some.
+test "a correction changes only what was changed, whatever the trip holds" (
+  records: List<(Place, Outcome, Remark)>,
+  note: Remark,
+  gate: Outcome?,
+) {
+  passages =
+    Map.of(records, it => (Text(it.0.name), Passage { outcome: it.1, note: text_of(it.2) }))
+  var made = Trip { ..trip(5, note: text_of(note)), passages }
+  var draft = from_trip(made, gorge)
+  if gate is some(outcome) and outcome != made.outcome_at("gate") {
+    draft.lines[0].outcome = outcome
+    made.passages.get_or_insert("gate", Passage { outcome }).outcome = outcome
+  }
+
+  if made.passages.any((_, passage) => passage.outcome != :skipped) {
+    expect draft.finish(book_with(gorge), today) == made
+  } else {
+    expect draft.finish(book_with(gorge), today) fails Unfinished { .. }
+  }
+}
+
 test "a trip isn't saved if its unit or one of its rapids went while it was being filled in" {
   draft = from_trip(trip(5, maw: :flip), gorge)
   expect draft.finish(book_with(Stretch { ..gorge, name: "Canyon" }), today) succeeds

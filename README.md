@@ -36,6 +36,7 @@ The brief left these open, and this is what was decided:
 - A trip can't be logged ahead of time. A backup or a wrong clock may still bring one, which counts on the map but isn't experience until its day. Until then, every screen warns of how many the chosen stretch has, and Trips marks each. The question before a restore counts them over all stretches.
 - A stretch's unit is fixed once it has trips, a rapid that a boat has reached or a guide has written about can't be removed, and a guide who leaves keeps her trips. A deleted trip can't be brought back by Undo once the unit has changed, or such a rapid has gone.
 - Names are the same, in the forms and in adding, if they differ only in case, in how an accent was typed, in straight or curly apostrophes and quotes, in the kind or number of spaces where both have a gap, or in zero-width characters. Those are all that Unicode calls ignorable, such as a soft hyphen. A log that already has such a pair opens, restores and keeps both, but the form for either saves only once their names differ.
+- **A correction changes only what was changed in the form.** It keeps whatever the form didn't show, such as a record at a rapid that the stretch no longer lists. That record counts at no other rapid, but the form takes it as a rapid reached, so nobody has to make up an outcome.
 - A form or an Undo is refused if its record has been changed or deleted since it began. A yes to erasing doesn't count if the log changed while the question was open.
 - A half-filled form asks before it's lost to Cancel, Back or a reload. A phone may not ask at a reload, or when it closes the tab by itself.
 - The browser is asked to keep the log when an outfitter starts or restores her own, or saves a change to it. It's asked once a visit at most, and never for the example or on opening the page. A reading isn't part of the log, so it asks nothing. Nothing waits for the answer, and Setup says whether the browser has agreed.
@@ -139,10 +140,10 @@ These hold for any log, stretch, level and date, unless the page stops with an e
 **What goes into the log**
 
 - The trip form accepts a trip exactly when it's complete, reaches a rapid, isn't dated after today, and its guide, unit and rapids are still in the log. Anyone aboard has to be another of the log's guides, and then the role can't be Trainee. Which names are offered is only tested. (`trip_draft.stet`)
-- The trip has all that was entered, including who was aboard and each rapid's outcome and note, and no outcome that wasn't. (`trip_draft.stet`)
+- The trip has all that was entered, including who was aboard and each rapid's outcome and note, and no other outcome that it didn't have before. (`trip_draft.stet`)
 - The form finds exactly the other trips that it may repeat. Its warning is only tested. (`trip_draft.stet`)
 - A new form has the clock's date, nobody aboard and no outcome filled in. "Mark the rest clean" changes no outcome that's filled in. The rule that drops today's reading from another day's trip is proved, and that the form applies it is only tested. (`trip_draft.stet`, `app.stet`)
-- A correction starts with the trip's trainee, and its outcome at each of the stretch's rapids. That it keeps the guide, date, level, role and notes is only tested. It doesn't keep a record at a rapid that's missing from the stretch. (`trip_draft.stet`)
+- A correction starts with the trip's trainee, and its outcome at each of the stretch's rapids. It keeps the guide, date, level, role, trainee and notes unless they were changed in the form, and the record at every rapid whose line wasn't changed or wasn't shown. (`trip_draft.stet`)
 - The stretch form accepts a stretch exactly when it's complete, repeats no name, and keeps its history: the unit if it has trips, and every rapid that a boat has run or portaged, or a guide has written about. The stretch has what was entered. (`stretch_draft.stet`)
 - A trip or a stretch is saved only as its form accepted it, and Undo brings a trip back only if its unit and rapids are still there. This doesn't cover what the example, a restore or adding brings. (`app.stet`, `logbook.stet`)
 - Each saved trip that can be read is in the log once, and saving a record can overwrite only the one of the same kind and id. (`entries.stet`)

@@ -18,6 +18,7 @@ pub data Draft {
   trainee_id: Text? = none,
   lines: List<Line>,
   note: Text = "",
+  original: Trip? = none,  // The trip that's being corrected, which may hold more than is shown.
 }
 
 pub data Unfinished { reason: Text }
@@ -25,7 +26,7 @@ pub data Unfinished { reason: Text }
 pub fn blank(id: Str, stretch: Stretch, today: Date, reading: Level?) -> Draft {
   claim result.lines.map(line => line.rapid) == stretch.rapids
   claim result.role is none and result.lines.all(line => line.outcome is none)
-  claim result.trainee_id is none
+  claim result.trainee_id is none and result.original is none
   claim result.date == today and result.level == reading and result.reading_date == today
 
   Draft {
@@ -43,14 +44,6 @@ pub fn from_trip(trip: Trip, stretch: Stretch) -> Draft {
   claim every line in result.lines { line.outcome == trip.outcome_at(line.rapid.id) }
   claim result.trainee_id == trip.trainee_id
 
-  lines = stretch.rapids.map(rapid => {
-    Line {
-      rapid,
-      outcome: trip.outcome_at(rapid.id),
-      note: trip.passages.get(rapid.id)?.note else "",
-    }
-  })
-
   Draft {
     id: trip.id,
     stretch,
@@ -59,9 +52,31 @@ pub fn from_trip(trip: Trip, stretch: Stretch) -> Draft {
     level: trip.level,
     role: trip.role,
     trainee_id: trip.trainee_id,
-    lines,
+    lines: stretch.rapids.map(rapid => line_for(rapid, trip)),
     note: trip.note,
+    original: trip,
   }
+}
+
+fn line_for(rapid: Rapid, trip: Trip) -> Line {
+  Line {
+    rapid,
+    outcome: trip.outcome_at(rapid.id),
+    note: trip.passages.get(rapid.id)?.note else "",
+  }
+}
+
+fn Draft.is_untouched(self, line: Line) -> Bool {
+  @original is some(trip) and line == line_for(line.rapid, trip)
+}
+
+fn Draft.original_at(self, rapid_id: Str) -> Passage? { (try @original).passages.get(rapid_id) }
+
+// A note is trimmed only if it was typed in this form.
+fn tidied(note: Text, original: Text?) -> Text {
+  claim result == if original == note { note[..] } else { note.trim() }
+
+  if original == note { note } else { note.trim() }
 }
 
 // One day's reading says nothing about another day's trip.
@@ -119,22 +134,36 @@ spec fn Draft.may_carry_trainee(self, book: Logbook) -> Bool {
   }
 }
 
-// Whether each rapid has one answer, and the boat reached at least one of them.
+// Whether each rapid has one answer, and the boat reached at least one, shown or not.
 spec fn Draft.has_outcomes(self) -> Bool {
   @lines.all(line => line.outcome is not none)
-    and @lines.any(line => line.outcome != :skipped)
+    and (@lines.any(line => line.outcome != :skipped) or @reached_unshown_rapid())
     and every later in 0..@lines.size {
       every earlier in 0..later { @lines[earlier].rapid.id != @lines[later].rapid.id }
     }
 }
 
-// Whether these are what was entered for each rapid, with nothing added.
+spec fn Draft.reached_unshown_rapid(self) -> Bool {
+  @original is some(trip) and any id, passage in trip.passages {
+    passage.outcome != :skipped and not @lines.any(line => line.rapid.id == id)
+  }
+}
+
+// Whether these are what was entered for each rapid, and otherwise just what the trip had.
 spec fn Draft.was_entered(self, passages: Map<Text, Passage>) -> Bool {
-  @lines.all(line => {
-    passages.get(line.rapid.id) is some(passage)
-      and line.outcome == passage.outcome
-      and passage.note == line.note.trim()
-  }) and every id, _ in passages { @lines.any(line => line.rapid.id == id) }
+  @lines.all(line => @is_recorded(line, passages)) and every id: Text {
+    @lines.any(line => line.rapid.id == id) or passages.get(id) == @original_at(id)
+  }
+}
+
+spec fn Draft.is_recorded(self, line: Line, passages: Map<Text, Passage>) -> Bool {
+  if @is_untouched(line) {
+    return passages.get(line.rapid.id) == @original_at(line.rapid.id)
+  }
+
+  passages.get(line.rapid.id) is some(passage)
+    and line.outcome == passage.outcome
+    and passage.note == tidied(line.note, @original_at(line.rapid.id)?.note)
 }
 
 pub fn Draft.finish(self, book: Logbook, today: Date) -> Trip fails Unfinished {
@@ -159,7 +188,10 @@ pub fn Draft.finish(self, book: Logbook, today: Date) -> Trip fails Unfinished {
       and result.trainee_id == @trainee_id
   }
 
-  claim if succeeds { result.id == @id and result.note == @note.trim() }
+  claim if succeeds {
+    result.id == @id and result.note == tidied(@note, @original?.note)
+  }
+
   claim if succeeds { @was_entered(result.passages) }
 
   @check_stretch(book)
@@ -184,7 +216,7 @@ pub fn Draft.finish(self, book: Logbook, today: Date) -> Trip fails Unfinished {
     level,
     role,
     passages,
-    note: @note.trim(),
+    note: tidied(@note, @original?.note),
     trainee_id: @trainee_id,
   }
 }
@@ -256,16 +288,23 @@ fn Draft.passages(self) -> Map<Text, Passage> fails Unfinished {
   claim succeeds == @has_outcomes()
   claim if succeeds { @was_entered(result) }
 
-  var passages = Map<Text, Passage>()
-  for line in @lines {
+  var passages = @original?.passages else Map<Text, Passage>()
+  for at, line in @lines {
+    invariant @lines[..at].all(done => @is_recorded(done, passages))
+    invariant every id: Text {
+      @lines[..at].any(done => done.rapid.id == id) or passages.get(id) == @original_at(id)
+    }
+
     outcome = line.outcome else fail Unfinished { reason: "Say how {line.rapid.name} went." }
 
     // Only a damaged stretch has a rapid twice, but then one answer would hide the other.
-    if passages.has(line.rapid.id) {
+    if @lines[..at].any(done => done.rapid.id == line.rapid.id) {
       fail Unfinished { reason: "This stretch lists {line.rapid.name} twice." }
     }
 
-    passages[line.rapid.id] = Passage { outcome, note: line.note.trim() }
+    if @is_untouched(line) { continue }
+    note = tidied(line.note, @original_at(line.rapid.id)?.note)
+    passages[line.rapid.id] = Passage { outcome, note }
   }
 
   if passages.all((_, passage) => passage.outcome == :skipped) {

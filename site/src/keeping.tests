@@ -1,8 +1,6 @@
-import json
 import tasks
 import test_tabs { BrowserTab, css, open_tab }
 import ./backup
-import ./entries { Entry }
 import ./example/example
 import ./fixtures { today, trip }
 import ./logbook { Logbook }

@@ -308,6 +308,12 @@ fn Draft.passages(self) -> Map<Text, Passage> fails Unfinished {
   }
 
   if passages.all((_, passage) => passage.outcome == :skipped) {
+    prove if @original is some(trip) {
+      every id, passage in trip.passages {
+        @lines.any(line => line.rapid.id == id) or passages.get(id) == passage
+      }
+    }
+
     fail Unfinished { reason: "A trip has to reach at least one rapid." }
   }
 

@@ -4,7 +4,9 @@ import ../backup
 import ../fixtures { gorge, trip }
 import ../keeping { FakeKeeper, Keeper }
 import ../logbook { Guide, Logbook, Name, Outcome, Passage, Rapid, Stretch, Trip }
-import ./office { backup_of, counts, crew, log_with_two_anas, offer, office_of_three, open_office, open_restored }
+import ./office {
+  backup_of, counts, crew, log_with_two_anas, offer, office_of_three, open_office, open_restored,
+}
 import ./small_log { enter_reading }
 
 with test_tabs, Keeper = FakeKeeper {}

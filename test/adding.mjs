@@ -32,6 +32,22 @@ phone.guides = [...office.guides, { id: "zia", name: "Zia" }];
 phone.trips[10_019].trainee_id = "zia";
 const retyped = { ...office, trips: office.trips.map(trip => ({ ...trip, id: `other-${trip.id}` })) };
 
+// A log that was started apart, whose names were typed another way. Each rider has logged her ride.
+const apart = record => ({ ...record, id: `apart-${record.id}`, name: record.name.replace(" ", "\u00a0 ") });
+const riders = {
+  stretches: [{ ...apart(office.stretches[0]), rapids: rapids.map(apart) }],
+  guides: office.guides.map(apart),
+  trips: office.trips.filter(trip => trip.trainee_id).map(trip => ({
+    ...trip,
+    id: `apart-${trip.id}`,
+    stretch_id: "apart-gorge",
+    guide_id: `apart-${trip.trainee_id}`,
+    role: "trainee",
+    trainee_id: undefined,
+    passages: Object.fromEntries(rapids.map(rapid => [`apart-${rapid.id}`, { outcome: "clean" }])),
+  })),
+};
+
 async function timed(what, steps) {
   const start = performance.now();
   await steps();
@@ -82,6 +98,12 @@ await withTab(async tab => {
   await tab.visit("/setup");
   await preview(phone, "Already here: 10,020 trips");
   await tab.click("Close");
+
+  // The first rider had a boat of her own that day too, so her entry is beside both.
+  await timed("preview of 5,000 rides, matched by name", () => preview(riders, "Same run"));
+  assert.deepEqual(await texts(".groups b"), ["Possible repeat: 5,000 trips"]);
+  assert.equal(await tab.run(() => document.querySelector(".question").querySelectorAll("table").length), 2);
+  await tab.click("Cancel");
 
   // Only the questions that are near the screen are drawn.
   await timed("preview of 10,000 possible repeats", () => preview(retyped, "Same run"));

@@ -44,6 +44,19 @@ test "a correction keeps a flip at a rapid that the stretch no longer lists" {
   expect counts(tab) == "Gate 1/1, Maw 0/1"
 }
 
+test "a correction leaves alone a note that its field can't show as it is" {
+  made = trip(5, note: " Cold.\r\nWindy. ", maw_note: "Go left.\nThen right. ")
+  tab = open_log(office_of_three(trips: [made]), "/trips")
+  tab.click("Edit Ana's trip on Feb 28, 2027")
+  tab.click("Note on Maw")
+  tab.click("Notes on the day")
+  tab.click("Maw: Swim")
+  tab.click("Save trip")
+  var after = made
+  after.passages["maw"] = Passage { outcome: :swim, note: "Go left.\nThen right. " }
+  expect backup.parse(backup_of(tab)).trips == [after]
+}
+
 test "a former guide's trip can be corrected, and stays hers" {
   tab = open_small_log("/trips")
   tab.click("Edit Gus's trip on Feb 22, 2027")

@@ -157,7 +157,7 @@ These hold for any log, stretch, level and date, unless the page stops with an e
 **Adding from a backup**
 
 - No two of the file's guides, of its stretches, or of one stretch's rapids become one here. (`matching.stet`)
-- Each of them is matched to its own copy here, or else to the only one of the same name, if no other in the file would match that too. It's new exactly when it has neither a copy nor a namesake here. (`matching.stet`)
+- Each of them is matched to its own copy here, or else to the only one of the same name, unless another in the file would match that too. It's new exactly when it has neither a copy nor a namesake here. Finding such a rival is only tested, beyond the line above. (`matching.stet`)
 - A trip can be placed exactly when all that it needs is in the file and isn't unmatched, its stretch has the same unit here, and its guide and trainee are different people. The reason that's given is only tested. (`matching.stet`)
 - A placed trip keeps its id, date, level, role and notes. Its guide, stretch and trainee become their matches here, and if nobody was aboard, nobody is. Each outcome goes to its rapid's match, and none is added. (`matching.stet`)
 - Each trip is in the first group that fits. Telling a changed trip from one that's already here is only tested, as are which of our trips is shown beside it, and what the question says. (`adding.stet`)
@@ -176,13 +176,13 @@ Each save checks that its record is still as it was when the change began, and e
 
 Everything that's drawn, including that each screen asks the rules about the right stretch and level. Page tests read the map, the crew, the notes, the bars and the tables back against a small log that was worked out by hand (`views/small_log.tests`). They also compare Today, a rapid's page and Guides with a plain model, for random logs and rules, at the reading and at a level that's being tried (`views/any_log.tests`).
 
-Adding is compared with a plain model for 5,000 random pairs of logs, each added and then previewed again (`any_adding.tests`). The preview's counts, names and marks, and the ticket's cases, have page tests (`views/add_preview.tests`, `views/comparison.tests`).
+Adding is compared with a plain model for 5,000 random pairs of logs, each added and then previewed again (`any_adding.tests`). The preview's counts, names and marks, and the ticket's cases, have page tests (`views/add_preview.tests`, `views/comparison.tests`), as do shared names (`views/namesakes.tests`) and a ride that's logged twice (`views/repeats.tests`).
 
 A ride is followed from the form through each screen, a correction, an Undo, a reload and a restore (`views/trainee_aboard.tests`), and both plain models have rides in their random logs. That a preview keeps names whole, and that no message covers its buttons, are measured in Chromium (`views/comparison.tests`).
 
 Also only tested are the wording, the counts on the Guides screen, the staff gauge, which of a form's fields feeds which answer, the guide form, the browser's storage, two tabs at once, a full device, the question before a form is lost, when the notice of the example shows, reaching tooltips by keyboard, a reading's end at local midnight, the help for a mistyped level, the fit on a phone, and the map's slide, for 1 to 40 rapids in windows from 320 to 1280 px.
 
-Three scripts drive the built site in Chromium. `test/hatching.mjs` reads the map's pixels, in light and dark, and checks that unknown water is hatched and unlike calm water. `test/keeping.mjs` has the browser agree to keep the log, refuse, fail, keep quiet, or have no way to be asked. `test/adding.mjs` adds a file of 10,020 trips to a log of 10,000, half of them with a trainee aboard, at 390 px.
+Three scripts drive the built site in Chromium. `test/hatching.mjs` reads the map's pixels, in light and dark, and checks that unknown water is hatched and unlike calm water. `test/keeping.mjs` has the browser agree to keep the log, refuse, fail, keep quiet, or have no way to be asked. `test/adding.mjs` adds a file of 10,020 trips to a log of 10,000, half of them with a trainee aboard, at 390 px, and previews those trainees' own entries from a log that's matched by name.
 
 These aren't tested:
 
@@ -192,11 +192,21 @@ These aren't tested:
 
 ## Limits
 
-Adding goes by spelling: "Anna" isn't "Ana", and would come in as a new guide, so read the preview's new names. A match by name isn't remembered. If either side is renamed later, the file's is new again, and its trips show as changed. Trips that were deleted before the log began to remember them can come back, and so can one whose memory is among the records that couldn't be read.
+Adding goes by spelling: "Anna" isn't "Ana", and would come in as a new guide, so read the preview's new names. A newcomer who shares a name with someone here, even one who has left, is taken for her if the file doesn't hold both. A match by name isn't remembered. If either side is renamed later, the file's is new again, its trips show as changed, and a run that both logged isn't asked about. Adding doesn't bring back a guide, stretch or rapid that's missing here for a trip that's already here. Trips that were deleted before the log began to remember them can come back, and so can one whose memory is among the records that couldn't be read.
 
 A ride that the trainee logged too counts twice until her entry is deleted. Adding doesn't ask about it if the file holds both entries, or if it's the file's version of a changed trip that puts her aboard.
 
 A trip doesn't record its unit, and each tab checks against the log as it last saw it. So if one tab logs a stretch's first trip in the same moment that another changes its unit, 5 ft is read as 5 m. In the same way, a trip can be left with a rapid that another tab has just removed, and Add can miss a change that another tab makes in that same moment. These races aren't tested.
+
+The reviews in REVIEWS.md found these too, and they stay as they are for now:
+
+- In high contrast, the trip form doesn't show which outcome is chosen, and the bars in Rapids and the outcomes in Trips are blank.
+- On a phone, a mistyped level can leave a message over Save trip until it's dismissed, the "What if" bar covers the end of a tried level's notes, and the names in Guides slide out of view.
+- The stretch form refuses a number that's out of range, such as bands of 0.05 m, with only "This isn't valid."
+- After Back, saying OK to "Leave without saving?" leaves the trip form open.
+- **New guide** in the trip form makes her the trip's guide, so add a new trainee in Guides first.
+- The page can't be opened or reloaded without a signal.
+- All tabs show the same stretch.
 
 ## The code
 

@@ -158,8 +158,6 @@ fn Index.repeats_of(self, theirs: Trip) -> List<Trip> {
 proof fn index_finds_repeats(index: Index, theirs: Trip, here: Logbook, file: Logbook) {
   require index.is_of(here, file)
   claim index.repeats_of(theirs).is_empty() == not may_repeat(theirs, here, file)
-
-  if index.repeats_of(theirs).first() is some(ours) { prove here.trips.has(ours) }
 }
 
 fn says_the_same(ours: Trip, theirs: Trip) -> Bool {

@@ -1,5 +1,5 @@
-import ./fixtures { gorge, trip }
 import ./logbook { Guide, Passage, Rapid, Stretch }
+import ./testing/fixtures { gorge, trip }
 
 const office = Logbook {
   stretches: [gorge, Stretch { ..gorge, id: "meadow", name: "Meadow" }],

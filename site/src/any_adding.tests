@@ -3,8 +3,8 @@
 import random { Rng }
 import ./adding { Answer, Group }
 import ./entries
-import ./fixtures { gorge, trip }
 import ./logbook { Grade, Guide, Logbook, Name, Outcome, Passage, Rapid, Stretch, Trip }
+import ./testing/fixtures { gorge, trip }
 
 // Records whose ids differ. Their names mostly do too, as the forms would leave them.
 fn any_names(kind: Str, most: Int, edit rng: Rng) -> List<(Text, Name)> {

@@ -1,5 +1,5 @@
 import test_tabs { css, open_tab }
-import ./views/small_log { open_small_log }
+import ./testing/tabs { open_small_log }
 
 with test_tabs
 

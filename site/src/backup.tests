@@ -1,7 +1,7 @@
 import ./entries { Entry }
 import ./example/example
-import ./fixtures { gorge, today, trip }
 import ./logbook { Guide, Stretch }
+import ./testing/fixtures { gorge, today, trip }
 
 const sound = Logbook {
   stretches: [gorge, Stretch { ..gorge, id: "meadow", name: "Meadow" }],

@@ -1,4 +1,4 @@
-import ./fixtures { gorge, trip }
+import ./testing/fixtures { gorge, trip }
 
 fn labels(trips: [Trip]) -> List<Text> { cut(trips, gorge).map(band => label(band, gorge)) }
 

@@ -1,4 +1,4 @@
-import ./fixtures { gorge, trip }
+import ./testing/fixtures { gorge, trip }
 
 fn described(trips: [Trip]) -> List<Text> {
   on_stretch(trips, gorge)

@@ -1,5 +1,5 @@
-import ./fixtures { gorge, today, trip }
 import ./logbook { Outcome, Role }
+import ./testing/fixtures { gorge, today, trip }
 
 // Similar water is 4.5 to 6 ft, and a guide needs two trips in the last 30 days.
 const at_five = Conditions { stretch: gorge, level: 5, today }

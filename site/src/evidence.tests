@@ -1,4 +1,4 @@
-import ./fixtures { gorge, trip }
+import ./testing/fixtures { gorge, trip }
 
 const middle = Range { low: 4, high: 5 }
 

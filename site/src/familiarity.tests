@@ -1,4 +1,4 @@
-import ./fixtures { gorge, trip }
+import ./testing/fixtures { gorge, trip }
 
 test "a level is known only if its range and its own band both have a trip" {
   expect of_level(5, [trip(5.99), trip(4.5), trip(6.01)], gorge) == :known(2)

@@ -1,28 +1,12 @@
-import tasks
 import test_tabs { BrowserTab, css, open_tab }
 import ./backup
 import ./example/example
-import ./fixtures { today, trip }
 import ./logbook { Logbook }
-import ./views/small_log { choose_file, enter_reading, make_example, open_small_log, small_log }
-
-pub type Reply = agrees | refuses | keeps_quiet
-
-// The simulated browser has no `navigator.storage`, so without this, a test that opens Setup or
-// changes a log has to run in Chromium.
-pub data FakeKeeper { reply: Reply = :refuses, has_agreed: Bool = false }
-
-pub FakeKeeper is Keeper {
-  fn ask(edit self) -> Keeper.ask {
-    if @reply == :keeps_quiet { _ = tasks.sleep(1000h) }
-    @has_agreed = @reply == :agrees
-    if @has_agreed { :agreed } else { :refused }
-  }
-
-  fn look(self) -> Keeper.look {
-    if @has_agreed { :agreed } else { :refused }
-  }
-}
+import ./testing/fake_keeper { FakeKeeper }
+import ./testing/fixtures { today, trip }
+import ./testing/logs { small_log }
+import ./testing/steps { choose_file, enter_reading }
+import ./testing/tabs { make_example, open_small_log }
 
 // Whatever can be done to a log, and whether the browser is then asked to keep it.
 table Deed        | asks_in_own: Bool | asks_in_example: Bool {

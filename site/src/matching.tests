@@ -1,5 +1,5 @@
-import ./fixtures { gorge, trip }
 import ./logbook { Name, Outcome }
+import ./testing/fixtures { gorge, trip }
 
 const office = Logbook {
   stretches: [gorge],

@@ -1,4 +1,4 @@
-import ./fixtures { gorge, trip }
+import ./testing/fixtures { gorge, trip }
 
 fn days_notes(trips: [Trip]) -> List<Text> {
   written_in(trips, gorge, gorge.similar_to(5)).map(it => it.note)

@@ -1,5 +1,5 @@
-import ./fixtures { gorge, trip }
 import ./logbook { Stretch }
+import ./testing/fixtures { gorge, trip }
 
 fn staff_for(levels: [Level], band_height: Amount) -> Staff {
   cut = bands.cut(levels.map(level => trip(level)), Stretch { ..gorge, band_height })

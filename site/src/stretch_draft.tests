@@ -1,5 +1,5 @@
-import ./fixtures { gorge, trip }
 import ./logbook { Outcome, Trip }
+import ./testing/fixtures { gorge, trip }
 
 fn book_with(trips: List<Trip>) -> Logbook { Logbook { stretches: [gorge], guides: [], trips } }
 

@@ -1,5 +1,5 @@
-import ./fixtures { gorge, today, trip }
 import ./logbook { Guide }
+import ./testing/fixtures { gorge, today, trip }
 
 fn book_with(stretch: Stretch) -> Logbook {
   Logbook { stretches: [stretch], guides: [Guide { id: "ana", name: "Ana" }], trips: [] }

@@ -1,4 +1,4 @@
-// Like `portage_log` in site/src/views/small_log.tests, this has trips only at 2 ft and at 5 ft.
+// Like `portage_log` in site/src/testing/logs.tests, this has trips only at 2 ft and at 5 ft.
 const trips = [
   ["bea", 5, "portaged"],
   ["bea", 5, "portaged"],

@@ -1,7 +1,7 @@
 import ../clusters
 import ../crew { Conditions }
-import ../fixtures { today }
 import ../notes
+import ../testing/fixtures { today }
 
 test "the example has a guide of every standing at its own reading" {
   book = log(today)

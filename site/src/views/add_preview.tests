@@ -3,11 +3,14 @@ import test_tabs { css, open_tab, role }
 import ../backup
 import ../entries { Entry }
 import ../example/example
-import ../fixtures { gorge, today, trip }
-import ../keeping { FakeKeeper, Keeper }
+import ../keeping { Keeper }
 import ../logbook { Guide, Passage, Policy, Rapid, Stretch, Trip }
-import ./office { backup_of, counts, offer, offer_text, office_log, open_office, open_restored }
-import ./small_log { enter_reading, made_up_entry }
+import ../testing/fake_keeper { FakeKeeper }
+import ../testing/fixtures { gorge, today, trip }
+import ../testing/logs { made_up_entry, office_log }
+import ../testing/shown { counts }
+import ../testing/steps { backup_of, enter_reading, offer, offer_text }
+import ../testing/tabs { open_office, open_restored }
 
 with test_tabs, Keeper = FakeKeeper {}
 

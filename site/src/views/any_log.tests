@@ -3,10 +3,11 @@
 // draws the answer. The model has to stay apart from the rules, so it uses only their records.
 import random { Rng }
 import test_tabs { BrowserTab, css }
-import ../fixtures { gorge, today, trip }
 import ../levels { Amount, Level }
 import ../logbook { Guide, Logbook, Outcome, Policy, Rapid, Role, Stretch, Trip }
-import ./small_log { enter_reading, open_log }
+import ../testing/fixtures { gorge, today, trip }
+import ../testing/steps { enter_reading }
+import ../testing/tabs { open_log }
 
 with test_tabs
 

@@ -1,9 +1,12 @@
 import random
 import test_tabs { BrowserTab, css, open_tab, role }
-import ../fixtures { trip }
-import ../keeping { FakeKeeper, Keeper }
+import ../keeping { Keeper }
 import ../logbook { Logbook, Outcome, Passage }
-import ./small_log { choose_file, enter_reading, open_log, open_small_log, small_log }
+import ../testing/fake_keeper { FakeKeeper }
+import ../testing/fixtures { trip }
+import ../testing/logs { small_log }
+import ../testing/steps { choose_file, enter_reading }
+import ../testing/tabs { open_log, open_small_log }
 
 with test_tabs, Keeper = FakeKeeper {}
 

@@ -1,9 +1,13 @@
 import test_tabs { BrowserTab, becomes_true, css }
 import ../backup
-import ../fixtures { gorge, trip }
-import ../keeping { FakeKeeper, Keeper }
+import ../keeping { Keeper }
 import ../logbook { Guide, Passage, Rapid, Stretch }
-import ./office { backup_of, counts, offer, office_log, open_office }
+import ../testing/fake_keeper { FakeKeeper }
+import ../testing/fixtures { gorge, trip }
+import ../testing/logs { office_log }
+import ../testing/shown { counts }
+import ../testing/steps { backup_of, offer }
+import ../testing/tabs { open_office }
 
 with test_tabs, Keeper = FakeKeeper {}
 

@@ -1,6 +1,8 @@
 import test_tabs { BrowserTab, css }
 import ../logbook { Logbook }
-import ./small_log { enter_reading, open_log, portage_log }
+import ../testing/logs { portage_log }
+import ../testing/steps { enter_reading }
+import ../testing/tabs { open_log }
 
 with test_tabs
 

@@ -2,10 +2,13 @@ import json
 import test_tabs { BrowserTab }
 import ../backup
 import ../entries { Entry }
-import ../fixtures { trip }
-import ../keeping { FakeKeeper, Keeper }
+import ../keeping { Keeper }
 import ../logbook { Logbook }
-import ./small_log { choose_file, make_example, open_small_log, small_log }
+import ../testing/fake_keeper { FakeKeeper }
+import ../testing/fixtures { trip }
+import ../testing/logs { small_log }
+import ../testing/steps { choose_file }
+import ../testing/tabs { make_example, open_small_log }
 
 with test_tabs, Keeper = FakeKeeper {}
 

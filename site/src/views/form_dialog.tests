@@ -1,9 +1,11 @@
 import json
 import test_tabs { BrowserTab, open_tab }
 import ../entries { Entry }
-import ../keeping { FakeKeeper, Keeper }
+import ../keeping { Keeper }
 import ../logbook { Guide, Stretch, Trip }
-import ./small_log { open_small_log, small_log }
+import ../testing/fake_keeper { FakeKeeper }
+import ../testing/logs { small_log }
+import ../testing/tabs { open_small_log }
 
 with test_tabs, Keeper = FakeKeeper {}
 

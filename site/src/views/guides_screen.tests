@@ -1,7 +1,10 @@
 import test_tabs { css, role, wait }
-import ../fixtures { trip }
-import ../keeping { FakeKeeper, Keeper }
-import ./small_log { enter_reading, open_log, open_small_log, small_log }
+import ../keeping { Keeper }
+import ../testing/fake_keeper { FakeKeeper }
+import ../testing/fixtures { trip }
+import ../testing/logs { small_log }
+import ../testing/steps { enter_reading }
+import ../testing/tabs { open_log, open_small_log }
 
 with test_tabs, Keeper = FakeKeeper {}
 

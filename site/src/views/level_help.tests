@@ -1,7 +1,10 @@
 import test_tabs { BrowserTab, css, open_tab, role }
-import ../keeping { FakeKeeper, Keeper }
+import ../keeping { Keeper }
 import ../logbook { Logbook }
-import ./small_log { enter_reading, open_log, open_small_log, small_log }
+import ../testing/fake_keeper { FakeKeeper }
+import ../testing/logs { small_log }
+import ../testing/steps { enter_reading }
+import ../testing/tabs { open_log, open_small_log }
 
 with test_tabs, Keeper = FakeKeeper {}
 

@@ -1,8 +1,10 @@
 import random
 import test_tabs { BoundingBox, BrowserTab, css, open_tab }
-import ../fixtures { gorge, trip }
 import ../logbook { Logbook, Passage, Rapid, Stretch }
-import ./small_log { enter_reading, open_log, open_small_log, small_log }
+import ../testing/fixtures { gorge, trip }
+import ../testing/logs { small_log }
+import ../testing/steps { enter_reading }
+import ../testing/tabs { open_log, open_small_log }
 
 with test_tabs
 

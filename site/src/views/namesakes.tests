@@ -1,13 +1,14 @@
 // Guides, stretches and rapids that share a name, from the preview to what Today then shows.
 import test_tabs { BrowserTab, css }
 import ../backup
-import ../fixtures { gorge, trip }
-import ../keeping { FakeKeeper, Keeper }
+import ../keeping { Keeper }
 import ../logbook { Guide, Logbook, Name, Outcome, Passage, Rapid, Stretch, Trip }
-import ./office {
-  backup_of, counts, crew, log_with_two_anas, offer, office_of_three, open_office, open_restored,
-}
-import ./small_log { enter_reading }
+import ../testing/fake_keeper { FakeKeeper }
+import ../testing/fixtures { gorge, trip }
+import ../testing/logs { log_with_two_anas, office_of_three }
+import ../testing/shown { counts, crew }
+import ../testing/steps { backup_of, enter_reading, offer }
+import ../testing/tabs { open_office, open_restored }
 
 with test_tabs, Keeper = FakeKeeper {}
 

@@ -4,11 +4,13 @@ import test_tabs { BrowserTab, css, open_tab, role, wait }
 import time { Date }
 import ../backup
 import ../entries { Entry }
-import ../fixtures { today, trip }
-import ../keeping { FakeKeeper, Keeper }
+import ../keeping { Keeper }
 import ../logbook { Trip }
-import ./office { backup_of, log_with_two_anas, offer }
-import ./small_log { choose_file, enter_reading, open_log, open_small_log, portage_log, small_log }
+import ../testing/fake_keeper { FakeKeeper }
+import ../testing/fixtures { today, trip }
+import ../testing/logs { log_with_two_anas, portage_log, small_log }
+import ../testing/steps { backup_of, choose_file, enter_reading, offer }
+import ../testing/tabs { open_log, open_small_log }
 
 with test_tabs, Keeper = FakeKeeper {}
 

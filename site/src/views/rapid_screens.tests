@@ -1,7 +1,9 @@
 import test_tabs { css }
-import ../fixtures { trip }
 import ../logbook { Outcome }
-import ./small_log { enter_reading, open_log, open_small_log, small_log }
+import ../testing/fixtures { trip }
+import ../testing/logs { small_log }
+import ../testing/steps { enter_reading }
+import ../testing/tabs { open_log, open_small_log }
 
 with test_tabs
 

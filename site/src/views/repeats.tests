@@ -1,9 +1,13 @@
 // One boat that's logged twice, by its guide and by the trainee who was aboard.
 import test_tabs { BrowserTab, css }
-import ../fixtures { gorge, trip }
-import ../keeping { FakeKeeper, Keeper }
+import ../keeping { Keeper }
 import ../logbook { Guide, Logbook, Stretch, Trip }
-import ./office { counts, crew, offer, office_log, office_of_three, open_office }
+import ../testing/fake_keeper { FakeKeeper }
+import ../testing/fixtures { gorge, trip }
+import ../testing/logs { office_log, office_of_three }
+import ../testing/shown { counts, crew }
+import ../testing/steps { offer }
+import ../testing/tabs { open_office }
 
 with test_tabs, Keeper = FakeKeeper {}
 

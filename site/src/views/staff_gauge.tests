@@ -1,5 +1,6 @@
 import test_tabs { css }
-import ./small_log { enter_reading, open_small_log }
+import ../testing/steps { enter_reading }
+import ../testing/tabs { open_small_log }
 
 with test_tabs
 

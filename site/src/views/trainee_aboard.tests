@@ -3,11 +3,14 @@ import json
 import test_tabs { BrowserTab, css, open_tab, role }
 import ../backup
 import ../entries { Entry }
-import ../fixtures { trip }
-import ../keeping { FakeKeeper, Keeper }
+import ../keeping { Keeper }
 import ../logbook { Guide, Logbook, Trip }
-import ./office { backup_of, counts, crew, office_log, open_office, open_restored }
-import ./small_log { choose_file, enter_reading }
+import ../testing/fake_keeper { FakeKeeper }
+import ../testing/fixtures { trip }
+import ../testing/logs { office_log }
+import ../testing/shown { counts, crew }
+import ../testing/steps { backup_of, choose_file, enter_reading }
+import ../testing/tabs { open_office, open_restored }
 
 with test_tabs, Keeper = FakeKeeper {}
 

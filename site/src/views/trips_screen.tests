@@ -1,10 +1,13 @@
 import test_tabs { BrowserTab, css, open_tab }
 import ../backup
-import ../fixtures { trip }
-import ../keeping { FakeKeeper, Keeper }
+import ../keeping { Keeper }
 import ../logbook { Passage, Trip }
-import ./office { backup_of, counts, office_of_three, open_restored }
-import ./small_log { open_log, open_small_log, small_log }
+import ../testing/fake_keeper { FakeKeeper }
+import ../testing/fixtures { trip }
+import ../testing/logs { office_of_three, small_log }
+import ../testing/shown { counts }
+import ../testing/steps { backup_of }
+import ../testing/tabs { open_log, open_restored, open_small_log }
 
 with test_tabs, Keeper = FakeKeeper {}
 

@@ -1,7 +1,7 @@
 // Small records for tests to build on.
 import time { Date }
-import ./levels { Level }
-import ./logbook { Outcome, Passage, Policy, Rapid, Role, Stretch, Trip }
+import ../levels { Level }
+import ../logbook { Outcome, Passage, Policy, Rapid, Role, Stretch, Trip }
 
 // This is the day on which a page test's clock starts.
 pub const today = Date { year: 2027, month: 3, day: 1 }

@@ -1,11 +1,9 @@
-// A log that's small enough to work out by hand, for page tests. At a reading of 5 ft, similar
-// water is 4.5 to 6 ft, and a guide needs two trips on it in the last 30 days.
-import json
-import test_tabs { BrowserTab, css, open_tab }
+// Whole logs for page tests, small enough to work out by hand. At a reading of 5 ft, similar water
+// is 4.5 to 6 ft, and a guide needs two trips on it in the last 30 days.
 import ../entries { Entry }
 import ../example/example
-import ../fixtures { gorge, today, trip }
-import ../logbook { Guide, Logbook, Outcome, Stretch }
+import ../logbook { Guide, Logbook, Outcome, Stretch, Trip }
+import ./fixtures { gorge, today, trip }
 
 pub fn small_log() -> Logbook {
   var guides = List<Guide>()
@@ -51,35 +49,32 @@ pub fn portage_log(
   Logbook { ..small_log(), guides: small_log().guides[..4], trips }
 }
 
-pub fn open_log(book: Logbook, address: Str) -> BrowserTab {
-  tab = open_tab(address)
-  for entry in entries.from_logbook(book) {
-    tab.store_file("log/{entry.key()}", json.encode(entry).bytes)
+// Ana's trips are on February 20 and 21.
+pub fn office_log(more: List<Trip> = []) -> Logbook {
+  Logbook {
+    stretches: [gorge],
+    guides: [Guide { id: "ana", name: "Ana" }, Guide { id: "bea", name: "Bea" }],
+    trips: [trip(5, days_ago: 9), trip(5, days_ago: 8)] + more,
   }
+}
 
-  tab.reload()
-  tab
+// The office with a third guide, Cy, and just these trips.
+pub fn office_of_three(trips: List<Trip> = []) -> Logbook {
+  Logbook { ..office_log(), guides: office_log().guides + [Guide { id: "cy", name: "Cy" }], trips }
+}
+
+// A phone that was restored from the office has renamed Ana, and added another.
+pub fn log_with_two_anas() -> Logbook {
+  var file = office_of_three(trips: [
+    trip(5, guide: "new-ana", days_ago: 3),
+    trip(5, guide: "new-ana", days_ago: 2),
+    trip(5, guide: "bea", days_ago: 4),
+    trip(5, guide: "bea", aboard: "new-ana"),
+  ])
+  file.guides[0].name = "Ana Ruiz"
+  file.guides.push(Guide { id: "new-ana", name: "Ana" })
+  file
 }
 
 // One of the example's trips, on Gorge.
 pub fn made_up_entry() -> Entry { :trip(example.log(today).trips[0]) }
-
-// Turns a log into the example, as if from another tab.
-pub fn make_example(tab: BrowserTab) {
-  entry = made_up_entry()
-  tab.store_file("log/{entry.key()}", json.encode(entry).bytes)
-}
-
-pub fn enter_reading(tab: BrowserTab, level: Str) {
-  tab.type("Today's reading", level)
-  tab.press("enter")
-}
-
-pub fn choose_file(tab: BrowserTab, contents: [u8], button: Str = "Restore a backup") {
-  tab.add_file("log.json", "application/json", contents)
-  tab.click(button)
-  place = if button == "Restore a backup" { 1 } else { 2 }
-  tab.type(css("input[type=file]:nth-of-type({place})"), "log.json")
-}
-
-pub fn open_small_log(address: Str = "/") -> BrowserTab { open_log(small_log(), address) }

@@ -5,7 +5,9 @@ import ./logbook { Logbook }
 import ./testing/fake_keeper { FakeKeeper }
 import ./testing/fixtures { today, trip }
 import ./testing/logs { small_log }
-import ./testing/steps { choose_file, enter_reading }
+import ./testing/steps {
+  add_guide, begin_trip, choose_file, enter_reading, finish_trip, start_own_log,
+}
 import ./testing/tabs { make_example, open_small_log }
 
 // Whatever can be done to a log, and whether the browser is then asked to keep it.
@@ -21,22 +23,6 @@ table Deed        | asks_in_own: Bool | asks_in_example: Bool {
   restore_example | false             | false
   add_trips       | true              | false
   decline_adding  | false             | false
-}
-
-fn log_trip(tab: BrowserTab, guide: Str) {
-  tab.click("Log a trip")
-  tab.type("Guide's name", guide)
-  tab.type("Role", "Guide")
-  tab.type("Gauge level (ft)", "5")
-  tab.click("Mark the rest clean")
-  tab.click("Save trip")
-}
-
-fn add_guide(tab: BrowserTab, name: Str) {
-  tab.click("Guides")
-  tab.click("Add a guide")
-  tab.type("Name", name)
-  tab.click("Save guide")
 }
 
 fn restore(tab: BrowserTab, book: Logbook, answer: Str) {
@@ -61,7 +47,10 @@ fn carry_out(deed: Deed, tab: BrowserTab) {
       tab.click("Setup")
       tab.click("Download a backup")
     }
-    :log_trip => log_trip(tab, "Ana")
+    :log_trip => {
+      begin_trip(tab, "Ana", level: "5")
+      finish_trip(tab)
+    }
     :delete_trip => {
       tab.click("Trips")
       tab.click("Delete Ana's trip on Feb 27, 2027")
@@ -114,17 +103,16 @@ const at_risk =
 test "starting a log asks, and whatever the browser says, trips are saved and Setup tells of it"
     with test_tabs, Keeper = FakeKeeper { reply: each(:agrees, :refuses, :keeps_quiet) } {
   tab = open_tab("/setup")
-  log_trip(tab, "Walt Jessen")
+  begin_trip(tab, "Walt Jessen", level: "5")
+  finish_trip(tab)
   expect Keeper.ask never called
-  tab.click("Start your own log")
-  tab.type("Name of the stretch", "Narrows")
-  tab.type("Name of rapid 1", "Chute")
-  tab.click("Save stretch")
+  start_own_log(tab)
   tab.click("Erase")
   expect Keeper.ask.calls.size == 1 and tab.is_visible("Your log is ready for its first trip.")
   for name in ["Ida", "Jo"] {
     add_guide(tab, name)
-    log_trip(tab, name)
+    begin_trip(tab, name, level: "5")
+    finish_trip(tab)
     expect tab.is_visible("Saved {name}'s trip.")
   }
 

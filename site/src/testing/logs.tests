@@ -49,12 +49,15 @@ pub fn portage_log(
   Logbook { ..small_log(), guides: small_log().guides[..4], trips }
 }
 
-// Ana's trips are on February 20 and 21.
+// On February 20 and 21.
+pub const anas_trips: List<Trip> = [trip(5, days_ago: 9), trip(5, days_ago: 8)]
+
+// An office that has Gorge, Ana and Bea.
 pub fn office_log(more: List<Trip> = []) -> Logbook {
   Logbook {
     stretches: [gorge],
     guides: [Guide { id: "ana", name: "Ana" }, Guide { id: "bea", name: "Bea" }],
-    trips: [trip(5, days_ago: 9), trip(5, days_ago: 8)] + more,
+    trips: anas_trips + more,
   }
 }
 

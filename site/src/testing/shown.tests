@@ -17,3 +17,12 @@ pub fn crew(tab: BrowserTab) -> Text {
     .join(", ")
     .replace("Yet to run this stretch at any level", "Yet to run")
 }
+
+// Why the open form won't save. It's empty if the form has no complaint.
+pub fn complaint(tab: BrowserTab) -> Text { tab.texts(css(".form-end p")).join("") }
+
+// What the open form or preview warns of, which doesn't stop it from saving.
+pub fn warnings(tab: BrowserTab) -> List<Text> { tab.texts(css("dialog .alert.warning")) }
+
+// The lines that a preview marks as differing between two versions of a trip.
+pub fn differences(tab: BrowserTab) -> List<Text> { tab.texts(css("tr.differs")) }

@@ -1,4 +1,3 @@
-import json
 import test_tabs { css, open_tab, role }
 import ../backup
 import ../entries { Entry }
@@ -10,7 +9,7 @@ import ../testing/fixtures { gorge, today, trip }
 import ../testing/logs { made_up_entry, office_log }
 import ../testing/shown { counts }
 import ../testing/steps { backup_of, enter_reading, offer, offer_text }
-import ../testing/tabs { open_office, open_restored }
+import ../testing/tabs { open_office, open_restored, save_elsewhere }
 
 with test_tabs, Keeper = FakeKeeper {}
 
@@ -191,7 +190,7 @@ test "nothing is saved if another tab changes the log while the preview is open"
   )
   tab = open_office()
   _ = offer(tab, beas_log())
-  tab.store_file("log/{change.key()}", json.encode(change).bytes)
+  save_elsewhere(tab, change)
   tab.click("Add")
   expect tab.is_visible(
     "Nothing was added, because the log changed while the preview was open. Try again."

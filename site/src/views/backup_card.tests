@@ -5,7 +5,7 @@ import ../logbook { Logbook, Outcome, Passage }
 import ../testing/fake_keeper { FakeKeeper }
 import ../testing/fixtures { trip }
 import ../testing/logs { small_log }
-import ../testing/steps { choose_file, enter_reading }
+import ../testing/steps { backup_of, choose_file, enter_reading }
 import ../testing/tabs { open_log, open_small_log }
 
 with test_tabs, Keeper = FakeKeeper {}
@@ -158,13 +158,6 @@ test "until the browser agrees to keep the log, Setup says that only a backup pr
   )
 }
 
-fn unwanted_in_backup(tab: BrowserTab) -> List<Text> {
-  tab.click("Setup")
-  tab.click("Download a backup")
-  file = tab.downloads().last() else panic("nothing was downloaded")
-  backup.parse(file.body.utf8_lossy()).unwanted
-}
-
 test "a trip that's deleted is remembered, alone or with its stretch, unless that's undone" {
   tab = open_small_log("/trips")
   tab.click("Delete Bea's trip on Feb 26, 2027")
@@ -174,7 +167,7 @@ test "a trip that's deleted is remembered, alone or with its stretch, unless tha
   tab.click("Delete Meadow")
   tab.click("Delete stretch")
   tab.reload()
-  expect unwanted_in_backup(tab)
+  expect backup.parse(backup_of(tab)).unwanted
     == ["gorge-ana-2027-02-27-5.00", "meadow-flo-2027-02-27-5.00", "meadow-flo-2027-02-28-5.00"]
 }
 
@@ -182,10 +175,10 @@ test "a restore replaces the memory of unwanted trips, and an old backup has non
   tab = open_log(Logbook { ..small_log(), unwanted: ["ours"] }, "/setup")
   choose_file(tab, backup.write(Logbook { ..small_log(), unwanted: ["theirs"] }).bytes)
   tab.click("Replace")
-  expect unwanted_in_backup(tab) == ["theirs"]
+  expect backup.parse(backup_of(tab)).unwanted == ["theirs"]
   old_backup = backup.write(small_log()).replace(`,"unwanted":[]`, "")
   expect not old_backup.contains("unwanted")
   choose_file(tab, old_backup.bytes)
   tab.click("Replace")
-  expect unwanted_in_backup(tab).is_empty()
+  expect backup.parse(backup_of(tab)).unwanted.is_empty()
 }

@@ -5,13 +5,11 @@ import ../logbook { Guide, Passage, Rapid, Stretch }
 import ../testing/fake_keeper { FakeKeeper }
 import ../testing/fixtures { gorge, trip }
 import ../testing/logs { office_log }
-import ../testing/shown { counts }
+import ../testing/shown { counts, differences }
 import ../testing/steps { backup_of, offer }
 import ../testing/tabs { open_office }
 
 with test_tabs, Keeper = FakeKeeper {}
-
-fn marked(tab: BrowserTab) -> List<Text> { tab.texts(css("tr.differs")) }
 
 test "a changed trip stays as ours, unless the file's is chosen" {
   is_chosen = each(false, true)
@@ -49,7 +47,7 @@ test "a possible repeat has to be answered, and the same run stays out for good"
   )
   tab = open_with_typed_flip()
   expect offer(tab, beas_flip()) == ["Possible repeat: 1 trip", "Already here: 2 trips"]
-  expect marked(tab) == ["Level Differs 5 ft 5.2 ft"]
+  expect differences(tab) == ["Level Differs 5 ft 5.2 ft"]
   expect tab.count(css("dialog :checked")) == 0
   tab.click("Add")
   expect tab.is_visible("1 possible repeat needs an answer.")
@@ -111,7 +109,7 @@ test "everything that differs is marked, and the new names follow the answer" {
   tab = open_office(book: book)
   _ = offer(tab, file)
   expect tab.texts(css(".question h3")) == ["Changed: Cy on Gorge, Mar 2, 2027 After today"]
-  expect marked(tab) == [
+  expect differences(tab) == [
     "Guide Differs Ana Cy",
     "Date Differs Feb 20, 2027 Mar 2, 2027",
     "Level Differs 5 ft 6 ft",
@@ -179,7 +177,7 @@ test "a version on another stretch is shown in that stretch's unit" {
   file.trips[0] = Trip { ..trip(5, maw: :skipped, days_ago: 9), stretch_id: "upper" }
   tab = open_office()
   _ = offer(tab, file)
-  expect marked(tab) == [
+  expect differences(tab) == [
     "Stretch Differs Gorge Upper",
     "Level Differs 5 ft 5 m",
     "Gate Differs Clean On another stretch",

@@ -1,21 +1,13 @@
 import test_tabs { BrowserTab, css }
-import ../logbook { Logbook }
 import ../testing/logs { portage_log }
-import ../testing/steps { enter_reading }
-import ../testing/tabs { open_log }
+import ../testing/tabs { open_office }
 
 with test_tabs
 
 const no_mentor = "Nobody can mentor, because each of these guides missed a rapid that another ran."
 
-fn open_at_five(book: Logbook) -> BrowserTab {
-  tab = open_log(book, "/")
-  enter_reading(tab, "5")
-  tab
-}
-
 test "a guide who walks round a rapid that another runs is current, but takes no learner" {
-  tab = open_at_five(portage_log())
+  tab = open_office(book: portage_log())
   expect tab.texts(css(".current .who b")) == ["Bea", "Ana"]
   expect tab.texts(css(".learners li"))
     == ["C Cy 1 of 2 trips with Ana", "D Dot Only at other levels"]
@@ -26,13 +18,13 @@ test "a guide who walks round a rapid that another runs is current, but takes no
 }
 
 test "a rapid that no current guide ran stops nobody from mentoring" {
-  tab = open_at_five(portage_log(first: (:clean, :portaged), second: (:clean, :portaged)))
+  tab = open_office(book: portage_log(first: (:clean, :portaged), second: (:clean, :portaged)))
   expect tab.texts(css(".learners .who b")) == ["Cy", "Dot"]
   expect tab.texts(css(".learners .badge")) == ["with Bea", "with Ana"]
 }
 
 test "if each current guide missed a rapid that the other ran, Today says why nobody mentors" {
-  tab = open_at_five(portage_log(first: (:portaged, :clean), second: (:portaged, :clean)))
+  tab = open_office(book: portage_log(first: (:portaged, :clean), second: (:portaged, :clean)))
   expect tab.texts(css(".current .who b")) == ["Bea", "Ana"]
   expect tab.texts(css(".learners .who b")) == ["Cy", "Dot"]
   expect tab.count(css(".learners .badge")) == 0

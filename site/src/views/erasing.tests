@@ -1,4 +1,3 @@
-import json
 import test_tabs { BrowserTab }
 import ../backup
 import ../entries { Entry }
@@ -7,8 +6,8 @@ import ../logbook { Logbook }
 import ../testing/fake_keeper { FakeKeeper }
 import ../testing/fixtures { trip }
 import ../testing/logs { small_log }
-import ../testing/steps { choose_file }
-import ../testing/tabs { make_example, open_small_log }
+import ../testing/steps { choose_file, start_own_log }
+import ../testing/tabs { make_example, open_small_log, save_elsewhere }
 
 with test_tabs, Keeper = FakeKeeper {}
 
@@ -27,10 +26,7 @@ fn begin(erasure: Erasure) -> BrowserTab {
     :restore => choose_file(tab, backup.write(Logbook { ..small_log(), trips: [] }).bytes)
     :example => {
       make_example(tab)
-      tab.click("Start your own log")
-      tab.type("Name of the stretch", "Narrows")
-      tab.type("Name of rapid 1", "Chute")
-      tab.click("Save stretch")
+      start_own_log(tab)
     }
   }
 
@@ -41,7 +37,7 @@ test "a yes erases only the log that it was asked about" {
   (erasure, is_added_to) = (each(Erasure.all), each(false, true))
   tab = begin(erasure)
   late = Entry.trip(trip(9))
-  if is_added_to { tab.store_file("log/{late.key()}", json.encode(late).bytes) }
+  if is_added_to { save_elsewhere(tab, late) }
   tab.click(erasure.button)
   for entry in [late, Entry.trip(small_log().trips[0])] {
     expect (tab.stored_file("log/{entry.key()}") is not none) == is_added_to

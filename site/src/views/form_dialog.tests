@@ -5,7 +5,7 @@ import ../keeping { Keeper }
 import ../logbook { Guide, Stretch, Trip }
 import ../testing/fake_keeper { FakeKeeper }
 import ../testing/logs { small_log }
-import ../testing/tabs { open_small_log }
+import ../testing/tabs { open_small_log, save_elsewhere }
 
 with test_tabs, Keeper = FakeKeeper {}
 
@@ -72,8 +72,8 @@ test "a change is saved only over the record that it began from" {
   key = original.key()
   began_from = stored(tab, key)
   match meanwhile {
-    :other_record_saved => tab.store_file("log/guide-zed", json.encode(zed).bytes)
-    :changed => tab.store_file("log/{key}", json.encode(theirs).bytes)
+    :other_record_saved => save_elsewhere(tab, zed)
+    :changed => save_elsewhere(tab, theirs)
     :deleted => tab.store_file("log/{key}", none)
   }
 

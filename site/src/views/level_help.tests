@@ -3,7 +3,7 @@ import ../keeping { Keeper }
 import ../logbook { Logbook }
 import ../testing/fake_keeper { FakeKeeper }
 import ../testing/logs { small_log }
-import ../testing/steps { enter_reading }
+import ../testing/steps { begin_trip, enter_reading }
 import ../testing/tabs { open_log, open_small_log }
 
 with test_tabs, Keeper = FakeKeeper {}
@@ -14,12 +14,6 @@ const help =
 const mistakes: List<Text> = ["5,4", "5.456", "5 ft", "2000000"]
 
 fn open_empty_log() -> BrowserTab { open_log(Logbook { ..small_log(), trips: [] }, "/") }
-
-fn begin_trip(tab: BrowserTab) {
-  tab.click("Log a trip")
-  tab.type("Guide's name", "Ana")
-  tab.type("Role", "Guide")
-}
 
 test "a mistyped reading is no reading, and the banner says how to write one" {
   tab = open_empty_log()
@@ -54,7 +48,7 @@ test "the help shows over a level that's being tried, and gives way to a new one
 test "a trip with a mistyped level isn't saved, and the form says how to write one" {
   tab = open_empty_log()
   tab.click("Trips")
-  begin_trip(tab)
+  begin_trip(tab, "Ana")
   expect not tab.is_visible(help)
   for mistake in mistakes {
     tab.type("Gauge level (ft)", mistake)
@@ -73,7 +67,7 @@ test "whatever is typed for a level is blank, or is taken, or gets the help in b
   set_time_limit(120s)
   start = each("", " ", "-", "x", "0", "5", "-1000", "1,000,000")
   (today, form) = (open_empty_log(), open_tab("/trips"))
-  begin_trip(form)
+  begin_trip(form, "Ana")
   for end in ["", "1", ".", ".4", ".45", ".456", ",4", ",400", " ft"] {
     typed = start + end
     today.type("Today's reading", typed)

@@ -7,17 +7,10 @@ import ../testing/fake_keeper { FakeKeeper }
 import ../testing/fixtures { gorge, trip }
 import ../testing/logs { log_with_two_anas, office_of_three }
 import ../testing/shown { counts, crew }
-import ../testing/steps { backup_of, enter_reading, offer }
+import ../testing/steps { backup_of, enter_reading, offer, rename_guide }
 import ../testing/tabs { open_office, open_restored }
 
 with test_tabs, Keeper = FakeKeeper {}
-
-fn rename_guide(tab: BrowserTab, name: Str, new_name: Str) {
-  tab.click("Guides")
-  tab.click("Edit {name}")
-  tab.type("Name", new_name)
-  tab.click("Save guide")
-}
 
 fn with_outcome(made: Trip, rapid_id: Str, outcome: Outcome) -> Trip {
   var changed = made

@@ -1,30 +1,22 @@
-import json
 import random
 import test_tabs { BrowserTab, css, open_tab, role, wait }
 import time { Date }
 import ../backup
-import ../entries { Entry }
 import ../keeping { Keeper }
 import ../logbook { Trip }
 import ../testing/fake_keeper { FakeKeeper }
 import ../testing/fixtures { today, trip }
 import ../testing/logs { log_with_two_anas, portage_log, small_log }
-import ../testing/steps { backup_of, choose_file, enter_reading, offer }
-import ../testing/tabs { open_log, open_small_log }
+import ../testing/steps {
+  backup_of, begin_trip, choose_file, enter_reading, finish_trip, offer, start_own_log,
+}
+import ../testing/tabs { open_log, open_small_log, save_elsewhere }
 
 with test_tabs, Keeper = FakeKeeper {}
 
-fn start_own_log(tab: BrowserTab) {
-  tab.click("Start your own log")
-  tab.type("Name of the stretch", "Narrows")
-  tab.type("Name of rapid 1", "Chute")
-  tab.type("Trips needed", "1")
-  tab.click("Save stretch")
-}
-
 test "an outfitter goes from the example to a first current guide" {
   tab = open_tab("/")
-  start_own_log(tab)
+  start_own_log(tab, trips_needed: "1")
   expect tab.texts(css("h1")) == ["Narrows"] and tab.value("Today's reading") == ""
   expect tab.is_visible("Your log is ready for its first trip.")
   enter_reading(tab, "3.2")
@@ -86,17 +78,10 @@ test "a trip that's deleted from the example stays deleted" {
   expect not tab.is_visible("Delete June Park's trip on Feb 28, 2027")
 }
 
-fn log_own_trip(tab: BrowserTab) {
-  tab.click("Log a trip")
-  tab.type("Guide's name", "Walt Jessen")
-  tab.type("Role", "Guide")
-  tab.click("Mark the rest clean")
-  tab.click("Save trip")
-}
-
 test "trips that were logged in the example are counted, and erased only after a yes" {
   tab = open_tab("/trips")
-  log_own_trip(tab)
+  begin_trip(tab, "Walt Jessen")
+  finish_trip(tab)
   start_own_log(tab)
   expect tab.has_text(css("body"), "You've logged 1 trip in it.")
   tab.click("Keep them")
@@ -158,9 +143,7 @@ test "whatever is done to it, a log is the example exactly when it has a made-up
   tab = open_log(Logbook { ..own, trips: made_up }, "/setup")
 
   // Older logs that began as the example have this.
-  if has_marker {
-    tab.store_file("log/example", json.encode(Entry.example).bytes)
-  }
+  if has_marker { save_elsewhere(tab, :example) }
 
   for turn in [first, second] {
     match turn {

@@ -4,9 +4,9 @@ import ../keeping { Keeper }
 import ../logbook { Guide, Logbook, Stretch, Trip }
 import ../testing/fake_keeper { FakeKeeper }
 import ../testing/fixtures { gorge, trip }
-import ../testing/logs { office_log, office_of_three }
-import ../testing/shown { counts, crew }
-import ../testing/steps { offer }
+import ../testing/logs { anas_trips, office_of_three }
+import ../testing/shown { counts, crew, differences, warnings }
+import ../testing/steps { begin_trip, offer }
 import ../testing/tabs { open_office }
 
 with test_tabs, Keeper = FakeKeeper {}
@@ -14,24 +14,10 @@ with test_tabs, Keeper = FakeKeeper {}
 const anas_flip = trip(5, maw: :flip, aboard: "cy")
 const cys_entry = trip(5, maw: :flip, guide: "cy", role: :trainee)
 
-fn open_with(more: List<Trip>) -> BrowserTab {
-  open_office(book: office_of_three(trips: office_log().trips + more))
-}
-
-fn begin_trip(tab: BrowserTab, guide: Str, role: Str) {
-  tab.click("Log a trip")
-  tab.type("Guide's name", guide)
-  tab.type("Role", role)
-  tab.type("Date", "2027-02-28")
-  tab.type("Gauge level (ft)", "5")
-  tab.click("Mark the rest clean")
-}
-
-fn warnings(tab: BrowserTab) -> List<Text> { tab.texts(css("dialog .alert.warning")) }
-
 test "a trainee who logs her ride too is warned, and can still save" {
-  tab = open_with([anas_flip])
-  begin_trip(tab, "Bea", "Trainee")
+  tab = open_office(book: office_of_three(trips: anas_trips + [anas_flip]))
+  begin_trip(tab, "Bea", role: "Trainee", date: "2027-02-28", level: "5")
+  tab.click("Mark the rest clean")
   expect warnings(tab).is_empty()
   tab.type("Guide's name", "Cy")
   tab.type("Date", "2027-02-27")
@@ -44,8 +30,9 @@ test "a trainee who logs her ride too is warned, and can still save" {
 }
 
 test "a guide is warned while her trainee is someone who has logged that day" {
-  tab = open_with([cys_entry])
-  begin_trip(tab, "Ana", "Guide")
+  tab = open_office(book: office_of_three(trips: anas_trips + [cys_entry]))
+  begin_trip(tab, "Ana", date: "2027-02-28", level: "5")
+  tab.click("Mark the rest clean")
   expect warnings(tab).is_empty()
   tab.type("Trainee aboard", "Cy")
   expect warnings(tab) == [
@@ -67,9 +54,9 @@ test "a trainee's own entry is asked about, beside the trip that she rode on" {
     trips: [Trip { ..cys_entry, stretch_id: "c-gorge", guide_id: "c" }],
   }
 
-  tab = open_with([anas_flip])
+  tab = open_office(book: office_of_three(trips: anas_trips + [anas_flip]))
   expect offer(tab, file) == ["Possible repeat: 1 trip"] and warnings(tab).is_empty()
-  expect tab.texts(css("tr.differs"))
+  expect differences(tab)
     == ["Guide Differs Ana Cy", "Role Differs Guide Trainee", "Trainee aboard Differs Cy Nobody"]
   tab.click(answer)
   tab.click("Add")
@@ -78,7 +65,7 @@ test "a trainee's own entry is asked about, beside the trip that she rode on" {
 }
 
 test "a guide's trip that repeats her trainee's entry says what the same run would cost" {
-  tab = open_with([cys_entry])
+  tab = open_office(book: office_of_three(trips: anas_trips + [cys_entry]))
   expect offer(tab, office_of_three(trips: [anas_flip])) == ["Possible repeat: 1 trip"]
   expect warnings(tab) == [
     "“Same run” would cost Ana the trip. If Cy's entry is that ride, it's better to add this "
@@ -93,7 +80,7 @@ test "a guide's trip that repeats her trainee's entry says what the same run wou
 }
 
 test "a guide who has that day's trip here too isn't told that she's sure to lose it" {
-  tab = open_with([cys_entry, trip(5.5)])
+  tab = open_office(book: office_of_three(trips: anas_trips + [cys_entry, trip(5.5)]))
   _ = offer(tab, office_of_three(trips: [anas_flip]))
   expect tab.count(css(".question table")) == 2
   expect warnings(tab)[0]

@@ -1,19 +1,12 @@
-import json
 import test_tabs { BrowserTab, css, role }
-import ../entries { Entry }
 import ../keeping { Keeper }
 import ../testing/fake_keeper { FakeKeeper }
 import ../testing/fixtures { trip }
 import ../testing/logs { small_log }
-import ../testing/steps { enter_reading }
-import ../testing/tabs { open_log, open_small_log }
+import ../testing/steps { enter_reading, refusal }
+import ../testing/tabs { open_log, open_small_log, save_elsewhere }
 
 with test_tabs, Keeper = FakeKeeper {}
-
-fn refusal(tab: BrowserTab) -> Text {
-  tab.click("Save stretch")
-  tab.texts(css(".form-end p")).join("")
-}
 
 test "the outfitter's range, days and count decide who is current" {
   tab = open_small_log("/setup")
@@ -35,15 +28,15 @@ test "the outfitter's range, days and count decide who is current" {
 test "a new stretch is unknown at every level, and nobody is current on it" {
   tab = open_small_log("/setup")
   tab.click("Add a stretch")
-  expect refusal(tab) == "Name the stretch."
+  expect refusal(tab, "Save stretch") == "Name the stretch."
   tab.type("Name of the stretch", "gorge")
-  expect refusal(tab) == "There's already a stretch of that name."
+  expect refusal(tab, "Save stretch") == "There's already a stretch of that name."
   tab.type("Name of the stretch", "Narrows")
-  expect refusal(tab) == "Name at least one rapid."
+  expect refusal(tab, "Save stretch") == "Name at least one rapid."
   tab.type("The gauge reads in", "Meters")
   tab.type("Name of rapid 1", "Chute")
   tab.type("Trips needed", "")
-  expect refusal(tab) == "Fill in all four numbers for experience."
+  expect refusal(tab, "Save stretch") == "Fill in all four numbers for experience."
   tab.type("Trips needed", "1")
   tab.click("Save stretch")
   tab.click("Today")
@@ -75,7 +68,7 @@ test "a unit or a rapid that trips depend on can't be taken away" {
   tab.click("Edit Gorge")
   expect tab.is_disabled("The gauge reads in") and tab.is_disabled("Remove rapid 2")
   tab.type("Name of rapid 2", "")
-  expect refusal(tab) == "Maw has trips on record, so it has to stay."
+  expect refusal(tab, "Save stretch") == "Maw has trips on record, so it has to stay."
 }
 
 test "a rapid that every boat portaged has to stay, and one that every boat skipped can go" {
@@ -95,8 +88,8 @@ test "a stretch's form goes by the trips that another tab has logged since it wa
   tab = open_log(book, "/setup")
   tab.click("Edit Gorge")
   tab.type("The gauge reads in", "Meters")
-  tab.store_file("log/trip-new", json.encode(Entry.trip(trip(5))).bytes)
-  expect refusal(tab) == "Trips here were logged in ft, so that can't change."
+  save_elsewhere(tab, :trip(trip(5)))
+  expect refusal(tab, "Save stretch") == "Trips here were logged in ft, so that can't change."
 }
 
 test "deleting a stretch takes its own trips and no others" {
@@ -156,7 +149,7 @@ test "a yes to deleting an empty stretch doesn't take a trip that was logged mea
   tab = open_log(book, "/setup")
   tab.click("Delete Gorge")
   expect tab.has_text(role(:dialog), "Its 0 trips will go too")
-  tab.store_file("log/trip-{trip(5).id}", json.encode(Entry.trip(trip(5))).bytes)
+  save_elsewhere(tab, :trip(trip(5)))
   tab.click("Delete stretch")
   expect tab.stored_file("log/trip-{trip(5).id}") is not none
 }
@@ -168,5 +161,5 @@ test "a rapid that a guide skipped and wrote about has to stay" {
   tab.click("Edit Gorge")
   expect tab.is_disabled("Remove rapid 2")
   tab.type("Name of rapid 2", "")
-  expect refusal(tab) == "Maw has trips on record, so it has to stay."
+  expect refusal(tab, "Save stretch") == "Maw has trips on record, so it has to stay."
 }

@@ -7,32 +7,17 @@ import ../keeping { Keeper }
 import ../logbook { Guide, Logbook, Trip }
 import ../testing/fake_keeper { FakeKeeper }
 import ../testing/fixtures { trip }
-import ../testing/logs { office_log }
+import ../testing/logs { anas_trips, office_log, office_of_three }
 import ../testing/shown { counts, crew }
-import ../testing/steps { backup_of, choose_file, enter_reading }
-import ../testing/tabs { open_office, open_restored }
+import ../testing/steps { backup_of, begin_trip, choose_file, enter_reading, finish_trip, refusal }
+import ../testing/tabs { open_office, open_restored, save_elsewhere }
 
 with test_tabs, Keeper = FakeKeeper {}
 
-const cy = Guide { id: "cy", name: "Cy" }
 const ride = "Ana's trip on Feb 28, 2027"
 
-fn log_with_cy(more: List<Trip> = []) -> Logbook {
-  Logbook { ..office_log(more: more), guides: office_log().guides + [cy] }
-}
-
 fn open_after_ride() -> BrowserTab {
-  open_office(book: log_with_cy(more: [trip(5.2, aboard: "cy")]))
-}
-
-fn begin_ride(tab: BrowserTab, aboard: Str, date: Str = "2027-02-28", level: Str = "5") {
-  tab.click("Log a trip")
-  tab.type("Guide's name", "Ana")
-  tab.type("Role", "Guide")
-  tab.type("Date", date)
-  tab.type("Gauge level (ft)", level)
-  tab.type("Trainee aboard", aboard)
-  tab.click("Mark the rest clean")
+  open_office(book: office_of_three(trips: anas_trips + [trip(5.2, aboard: "cy")]))
 }
 
 fn correct(tab: BrowserTab, name: Str, aboard: Str) {
@@ -43,11 +28,6 @@ fn correct(tab: BrowserTab, name: Str, aboard: Str) {
 }
 
 fn offered(tab: BrowserTab) -> Text { tab.texts(css(".trainee option")).join(" ") }
-
-fn refusal(tab: BrowserTab) -> Text {
-  tab.click("Save trip")
-  tab.texts(css(".form-end p")).join("")
-}
 
 fn check_cys_ride(tab: BrowserTab) {
   expect crew(tab) == "Ana, 3 trips, Cy 1 trip as a trainee, with Ana, Yet to run: Bea."
@@ -64,9 +44,9 @@ fn check_cys_ride(tab: BrowserTab) {
 }
 
 test "a ride counts for the trainee on every screen, after a reload, and on a new computer" {
-  tab = open_office(book: log_with_cy())
-  begin_ride(tab, "Cy", level: "5.2")
-  tab.click("Save trip")
+  tab = open_office(book: office_of_three(trips: anas_trips))
+  begin_trip(tab, "Ana", date: "2027-02-28", level: "5.2", aboard: "Cy")
+  finish_trip(tab)
   check_cys_ride(tab)
   tab.reload()
   check_cys_ride(tab)
@@ -77,10 +57,10 @@ test "a ride counts for the trainee on every screen, after a reload, and on a ne
 }
 
 test "rides put a trainee first in line, and never make her current" {
-  tab = open_office(book: log_with_cy())
+  tab = open_office(book: office_of_three(trips: anas_trips))
   for day in [20, 21] { correct(tab, "Ana's trip on Feb {day}, 2027", "Cy") }
-  begin_ride(tab, "Bea")
-  tab.click("Save trip")
+  begin_trip(tab, "Ana", date: "2027-02-28", level: "5", aboard: "Bea")
+  finish_trip(tab)
   expect crew(tab) == "Ana, 3 trips, Cy 2 trips as a trainee, with Ana, Bea 1 trip as a trainee"
 }
 
@@ -91,8 +71,8 @@ test "a ride has to be recent, on similar water and through a rapid" {
     ("2027-02-28", "6.01", "Clean", "2 trips, Cy Only at other levels, with Ana, Yet to run: Bea."),
     ("2027-02-28", "5", "Portaged", "2 trips, Yet to run: Bea and Cy."),
   )
-  tab = open_office(book: log_with_cy())
-  begin_ride(tab, "Cy", date: date, level: level)
+  tab = open_office(book: office_of_three(trips: anas_trips))
+  begin_trip(tab, "Ana", date: date, level: level, aboard: "Cy")
   for rapid in ["Gate", "Maw"] { tab.click("{rapid}: {outcome}") }
   tab.click("Save trip")
   expect crew(tab) == "Ana, {shown}"
@@ -113,16 +93,17 @@ test "a ride follows its trip when that's corrected, deleted or brought back" {
 }
 
 test "a guide can't be her own trainee or take one as a trainee, and the form keeps its answers" {
-  tab = open_office(book: log_with_cy())
-  begin_ride(tab, "Ana")
+  tab = open_office(book: office_of_three(trips: anas_trips))
+  begin_trip(tab, "Ana", date: "2027-02-28", level: "5", aboard: "Ana")
+  tab.click("Mark the rest clean")
   tab.click("Maw: Swim")
   tab.type("Note on Maw", "Go left.")
   tab.type("Notes on the day", "Windy.")
-  expect refusal(tab) == "The trip's own guide can't also be the trainee aboard."
+  expect refusal(tab, "Save trip") == "The trip's own guide can't also be the trainee aboard."
   tab.type("Guide's name", "Bea")
   tab.type("Role", "Trainee")
   tab.type("Trainee aboard", "Cy")
-  expect refusal(tab) == "A trip in the role of Trainee can't have a trainee aboard."
+  expect refusal(tab, "Save trip") == "A trip in the role of Trainee can't have a trainee aboard."
   expect tab.is_checked("Gate: Clean") and tab.is_checked("Maw: Swim")
   expect tab.value("Note on Maw") == "Go left." and tab.value("Notes on the day") == "Windy."
   tab.type("Role", "Guide")
@@ -159,15 +140,14 @@ test "a trainee who has left isn't offered for a new trip, and stays aboard an o
 }
 
 test "the form still shows who was chosen, if another tab marks her as having left" {
-  tab = open_office(book: log_with_cy())
-  begin_ride(tab, "Bea")
-  left = Entry.guide(Guide { id: "bea", name: "Bea", is_active: false })
-  tab.store_file("log/{left.key()}", json.encode(left).bytes)
+  tab = open_office(book: office_of_three(trips: anas_trips))
+  begin_trip(tab, "Ana", aboard: "Bea")
+  save_elsewhere(tab, :guide(Guide { id: "bea", name: "Bea", is_active: false }))
   expect tab.value("Trainee aboard") == "bea"
 }
 
 test "a form that was left open doesn't erase a ride that another tab has added" {
-  stale = open_office(book: log_with_cy(more: [trip(5)]))
+  stale = open_office(book: office_of_three(trips: anas_trips + [trip(5)]))
   stale.click("Trips")
   stale.click("Edit {ride}")
   other = open_tab("/")
@@ -188,7 +168,7 @@ test "a trainee who's missing from a backup is pointed out, and her ride goes to
   tab.click("Trips")
   tab.click("Edit {ride}")
   expect offered(tab) == "Nobody Ana Bea A guide who was removed"
-  expect refusal(tab) == "The trainee aboard is no longer in the log. Choose again."
+  expect refusal(tab, "Save trip") == "The trainee aboard is no longer in the log. Choose again."
   tab.type("Trainee aboard", "Nobody")
   tab.click("Save trip")
   expect tab.texts(css("tbody tr"))[0] == "Feb 28, 2027 5 ft Ana Guide 0 of 2 runs"

@@ -3,27 +3,15 @@ import ../keeping { Keeper }
 import ../logbook { Logbook, Outcome, Role }
 import ../testing/fake_keeper { FakeKeeper }
 import ../testing/logs { small_log }
-import ../testing/steps { enter_reading }
+import ../testing/steps { begin_trip, enter_reading, finish_trip, refusal }
 import ../testing/tabs { open_log, open_small_log }
 
 with test_tabs, Keeper = FakeKeeper {}
 
-fn begin_trip(tab: BrowserTab, guide: Str, level: Str) {
-  tab.click("Log a trip")
-  tab.type("Guide's name", guide)
-  tab.type("Role", "Guide")
-  tab.type("Gauge level (ft)", level)
-}
-
-fn refusal(tab: BrowserTab) -> Text {
-  tab.click("Save trip")
-  tab.texts(css(".form-end p")).join("")
-}
-
 test "a logged trip goes into the map, the crew and the notes, and outlasts a reload" {
   tab = open_small_log()
   enter_reading(tab, "5")
-  begin_trip(tab, "Dot", "5.25")
+  begin_trip(tab, "Dot", level: "5.25")
   tab.click("Maw: Swim")
   tab.type("Note on Maw", "Lost a paddler.")
   tab.click("Mark the rest clean")
@@ -39,19 +27,19 @@ test "a logged trip goes into the map, the crew and the notes, and outlasts a re
 test "a half-filled form says what's missing, and saves nothing" {
   tab = open_small_log()
   tab.click("Log a trip")
-  expect refusal(tab) == "Choose the guide."
+  expect refusal(tab, "Save trip") == "Choose the guide."
   tab.type("Guide's name", "Eve")
   tab.type("Date", "2027-03-02")
-  expect refusal(tab) == "That date hasn't come yet."
+  expect refusal(tab, "Save trip") == "That date hasn't come yet."
   tab.type("Date", "2027-03-01")
-  expect refusal(tab) == "Enter the gauge level."
+  expect refusal(tab, "Save trip") == "Enter the gauge level."
   tab.type("Gauge level (ft)", "9")
-  expect refusal(tab) == "Choose a role."
+  expect refusal(tab, "Save trip") == "Choose a role."
   tab.type("Role", "Trainee")
   tab.click("Gate: Skipped")
-  expect refusal(tab) == "Say how Maw went."
+  expect refusal(tab, "Save trip") == "Say how Maw went."
   tab.click("Maw: Skipped")
-  expect refusal(tab) == "A trip has to reach at least one rapid."
+  expect refusal(tab, "Save trip") == "A trip has to reach at least one rapid."
   tab.reload()
   expect tab.texts(css(".bands tr"))[0] == "7 ft and up Unknown: no trips on record"
 }
@@ -68,7 +56,7 @@ test "the form starts from today's reading, and not from a level that's being tr
 
 test "Escape asks before it throws a half-filled form away" {
   tab = open_small_log()
-  begin_trip(tab, "Dot", "5.25")
+  begin_trip(tab, "Dot", level: "5.25")
   tab.press("escape")
   tab.click("Keep editing")
   expect tab.value("Guide's name") == "dot"
@@ -80,7 +68,7 @@ test "Escape asks before it throws a half-filled form away" {
 
 test "a second trip on one day is pointed out" {
   tab = open_small_log()
-  begin_trip(tab, "Ana", "5")
+  begin_trip(tab, "Ana", level: "5")
   expect tab.count(css("dialog .alert")) == 0
   tab.type("Date", "2027-02-27")
   expect tab.has_text(css("dialog .alert"), "Ana already has a trip here on that day.")
@@ -89,8 +77,8 @@ test "a second trip on one day is pointed out" {
 test "two tabs each log a trip at once, and both are kept on the stretch they were begun on" {
   first = open_small_log()
   second = open_tab("/")
-  begin_trip(first, "Ana", "3.5")
-  begin_trip(second, "Bea", "3.6")
+  begin_trip(first, "Ana", level: "3.5")
+  begin_trip(second, "Bea", level: "3.6")
   first.click("Mark the rest clean")
   second.click("Mark the rest clean")
   first.click("Save trip")
@@ -104,9 +92,8 @@ test "two tabs each log a trip at once, and both are kept on the stretch they we
 
 test "a trip that's added to the example joins it" {
   tab = open_tab("/")
-  begin_trip(tab, "Walt Jessen", "8.5")
-  tab.click("Mark the rest clean")
-  tab.click("Save trip")
+  begin_trip(tab, "Walt Jessen", level: "8.5")
+  finish_trip(tab)
   tab.reload()
   expect tab.texts(css(".bands th"))[1] == "8–9 ft 5 trips"
 }
@@ -116,11 +103,9 @@ test "each outcome and each role is saved as it was chosen" {
   for at, outcome in Outcome.all {
     tab = open_small_log("/trips")
     chosen = Role.all[at % Role.all.size]
-    begin_trip(tab, "Dot", "{10 + at}")
-    tab.type("Role", chosen.label)
+    begin_trip(tab, "Dot", role: chosen.label, level: "{10 + at}")
     tab.click("Maw: {outcome.label}")
-    tab.click("Mark the rest clean")
-    tab.click("Save trip")
+    finish_trip(tab)
     tab.reload()
     expect tab.count(in_row("{10 + at} ft", role(:img, "Maw: {outcome.label}"))) == 1
     expect tab.count(in_row("{10 + at} ft", role(:img, "Gate: Clean"))) == 1
@@ -139,12 +124,9 @@ test "a new trip can't be logged to a guide who has left" {
 test "a trip from last week isn't logged at today's flood" {
   tab = open_small_log()
   enter_reading(tab, "9")
-  tab.click("Log a trip")
-  tab.type("Guide's name", "Eve")
-  tab.type("Role", "Guide")
-  tab.type("Date", "2027-02-22")
+  begin_trip(tab, "Eve", date: "2027-02-22")
   tab.click("Mark the rest clean")
-  expect refusal(tab) == "Enter the gauge level."
+  expect refusal(tab, "Save trip") == "Enter the gauge level."
   expect tab.texts(css(".bands tr"))[0] == "7 ft and up Unknown: no trips on record"
 }
 
@@ -173,7 +155,7 @@ test "a trip's level was typed for it, or else was read on its own day" (keyings
   tab.type("Role", "Guide")
   tab.click("Mark the rest clean")
   if typed is none and was_backdated {
-    expect refusal(tab) == "Enter the gauge level."
+    expect refusal(tab, "Save trip") == "Enter the gauge level."
   } else {
     tab.click("Save trip")
     expect tab.texts(css("tbody tr"))[0].contains(" {typed else "9"} ft")
@@ -195,9 +177,8 @@ test "a trip is called saved only once the device has it" {
   tab = open_small_log()
   for (guide, is_full) in [("Ana", false), ("Bea", true)] {
     tab.set_storage_full(is_full)
-    begin_trip(tab, guide, "9")
-    tab.click("Mark the rest clean")
-    tab.click("Save trip")
+    begin_trip(tab, guide, level: "9")
+    finish_trip(tab)
     expect tab.is_visible("Saved {guide}'s trip.") == not is_full
     expect tab.is_visible("Your changes couldn't be saved on this device.") == is_full
   }

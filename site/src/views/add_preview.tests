@@ -3,10 +3,11 @@ import ../backup
 import ../entries { Entry }
 import ../example/example
 import ../keeping { Keeper }
+import ../levels { Unit }
 import ../logbook { Guide, Passage, Policy, Rapid, Stretch, Trip }
 import ../testing/fake_keeper { FakeKeeper }
 import ../testing/fixtures { gorge, today, trip }
-import ../testing/logs { made_up_entry, office_log }
+import ../testing/logs { made_up_entry, office_log, office_of_three }
 import ../testing/shown { counts }
 import ../testing/steps { backup_of, enter_reading, offer, offer_text }
 import ../testing/tabs { open_office, open_restored, save_elsewhere }
@@ -104,6 +105,31 @@ test "a stretch in another unit stays out, and a new one comes whole" {
   expect counts(tab) == "Gate 0/2, Maw 0/2" and tab.value("Today's reading") == "5.00"
   tab.type("Stretch", "Upper")
   expect tab.has_text(css(".misdated"), "1 trip on Upper is dated after today.")
+}
+
+test "a trip that can't be placed is given the first reason, of unit, guide, trainee and rapid" {
+  var made = trip(5, guide: "gone", aboard: "gone too")
+  made.passages["gone"] = Passage { outcome: :flip }
+  tab = open_office(book: office_of_three())
+  for (unit, theirs, reason) in [
+    (
+      Unit.meters,
+      made,
+      "Gorge is in feet here, but in meters in the file. Levels are never converted.",
+    ),
+    (Unit.feet, made, "The guide is missing from the file."),
+    (Unit.feet, Trip { ..made, guide_id: "ana" }, "The trainee aboard is missing from the file."),
+    (
+      Unit.feet,
+      Trip { ..made, guide_id: "ana", trainee_id: "cy" },
+      "A rapid on Gorge is missing from the file.",
+    ),
+  ] {
+    file = Logbook { ..office_of_three(trips: [theirs]), stretches: [Stretch { ..gorge, unit }] }
+    expect offer(tab, file) == ["Can't be placed: 1 trip"]
+    expect tab.texts(css(".detail")) == ["{reason} 1 trip"]
+    tab.click("Close")
+  }
 }
 
 test "a deleted trip stays out, even on a new computer, unless that was undone" {

@@ -4,8 +4,8 @@ import ../keeping { Keeper }
 import ../logbook { Guide, Passage, Rapid, Stretch }
 import ../testing/fake_keeper { FakeKeeper }
 import ../testing/fixtures { gorge, trip }
-import ../testing/logs { office_log }
-import ../testing/shown { counts, differences }
+import ../testing/logs { office_log, office_of_three }
+import ../testing/shown { complaint, counts, differences }
 import ../testing/steps { backup_of, offer }
 import ../testing/tabs { open_office }
 
@@ -124,6 +124,28 @@ test "everything that differs is marked, and the new names follow the answer" {
   tab.click("Use the file's")
   expect tab.texts(css(".names li")) == ["Guide: Cy", "Rapid: Ledge, on Gorge"]
   expect tab.is_visible("1 incoming trip is dated after today.")
+}
+
+test "a question goes by our names, and its new rapid comes only with another run" {
+  var book = office_of_three(trips: [trip(5)])
+  book.guides[0].name = "Ana Ruiz"
+  book.stretches[0].name = "Canyon"
+  book.stretches[0].rapids[1].name = "Jaws"
+  var file = office_of_three(trips: [Trip { ..trip(5, maw: :flip), id: "phone" }])
+  file.stretches[0].rapids.insert(1, Rapid { id: "ledge", name: "Ledge", grade: :two })
+  file.trips[0].passages["ledge"] = Passage { outcome: :swim }
+  tab = open_office(book: book)
+  expect offer(tab, file) == ["Possible repeat: 1 trip"]
+  expect tab.texts(css(".question h3")) == ["Possible repeat: Ana Ruiz on Canyon, Feb 28, 2027"]
+  expect tab.texts(css(".question tbody tr"))[2..5]
+    == ["Gate Clean Clean", "Ledge Differs Skipped Swim", "Jaws Differs Clean Flip"]
+  expect tab.count(css(".names")) == 0
+  tab.click("Another run")
+  expect tab.texts(css(".names li")) == ["Rapid: Ledge, on Canyon"]
+  tab.click("Same run")
+  expect tab.count(css(".names")) == 0 and complaint(tab) == ""
+  tab.click("Add")
+  expect backup.parse(backup_of(tab)).stretches == book.stretches
 }
 
 test "who was aboard is shown in both versions, and ours stays unless the file's is chosen" {

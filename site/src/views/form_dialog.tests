@@ -1,11 +1,15 @@
 import json
-import test_tabs { BrowserTab, open_tab }
+import test_tabs { BrowserTab, css, open_tab }
+import ../backup
 import ../entries { Entry }
 import ../keeping { Keeper }
 import ../logbook { Guide, Stretch, Trip }
 import ../testing/fake_keeper { FakeKeeper }
-import ../testing/logs { small_log }
-import ../testing/tabs { open_small_log, save_elsewhere }
+import ../testing/fixtures { gorge }
+import ../testing/logs { office_of_three, small_log }
+import ../testing/shown { complaint }
+import ../testing/steps { backup_of, refusal }
+import ../testing/tabs { open_log, open_office, open_small_log, save_elsewhere }
 
 with test_tabs, Keeper = FakeKeeper {}
 
@@ -111,4 +115,55 @@ test "nothing is asked about a form that's untouched, or has been saved" {
   tab.click("Trips")
   tab.reload()
   expect tab.browser_messages().is_empty()
+}
+
+test "the trip form complains only once Save trip is pressed, and then follows each answer" {
+  tab = open_office(book: office_of_three())
+  tab.click("Log a trip")
+  expect complaint(tab) == ""
+  expect refusal(tab, "Save trip") == "Choose the guide."
+  tab.type("Guide's name", "Ana")
+  expect complaint(tab) == "Choose a role."
+  tab.type("Role", "Guide")
+  expect complaint(tab) == "Say how Gate went."
+  tab.click("Mark the rest clean")
+  expect complaint(tab) == "" and tab.is_visible("Save trip")
+  tab.click("Cancel")
+  tab.click("Discard")
+  tab.click("Log a trip")
+  expect complaint(tab) == "" and tab.is_visible("Save trip")
+  tab.click("Cancel")
+  expect backup.parse(backup_of(tab)) == office_of_three()
+}
+
+test "the guide form complains only once Save guide is pressed, and saves only at a press" {
+  tab = open_log(office_of_three(), "/guides")
+  tab.click("Add a guide")
+  tab.type("Name", "ana")
+  expect complaint(tab) == ""
+  expect refusal(tab, "Save guide") == "There's already a guide of that name."
+  tab.type("Name", "Dot")
+  expect complaint(tab) == "" and tab.count(css("tbody tr")) == 3
+  tab.click("Save guide")
+  expect tab.texts(css("tbody .name")) == ["A Ana", "B Bea", "C Cy", "D Dot"]
+}
+
+test "the stretch form complains only once Save stretch is pressed, and saves only at a press" {
+  tab = open_log(office_of_three(), "/setup")
+  tab.click("Edit Gorge")
+  tab.type("Map's bands (ft each)", "")
+  expect complaint(tab) == ""
+  expect refusal(tab, "Save stretch") == "Enter the height of a band."
+  tab.type("Map's bands (ft each)", "2")
+  expect complaint(tab) == "" and stored(tab, "stretch-gorge") == Entry.stretch(gorge)
+  tab.click("Save stretch")
+  expect stored(tab, "stretch-gorge") == Entry.stretch(Stretch { ..gorge, band_height: 2 })
+}
+
+test "a press that finds nothing wrong, but doesn't save, starts the complaints too" {
+  tab = begin(:guide)
+  save_elsewhere(tab, versions(:guide).1)
+  expect refusal(tab, "Save guide") == ""
+  tab.type("Name", "")
+  expect complaint(tab) == "Enter a name."
 }

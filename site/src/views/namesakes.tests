@@ -6,8 +6,8 @@ import ../logbook { Guide, Logbook, Name, Outcome, Passage, Rapid, Stretch, Trip
 import ../testing/fake_keeper { FakeKeeper }
 import ../testing/fixtures { gorge, trip }
 import ../testing/logs { log_with_two_anas, office_of_three }
-import ../testing/shown { counts, crew }
-import ../testing/steps { backup_of, enter_reading, offer, rename_guide }
+import ../testing/shown { counts, crew, differences }
+import ../testing/steps { backup_of, enter_reading, offer, refusal, rename_guide }
 import ../testing/tabs { open_office, open_restored }
 
 with test_tabs, Keeper = FakeKeeper {}
@@ -142,4 +142,36 @@ test "a log that has two names that look the same keeps both, and a third matche
   expect offer(tab, phones_log("ana ruiz")) == ["New: 1 trip"]
   tab.click("Add")
   expect crew(tab) == "Ana Ruiz, 2 trips, Ana Soto 1 of 2 trips, with Ana Ruiz"
+}
+
+test "one of a look-alike pair is marked as having left only once her name differs" {
+  guides = [Guide { id: "ana", name: "Ana Ruiz" }, Guide { id: "bea", name: "Ana  Ruiz" }].list()
+  tab = open_restored(backup.write(Logbook { ..office_of_three(), guides }), "office")
+  tab.click("Guides")
+  tab.click(css("tbody tr:first-child button"))
+  tab.click("Still guiding here")
+  expect refusal(tab, "Save guide") == "There's already a guide of that name."
+  tab.type("Name", "Ana Soto")
+  tab.click("Save guide")
+  expect tab.texts(css("tbody tr"))
+    == ["AR Ana Ruiz No reading Never", "AS Ana Soto Has left Never"]
+}
+
+test "a trip by the other of two Anas differs in its guide, though both sides read the same" {
+  guides = [Guide { id: "ana", name: "Ana" }, Guide { id: "other", name: "Ana" }].list()
+  book = Logbook { ..office_of_three(trips: [trip(5)]), guides }
+  tab = open_restored(backup.write(book), "office")
+  expect offer(tab, Logbook { ..book, trips: [Trip { ..trip(5), guide_id: "other" }] })
+    == ["Changed: 1 trip"]
+  expect differences(tab) == ["Guide Differs Ana Ana"]
+}
+
+test "so does a trip with the other of two Cys aboard, or on the other of two Gorges" {
+  var book = office_of_three(trips: [trip(5, aboard: "cy")])
+  book.guides[1].name = "Cy"
+  book.stretches.push(Stretch { ..gorge, id: "other" })
+  theirs = Trip { ..trip(5, aboard: "bea"), stretch_id: "other" }
+  tab = open_office(book: book)
+  expect offer(tab, Logbook { ..book, trips: [theirs] }) == ["Changed: 1 trip"]
+  expect differences(tab)[..2] == ["Stretch Differs Gorge Gorge", "Trainee aboard Differs Cy Cy"]
 }

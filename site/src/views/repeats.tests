@@ -86,3 +86,17 @@ test "a guide who has that day's trip here too isn't told that she's sure to los
   expect warnings(tab)[0]
     .starts_with("“Same run” would cost Ana the trip, unless it's the one that she has here.")
 }
+
+test "a changed trip that puts the trainee aboard has no warning, though the form has one" {
+  tab = open_office(book: office_of_three(trips: [trip(5), cys_entry]))
+  expect offer(tab, office_of_three(trips: [trip(5, aboard: "cy")])) == ["Changed: 1 trip"]
+  expect warnings(tab).is_empty()
+  tab.click("Cancel")
+  tab.click("Log a trip")
+  tab.type("Date", "2027-02-28")
+  tab.type("Trainee aboard", "Cy")
+  expect warnings(tab) == [
+    "Cy already has a trip here on that day. If she was aboard this boat then, "
+      + "save this one and delete Cy's entry.",
+  ]
+}

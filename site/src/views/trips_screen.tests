@@ -5,8 +5,8 @@ import ../logbook { Passage, Trip }
 import ../testing/fake_keeper { FakeKeeper }
 import ../testing/fixtures { trip }
 import ../testing/logs { office_of_three, small_log }
-import ../testing/shown { counts }
-import ../testing/steps { backup_of }
+import ../testing/shown { counts, crew }
+import ../testing/steps { backup_of, enter_reading }
 import ../testing/tabs { open_log, open_restored, open_small_log }
 
 with test_tabs, Keeper = FakeKeeper {}
@@ -45,6 +45,22 @@ test "a correction keeps a flip at a rapid that the stretch no longer lists" {
   made.passages["gate"] = Passage { outcome: :swim }
   expect backup.parse(backup_of(tab)).trips == [made]
   expect counts(tab) == "Gate 1/1, Maw 0/1"
+}
+
+test "a trip that reached only an unlisted rapid can be corrected, and gains no record" {
+  passages = Map.of(["gone"], id => (Text(id), Passage { outcome: :flip }))
+  made = Trip { ..trip(5), passages }
+  tab = open_restored(backup.write(office_of_three(trips: [made])), "office")
+  tab.click("Trips")
+  tab.click("Edit Ana's trip on Feb 28, 2027")
+  expect tab.is_checked("Gate: Skipped") and tab.is_checked("Maw: Skipped")
+  tab.type("Notes on the day", "Cold")
+  tab.click("Save trip")
+  expect tab.texts(css("tbody .count")) == ["No runs"]
+  expect backup.parse(backup_of(tab)).trips == [Trip { ..made, note: "Cold" }]
+  tab.click("Today")
+  enter_reading(tab, "5")
+  expect crew(tab) == "Yet to run: Ana, Bea, and Cy."
 }
 
 test "a correction leaves alone a note that its field can't show as it is" {

@@ -2,7 +2,7 @@
 import time { Date }
 import ./logbook { Logbook, Trip }
 import ./matching { Matching }
-import ./trip_draft { Unfinished }
+import ./unfinished { Unfinished }
 
 // What's made of one of the file's trips. `theirs` is that trip as it would be saved here.
 pub type Verdict =

@@ -5,6 +5,7 @@ import ./adding
 import ./backup
 import ./day
 import ./example/example
+import ./guide_draft
 import ./keeping { BrowserKeeper, Keeper }
 import ./logbook
 import ./store
@@ -44,6 +45,13 @@ claim before store.save(entry, _) {
 
 claim before store.leave_example(first) {
   any stretch_draft.Draft.finish(_, _) returned accepted { accepted == first }
+}
+
+// So is a guide.
+claim before store.save(entry, _) {
+  if entry is :guide(guide) {
+    any guide_draft.Draft.finish(_, _) returned accepted { accepted == guide }
+  }
 }
 
 // A trip has Undo. Nothing else is deleted without a yes.

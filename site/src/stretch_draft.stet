@@ -2,7 +2,7 @@
 import ./levels { Unit }
 import ./logbook { BandHeight, Days, Grade, Logbook, Margin, Policy, Rapid, Stretch, TripCount }
 import ./notes
-import ./trip_draft { Unfinished }
+import ./unfinished { Unfinished }
 
 // A line that's left without a name isn't a rapid.
 pub data Line { key id: Text, name: Text = "", grade: Grade = :three }

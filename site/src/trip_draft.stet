@@ -4,6 +4,7 @@
 import time { Date }
 import ./levels { Level }
 import ./logbook { Logbook, Outcome, Passage, Rapid, Role, Stretch, Trip }
+import ./unfinished { Unfinished }
 
 pub data Line { rapid: Rapid, outcome: Outcome? = none, note: Text = "" }
 
@@ -20,8 +21,6 @@ pub data Draft {
   note: Text = "",
   original: Trip? = none,  // The trip that's being corrected, which may hold more than is shown.
 }
-
-pub data Unfinished { reason: Text }
 
 pub fn blank(id: Str, stretch: Stretch, today: Date, reading: Level?) -> Draft {
   claim result.lines.map(line => line.rapid) == stretch.rapids

@@ -28,13 +28,10 @@ pub view AddPreview(preview: Preview, on.close) {
 
 view AddForm(preview: Preview, on.close) {
   var answers = Map<Text, Answer>()
-  var was_refused = false
-  live problem = if @was_refused { problem_with(preview, @answers) } else { "" }
   live additions = preview.additions(@answers)
   live questions = questions_in(preview)
 
   fn add() {
-    @was_refused = true
     records = preview.finish(@answers) catch _ {
       waiting = @questions.first_where(it => it.is_repeat and not @answers.has(it.id)) else return
       Window.scroll_to_row("questions", waiting.id, 0.0)
@@ -58,7 +55,7 @@ view AddForm(preview: Preview, on.close) {
   <FormDialog
     title={title}
     accept="Add"
-    problem={@problem}
+    check={() => { _ = preview.finish(@answers) }}
     is_changed={not @answers.is_empty()}
     is_wide={not @questions.is_empty()}
     on.submit={add()}
@@ -77,11 +74,6 @@ view AddForm(preview: Preview, on.close) {
       }
     </div>
   </FormDialog>
-}
-
-fn problem_with(preview: Preview, answers: Map<Text, Answer>) -> Text {
-  _ = preview.finish(answers) catch e { return e.reason }
-  ""
 }
 
 view Groups(preview: Preview) {

@@ -167,3 +167,23 @@ test "a press that finds nothing wrong, but doesn't save, starts the complaints 
   tab.type("Name", "")
   expect complaint(tab) == "Enter a name."
 }
+
+test "a complaint follows what another tab does to the log" {
+  (screen, opener, field, button, namesake) = each(
+    ("/guides", "Add a guide", "Name", "Save guide", zed),
+    (
+      "/setup",
+      "Add a stretch",
+      "Name of the stretch",
+      "Save stretch",
+      Entry.stretch(Stretch { ..gorge, id: "zed", name: "Zed" }),
+    ),
+  )
+  tab = open_log(office_of_three(), screen)
+  tab.click(opener)
+  tab.click(button)
+  tab.type(field, "Zed")
+  expect not complaint(tab).contains("of that name")
+  save_elsewhere(tab, namesake)
+  expect complaint(tab).contains("of that name")
+}

@@ -20,21 +20,14 @@ pub view StretchForm(
   children: view(),
 ) {
   var draft = first
-  var was_refused = false
-  live problem = if @was_refused { problem_with(@draft, book) } else { "" }
-
-  fn save() {
-    @was_refused = true
-    on.save(@draft)
-  }
 
   <FormDialog
     title={title}
     accept="Save stretch"
-    problem={@problem}
+    check={() => { _ = @draft.finish(book) }}
     is_changed={@draft != first}
     is_wide={true}
-    on.submit={save()}
+    on.submit={on.save(@draft)}
     on.close={on.close()}
   >
     children()
@@ -42,11 +35,6 @@ pub view StretchForm(
     <PolicyFields draft={edit @draft}/>
     <RapidFields draft={edit @draft} book={book}/>
   </FormDialog>
-}
-
-fn problem_with(draft: Draft, book: Logbook) -> Text {
-  _ = draft.finish(book) catch e { return e.reason }
-  ""
 }
 
 view GaugeFields(edit draft: Draft, is_unit_fixed: Bool) {

@@ -35,12 +35,9 @@ pub view TripDialog() {
 
 view TripForm(first: Draft, seen: Entry?) {
   var draft = first
-  var was_refused = false
   var is_adding_guide = false
-  live problem = if @was_refused { problem_with(@draft) } else { "" }
 
   fn save() {
-    @was_refused = true
     trip = @draft.finish(store.book, day.today) catch _ { return }
     if not store.save(:trip(trip), seen) { return }
     store.announce("Saved {store.book.guide_name(trip.guide_id)}'s trip.")
@@ -50,7 +47,7 @@ view TripForm(first: Draft, seen: Entry?) {
   <FormDialog
     title="Trip on {first.stretch.name}"
     accept="Save trip"
-    problem={@problem}
+    check={() => { _ = @draft.finish(store.book, day.today) }}
     is_changed={@draft != first}
     is_wide={true}
     on.submit={save()}
@@ -97,11 +94,6 @@ view TripForm(first: Draft, seen: Entry?) {
       on.close={@is_adding_guide = false}
     />
   }
-}
-
-fn problem_with(draft: Draft) -> Text {
-  _ = draft.finish(store.book, day.today) catch e { return e.reason }
-  ""
 }
 
 view Particulars(edit draft: Draft, was_aboard: Text?, on.add_guide) {

@@ -141,12 +141,10 @@ pub data Logbook {
 
 pub Logbook is Json
 
-pub fn Logbook.guide_name(self, id: Str) -> Text {
-  @guides.first_where(guide => guide.id == id)?.name else "A guide who was removed"
-}
+pub const removed_guide_name = "A guide who was removed"
 
-pub fn Logbook.stretch_name(self, id: Str) -> Text {
-  @stretches.first_where(stretch => stretch.id == id)?.name else "A stretch that was removed"
+pub fn Logbook.guide_name(self, id: Str) -> Text {
+  @guides.first_where(guide => guide.id == id)?.name else removed_guide_name
 }
 
 pub fn Logbook.has_place_for(self, trip: Trip) -> Bool {

@@ -6,6 +6,7 @@ import ../day
 import ../gauge
 import ../logbook { Logbook, Trip }
 import ../store
+import ./add_names { Names, names_after, new_names }
 import ./comparison { Comparison }
 import ./form_dialog { FormDialog }
 
@@ -105,21 +106,8 @@ fn details(group: Group, preview: Preview) -> List<Text> {
 
   if group != :new { return [] }
   unasked = preview.additions(Map())
-  names = names_with(unasked, preview.here)
-  unasked.trips.map(trip => whose(trip, names))
-}
-
-// Our stretches and guides, as they'd be once these records were saved.
-fn names_with(records: Logbook, here: Logbook) -> Logbook {
-  Logbook {
-    stretches: records.stretches + here.stretches,
-    guides: records.guides + here.guides,
-    trips: [],
-  }
-}
-
-fn whose(trip: Trip, names: Logbook) -> Text {
-  "{names.guide_name(trip.guide_id)} on {names.stretch_name(trip.stretch_id)}"
+  names = names_after(unasked, preview.here)
+  unasked.trips.map(trip => names.of_trip(trip))
 }
 
 fn tally(texts: [Text]) -> List<(Text, Int)> {
@@ -150,23 +138,6 @@ view Incoming(additions: Logbook, here: Logbook) {
   }
 }
 
-// The stretches, guides and rapids among these records that our log hasn't.
-fn new_names(records: Logbook, here: Logbook) -> List<Text> {
-  var names = records.guides.map(guide => "Guide: {guide.name}")
-  for stretch in records.stretches {
-    if here.stretches.first_where(it => it.id == stretch.id) is some(ours) {
-      for rapid in stretch.rapids {
-        if not ours.rapids.has(rapid) { names.push("Rapid: {rapid.name}, on {stretch.name}") }
-      }
-    } else {
-      rapids = stretch.rapids.map(rapid => rapid.name).join(" → ")
-      names.push("Stretch: {stretch.name}, in {stretch.unit.symbol}, with {rapids}")
-    }
-  }
-
-  names
-}
-
 // A trip that the manager has a say in. Ours is its copy, or else the trips that it may repeat.
 data Question { key id: Text, theirs: Trip, ours: List<Trip>, is_repeat: Bool }
 
@@ -182,11 +153,11 @@ fn questions_in(preview: Preview) -> List<Question> {
 }
 
 // A trainee's own entry can't stand in for the trip that she rode on, since it isn't its guide's.
-fn cost_of_same_run(question: Question, names: Logbook) -> Text? {
+fn cost_of_same_run(question: Question, names: Names) -> Text? {
   if not question.is_repeat { return none }
   theirs = question.theirs
   entry = try question.ours.first_where(it => theirs.trainee_id == it.guide_id)
-  (guide, trainee) = (names.guide_name(theirs.guide_id), names.guide_name(entry.guide_id))
+  (guide, trainee) = (names.of_guide(theirs.guide_id), names.of_guide(entry.guide_id))
   has_own = question.ours.any(it => it.guide_id == theirs.guide_id)
   unless = if has_own { ", unless it's the one that she has here" } else { "" }
   "“Same run” would cost {guide} the trip{unless}. If {trainee}'s entry is that ride, "
@@ -195,12 +166,12 @@ fn cost_of_same_run(question: Question, names: Logbook) -> Text? {
 
 view QuestionCard(question: Question, preview: Preview, answer: Answer?, on.answer: Answer) {
   live records = preview.records_for([question.theirs])
-  live names = names_with(@records, preview.here)
+  live names = names_after(@records, preview.here)
   live brought = new_names(@records, preview.here)
 
   theirs = question.theirs
   kind = if question.is_repeat { Group.repeat } else { Group.changed }
-  heading = "{kind.label}: {whose(theirs, @names)}, {locale.date(theirs.date)}"
+  heading = "{kind.label}: {@names.of_trip(theirs)}, {locale.date(theirs.date)}"
   (leave, bring) = if question.is_repeat {
     ("Same run", "Another run")
   } else {

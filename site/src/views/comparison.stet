@@ -1,23 +1,26 @@
 // Our version of a trip beside the file's, with what differs marked.
 import locale
 import ../levels
-import ../logbook { Logbook, Trip }
+import ../logbook { Trip }
+import ./add_names { Names }
 
-data Cell { text: Text, note: Text = "" }
-data Line { label: Text, ours: Cell, theirs: Cell, differs: Bool }
+// Two guides or two stretches may have one name, so a cell that names one has its id too.
+data Cell { text: Text, note: Text = "", id: Text? = none }
+data Line { label: Text, ours: Cell, theirs: Cell }
 
-// `names` has the stretches and guides of both trips, as they'd be once the file's was added.
-pub view Comparison(ours: Trip, theirs: Trip, names: Logbook) {
+fn Line.differs(self) -> Bool { @ours != @theirs }
+
+pub view Comparison(ours: Trip, theirs: Trip, names: Names) {
   <table>
     <thead>
       <tr><th></th><th scope="col">"Ours"</th><th scope="col">"The file's"</th></tr>
     </thead>
     <tbody>
       for i, line in lines(ours, theirs, names) key i {
-        <tr class.differs={line.differs}>
+        <tr class.differs={line.differs()}>
           <th scope="row">
             <span class="label">{line.label}</span>
-            if line.differs { " "<span class="badge warning">"Differs"</span> }
+            if line.differs() { " "<span class="badge warning">"Differs"</span> }
           </th>
           for side, cell in [line.ours, line.theirs] key side {
             <td>
@@ -31,29 +34,19 @@ pub view Comparison(ours: Trip, theirs: Trip, names: Logbook) {
   </table>
 }
 
-fn lines(ours: Trip, theirs: Trip, names: Logbook) -> List<Line> {
-  // The question's heading has these, so they're repeated only if they differ. Two records may
-  // have one name, so that goes by their ids.
+fn lines(ours: Trip, theirs: Trip, names: Names) -> List<Line> {
+  // The question's heading has these, so they're repeated only if they differ.
   particulars = [
-    Line {
-      ..line("Guide", ours, theirs, it => Cell { text: names.guide_name(it.guide_id) }),
-      differs: ours.guide_id != theirs.guide_id,
-    },
-    Line {
-      ..line("Stretch", ours, theirs, it => Cell { text: names.stretch_name(it.stretch_id) }),
-      differs: ours.stretch_id != theirs.stretch_id,
-    },
+    line("Guide", ours, theirs, it => guide_cell(it.guide_id, names)),
+    line("Stretch", ours, theirs, it => stretch_cell(it.stretch_id, names)),
     line("Date", ours, theirs, it => Cell { text: locale.date(it.date) }),
   ]
 
-  var all = particulars.filter(it => it.differs)
+  var all = particulars.filter(it => it.differs())
   all.push(line("Level", ours, theirs, it => Cell { text: level_of(it, names) }))
   all.push(line("Role", ours, theirs, it => Cell { text: it.role.label }))
   if ours.trainee_id is not none or theirs.trainee_id is not none {
-    all.push(Line {
-      ..line("Trainee aboard", ours, theirs, it => trainee_of(it, names)),
-      differs: ours.trainee_id != theirs.trainee_id,
-    })
+    all.push(line("Trainee aboard", ours, theirs, it => trainee_of(it, names)))
   }
 
   for stretch_id in Set.of([ours.stretch_id, theirs.stretch_id]) {
@@ -66,26 +59,28 @@ fn lines(ours: Trip, theirs: Trip, names: Logbook) -> List<Line> {
   all
 }
 
-fn line(label: Str, our_trip: Trip, their_trip: Trip, cell_of: fn(Trip) -> Cell) -> Line {
-  (ours, theirs) = (cell_of(our_trip), cell_of(their_trip))
-  Line { label, ours, theirs, differs: ours != theirs }
+fn line(label: Str, ours: Trip, theirs: Trip, cell_of: fn(Trip) -> Cell) -> Line {
+  Line { label, ours: cell_of(ours), theirs: cell_of(theirs) }
 }
 
-fn level_of(trip: Trip, names: Logbook) -> Text {
-  stretch = names.stretches.first_where(it => it.id == trip.stretch_id)
-    else return levels.number_text(trip.level)
+fn guide_cell(id: Text, names: Names) -> Cell { Cell { text: names.of_guide(id), id } }
+
+fn stretch_cell(id: Text, names: Names) -> Cell { Cell { text: names.of_stretch(id), id } }
+
+fn level_of(trip: Trip, names: Names) -> Text {
+  stretch = names.stretches.get(trip.stretch_id) else return levels.number_text(trip.level)
   stretch.unit.show(trip.level)
 }
 
-fn trainee_of(trip: Trip, names: Logbook) -> Cell {
-  Cell { text: trip.trainee_id.map(id => names.guide_name(id)) else "Nobody" }
+fn trainee_of(trip: Trip, names: Names) -> Cell {
+  trip.trainee_id.map(id => guide_cell(id, names)) else Cell { text: "Nobody" }
 }
 
 // Each rapid's name, by its id. Our trip may have a record at one that's gone, which choosing the
 // file's version would lose.
-fn rapids_on(stretch_id: Str, ours: Trip, names: Logbook) -> Map<Text, Text> {
+fn rapids_on(stretch_id: Str, ours: Trip, names: Names) -> Map<Text, Text> {
   var rapids = Map<Text, Text>()
-  if names.stretches.first_where(it => it.id == stretch_id) is some(stretch) {
+  if names.stretches.get(stretch_id) is some(stretch) {
     for rapid in stretch.rapids { rapids[rapid.id] = rapid.name }
   }
 

@@ -1,7 +1,7 @@
 import test_tabs { BrowserTab, becomes_true, css }
 import ../backup
 import ../keeping { Keeper }
-import ../logbook { Guide, Passage, Rapid, Stretch }
+import ../logbook { Guide, Logbook, Passage, Rapid, Stretch }
 import ../testing/fake_keeper { FakeKeeper }
 import ../testing/fixtures { gorge, trip }
 import ../testing/logs { office_log, office_of_three }
@@ -205,6 +205,17 @@ test "a version on another stretch is shown in that stretch's unit" {
     "Gate Differs Clean On another stretch",
     "Maw Differs Clean On another stretch",
     "Slot Differs On another stretch Clean",
+  ]
+}
+
+test "our version says so if its guide and its stretch are gone" {
+  ours = Trip { ..trip(5), guide_id: "gone", stretch_id: "gone" }
+  tab = open_office(book: office_of_three(trips: [ours]))
+  _ = offer(tab, office_of_three(trips: [trip(5)]))
+  expect differences(tab)[..3] == [
+    "Guide Differs A guide who was removed Ana",
+    "Stretch Differs A stretch that was removed Gorge",
+    "Level Differs 5 5 ft",
   ]
 }
 

@@ -176,6 +176,11 @@ fn has_records_of(trip: Trip, other: Trip) -> Bool {
   })
 }
 
+// A changed trip needs no answer, since ours stays unless the file's is chosen.
+pub fn Verdict.lacks_answer(self, answers: Map<Text, Answer>) -> Bool {
+  self is :repeat(theirs, _) and not answers.has(theirs.id)
+}
+
 fn Verdict.incoming(self, answers: Map<Text, Answer>) -> Trip? {
   match self {
     :new(theirs) => theirs
@@ -186,6 +191,11 @@ fn Verdict.incoming(self, answers: Map<Text, Answer>) -> Trip? {
 
 fn Verdict.same_run(self, answers: Map<Text, Answer>) -> Text? {
   if self is :repeat(theirs, _) and answers.get(theirs.id) == :leave_out { theirs.id } else { none }
+}
+
+// The trips that the manager has a say in. Those that have to be answered come first.
+pub fn Preview.questions(self) -> List<Verdict> {
+  @verdicts.filter(it => it is :repeat(_, _)) + @verdicts.filter(it => it is :changed(_, _))
 }
 
 // These placed trips, with the stretches and guides that have to be saved for them.
@@ -242,7 +252,7 @@ pub fn Preview.finish(self, answers: Map<Text, Answer>) -> Logbook fails Unfinis
     }
   }
 
-  unanswered = @verdicts.count(it => it is :repeat(theirs, _) and not answers.has(theirs.id))
+  unanswered = @verdicts.count(it => it.lacks_answer(answers))
   if unanswered > 0 {
     fail Unfinished {
       reason: "{unanswered.with_noun("possible repeat needs", "possible repeats need")} an answer.",

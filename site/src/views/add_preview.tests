@@ -4,7 +4,7 @@ import ../entries { Entry }
 import ../example/example
 import ../keeping { Keeper }
 import ../levels { Unit }
-import ../logbook { Guide, Passage, Policy, Rapid, Stretch, Trip }
+import ../logbook { Guide, Logbook, Passage, Policy, Rapid, Stretch, Trip }
 import ../testing/fake_keeper { FakeKeeper }
 import ../testing/fixtures { gorge, today, trip }
 import ../testing/logs { made_up_entry, office_log, office_of_three }

@@ -3,7 +3,7 @@ import browser
 import icons { Icon }
 import uploads
 import widgets/toasts
-import ../adding { Preview }
+import ../adding { Answer, Preview }
 import ../backup
 import ../day
 import ../example/example
@@ -30,6 +30,21 @@ pub view BackupCard() {
 
     _ = day.catch_up()
     @opened = adding.preview(store.book, book)
+  }
+
+  fn finish_adding(preview: Preview, answers: Map<Text, Answer>) {
+    records = preview.finish(answers) catch _ { return }
+    @opened = none
+    if not store.add(records, preview.here) { return }
+
+    // A stretch that was deleted here may have left a reading, perhaps in another unit.
+    for stretch in records.stretches {
+      if not preview.here.stretches.any(it => it.id == stretch.id) { gauge.forget(stretch.id) }
+    }
+
+    replaced = preview.count_replaced(answers)
+    added = records.trips.size - replaced
+    store.announce("Added {added.with_noun("trip", "trips")} and replaced {replaced}.")
   }
 
   <section class="card stack">
@@ -68,7 +83,7 @@ pub view BackupCard() {
     </p>
   </section>
   if @opened is some(preview) {
-    <AddPreview preview={preview} on.close={@opened = none}/>
+    <AddPreview preview={preview} on.add={finish_adding(preview, value)} on.close={@opened = none}/>
   }
 }
 

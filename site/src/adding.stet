@@ -1,5 +1,6 @@
 // Adding another log's trips to ours: which group each is in, and what's then saved.
 import time { Date }
+import ./arrivals
 import ./logbook { Logbook, Trip }
 import ./matching { Matching }
 import ./unfinished { Unfinished }
@@ -201,8 +202,8 @@ pub fn Preview.questions(self) -> List<Verdict> {
 // These placed trips, with the stretches and guides that have to be saved for them.
 pub fn Preview.records_for(self, trips: List<Trip>) -> Logbook {
   Logbook {
-    stretches: @matching.stretches_for(trips, @here),
-    guides: @matching.guides_for(trips, @here),
+    stretches: arrivals.stretches_for(trips, @matching, @here),
+    guides: arrivals.guides_for(trips, @matching, @here),
     trips,
   }
 }

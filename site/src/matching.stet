@@ -3,7 +3,11 @@ import ./logbook { Guide, Logbook, Passage, Rapid, Stretch, Trip, is_same_name }
 
 // One of the file's stretches, and what it is here. A new stretch or rapid stands for itself.
 // `rapids` is keyed by the file's ids, and leaves out those that are unmatched.
-pub type Link { theirs: Stretch, ours: Stretch, rapids: Map<Text, Rapid> }
+pub type Link {
+  pub readonly theirs: Stretch,
+  pub readonly ours: Stretch,
+  pub readonly rapids: Map<Text, Rapid>,
+}
   // Two rapids that the file keeps apart are never one rapid here.
   claim every id, rapid in @rapids {
     every other_id, other in @rapids { other_id == id or other.id != rapid.id }
@@ -12,8 +16,8 @@ pub type Link { theirs: Stretch, ours: Stretch, rapids: Map<Text, Rapid> }
 // Names are slow to compare, so that's done once for a file, and not for each trip. `guides` is
 // keyed by the file's ids. It and `links` leave out what's unmatched.
 pub type Matching {
-  links: List<Link>,
-  guides: Map<Text, Guide>,
+  pub readonly links: List<Link>,
+  pub readonly guides: Map<Text, Guide>,
   their_stretches: List<Stretch>,
   their_guides: List<Guide>,
 }
@@ -274,76 +278,4 @@ fn Link.passages(self, trip: Trip) -> Map<Text, Passage> fails Misfit {
   }
 
   passages
-}
-
-// The guides that have to be saved along with these placed trips.
-pub fn Matching.guides_for(self, trips: [Trip], here: Logbook) -> List<Guide> {
-  claim every guide in result {
-    not here.guides.any(it => it.id == guide.id)
-      and trips.any(trip => trip.guide_id == guide.id or trip.trainee_id == guide.id)
-  }
-
-  claim every _, guide in @guides {
-    if trips.any(trip => trip.guide_id == guide.id or trip.trainee_id == guide.id) {
-      result.has(guide) or here.guides.any(it => it.id == guide.id)
-    }
-  }
-
-  @guides.values().filter(guide => {
-    not here.guides.any(it => it.id == guide.id) and trips.any(trip => trip.has_on_board(guide))
-  })
-}
-
-// Whether a stretch has lost nothing: its name, unit and rules are the same, and it has every
-// rapid.
-pub spec fn keeps(after: Stretch, before: Stretch) -> Bool {
-  after.id == before.id
-    and after.name == before.name
-    and after.unit == before.unit
-    and after.band_height == before.band_height
-    and after.policy == before.policy
-    and before.rapids.all(rapid => after.rapids.has(rapid))
-}
-
-// Whether a stretch has each of this link's rapids that a trip on it needs.
-spec fn Link.serves(self, stretch: Stretch, trips: [Trip]) -> Bool {
-  every _, rapid in @rapids {
-    if trips.any(trip => trip.stretch_id == stretch.id and trip.passages.has(rapid.id)) {
-      stretch.rapids.any(it => it.id == rapid.id)
-    }
-  }
-}
-
-// The stretches that have to be saved along with these placed trips: those that are new, and those
-// of ours that get a new rapid.
-pub fn Matching.stretches_for(self, trips: [Trip], here: Logbook) -> List<Stretch> {
-  claim every stretch in result { @links.any(link => keeps(stretch, link.ours)) }
-  claim every link in @links {
-    if trips.any(trip => trip.stretch_id == link.ours.id) {
-      result.any(it => it.id == link.ours.id and link.serves(it, trips))
-        or here.stretches.any(it => it.id == link.ours.id and link.serves(it, trips))
-    }
-  }
-
-  @links
-    .filter(link => trips.any(trip => trip.stretch_id == link.ours.id))
-    .map(link => link.widen(trips))
-    .filter(stretch => not here.stretches.has(stretch))
-}
-
-// Puts each new rapid that a trip needs just after the nearest one upstream of it that's here.
-fn Link.widen(self, trips: [Trip]) -> Stretch {
-  claim keeps(result, @ours) and @serves(result, trips)
-
-  var rapids = @ours.rapids, below = 0
-  for _, rapid in @rapids {
-    if rapids.find_where(it => it.id == rapid.id) is some(at) {
-      below = at + 1
-    } else if trips.any(trip => trip.stretch_id == @ours.id and trip.passages.has(rapid.id)) {
-      rapids.insert(below, rapid)
-      below += 1
-    }
-  }
-
-  Stretch { ..@ours, rapids }
 }

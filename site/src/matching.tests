@@ -1,3 +1,5 @@
+// Lining two logs up, and what then arrives with the trips.
+import ./arrivals
 import ./logbook { Name, Outcome }
 import ./testing/fixtures { gorge, trip }
 
@@ -34,7 +36,7 @@ fn reason(matching: Matching, made: Trip) -> Text {
 
 fn rapids_after(matching: Matching, trips: [Trip]) -> Text {
   placed = trips.map(it => matching.place(it))
-  stretch = matching.stretches_for(placed, office).first() else gorge
+  stretch = arrivals.stretches_for(placed, matching, office).first() else gorge
   stretch.rapids.map(rapid => rapid.name).join(" ")
 }
 
@@ -61,8 +63,8 @@ test "a record with no copy here matches by name, whatever the case or the accen
   placed = matching.place(Trip { ..swim_at("m g", stretch: "theirs"), guide_id: "z" })
   expect (placed.stretch_id, placed.guide_id) == ("gorge", "zoe")
   expect placed.passages.map((id, passage) => "{passage.note} at {id}") == ["m at maw", "g at gate"]
-  expect matching.guides_for([placed], office).is_empty()
-  expect matching.stretches_for([placed], office).is_empty()
+  expect arrivals.guides_for([placed], matching, office).is_empty()
+  expect arrivals.stretches_for([placed], matching, office).is_empty()
 }
 
 test "a new guide comes only with her trip, and a new stretch comes whole" {
@@ -76,8 +78,8 @@ test "a new guide comes only with her trip, and a new stretch comes whole" {
 
   matching = between(office, file)
   placed = matching.place(Trip { ..swim_at("slot", stretch: "upper"), guide_id: "anna" })
-  expect matching.guides_for([placed], office) == [anna]
-  expect matching.stretches_for([placed], office) == [upper]
+  expect arrivals.guides_for([placed], matching, office) == [anna]
+  expect arrivals.stretches_for([placed], matching, office) == [upper]
 }
 
 test "a trainee aboard is matched as a guide is, or else comes in with her ride" {
@@ -88,7 +90,7 @@ test "a trainee aboard is matched as a guide is, or else comes in with her ride"
   matching = between(office, Logbook { ..office, guides })
   placed = matching.place(trip(5, aboard: aboard))
   expect placed == trip(5, aboard: placed_as)
-  expect matching.guides_for([placed], office).map(it => it.name).join(" ") == brought
+  expect arrivals.guides_for([placed], matching, office).map(it => it.name).join(" ") == brought
 }
 
 test "a trip can't be placed if its trainee is missing from the file, unmatched, or its guide" {
@@ -155,7 +157,8 @@ test "a name that fits two here matches neither, even if the file has a copy of 
 test "two namesakes who are both new come in as two guides" {
   guides = [Guide { id: "c", name: "Cy" }, Guide { id: "d", name: "CY" }].list()
   matching = between(office, Logbook { ..office, guides })
-  expect matching.guides_for([matching.place(trip(5, guide: "c", aboard: "d"))], office) == guides
+  expect arrivals.guides_for([matching.place(trip(5, guide: "c", aboard: "d"))], matching, office)
+    == guides
 }
 
 test "a trip that can't be placed is given the reason" {

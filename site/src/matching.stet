@@ -1,33 +1,32 @@
 // How another log's stretches, guides and rapids line up with ours, and its trips in our terms.
 import ./logbook { Guide, Logbook, Passage, Rapid, Stretch, Trip, is_same_name }
 
-// One of the file's stretches, and what it is here. A new stretch or rapid stands for itself.
-// `rapids` is keyed by the file's ids, and leaves out those that are unmatched.
+// What one of the file's records is here. A new one is matched to itself, and one whose name leaves
+// a doubt is unmatched.
+pub type Match<T> = matched(T) | unmatched(name: Text)
+
+// This is keyed by the file's ids, so an id that isn't in it is missing from the file.
+pub type Matches<T> = Map<Text, Match<T>>
+
+// One of the file's stretches, and what it and its rapids are here.
 pub type Link {
   pub readonly theirs: Stretch,
   pub readonly ours: Stretch,
-  pub readonly rapids: Map<Text, Rapid>,
+  pub readonly rapids: Matches<Rapid>,
 }
+  claim every id, _ in @rapids { @theirs.rapids.any(it => it.id == id) }
   // Two rapids that the file keeps apart are never one rapid here.
-  claim every id, rapid in @rapids {
-    every other_id, other in @rapids { other_id == id or other.id != rapid.id }
-  }
+  claim are_kept_apart(@rapids)
 
-// Names are slow to compare, so that's done once for a file, and not for each trip. `guides` is
-// keyed by the file's ids. It and `links` leave out what's unmatched.
-pub type Matching {
-  pub readonly links: List<Link>,
-  pub readonly guides: Map<Text, Guide>,
-  their_stretches: List<Stretch>,
-  their_guides: List<Guide>,
-}
+// Names are slow to compare, so that's done once for a file, and not for each trip.
+pub type Matching { pub readonly links: Matches<Link>, pub readonly guides: Matches<Guide> }
   // Nor are two of its guides, or two of its stretches.
-  claim every id, guide in @guides {
-    every other_id, other in @guides { other_id == id or other.id != guide.id }
-  }
-  claim every link in @links {
-    every other in @links {
-      other.theirs.id == link.theirs.id or other.ours.id != link.ours.id
+  claim are_kept_apart(@guides)
+  claim every id, first in @links {
+    every other_id, second in @links {
+      if first is :matched(link) and second is :matched(other) {
+        other_id == id or other.ours.id != link.ours.id
+      }
     }
   }
 
@@ -97,67 +96,101 @@ proof fn matches_are_distinct<T: Named>(theirs: [T], ours: [T]) {
   }
 }
 
-// Whether `matches` has just those of the file's records that have a match, each tied to it.
-spec fn are_matches<T: Named>(matches: Map<Text, T>, theirs: [T], ours: [T]) -> Bool {
-  theirs.all(it => match_for(it, theirs, ours) is none or matches.has(it.own_id()))
-    and every id, found in matches {
-      theirs.any(it => it.own_id() == id and match_for(it, theirs, ours) == found)
+spec fn are_kept_apart<T: Named>(matches: Matches<T>) -> Bool {
+  every id, first in matches {
+    every other_id, second in matches {
+      if first is :matched(record) and second is :matched(other) {
+        other_id == id or other.own_id() != record.own_id()
+      }
     }
+  }
 }
 
-fn match_all<T: Named>(theirs: [T], ours: [T]) -> Map<Text, T> {
-  claim are_matches(result, theirs, ours)
-  claim every id, found in result {
-    every other_id, other in result { other_id == id or other.own_id() != found.own_id() }
+// Whether `matches` has just the file's records, each with what it is here.
+spec fn are_matches<T: Named>(matches: Matches<T>, theirs: [T], ours: [T]) -> Bool {
+  theirs.all(it => matches.has(it.own_id())) and every id, found in matches {
+    theirs.any(it => it.own_id() == id and is_match_for(it, found, theirs, ours))
   }
+}
+
+spec fn is_match_for<T: Named>(record: T, found: Match<T>, theirs: [T], ours: [T]) -> Bool {
+  match found {
+    :matched(it) => match_for(record, theirs, ours) == it
+    :unmatched(_) => match_for(record, theirs, ours) is none
+  }
+}
+
+fn match_all<T: Named>(theirs: [T], ours: [T]) -> Matches<T> {
+  claim are_matches(result, theirs, ours) and are_kept_apart(result)
 
   proof matches_are_distinct(theirs, ours)
-  var matches = Map<Text, T>()
-  for record in theirs {
-    if match_for(record, theirs, ours) is some(found) { matches[record.own_id()] = found }
+  var matches = Map<Text, Match<T>>()
+  for at, record in theirs {
+    invariant theirs[..at].all(it => matches.has(it.own_id()))
+    invariant every id, found in matches {
+      theirs.any(it => it.own_id() == id and is_match_for(it, found, theirs, ours))
+    }
+
+    invariant are_kept_apart(matches)
+
+    matches[record.own_id()] = match match_for(record, theirs, ours) {
+      some(found) => :matched(found)
+      none => :unmatched(record.own_name())
+    }
   }
 
   matches
 }
 
-// Whether each of the file's records is tied to its match here, unless it's unmatched.
+// Whether this is what one of the file's stretches is here, and what each of its rapids is.
+spec fn is_link_for(theirs: Stretch, found: Match<Link>, here: Logbook, file: Logbook) -> Bool {
+  match found {
+    :matched(link) => link.theirs == theirs
+      and match_for(theirs, file.stretches, here.stretches) == link.ours
+      and are_matches(link.rapids, theirs.rapids, link.ours.rapids)
+    :unmatched(_) => match_for(theirs, file.stretches, here.stretches) is none
+  }
+}
+
+fn link_for(theirs: Stretch, here: Logbook, file: Logbook) -> Match<Link> {
+  claim is_link_for(theirs, result, here, file)
+
+  ours = match_for(theirs, file.stretches, here.stretches) else return :unmatched(theirs.name)
+  :matched(Link { theirs, ours, rapids: match_all(theirs.rapids, ours.rapids) })
+}
+
+// Whether this has just the file's guides and stretches, each with what it is here.
 pub spec fn Matching.is_between(self, here: Logbook, file: Logbook) -> Bool {
   are_matches(@guides, file.guides, here.guides)
-    and file.stretches.all(it => {
-      match_for(it, file.stretches, here.stretches) is none or @links.any(link => link.theirs == it)
-    })
-    and @links.all(link => {
-      file.stretches.has(link.theirs)
-        and match_for(link.theirs, file.stretches, here.stretches) == link.ours
-        and are_matches(link.rapids, link.theirs.rapids, link.ours.rapids)
-    })
+    and file.stretches.all(it => @links.has(it.id))
+    and every id, found in @links {
+      file.stretches.any(it => it.id == id and is_link_for(it, found, here, file))
+    }
 }
 
 pub fn between(here: Logbook, file: Logbook) -> Matching {
   claim result.is_between(here, file)
 
   proof matches_are_distinct(file.stretches, here.stretches)
-  links = file.stretches.filter_map(theirs => {
-    ours = try match_for(theirs, file.stretches, here.stretches)
-    Link { theirs, ours, rapids: match_all(theirs.rapids, ours.rapids) }
-  })
+  var links = Map<Text, Match<Link>>()
+  for at, theirs in file.stretches {
+    invariant file.stretches[..at].all(it => links.has(it.id))
+    invariant every id, found in links {
+      file.stretches.any(it => it.id == id and is_link_for(it, found, here, file))
+    }
 
-  Matching {
-    links,
-    guides: match_all(file.guides, here.guides),
-    their_stretches: file.stretches,
-    their_guides: file.guides,
-  }
-}
+    invariant every id, first in links {
+      every other_id, second in links {
+        if first is :matched(link) and second is :matched(other) {
+          other_id == id or other.ours.id != link.ours.id
+        }
+      }
+    }
 
-// Why a trip can't have the record of this id. The file lacks it, or else it's unmatched.
-fn misfit<T: Named>(id: Str, theirs: [T], subject: Str, kind: Str) -> Misfit {
-  record = theirs.first_where(it => it.own_id() == id)
-    else return Misfit { reason: "{subject} is missing from the file." }
-  name = record.own_name()
-  Misfit {
-    reason: "The name {name} could mean more than one {kind}. Rename {name} here, and add again.",
+    links[theirs.id] = link_for(theirs, here, file)
   }
+
+  Matching { links, guides: match_all(file.guides, here.guides) }
 }
 
 // This says again which rapids a trip needs, without the helper that the code relies on.
@@ -165,24 +198,26 @@ pub spec fn is_needed(passage: Passage) -> Bool {
   passage.outcome != :skipped or not passage.note.is_blank()
 }
 
+// What the file's record of this id is here, unless it's unmatched or missing.
+spec fn here_as<T: Copy>(matches: Matches<T>, id: Str) -> T? {
+  if matches.get(id) is some(:matched(record)) { record } else { none }
+}
+
 pub spec fn Matching.can_place(self, trip: Trip) -> Bool {
-  @links.first_where(it => it.theirs.id == trip.stretch_id) is some(link)
+  here_as(@links, trip.stretch_id) is some(link)
     and link.theirs.unit == link.ours.unit
-    and @guides.has(trip.guide_id)
-    and @has_trainee_for(trip)
+    and here_as(@guides, trip.guide_id) is some(guide)
+    and @has_trainee_for(trip, guide)
     and link.has_rapids_for(trip)
 }
 
-spec fn Matching.has_trainee_for(self, trip: Trip) -> Bool {
-  if trip.trainee_id is some(id) {
-    @guides.has(id) and @guides.get(id)?.id != @guides.get(trip.guide_id)?.id
-  } else {
-    true
-  }
+spec fn Matching.has_trainee_for(self, trip: Trip, guide: Guide) -> Bool {
+  id = trip.trainee_id else return true
+  here_as(@guides, id) is some(trainee) and trainee.id != guide.id
 }
 
 spec fn Link.has_rapids_for(self, trip: Trip) -> Bool {
-  every id, passage in trip.passages { not is_needed(passage) or @rapids.has(id) }
+  every id, passage in trip.passages { not is_needed(passage) or here_as(@rapids, id) is not none }
 }
 
 // Whether `placed` says just what the file's trip does, in the same unit.
@@ -192,12 +227,12 @@ pub spec fn Matching.is_faithful(self, trip: Trip, placed: Trip) -> Bool {
     and placed.level == trip.level
     and placed.role == trip.role
     and placed.note == trip.note
-    and @guides.get(trip.guide_id)?.id == placed.guide_id
+    and here_as(@guides, trip.guide_id)?.id == placed.guide_id
     and match trip.trainee_id {
-      some(id) => @guides.get(id) is some(trainee) and placed.trainee_id == trainee.id
+      some(id) => here_as(@guides, id) is some(trainee) and placed.trainee_id == trainee.id
       none => placed.trainee_id is none
     }
-    and @links.first_where(it => it.theirs.id == trip.stretch_id) is some(link)
+    and here_as(@links, trip.stretch_id) is some(link)
     and link.ours.id == placed.stretch_id
     and link.ours.unit == link.theirs.unit
     and link.carries(trip, placed.passages)
@@ -207,11 +242,11 @@ pub spec fn Matching.is_faithful(self, trip: Trip, placed: Trip) -> Bool {
 spec fn Link.carries(self, trip: Trip, passages: Map<Text, Passage>) -> Bool {
   (every id, passage in trip.passages {
     if is_needed(passage) {
-      @rapids.get(id) is some(rapid) and passages.get(rapid.id) == passage
+      here_as(@rapids, id) is some(rapid) and passages.get(rapid.id) == passage
     }
   })
     and every our_id, _ in passages {
-      any id, passage in trip.passages { is_needed(passage) and @rapids.get(id)?.id == our_id }
+      any id, passage in trip.passages { is_needed(passage) and here_as(@rapids, id)?.id == our_id }
     }
 }
 
@@ -220,8 +255,7 @@ pub fn Matching.place(self, trip: Trip) -> Trip fails Misfit {
   claim succeeds == @can_place(trip)
   claim if succeeds { @is_faithful(trip, result) }
 
-  link = @links.first_where(it => it.theirs.id == trip.stretch_id)
-    else fail misfit(trip.stretch_id, @their_stretches, "The stretch", "stretch")
+  link = look_up(@links, trip.stretch_id, :stretch)
   if link.theirs.unit != link.ours.unit {
     (theirs, ours) = (link.theirs.unit.label.lower_ascii(), link.ours.unit.label.lower_ascii())
     fail Misfit {
@@ -230,8 +264,7 @@ pub fn Matching.place(self, trip: Trip) -> Trip fails Misfit {
     }
   }
 
-  guide =
-    @guides.get(trip.guide_id) else fail misfit(trip.guide_id, @their_guides, "The guide", "guide")
+  guide = look_up(@guides, trip.guide_id, :guide)
   Trip {
     ..trip,
     stretch_id: link.ours.id,
@@ -243,8 +276,7 @@ pub fn Matching.place(self, trip: Trip) -> Trip fails Misfit {
 
 // The id here of whoever rode along. `guide` is the match of the trip's own guide.
 fn Matching.trainee_id(self, trip: Trip, guide: Guide) -> Text? fails Misfit {
-  id = trip.trainee_id else return none
-  trainee = @guides.get(id) else fail misfit(id, @their_guides, "The trainee aboard", "guide")
+  trainee = look_up(@guides, trip.trainee_id else return none, :trainee)
   if trainee.id == guide.id {
     fail Misfit { reason: "The guide and the trainee aboard both match {guide.name}." }
   }
@@ -261,21 +293,44 @@ fn Link.passages(self, trip: Trip) -> Map<Text, Passage> fails Misfit {
   for id, passage in trip.passages {
     invariant every done, said in trip.passages {
       if not _rest.has(done) and is_needed(said) {
-        @rapids.get(done) is some(it) and passages.get(it.id) == said
+        here_as(@rapids, done) is some(it) and passages.get(it.id) == said
       }
     }
 
     invariant every our_id, _ in passages {
       any done, said in trip.passages {
-        not _rest.has(done) and is_needed(said) and @rapids.get(done)?.id == our_id
+        not _rest.has(done) and is_needed(said) and here_as(@rapids, done)?.id == our_id
       }
     }
 
     if not trip.has_record_at(id) { continue }
-    rapid = @rapids.get(id)
-      else fail misfit(id, @theirs.rapids, "A rapid on {@ours.name}", "rapid on {@ours.name}")
+    rapid = look_up(@rapids, id, :rapid(@ours.name))
     passages[rapid.id] = passage
   }
 
   passages
+}
+
+// What a trip needs a record for.
+type Need = stretch | guide | trainee | rapid(stretch_name: Str)
+
+// How a reason speaks of that record, and of its kind.
+fn Need.words(self) -> (Text, Text) {
+  match self {
+    :stretch => ("The stretch", "stretch")
+    :guide => ("The guide", "guide")
+    :trainee => ("The trainee aboard", "guide")
+    :rapid(stretch_name) => ("A rapid on {stretch_name}", "rapid on {stretch_name}")
+  }
+}
+
+fn look_up<T>(matches: Matches<T>, id: Str, need: Need) -> read T fails Misfit {
+  match matches.get(id) {
+    some(:matched(record)) => record
+    some(:unmatched(name)) => fail Misfit {
+      reason: "The name {name} could mean more than one {need.words().1}. "
+        + "Rename {name} here, and add again.",
+    }
+    none => fail Misfit { reason: "{need.words().0} is missing from the file." }
+  }
 }

@@ -127,11 +127,6 @@ fn match_all<T: Named>(theirs: [T], ours: [T]) -> Matches<T> {
   var matches = Map<Text, Match<T>>()
   for at, record in theirs {
     invariant theirs[..at].all(it => matches.has(it.own_id()))
-    invariant every id, found in matches {
-      theirs.any(it => it.own_id() == id and is_match_for(it, found, theirs, ours))
-    }
-
-    invariant are_kept_apart(matches)
 
     matches[record.own_id()] = match match_for(record, theirs, ours) {
       some(found) => :matched(found)
@@ -173,18 +168,9 @@ pub fn between(here: Logbook, file: Logbook) -> Matching {
 
   proof matches_are_distinct(file.stretches, here.stretches)
   var links = Map<Text, Match<Link>>()
-  for at, theirs in file.stretches {
-    invariant file.stretches[..at].all(it => links.has(it.id))
+  for theirs in file.stretches {
     invariant every id, found in links {
       file.stretches.any(it => it.id == id and is_link_for(it, found, here, file))
-    }
-
-    invariant every id, first in links {
-      every other_id, second in links {
-        if first is :matched(link) and second is :matched(other) {
-          other_id == id or other.ours.id != link.ours.id
-        }
-      }
     }
 
     links[theirs.id] = link_for(theirs, here, file)

@@ -3,6 +3,8 @@ import time { Date }
 import ./levels { Level }
 import ./logbook { Guide, Rapid, Stretch, Trip }
 
+part crew_spec, crew_proofs
+
 // The water that a crew is wanted for.
 pub data Conditions { stretch: Stretch, level: Level, today: Date }
 
@@ -18,7 +20,7 @@ pub fn Conditions.is_recent(self, trip: Trip) -> Bool {
 // Whether a guide ran any of this stretch's rapids on this trip, at whatever level, in her own boat
 // or riding along.
 pub fn Conditions.was_run_by(self, guide: Guide, trip: Trip) -> Bool {
-  claim result == is_own_run(trip, guide, self)
+  claim result == was_on_run(trip, guide, self)
 
   trip.has_on_board(guide)
     and trip.stretch_id == @stretch.id
@@ -39,46 +41,6 @@ pub fn Conditions.qualifies(self, guide: Guide, trip: Trip) -> Bool {
   claim result == is_experience(trip, guide, self)
 
   @was_run_by(guide, trip) and @is_similar(trip) and @is_recent(trip) and is_in_charge(guide, trip)
-}
-
-// These give the rules in full, without the helpers that the code relies on.
-spec fn age(trip: Trip, conditions: Conditions) -> Int {
-  conditions.today.day_number() - trip.date.day_number()
-}
-
-spec fn went_through(trip: Trip, rapid: Rapid) -> Bool {
-  trip.passages.get(rapid.id)?.outcome is some(:clean | :scrappy | :swim | :pin | :flip)
-}
-
-spec fn is_own_run(trip: Trip, guide: Guide, conditions: Conditions) -> Bool {
-  (trip.guide_id == guide.id or trip.trainee_id == guide.id)
-    and trip.stretch_id == conditions.stretch.id
-    and age(trip, conditions) >= 0
-    and conditions.stretch.rapids.any(rapid => went_through(trip, rapid))
-}
-
-spec fn is_similar_run(trip: Trip, guide: Guide, conditions: Conditions) -> Bool {
-  policy = conditions.stretch.policy
-  rise = trip.level.units - conditions.level.units
-  is_own_run(trip, guide, conditions) and -policy.below.units <= rise <= policy.above.units
-}
-
-spec fn is_experience(trip: Trip, guide: Guide, conditions: Conditions) -> Bool {
-  is_similar_run(trip, guide, conditions)
-    and age(trip, conditions) <= conditions.stretch.policy.recent_days
-    and trip.guide_id == guide.id
-    and trip.role != :trainee
-}
-
-spec fn is_training(trip: Trip, guide: Guide, conditions: Conditions) -> Bool {
-  is_similar_run(trip, guide, conditions)
-    and age(trip, conditions) <= conditions.stretch.policy.recent_days
-    and (trip.guide_id != guide.id or trip.role == :trainee)
-}
-
-spec fn has_lapsed(trip: Trip, guide: Guide, conditions: Conditions) -> Bool {
-  is_similar_run(trip, guide, conditions)
-    and age(trip, conditions) > conditions.stretch.policy.recent_days
 }
 
 pub type Standing =
@@ -120,67 +82,6 @@ pub fn experience(trips: [Trip], guide: Guide, conditions: Conditions) -> Experi
 
   last_similar = similar.map(trip => trip.date).max()
   Experience { guide, standing, qualifying, as_trainee, too_old, last_similar }
-}
-
-spec fn is_current(trips: [Trip], guide: Guide, conditions: Conditions) -> Bool {
-  trips.count(trip => is_experience(trip, guide, conditions))
-    >= conditions.stretch.policy.trips_needed
-}
-
-spec fn has_run(trips: [Trip], guide: Guide, rapid: Rapid, conditions: Conditions) -> Bool {
-  trips.any(trip => is_experience(trip, guide, conditions) and went_through(trip, rapid))
-}
-
-spec fn has_run_as_much(trips: [Trip], guide: Guide, other: Guide, conditions: Conditions) -> Bool {
-  every rapid in conditions.stretch.rapids {
-    if has_run(trips, other, rapid, conditions) { has_run(trips, guide, rapid, conditions) }
-  }
-}
-
-// Whether a guide ran every rapid that any current guide did, on the trips that count.
-spec fn has_run_all(trips: [Trip], guide: Guide, guides: [Guide], conditions: Conditions) -> Bool {
-  every other in guides {
-    if other.is_active and is_current(trips, other, conditions) {
-      has_run_as_much(trips, guide, other, conditions)
-    }
-  }
-}
-
-spec fn standing_of(trips: [Trip], guide: Guide, conditions: Conditions) -> Standing {
-  if is_current(trips, guide, conditions) { return :current }
-  if trips.any(trip => is_own_run(trip, guide, conditions)) { :learning } else { :newcomer }
-}
-
-// Whether all that the record says of its guide is what the trips show.
-spec fn is_true_record(record: Experience, trips: [Trip], conditions: Conditions) -> Bool {
-  guide = record.guide
-  record.standing == standing_of(trips, guide, conditions)
-    and record.qualifying == trips.count(trip => is_experience(trip, guide, conditions))
-    and record.as_trainee == trips.count(trip => is_training(trip, guide, conditions))
-    and record.too_old == trips.count(trip => has_lapsed(trip, guide, conditions))
-    and record.last_similar
-      == trips.filter(trip => is_similar_run(trip, guide, conditions)).map(trip => trip.date).max()
-}
-
-spec fn rank(record: Experience) -> (Int, Int, Int) {
-  (record.qualifying, record.as_trainee, record.too_old)
-}
-
-// Whether the list has a true record of each active guide of this standing, once, and no others.
-// Those with the most experience of this water have to be first.
-spec fn is_roll_of(
-  standing: Standing,
-  listed: [Experience],
-  trips: [Trip],
-  guides: [Guide],
-  conditions: Conditions,
-) -> Bool {
-  due = guides.filter(
-    guide => guide.is_active and standing_of(trips, guide, conditions) == standing
-  )
-  is_permutation(listed.map(record => record.guide), due)
-    and listed.all(record => is_true_record(record, trips, conditions))
-    and every i in 1..listed.size { rank(listed[i - 1]) >= rank(listed[i]) }
 }
 
 // The active guides who have one standing. Those with the most experience of this water are first.
@@ -260,6 +161,9 @@ pub fn for_conditions(trips: [Trip], guides: [Guide], conditions: Conditions) ->
     == result.current.map(it => it.guide).filter(it => has_run_all(trips, it, guides, conditions))
   claim every place, pairing in result.learners { pairing.mentor == result.mentors.get(place) }
 
+  // The rest follow from those five, and are kept on purpose. Each says what harm mustn't happen,
+  // without `is_roll_of` or `standing_of`, so it would catch a slip in those, or in the five.
+
   // Nobody is shown as current who has left, who isn't in the log, or who is short of trips.
   claim every listed in result.current {
     listed.guide.is_active
@@ -267,6 +171,7 @@ pub fn for_conditions(trips: [Trip], guides: [Guide], conditions: Conditions) ->
       and is_current(trips, listed.guide, conditions)
   }
 
+  // Nobody who is current is passed over, or is listed as a learner.
   claim every guide in guides {
     if guide.is_active and is_current(trips, guide, conditions) {
       result.current.any(listed => listed.guide == guide)
@@ -320,150 +225,4 @@ pub fn rapids_missed(trips: [Trip], guide: Guide, conditions: Conditions) -> Lis
 
   run = rapids_run(trips, guide, conditions)
   conditions.stretch.rapids.filter(rapid => not run.has(rapid)).map(rapid => rapid.name)
-}
-
-// However many trips there are on other stretches or at other levels, they make nobody current.
-pub proof fn other_water_is_no_experience(trips: [Trip], guide: Guide, conditions: Conditions) {
-  spec range = conditions.stretch.similar_to(conditions.level)
-
-  require every trip in trips {
-    trip.stretch_id != conditions.stretch.id or trip.level < range.low or trip.level > range.high
-  }
-
-  claim experience(trips, guide, conditions).standing != :current
-}
-
-// Nor do any number of trips that are dated after today.
-pub proof fn misdated_trips_are_no_experience(trips: [Trip], guide: Guide, conditions: Conditions) {
-  require every trip in trips { trip.is_dated_after(conditions.today) }
-
-  claim experience(trips, guide, conditions).standing == :newcomer
-}
-
-// Whether two logs have the same trips, apart from who rode along.
-spec fn differ_only_in_rides(trips: [Trip], others: [Trip]) -> Bool {
-  trips.size == others.size and every at in 0..trips.size {
-    identical(others[at], Trip { ..trips[at], trainee_id: others[at].trainee_id })
-  }
-}
-
-proof fn rides_leave_experience(
-  trips: [Trip],
-  others: [Trip],
-  guide: Guide,
-  conditions: Conditions,
-) {
-  require differ_only_in_rides(trips, others)
-
-  claim trips.count(trip => is_experience(trip, guide, conditions))
-    == others.count(trip => is_experience(trip, guide, conditions))
-  claim every rapid in conditions.stretch.rapids {
-    has_run(trips, guide, rapid, conditions) == has_run(others, guide, rapid, conditions)
-  }
-
-  if trips.size > 0 {
-    rides_leave_experience(trips[1..], others[1..], guide, conditions)
-  }
-}
-
-// Whoever is put aboard or taken off, the same guides are current, and the same ones are mentors.
-pub proof fn riding_makes_nobody_current_or_a_mentor(
-  trips: [Trip],
-  others: [Trip],
-  guides: [Guide],
-  guide: Guide,
-  conditions: Conditions,
-) {
-  spec before = for_conditions(trips, guides, conditions)
-  spec after = for_conditions(others, guides, conditions)
-
-  require differ_only_in_rides(trips, others)
-
-  claim before.current.any(it => it.guide == guide) == after.current.any(it => it.guide == guide)
-  claim before.mentors.has(guide) == after.mentors.has(guide)
-
-  rides_leave_experience(trips, others, guide, conditions)
-  prove every other in guides {
-    is_current(trips, other, conditions) == is_current(others, other, conditions)
-      and has_run_as_much(trips, guide, other, conditions)
-        == has_run_as_much(others, guide, other, conditions)
-  } by {
-    rides_leave_experience(trips, others, other, conditions)
-  }
-
-  prove has_run_all(trips, guide, guides, conditions)
-    == has_run_all(others, guide, guides, conditions)
-}
-
-// Whether two trips go under the same headings in a guide's record.
-spec fn count_alike(trip: Trip, other: Trip, guide: Guide, conditions: Conditions) -> Bool {
-  trip.date == other.date
-    and is_own_run(trip, guide, conditions) == is_own_run(other, guide, conditions)
-    and is_similar_run(trip, guide, conditions) == is_similar_run(other, guide, conditions)
-    and is_experience(trip, guide, conditions) == is_experience(other, guide, conditions)
-    and is_training(trip, guide, conditions) == is_training(other, guide, conditions)
-}
-
-proof fn alike_trips_make_one_record(
-  trips: [Trip],
-  others: [Trip],
-  guide: Guide,
-  conditions: Conditions,
-) {
-  require trips.size == others.size
-  require every at in 0..trips.size { count_alike(trips[at], others[at], guide, conditions) }
-
-  claim trips.any(it => is_own_run(it, guide, conditions))
-    == others.any(it => is_own_run(it, guide, conditions))
-  claim trips.count(it => is_experience(it, guide, conditions))
-    == others.count(it => is_experience(it, guide, conditions))
-  claim trips.count(it => is_training(it, guide, conditions))
-    == others.count(it => is_training(it, guide, conditions))
-  claim trips.count(it => has_lapsed(it, guide, conditions))
-    == others.count(it => has_lapsed(it, guide, conditions))
-  claim identical(
-    trips.filter(it => is_similar_run(it, guide, conditions)).map(it => it.date),
-    others.filter(it => is_similar_run(it, guide, conditions)).map(it => it.date),
-  )
-
-  if trips.size > 0 {
-    alike_trips_make_one_record(trips[1..], others[1..], guide, conditions)
-  }
-}
-
-// Putting other people aboard, or taking them off, changes nothing in a guide's record.
-pub proof fn a_ride_is_credited_to_nobody_else(
-  trips: [Trip],
-  others: [Trip],
-  guide: Guide,
-  conditions: Conditions,
-) {
-  require differ_only_in_rides(trips, others)
-  require every at in 0..trips.size {
-    (trips[at].trainee_id == guide.id) == (others[at].trainee_id == guide.id)
-  }
-
-  claim experience(trips, guide, conditions) == experience(others, guide, conditions)
-
-  alike_trips_make_one_record(trips, others, guide, conditions)
-}
-
-// Her record is what it would be if she had logged each of her rides herself, as a trainee.
-pub proof fn a_ride_counts_as_her_own_training(
-  trips: [Trip],
-  logged: [Trip],
-  guide: Guide,
-  conditions: Conditions,
-) {
-  require trips.size == logged.size and every at, trip in trips {
-    if trip.trainee_id == guide.id and trip.guide_id != guide.id {
-      identical(logged[at], Trip { ..trip, guide_id: guide.id, role: :trainee, trainee_id: none })
-    } else {
-      identical(logged[at], trip)
-    }
-  }
-
-  claim experience(trips, guide, conditions) == experience(logged, guide, conditions)
-
-  alike_trips_make_one_record(trips, logged, guide, conditions)
 }

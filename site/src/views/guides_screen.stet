@@ -52,15 +52,20 @@ view GuidesScreen() at "/guides" in Layout {
 }
 
 fn row_for(guide: Guide, conditions: Conditions) -> Row {
-  own = store.book.trips.filter(trip => conditions.was_run_by(guide, trip))
-  last_run = own.map(trip => trip.date).max()
-  Row { id: guide.id, name: guide.name, standing: standing_words(guide, own, conditions), last_run }
+  runs = store.book.trips.filter(trip => conditions.was_run_by(guide, trip))
+  last_run = runs.map(trip => trip.date).max()
+  Row {
+    id: guide.id,
+    name: guide.name,
+    standing: standing_words(guide, runs, conditions),
+    last_run,
+  }
 }
 
-fn standing_words(guide: Guide, own: [Trip], conditions: Conditions) -> Text {
+fn standing_words(guide: Guide, runs: [Trip], conditions: Conditions) -> Text {
   if not guide.is_active { return "Has left" }
   if gauge.today is none { return "No reading" }
-  match crew.experience(own, guide, conditions).standing {
+  match crew.experience(runs, guide, conditions).standing {
     :current => "Current"
     :learning => "Not current"
     :newcomer => "New here"

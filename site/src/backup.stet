@@ -48,8 +48,7 @@ fn has_loose_end(trip: Trip, book: Logbook) -> Bool {
 
   stretch = book.stretches.first_where(it => it.id == trip.stretch_id) else return true
   recorded = trip.passages.keys().filter(id => trip.has_record_at(id))
-  not book.has_place_for(trip)
-    or not book.knows_trainee(trip.trainee_id)
+  book.missing_for(trip) is not none
     or not recorded.all(id => stretch.rapids.any(it => it.id == id))
 }
 

@@ -147,14 +147,15 @@ pub fn Logbook.guide_name(self, id: Str) -> Text {
   @guides.first_where(guide => guide.id == id)?.name else removed_guide_name
 }
 
-pub fn Logbook.has_place_for(self, trip: Trip) -> Bool {
-  @stretches.any(it => it.id == trip.stretch_id) and @guides.any(it => it.id == trip.guide_id)
-}
+pub fn Logbook.has_guide(self, id: Str) -> Bool { @guides.any(it => it.id == id) }
 
-// Nobody aboard, or else someone who's in the log.
-pub fn Logbook.knows_trainee(self, trainee_id: Text?) -> Bool {
-  id = trainee_id else return true
-  @guides.any(it => it.id == id)
+pub type Missing = stretch | guide | trainee
+
+// The first of those that a trip names and this log hasn't, if there is one.
+pub fn Logbook.missing_for(self, trip: Trip) -> Missing? {
+  if not @stretches.any(it => it.id == trip.stretch_id) { return :stretch }
+  if not @has_guide(trip.guide_id) { return :guide }
+  if trip.trainee_id is some(id) and not @has_guide(id) { :trainee } else { none }
 }
 
 // Whether a trip that was deleted from a stretch would mean the same if it were put back. While it

@@ -194,10 +194,7 @@ pub fn Draft.finish(self, book: Logbook, today: Date) -> Trip fails Unfinished {
   claim if succeeds { @was_entered(result.passages) }
 
   @check_stretch(book)
-  if not book.guides.any(guide => guide.id == @guide_id) {
-    fail Unfinished { reason: "Choose the guide." }
-  }
-
+  if not book.has_guide(@guide_id) { fail Unfinished { reason: "Choose the guide." } }
   date = @date else fail Unfinished { reason: "Enter the date." }
   if date.day_number() > today.day_number() {
     fail Unfinished { reason: "That date hasn't come yet." }
@@ -270,7 +267,7 @@ fn Draft.check_stretch(self, book: Logbook) fails Unfinished {
 }
 
 fn Draft.check_trainee(self, book: Logbook) fails Unfinished {
-  if not book.knows_trainee(@trainee_id) {
+  if @trainee_id is some(id) and not book.has_guide(id) {
     fail Unfinished { reason: "The trainee aboard is no longer in the log. Choose again." }
   }
 

@@ -136,16 +136,19 @@ action delete(trip: Trip, stretch: Stretch, name: Text) {
 
   store.remove(:trip(trip))
   if not await toasts.show_with_button("Deleted {name}.", "Undo") { return }
-  if not store.book.has_place_for(trip) {
-    toasts.show("That trip's guide or stretch is no longer in the log.", kind: :error)
-  } else if not store.book.knows_trainee(trip.trainee_id) {
-    toasts.show("That trip's trainee is no longer in the log.", kind: :error)
-  } else if not store.book.still_fits(trip, stretch) {
-    toasts.show(
-      "That trip no longer fits its stretch, whose unit or rapids have changed.",
-      kind: :error,
-    )
+  if refusal_to_undo(trip, stretch) is some(reason) {
+    toasts.show(reason, kind: :error)
   } else {
     _ = store.save(:trip(trip), none)
+  }
+}
+
+// `stretch` is the trip's, as it was when the trip was deleted.
+fn refusal_to_undo(trip: Trip, stretch: Stretch) -> Text? {
+  match store.book.missing_for(trip) {
+    some(:stretch | :guide) => "That trip's guide or stretch is no longer in the log."
+    some(:trainee) => "That trip's trainee is no longer in the log."
+    none if store.book.still_fits(trip, stretch) => none
+    none => "That trip no longer fits its stretch, whose unit or rapids have changed."
   }
 }

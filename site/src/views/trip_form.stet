@@ -12,34 +12,31 @@ import ./figures { GradeMark }
 import ./form_dialog { FormDialog }
 import ./guide_form { GuideForm }
 
-// `seen` is the trip that's being corrected.
-data Opened { first: Draft, seen: Entry? = none }
-
-var opened: Opened? = none
+var opened: Draft? = none
 
 // The id is chosen now, so that saving twice can't log two trips.
 pub fn log_new(stretch: Stretch) {
   today = day.catch_up()
-  @opened = Opened { first: trip_draft.blank(page.uuid(), stretch, today, gauge.today) }
+  @opened = trip_draft.blank(page.uuid(), stretch, today, gauge.today)
 }
 
 pub fn correct(trip: Trip, stretch: Stretch) {
-  @opened = Opened { first: trip_draft.from_trip(trip, stretch), seen: Entry.trip(trip) }
+  @opened = trip_draft.from_trip(trip, stretch)
 }
 
 pub view TripDialog() {
-  if @opened is some(it) {
-    <TripForm key={it.first.id} first={it.first} seen={it.seen}/>
+  if @opened is some(first) {
+    <TripForm key={first.id} first={first}/>
   }
 }
 
-view TripForm(first: Draft, seen: Entry?) {
+view TripForm(first: Draft) {
   var draft = first
   var is_adding_guide = false
 
   fn save() {
     trip = @draft.finish(store.book, day.today) catch _ { return }
-    if not store.save(:trip(trip), seen) { return }
+    if not store.save(:trip(trip), @draft.original.map(it => Entry.trip(it))) { return }
     store.announce("Saved {store.book.guide_name(trip.guide_id)}'s trip.")
     @opened = none
   }
@@ -53,11 +50,7 @@ view TripForm(first: Draft, seen: Entry?) {
     on.submit={save()}
     on.close={@opened = none}
   >
-    <Particulars
-      draft={edit @draft}
-      was_aboard={first.trainee_id}
-      on.add_guide={@is_adding_guide = true}
-    />
+    <Particulars draft={edit @draft} on.add_guide={@is_adding_guide = true}/>
     <div class="row">
       <h3>"How did each rapid go?"</h3>
       <button
@@ -96,7 +89,7 @@ view TripForm(first: Draft, seen: Entry?) {
   }
 }
 
-view Particulars(edit draft: Draft, was_aboard: Text?, on.add_guide) {
+view Particulars(edit draft: Draft, on.add_guide) {
   var is_mistyped = false
 
   <div class="particulars">
@@ -152,7 +145,7 @@ view Particulars(edit draft: Draft, was_aboard: Text?, on.add_guide) {
       "Trainee aboard"
       <select value={edit @draft.trainee_id}>
         <option value="">"Nobody"</option>
-        for id in trainees_offered([was_aboard, @draft.trainee_id]) {
+        for id in trainees_offered(@draft) {
           <option value={id}>{store.book.guide_name(id)}</option>
         }
       </select>
@@ -179,7 +172,8 @@ fn warning_of(logged: Trip, draft: Draft) -> Text {
 }
 
 // The guides who haven't left, and then whoever is or was aboard, whatever has become of her.
-fn trainees_offered(aboard: [Text?]) -> Set<Text> {
+fn trainees_offered(draft: Draft) -> Set<Text> {
+  aboard = [draft.original?.trainee_id, draft.trainee_id]
   active = store.book.guides.filter(guide => guide.is_active).map(guide => guide.id)
   Set.of(active + aboard.filter_map(id => id))
 }

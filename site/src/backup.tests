@@ -39,6 +39,8 @@ test "a backup that doesn't hang together is refused" {
     .contains("no rapids")
   expect refusal(Logbook { ..sound, trips: [trip(5), trip(5)] }).contains("same id")
   expect refusal(Logbook { ..sound, stretches: [doubled] }).contains("same id")
+  expect refusal(Logbook { ..sound, stretches: [gorge, gorge] }).contains("same id")
+  expect refusal(Logbook { ..sound, guides: sound.guides + sound.guides }).contains("same id")
 }
 
 test "a trip has a loose end if its guide, trainee, stretch or a rapid that it reached is missing" {

@@ -20,9 +20,7 @@ pub fn log_new(stretch: Stretch) {
   @opened = trip_draft.blank(page.uuid(), stretch, today, gauge.today)
 }
 
-pub fn correct(trip: Trip, stretch: Stretch) {
-  @opened = trip_draft.from_trip(trip, stretch)
-}
+pub fn correct(trip: Trip, stretch: Stretch) { @opened = trip_draft.from_trip(trip, stretch) }
 
 pub view TripDialog() {
   if @opened is some(first) {

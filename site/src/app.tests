@@ -1,4 +1,5 @@
 import test_tabs { css, open_tab }
+import ./testing/steps { start_own_log }
 import ./testing/tabs { open_small_log }
 
 with test_tabs
@@ -11,6 +12,32 @@ test "a first visit shows the example, and the chosen stretch is remembered" {
   tab.type("Stretch", "Lower Valley")
   tab.reload()
   expect tab.texts(css("h1")) == ["Lower Valley"]
+}
+
+test "the example in README.md runs as it's shown" {
+  tab = open_tab("/")
+  start_own_log(tab, trips_needed: "1")
+  tab.type("Today's reading", "3.2")
+  expect tab.texts(css(".summary"))
+    == ["3.2 ft is unknown water. No trip is on record from 2.7 to 4.2 ft."]
+  tab.click("Log a trip")
+  tab.click("New guide")
+  tab.type("Name", "Ida")
+  tab.click("Save guide")
+  tab.type("Role", "Trip leader")
+  tab.click("Chute: Swim")
+  tab.type("Note on Chute", "Stay left of the rock.")
+  tab.click("Save trip")
+  expect tab.texts(css(".summary"))
+    == ["1 trip on water like 3.2 ft. Similar water is 2.7 to 4.2 ft."]
+  expect tab.texts(css(".bands tr")) == [
+    "4 ft and up Unknown: no trips on record",
+    "3–4 ft 1 trip 1/1",
+    "Under 3 ft Unknown: no trips on record",
+  ]
+  expect tab.texts(css("#current-title, .current .who b")) == ["Current at 3.2 ft", "Ida"]
+  expect tab.is_visible("Written on comparable days")
+  expect tab.texts(css(".note blockquote")) == ["Stay left of the rock."]
 }
 
 test "a wrong address leads back to today" {

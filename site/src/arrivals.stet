@@ -40,10 +40,6 @@ pub fn stretches_for(trips: [Trip], matched: Matching, here: Logbook) -> List<St
   used =
     records_in(matched.links).filter(link => trips.any(trip => trip.stretch_id == link.ours.id))
   widened = used.map(link => widen(link, trips))
-  prove every link in used {
-    any _, found in matched.links { found is :matched(it) and identical(it, link) }
-  }
-
   prove every _, found in matched.links {
     if found is :matched(link) and trips.any(trip => trip.stretch_id == link.ours.id) {
       used.any(it => identical(it, link))
@@ -58,7 +54,12 @@ pub fn stretches_for(trips: [Trip], matched: Matching, here: Logbook) -> List<St
   widened.filter(stretch => not here.stretches.has(stretch))
 }
 
+// What the file's records are here, leaving out those that are unmatched.
 fn records_in<T: Copy>(matches: Matches<T>) -> List<T> {
+  claim every record in result {
+    any _, found in matches { found is :matched(it) and identical(it, record) }
+  }
+
   claim every _, found in matches {
     if found is :matched(record) { result.any(it => identical(it, record)) }
   }
